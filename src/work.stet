@@ -1,0 +1,5 @@
+// The words that the rest of the program is written in.
+import unicode
+
+pub type Name = Text
+  where it.char_count() <= 80 and not unicode.trim(it).is_empty(), "must have 1 to 80 characters"
