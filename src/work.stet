@@ -1,5 +1,43 @@
-// The words that the rest of the program is written in.
+// Jobs and crews, and what it takes for a crew to do a job.
+import json { Json }
 import unicode
 
 pub type Name = Text
   where it.char_count() <= 80 and not unicode.trim(it).is_empty(), "must have 1 to 80 characters"
+
+// A kind of training, such as "first-aid". It has only one spelling, so that a job isn't left
+// uncovered because its "Hazmat" isn't a crew's "hazmat".
+pub type Training = Text
+  where 1 <= it.size <= 40 and it.bytes.all(byte => byte is 'a'..='z' | '0'..='9' | '-'),
+    "must have 1 to 40 lower-case letters, digits or hyphens"
+
+pub type Trainings = List<Training> where it.size <= 20
+pub type People = Int where 1 <= it <= 1_000
+pub type PersonMinutes = Int where 1 <= it <= 1_000_000
+pub type ShiftMinutes = Int where 0 <= it <= 24 * 60
+
+pub data Job is Json {
+  name: Name,
+  person_minutes: PersonMinutes,
+  min_people: People = 1,
+  training: Trainings = [],
+}
+
+// `minutes` is how long the crew can work in one round. A crew with none has the day off.
+pub data Crew { name: Name, people: People, minutes: ShiftMinutes, training: Trainings = [] }
+
+pub fn Crew.is_qualified_for(self, job: Job) -> Bool {
+  claim result
+    == (@people >= job.min_people and every needed in job.training {
+      any held in @training { held == needed }
+    })
+
+  @people >= job.min_people and job.training.all(needed => @training.has(needed))
+}
+
+// The crew shares the job's work, and a part of a minute counts as a whole one.
+pub fn Crew.minutes_for(self, job: Job) -> PersonMinutes {
+  claim (result - 1) * @people < job.person_minutes <= result * @people
+
+  job.person_minutes.ceil_div(@people)
+}
