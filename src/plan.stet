@@ -1,0 +1,75 @@
+// Who does which job. Jobs and crews are known here by their positions.
+//
+// The searches in other modules can only change a Plan through its methods, so however they choose,
+// they can't give a crew a job that it isn't qualified for or hasn't the time for.
+import ./ballot { Points }
+import ./work { PersonMinutes, ShiftMinutes }
+
+// What one job would be for one crew.
+pub data Cost { is_qualified: Bool, minutes: PersonMinutes, dread: Points }
+
+// A crew as the searches see it, with a Cost for each job.
+pub data Bidder { shift: ShiftMinutes, credit: Int, costs: List<Cost> }
+
+// Adds up `amount` for the jobs that `crew` has.
+pub spec fn total_for(crew_of: [Size?], crew: Int, amount: fn(Int) -> Int) -> Int {
+  range_list(0, crew_of.size).sum(job => if crew_of[job] == some(crew) { amount(job) } else { 0 })
+}
+
+pub type Plan {
+  pub readonly bidders: List<Bidder>,
+  pub readonly crew_of: List<Size?>,  // by job, and none for one that's uncovered
+  pub readonly minutes: List<Int>,    // by crew
+  pub readonly dread: List<Int>,      // by crew
+}
+  claim @minutes.size == @bidders.size and @dread.size == @bidders.size
+  claim every bidder in @bidders { bidder.costs.size == @crew_of.size }
+  claim every job, holder in @crew_of {
+    if holder is some(crew) {
+      crew < @bidders.size and @bidders[crew].costs[job].is_qualified
+    }
+  }
+  claim every crew, bidder in @bidders { @minutes[crew] <= bidder.shift }
+  claim every crew, bidder in @bidders {
+    @minutes[crew] == total_for(@crew_of, crew, job => bidder.costs[job].minutes)
+  }
+  claim every crew, bidder in @bidders {
+    @dread[crew] == total_for(@crew_of, crew, job => bidder.costs[job].dread)
+  }
+
+// A plan in which every job is uncovered.
+pub fn Plan.new(take bidders: List<Bidder>, job_count: Size) -> Plan {
+  proved require every bidder in bidders { bidder.costs.size == job_count }
+  claim result.bidders == bidders and result.crew_of.size == job_count
+
+  zeros = List.filled(bidders.size, 0)
+  Plan { bidders, crew_of: List.filled(job_count, none), minutes: zeros, dread: zeros }
+}
+
+// How heavy the plan feels to a crew, counting what it carried in from earlier rounds.
+pub fn Plan.load(self, crew: Size) -> Int { @bidders[crew].credit + @dread[crew] }
+
+pub fn Plan.cost(self, job: Size, crew: Size) -> Cost { @bidders[crew].costs[job] }
+
+pub fn Plan.can_take(self, job: Size, crew: Size) -> Bool {
+  cost = @cost(job, crew)
+  cost.is_qualified and @minutes[crew] + cost.minutes <= @bidders[crew].shift
+}
+
+pub fn Plan.give(edit self, job: Size, crew: Size) {
+  proved require job < @crew_of.size and crew < @bidders.size
+  proved require @crew_of[job] is none and @can_take(job, crew)
+
+  cost = @cost(job, crew)
+  @crew_of[job] = crew
+  @minutes[crew] += cost.minutes
+  @dread[crew] += cost.dread
+}
+
+pub fn Plan.take_back(edit self, job: Size) {
+  crew = @crew_of[job] else return
+  cost = @cost(job, crew)
+  @crew_of[job] = none
+  @minutes[crew] -= cost.minutes
+  @dread[crew] -= cost.dread
+}
