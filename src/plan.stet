@@ -46,19 +46,26 @@ pub fn Plan.new(take bidders: List<Bidder>, job_count: Size) -> Plan {
   Plan { bidders, crew_of: List.filled(job_count, none), minutes: zeros, dread: zeros }
 }
 
+pub fn Plan.jobs(self) -> List<Size> { List.filled_by(@crew_of.size, job => job) }
+
+pub fn Plan.crews(self) -> List<Size> { List.filled_by(@bidders.size, crew => crew) }
+
 // How heavy the plan feels to a crew, counting what it carried in from earlier rounds.
 pub fn Plan.load(self, crew: Size) -> Int { @bidders[crew].credit + @dread[crew] }
 
 pub fn Plan.cost(self, job: Size, crew: Size) -> Cost { @bidders[crew].costs[job] }
 
+// Whether the job is uncovered, and the crew is qualified and has the time.
 pub fn Plan.can_take(self, job: Size, crew: Size) -> Bool {
   cost = @cost(job, crew)
-  cost.is_qualified and @minutes[crew] + cost.minutes <= @bidders[crew].shift
+  @crew_of[job] is none
+    and cost.is_qualified
+    and @minutes[crew] + cost.minutes <= @bidders[crew].shift
 }
 
 pub fn Plan.give(edit self, job: Size, crew: Size) {
   proved require job < @crew_of.size and crew < @bidders.size
-  proved require @crew_of[job] is none and @can_take(job, crew)
+  proved require @can_take(job, crew)
 
   cost = @cost(job, crew)
   @crew_of[job] = crew

@@ -1,4 +1,5 @@
 // Plans for tests.
+import random
 import ./plan { Bidder, Cost, Plan }
 
 // A crew with no credit, for which each job takes these minutes and has these points. A job of no
@@ -22,4 +23,13 @@ pub fn plan_of(bidders: List<Bidder>, crew_of: List<Size?>) -> Plan {
   }
 
   plan
+}
+
+// Crews that are often short of time or training, and whose points often tie.
+pub fn random_bidders(edit rng: random.Rng, crew_count: Size, job_count: Size) -> List<Bidder> {
+  List.filled_by(crew_count, _ => {
+    minutes = List.filled_by(job_count, _ => rng.below(6))
+    dread = List.filled_by(job_count, _ => rng.below(10))
+    Bidder { ..bidder(rng.below(13), minutes, dread), credit: rng.below(11) - 5 }
+  })
 }

@@ -1,0 +1,44 @@
+import random
+import ./samples { bidder, random_bidders }
+
+test "each job goes to the crew that it leaves the lightest" {
+  bidders = [bidder(60, [5, 5], [900, 100]), bidder(60, [5, 5], [100, 900])]
+  expect cover(copy bidders, 2).crew_of == [1, 0]
+}
+
+test "the only trained crew is freed for the job that needs it" {
+  bidders = [bidder(60, [60, 60], [0, 1_000]), bidder(60, [60, 0], [1_000, 0])]
+  expect cover(copy bidders, 2).crew_of == [1, 0]
+}
+
+test "when time is short the urgent job comes first, and a later one fills the gap" {
+  expect cover([bidder(60, [50, 30, 30, 10], [1, 1, 1, 1])], 4).crew_of == [0, none, none, 0]
+}
+
+test "with no crews, nothing is covered" { expect cover([], 2).crew_of == [none, none] }
+
+// Tries every way to give out the jobs from `job` on, and returns which are covered by the one that
+// does best by the earliest of them.
+fn best_coverage(bidders: [Bidder], job: Size, job_count: Size, used: [Int]) -> List<Bool> {
+  if job == job_count { return [] }
+
+  var best = [false] + best_coverage(bidders, job + 1, job_count, used)
+  for crew, each_bidder in bidders {
+    var next = copy used
+    next[crew] += each_bidder.costs[job].minutes
+    if each_bidder.costs[job].is_qualified and next[crew] <= each_bidder.shift {
+      found = [true] + best_coverage(bidders, job + 1, job_count, next)
+      if found > best { best = found }
+    }
+  }
+
+  best
+}
+
+test "a small round is covered as well as by trying every assignment" (seed: u64) {
+  var rng = random.new(seed)
+  (crew_count, job_count) = (1 + rng.below(4), 1 + rng.below(8))
+  bidders = random_bidders(edit rng, crew_count, job_count)
+  covered = cover(bidders, job_count).crew_of.map(holder => holder is not none)
+  expect covered == best_coverage(bidders, 0, job_count, List.filled(crew_count, 0))
+}
