@@ -1,0 +1,47 @@
+import ./plan { Bidder }
+import ./samples { bidder, plan_of }
+
+fn balanced(bidders: List<Bidder>, crew_of: List<Size?>) -> List<Size?> {
+  var plan = plan_of(bidders, crew_of)
+  balance(edit plan)
+  plan.crew_of
+}
+
+test "two full crews swap the jobs that they each dread" {
+  bidders: List<Bidder> = [bidder(60, [60, 60], [900, 100]), bidder(60, [60, 60], [100, 900])]
+  expect balanced(bidders, [0, 1]) == [1, 0]
+}
+
+test "a job moves to an idle crew" {
+  even = bidder(60, [5, 5], [500, 500])
+  expect balanced([even, even], [0, 0]) == [1, 0]
+}
+
+test "a swap that doesn't lighten the heavier load isn't made, even if it helps the other" {
+  bidders: List<Bidder> = [bidder(60, [60, 60], [500, 500]), bidder(60, [60, 60], [0, 400])]
+  expect balanced(bidders, [0, 1]) == [0, 1]
+}
+
+test "a swap isn't made if it would leave the other crew just as heavy" {
+  bidders: List<Bidder> = [bidder(60, [60, 60], [900, 100]), bidder(60, [60, 60], [900, 100])]
+  expect balanced(bidders, [0, 1]) == [0, 1]
+}
+
+test "a swap needs both crews to be qualified, and to have the time" {
+  eager = bidder(60, [60, 60], [900, 100])
+  unable = bidder(60, [each(0, 61), 60], [100, 900])
+  expect balanced([eager, unable], [0, 1]) == [0, 1]
+  expect balanced([unable, eager], [1, 0]) == [1, 0]
+}
+
+test "the heaviest crew gets the first chance of a spare hour" {
+  heavy = bidder(120, [60, 60, 0, 0], [300, 300, 0, 0])
+  heavier = bidder(120, [0, 0, 60, 60], [0, 0, 400, 400])
+  spare = bidder(60, [60, 60, 60, 60], [250, 250, 250, 250])
+  expect balanced([heavy, heavier, spare], [0, 0, 1, 1]) == [0, 0, 2, 1]
+}
+
+test "credit from yesterday passes a job to the other crew" {
+  even = bidder(60, [5], [1_000])
+  expect balanced([Bidder { ..even, credit: 1 }, Bidder { ..even, credit: -1 }], [0]) == [1]
+}
