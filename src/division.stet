@@ -1,0 +1,136 @@
+// Divides a round's jobs among its crews. The claims on `divide` are the service's main promises.
+import ./balance { balance, is_balanced }
+import ./ballot { Ballot }
+import ./cover { cover, give_to_lightest }
+import ./plan { Bidder, Cost, Plan }
+import ./work { Crew, Job }
+
+// A crew as it enters a round.
+pub data Entrant { crew: Crew, ballot: Ballot, credit: Int }
+
+// One crew's jobs, by their positions in the round, and what they add up to for that crew.
+pub data JobList { jobs: List<Size>, minutes: Int, dread: Size }
+
+// There's a list for each entrant, in the same order.
+pub data Division { lists: List<JobList>, uncovered: List<Size> }
+
+pub fn divide(jobs: [Job], entrants: [Entrant]) -> Division {
+  require every entrant in entrants { entrant.ballot.points.size == jobs.size }
+  claim result.lists.size == entrants.size
+
+  // Every job is on exactly one list, or else it's reported. The most urgent jobs come first.
+  claim is_in_order(result.uncovered, jobs.size)
+  claim every list in result.lists { is_in_order(list.jobs, jobs.size) }
+  claim every job in 0..jobs.size {
+    result.lists.count(list => list.jobs.has(job)) == if result.uncovered.has(job) { 0 } else { 1 }
+  }
+
+  // A crew is qualified for all of its jobs, and they fit in its hours.
+  claim every at, list in result.lists {
+    every job in list.jobs { entrants[at].crew.is_qualified_for(jobs[job]) }
+  }
+
+  claim every at, list in result.lists {
+    list.minutes == list.jobs.sum(job => entrants[at].crew.minutes_for(jobs[job]))
+      and list.minutes <= entrants[at].crew.minutes
+  }
+
+  // Nothing is left undone that a crew could add to its list.
+  claim every job in result.uncovered {
+    every at, list in result.lists {
+      crew = entrants[at].crew
+      not crew.is_qualified_for(jobs[job])
+        or list.minutes + crew.minutes_for(jobs[job]) > crew.minutes
+    }
+  }
+
+  // A crew's dread is measured by its own ballot.
+  claim every at, list in result.lists {
+    list.dread == list.jobs.sum(job => entrants[at].ballot.points[job])
+  }
+
+  plan = make_plan(entrants.map(entrant => bidder_for(entrant, jobs)), jobs.size)
+  lists = List.filled_by(entrants.size, crew => job_list(plan, crew))
+  Division { lists, uncovered: jobs_held_by(plan, none) }
+}
+
+fn bidder_for(entrant: Entrant, jobs: [Job]) -> Bidder {
+  require entrant.ballot.points.size == jobs.size
+  claim result.shift == entrant.crew.minutes and result.credit == entrant.credit
+  claim result.costs.size == jobs.size
+  claim every job, cost in result.costs {
+    cost.is_qualified == entrant.crew.is_qualified_for(jobs[job])
+      and cost.minutes == entrant.crew.minutes_for(jobs[job])
+      and cost.dread == entrant.ballot.points[job]
+  }
+
+  Entrant { crew, ballot, credit } = entrant
+  costs = List.filled_by(jobs.size, job => Cost {
+    is_qualified: crew.is_qualified_for(jobs[job]),
+    minutes: crew.minutes_for(jobs[job]),
+    dread: ballot.points[job],
+  })
+
+  Bidder { shift: crew.minutes, credit, costs }
+}
+
+fn make_plan(take bidders: List<Bidder>, job_count: Size) -> Plan {
+  proved require every bidder in bidders { bidder.costs.size == job_count }
+  claim result.bidders == bidders and result.crew_of.size == job_count
+  claim is_balanced(result)
+  claim every job in 0..job_count {
+    every crew in 0..bidders.size { not result.can_take(job, crew) }
+  }
+
+  var plan = cover(bidders, job_count)
+  balance(edit plan)
+
+  // Trades may have opened a gap for a job that didn't fit before.
+  while cover_one_more(edit plan) { balance(edit plan) }
+  plan
+}
+
+fn cover_one_more(edit plan: Plan) -> Bool {
+  claim plan.bidders == old plan.bidders and plan.crew_of.size == old plan.crew_of.size
+  claim if not result { identical(plan, old plan) }
+  claim if not result {
+    every job in 0..plan.crew_of.size {
+      every crew in 0..plan.bidders.size { not plan.can_take(job, crew) }
+    }
+  }
+
+  for job in 0..plan.crew_of.size {
+    invariant identical(plan, old plan)
+    invariant every done in 0..job {
+      every crew in 0..plan.bidders.size { not plan.can_take(done, crew) }
+    }
+
+    if give_to_lightest(edit plan, job) { return true }
+  }
+
+  false
+}
+
+fn job_list(plan: Plan, crew: Size) -> JobList {
+  require crew < plan.bidders.size
+  claim is_in_order(result.jobs, plan.crew_of.size)
+  claim every job, holder in plan.crew_of { result.jobs.has(job) == (holder == some(crew)) }
+  claim result.minutes == plan.minutes[crew] and result.dread == plan.dread[crew]
+  claim result.minutes == result.jobs.sum(job => plan.bidders[crew].costs[job].minutes)
+  claim result.dread == result.jobs.sum(job => plan.bidders[crew].costs[job].dread)
+
+  JobList { jobs: jobs_held_by(plan, crew), minutes: plan.minutes[crew], dread: plan.dread[crew] }
+}
+
+fn jobs_held_by(plan: Plan, crew: Size?) -> List<Size> {
+  claim result == range_list(0, plan.crew_of.size).filter(job => plan.crew_of[job] == crew)
+  claim is_in_order(result, plan.crew_of.size)
+  claim every job, holder in plan.crew_of { result.has(job) == (holder == crew) }
+
+  plan.jobs().filter(job => plan.crew_of[job] == crew)
+}
+
+// Whether these are jobs of the round, in its order and with none twice.
+pub spec fn is_in_order(jobs: [Size], job_count: Int) -> Bool {
+  every at, job in jobs { job < job_count and (at == 0 or jobs[at - 1] < job) }
+}

@@ -1,0 +1,123 @@
+import random
+import ./ballot { fill_in, Points }
+import ./work { Training }
+
+fn entrant(crew: Crew, jobs: [Job], points: [Int], credit: Int = 0) -> Entrant {
+  var by_name = Map<Text, Points>()
+  for at, job in jobs { by_name[job.name] = points[at] }
+  Entrant { crew, ballot: fill_in(jobs, by_name), credit }
+}
+
+test "one crew clears the campsite, the other the drains, and nobody can touch the asbestos" {
+  jobs = [
+    Job { name: "drains", person_minutes: 240 },
+    Job { name: "asbestos", person_minutes: 10, training: ["hazmat"] },
+    Job { name: "campsite", person_minutes: 480 },
+  ]
+
+  otters = entrant(Crew { name: "Otters", people: 4, minutes: 480 }, jobs, [800, 0, 200])
+  moles = entrant(Crew { name: "Moles", people: 2, minutes: 480 }, jobs, [300, 100, 600])
+  expect divide(jobs, [otters, moles]) == Division {
+    lists: [
+      JobList { jobs: [2], minutes: 120, dread: 200 },
+      JobList { jobs: [0], minutes: 120, dread: 300 },
+    ],
+    uncovered: [1],
+  }
+}
+
+fn random_points(edit rng: random.Rng, job_count: Size) -> List<Int> {
+  var points = List.filled(job_count, 0)
+  for _ in 0..40 { points[rng.below(job_count)] += 25 }
+  points
+}
+
+fn random_training(edit rng: random.Rng, one_in: Int) -> List<Training> {
+  ["hazmat", "forklift", "heights"].filter(_ => rng.below(one_in) == 0).map(name => "{name}")
+}
+
+// A crew's load if it had these jobs, or none if it can't do them. This is written from the spec,
+// and shares nothing with the code.
+fn model_load(jobs: [Job], entrant: Entrant, list: [Size]) -> Int? {
+  var minutes = 0, load = entrant.credit
+  for at in list {
+    job = jobs[at]
+    if entrant.crew.people < job.min_people { return none }
+    if job.training.any(needed => not entrant.crew.training.has(needed)) { return none }
+    minutes += (job.person_minutes + entrant.crew.people - 1) / entrant.crew.people
+    load += entrant.ballot.points[at]
+  }
+
+  if minutes <= entrant.crew.minutes { load } else { none }
+}
+
+fn exchanged(list: [Size], gives: Size?, takes: Size?) -> List<Size> {
+  var jobs = list.filter(job => some(job) != gives)
+  if takes is some(job) { jobs.push(job) }
+  jobs
+}
+
+test "no two crews could lighten the heavier of their loads by a move or a swap" (seed: u64) {
+  var rng = random.new(seed)
+  jobs = List.filled_by(1 + rng.below(9), at => Job {
+    name: "job {at}",
+    person_minutes: 1 + rng.below(200),
+    min_people: 1 + rng.below(2),
+    training: random_training(edit rng, 6),
+  })
+
+  entrants = List.filled_by(1 + rng.below(3), _ => {
+    (people, minutes) = (1 + rng.below(5), rng.below(200))
+    crew = Crew { name: "crew", people, minutes, training: random_training(edit rng, 2) }
+    entrant(crew, jobs, random_points(edit rng, jobs.size), rng.below(401) - 200)
+  })
+
+  Division { lists, uncovered } = divide(jobs, entrants)
+  expect (lists.flat_map(list => list.jobs) + uncovered).sorted()
+    == List.filled_by(jobs.size, job => job)
+
+  loads = List.filled_by(lists.size, at => {
+    model_load(jobs, entrants[at], lists[at].jobs) else panic("a crew can't do its list")
+  })
+
+  for a, own in lists {
+    expect loads[a] == entrants[a].credit + own.dread
+    for b, theirs in lists {
+      if a == b { continue }
+      for job in own.jobs {
+        var returns: List<Size?> = theirs.jobs.map(other => some(other))
+        returns.push(none)
+        for other in returns {
+          load_a = model_load(jobs, entrants[a], exchanged(own.jobs, job, other)) else continue
+          load_b = model_load(jobs, entrants[b], exchanged(theirs.jobs, other, job)) else continue
+          expect max(load_a, load_b) >= max(loads[a], loads[b])
+        }
+      }
+    }
+  }
+}
+
+// The jobs are cut from the crews' own shifts, so there's a way to cover them all.
+test "the largest round is covered when it fills nine tenths of the crews' time" {
+  var rng = random.new(each(1, 2, 3)), jobs = List<Job>()
+  crews = List.filled_by(40, _ => {
+    training = random_training(edit rng, 2)
+    Crew { name: "crew", people: 2 + rng.below(9), minutes: 480, training }
+  })
+
+  for crew in crews {
+    parts = List.filled_by(5, _ => 1 + rng.below(20))
+    for part in parts {
+      jobs.push(Job {
+        name: "job {jobs.size}",
+        person_minutes: 432 * part / parts.sum() * crew.people,
+        min_people: 1 + rng.below(crew.people / 2),
+        training: crew.training.filter(_ => rng.below(2) == 0),
+      })
+    }
+  }
+
+  rng.shuffle(edit jobs)
+  entrants = crews.map(crew => entrant(crew, jobs, random_points(edit rng, jobs.size)))
+  expect divide(jobs, entrants).uncovered == []
+}
