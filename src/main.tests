@@ -29,6 +29,26 @@ test "a member may organize ten festivals, which outlast a crash" with scenarios
   })
 }
 
+// Returns the festival's path.
+fn new_festival(organizer: TestClient) -> Text {
+  id = organizer.post("/festivals", `{"name":"Mudstock"}`).text_at("id")
+  "/festivals/{id}"
+}
+
+test "a festival is listed, shown and deleted, but not by a stranger" with scenarios {
+  with_server(() => {
+    (olga, stranger) = (sign_up("olga"), sign_up("stranger"))
+    (festival, _) = (new_festival(olga), new_festival(olga))
+    expect olga.get(festival).text_at("name") == "Mudstock"
+    next = olga.get("/festivals?limit=1").text_at("next")
+    expect olga.get("/festivals?from={next}").int_at("festivals.size") == 1
+
+    expect stranger.get("/festivals").int_at("festivals.size") == 0
+    expect stranger.get(festival).status() == 404 and stranger.delete(festival).status() == 404
+    expect olga.delete(festival).status() == 204 and olga.get(festival).status() == 404
+  })
+}
+
 test "an old session needs the password to delete the account" with scenarios {
   with_server(() => {
     ann = sign_up("ann")

@@ -17,10 +17,15 @@ pub State is store.Tables
 
 pub const database = saved_state.Database<State>.new()
 
+pub fn State.remove_festival(edit self, id: Str) {
+  State { festivals: _ } = self  // A new table won't compile until it's listed here.
+  @festivals.remove(id)
+}
+
 // Deletes what a removed member leaves behind. The library calls it as that member.
 pub fn State.remove_member(edit self, edit tx: Tx, _member_id: Str) {
   State { festivals: _ } = self  // A new table won't compile until it's listed here.
-  for id in @festivals.all_with_key(it => it.organizer, tx.user_id).keys() { @festivals.remove(id) }
+  for id in @festivals.all_with_key(it => it.organizer, tx.user_id).keys() { @remove_festival(id) }
 }
 
 pub State is saved_state.Stored {
