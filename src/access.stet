@@ -6,7 +6,10 @@ import ./state { State }
 // To anyone who has no part in a festival, it doesn't exist.
 pub fn festival_to_see(state: State, member: Str, id: Str) -> Festival {
   festival = error.found(state.festivals.get(id))
-  if festival.organizer != member { fail error.not_found() }
+  if festival.organizer != member and festival.crew_led_by(member) is none {
+    fail error.not_found()
+  }
+
   festival
 }
 

@@ -1,5 +1,46 @@
-// A festival, as it's stored.
-import ./work { Name }
+// A festival, with its crews and their credits.
+import server/store
+import ./credits { Credits }
+import ./work { Crew, Name }
 
-// `organizer` is a member's id.
-pub data Festival { name: Name, organizer: Text }
+pub data Leader { id: Text, name: Text }
+
+// A crew has no leader once that member has deleted their account.
+pub data LedCrew { crew: Crew, leader: Leader? }
+
+pub fn LedCrew.is_led_by(self, member: Str) -> Bool {
+  @leader is some(leader) and leader.id == member
+}
+
+// A crew keeps its position for good, and is never removed, since its credit would go with it.
+pub type Festival {
+  pub readonly name: Name,
+  pub readonly organizer: Text,  // a member's id
+  pub readonly crews: List<LedCrew>,
+  pub readonly credits: Credits,
+}
+  claim @credits.by_crew.size == @crews.size
+
+pub Festival is store.Row
+pub Festival is Equal
+
+pub fn Festival.new(take name: Name, organizer: Str) -> Festival {
+  Festival { name, organizer, crews: [], credits: Credits() }
+}
+
+pub fn Festival.crew_led_by(self, member: Str) -> Size? {
+  @crews.find_where(crew => crew.is_led_by(member))
+}
+
+pub fn Festival.add_crew(edit self, take crew: LedCrew) {
+  @crews.push(crew)
+  @credits.add_crew()
+}
+
+pub fn Festival.replace_crew(edit self, at: Size, take crew: LedCrew) { @crews[at] = crew }
+
+pub fn Festival.remove_leader(edit self, member: Str) {
+  for edit crew in @crews {
+    if crew.is_led_by(member) { crew.leader = none }
+  }
+}

@@ -3,6 +3,7 @@ import json { Json }
 import server/http { Created, Reply, Request, Response, SignedIn }
 import server/verbs { Verbs }
 import ./access
+import ./crew_routes { CrewView, crew_view }
 import ./festival { Festival }
 import ./state { database }
 import ./work { Name }
@@ -20,7 +21,7 @@ data FestivalSummary is Json { id: Text, name: Text }
 fn create(caller: SignedIn<Text>, request: Request, new: NewFestival) -> Response {
   database.write(request, caller, (state, tx) => {
     id = tx.new_id()
-    state.festivals.insert(id, Festival { name: new.name, organizer: tx.user_id })
+    state.festivals.insert(id, Festival(new.name, tx.user_id))
     Created(FestivalSummary { id, name: new.name }).respond()
   })
 }
@@ -33,15 +34,19 @@ FestivalList is Json { writes_null = true }
 
 fn list(caller: SignedIn<Text>, request: Request, wanted: Wanted) -> FestivalList {
   database.read(request, state => {
-    rows = state.festivals.all_with_key(it => it.organizer, caller.id)
+    rows = state.festivals.all_with_key(it => it.person, caller.id)
     page = rows.page(wanted.from, wanted.limit, (id, row) => FestivalSummary { id, name: row.name })
     FestivalList { festivals: page.items, next: page.next }
   })
 }
 
-fn show(caller: SignedIn<Text>, request: Request, id: Str) -> FestivalSummary {
+data FestivalView is Json { id: Text, name: Text, crews: List<CrewView> }
+
+fn show(caller: SignedIn<Text>, request: Request, id: Str) -> FestivalView {
   database.read(request, state => {
-    FestivalSummary { id, name: access.festival_to_see(state, caller.id, id).name }
+    festival = access.festival_to_see(state, caller.id, id)
+    crews = List.filled_by(festival.crews.size, at => crew_view(festival, at))
+    FestivalView { id, name: festival.name, crews }
   })
 }
 

@@ -10,12 +10,14 @@ import server/http
 import server/members
 import server/saved_state
 import ./accounts
+import ./crew_routes
 import ./festival_routes
 import ./state { database }
 
 fn add_routes(edit router: http.Router<Text>) {
   accounts.add_routes(edit router)
   festival_routes.add_routes(edit router)
+  crew_routes.add_routes(edit router)
   router.health("/healthz", () => true)
 }
 

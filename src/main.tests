@@ -1,17 +1,15 @@
 // These tests run the real server on a simulated network, disk and clock.
+import json
 import server/access_test { Customer }
 import server/request_search
-import server/scenarios { TestClient, anonymous, as_user, day, kill, start, wait }
+import server/scenarios {
+  Reply, TestClient, becomes_true, anonymous, as_user, day, kill, start, wait,
+}
 
 fn with_server(scenario: fn()) { scenarios.run(main, scenario) }
 
 fn sign_up(name: Str) -> TestClient {
   as_user(name).with_login(anonymous().post("/join", "name={name}&password={name}+password", :form))
-}
-
-fn log_in(name: Str) -> TestClient {
-  as_user(name)
-    .with_login(anonymous().post("/login", "name={name}&password={name}+password", :form))
 }
 
 test "a member may organize ten festivals, which outlast a crash" with scenarios {
@@ -49,6 +47,72 @@ test "a festival is listed, shown and deleted, but not by a stranger" with scena
   })
 }
 
+// Four people, with eight hours unless it says otherwise.
+fn crew_form(name: Str, leader: Str, minutes: Int = 480) -> Text {
+  json.object()
+    .put("name", name)
+    .put("leader", leader)
+    .put("people", 4)
+    .put("minutes", minutes)
+    .finish()
+}
+
+// Olga's festival, where Ann leads the Otters and Bo leads the Moles.
+data Mudstock { path: Text, olga: TestClient, ann: TestClient, bo: TestClient }
+
+fn mudstock() -> Mudstock {
+  (olga, ann, bo) = (sign_up("olga"), sign_up("ann"), sign_up("bo"))
+  path = new_festival(olga)
+  expect olga.post("{path}/crews", crew_form("Otters", "ann")).int_at("number") == 1
+  expect olga.post("{path}/crews", crew_form("Moles", "bo")).int_at("number") == 2
+  Mudstock { path, olga, ann, bo }
+}
+
+test "a leader sees the festival, but only the organizer changes it" with scenarios {
+  with_server(() => {
+    Mudstock { path, olga, ann, .. } = mudstock()
+    expect ann.get("/festivals").int_at("festivals.size") == 1
+    expect ann.get(path).json_at("crews.1")
+      == `{"number":2,"name":"Moles","leader":"bo","people":4,"minutes":480,"training":[],"credit":0}`
+    expect ann.post("{path}/crews", crew_form("Voles", "olga")).status() == 403
+    expect ann.put("{path}/crews/1", crew_form("Otters", "ann", 0)).status() == 403
+    expect ann.delete(path).status() == 403
+
+    // The organizer may lead a crew too, and the leader that she replaces is shut out.
+    expect olga.put("{path}/crews/1", crew_form("Otters", "olga")).status() == 200
+    expect olga.get("/festivals").int_at("festivals.size") == 1
+    expect ann.get(path).status() == 404 and ann.get("/festivals").int_at("festivals.size") == 0
+  })
+}
+
+test "a crew needs a name and a leader of its own, and there are at most 40" with scenarios {
+  with_server(() => {
+    Mudstock { path, olga, .. } = mudstock()
+    expect olga.post("{path}/crews", crew_form("OTTERS", "olga")).contains("name_taken")
+    expect olga.post("{path}/crews", crew_form("Voles", "Ann")).contains("already_leading")
+    expect olga.post("{path}/crews", crew_form("Voles", "nobody")).status() == 400
+    expect olga.post("{path}/crews", crew_form("Voles", "olga", 1_441)).status() == 400
+    for number in [0, 3] {
+      expect olga.put("{path}/crews/{number}", crew_form("Voles", "olga")).status() == 404
+    }
+
+    for number in 3..=41 {
+      form = json.object().put("name", "{number}").put("people", 1).put("minutes", 1).finish()
+      expect olga.post("{path}/crews", form).status() == if number <= 40 { 201 } else { 409 }
+    }
+  })
+}
+
+test "a crew outlasts its leader's account, but not its organizer's" with scenarios {
+  with_server(() => {
+    Mudstock { path, olga, ann, bo } = mudstock()
+    expect ann.delete("/me").status() == 204
+    expect becomes_true(1m, () => bo.get(path).json_at("crews.0.leader") == "null")
+    expect olga.delete("/me").status() == 204
+    expect becomes_true(1m, () => bo.get(path).status() == 404)
+  })
+}
+
 test "an old session needs the password to delete the account" with scenarios {
   with_server(() => {
     ann = sign_up("ann")
@@ -60,13 +124,23 @@ test "an old session needs the password to delete the account" with scenarios {
 
 // Creates one festival's people. The next two tests find each route by themselves.
 fn set_up_customer(name: Str) -> Customer {
-  (organizer, spare) = (sign_up(name), log_in(name))
-  Customer { people: [organizer], leavers: [(spare, spare.new_request("POST", "/logout", ""))] }
+  (organizer, leader, spare) = (sign_up(name), sign_up("{name}_lead"), sign_up("{name}_spare"))
+  path = new_festival(organizer)
+  expect organizer.post("{path}/crews", crew_form("{name} crew", "{name}_lead")).status() == 201
+  expect organizer.post("{path}/crews", crew_form("{name} extra", "{name}_spare")).status() == 201
+
+  dismissal = organizer.new_request("PUT", "{path}/crews/2", crew_form("{name} extra", name))
+  Customer { people: [organizer, leader], leavers: [(spare, dismissal)] }
 }
 
 test "each route keeps festivals apart" with scenarios {
   set_time_limit(5m)
-  access_test.run(with_server, set_up_customer)
+
+  // An organizer may name any member as a leader, even one who is at another festival too.
+  access_test.run(with_server, set_up_customer, [
+    :shared_input("POST /festivals/:id/crews", "leader"),
+    :shared_input("PUT /festivals/:id/crews/:number", "leader"),
+  ])
 }
 
 test "no sequence of requests breaks a rule" (seed: request_search.Seed) with scenarios {

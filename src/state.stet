@@ -3,10 +3,17 @@ import server/saved_state { Tx }
 import server/store
 import ./festival { Festival }
 
-pub data FestivalIndexes { organizer: store.Index<Text> }
+// `person` finds a festival by its organizer and by each of its leaders.
+pub data FestivalIndexes { organizer: store.Index<Text>, person: store.Index<Text> }
 
 pub FestivalIndexes is store.Indexes<Text, Festival> {
-  fn add_keys(edit self, _id: Text, festival: Festival) { @organizer.add(festival.organizer) }
+  fn add_keys(edit self, _id: Text, festival: Festival) {
+    @organizer.add(festival.organizer)
+    @person.add(festival.organizer)
+    for crew in festival.crews {
+      if crew.leader is some(leader) and leader.id != festival.organizer { @person.add(leader.id) }
+    }
+  }
 }
 
 pub type State {
@@ -26,6 +33,19 @@ pub fn State.remove_festival(edit self, id: Str) {
 pub fn State.remove_member(edit self, edit tx: Tx, _member_id: Str) {
   State { festivals: _ } = self  // A new table won't compile until it's listed here.
   for id in @festivals.all_with_key(it => it.organizer, tx.user_id).keys() { @remove_festival(id) }
+  for id in @festivals.all_with_key(it => it.person, tx.user_id).keys() {
+    _ = @festivals.update(id, festival => festival.remove_leader(tx.user_id))
+  }
+}
+
+fn may_change(member: Str, before: Festival?, after: Festival?) -> Bool {
+  if before is some(was) and after is some(now) and was.organizer != member {
+    var without_member = copy was
+    without_member.remove_leader(member)
+    return now == without_member
+  }
+
+  (before is none or before?.organizer == member) and (after is none or after?.organizer == member)
 }
 
 pub State is saved_state.Stored {
@@ -36,9 +56,9 @@ pub State is saved_state.Stored {
   fn rules(before: State, after: State, edit tx: Tx) {
     State { festivals } = after  // A new table won't compile until it's listed here.
 
-    by_organizer = festivals.all_old_rows(before.festivals, row => row.organizer == tx.user_id)
-      and festivals.all_new_values(before.festivals, row => row.organizer, id => id == tx.user_id)
-    tx.guard_rule("only its organizer sets up a festival", by_organizer)
+    by_organizer =
+      festivals.all_changes(before.festivals, (_, was, now) => may_change(tx.user_id, was, now))
+    tx.guard_rule("only its organizer sets up a festival, though a leader may leave", by_organizer)
 
     within_quota = festivals.all_new_values(
       before.festivals,

@@ -1,11 +1,24 @@
 // These tests break each rule in `State.rules` on purpose. The routes never do, so nothing else
 // would notice if a rule were weakened or removed.
 
-// Olga organizes festival "f".
+import ./festival { Leader, LedCrew }
+import ./work { Crew }
+
+fn crew_of(leader: Str) -> LedCrew {
+  crew = Crew { name: "{leader}'s", people: 2, minutes: 60 }
+  LedCrew { crew, leader: Leader { id: leader, name: leader } }
+}
+
+// Olga organizes festival "f", where Ann and Bo lead crews.
 fn sample_state() -> State {
-  var state = State {}
-  state.festivals.insert("f", Festival { name: "Mudstock", organizer: "olga" })
+  var state = State {}, festival = Festival("Mudstock", "olga")
+  for leader in ["ann", "bo"] { festival.add_crew(crew_of(leader)) }
+  state.festivals.insert("f", festival)
   state
+}
+
+fn edit_festival(edit state: State, make_edit: fn(edit Festival)) {
+  expect state.festivals.update("f", make_edit)
 }
 
 // Returns whether the rules let `user_id` make this edit to the sample.
@@ -21,14 +34,21 @@ test "only its organizer sets up a festival" {
   expect is_allowed("olga", state => state.festivals.remove("f"))
   expect not is_allowed("ann", state => state.festivals.remove("f"))
 
-  other = Festival { name: "Other", organizer: "olga" }
+  other = Festival("Other", "olga")
   expect is_allowed("olga", state => state.festivals.insert("g", other))
   expect not is_allowed("ann", state => state.festivals.insert("g", other))
 }
 
+test "a leader may leave, but can't change a crew" {
+  expect is_allowed("ann", state => edit_festival(edit state, it => it.remove_leader("ann")))
+  expect not is_allowed("bo", state => edit_festival(edit state, it => it.remove_leader("ann")))
+  expect not is_allowed("ann", state => edit_festival(edit state, it => it.add_crew(crew_of("cy"))))
+  expect is_allowed("olga", state => edit_festival(edit state, it => it.add_crew(crew_of("cy"))))
+}
+
 test "a removed organizer's festivals are deleted, and nobody else's are" {
   var state = sample_state(), tx = saved_state.fake_tx("olga", Moment.epoch())
-  state.festivals.insert("g", Festival { name: "Other", organizer: "ann" })
+  state.festivals.insert("g", Festival("Other", "ann"))
   state.remove_member(edit tx, "olga")
   expect state.festivals.all().keys() == ["g"]
 }
