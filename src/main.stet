@@ -12,12 +12,14 @@ import server/saved_state
 import ./accounts
 import ./crew_routes
 import ./festival_routes
+import ./round_routes
 import ./state { database }
 
 fn add_routes(edit router: http.Router<Text>) {
   accounts.add_routes(edit router)
   festival_routes.add_routes(edit router)
   crew_routes.add_routes(edit router)
+  round_routes.add_routes(edit router)
   router.health("/healthz", () => true)
 }
 
@@ -33,7 +35,7 @@ fn main() {
 
   http_config = http.Config {
     max_body: 65_536,
-    logged_params: ["id"],  // The log shows each write's :id, so it mustn't be a secret.
+    logged_params: ["id", "number"],  // The log shows these for each write.
   }
 
   // Check the settings first, since opening the data may upgrade it, and that can't be undone.

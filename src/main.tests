@@ -113,6 +113,43 @@ test "a crew outlasts its leader's account, but not its organizer's" with scenar
   })
 }
 
+const two_jobs =
+  `{"jobs":[{"name":"drains","person_minutes":240},{"name":"campsite","person_minutes":480}]}`
+
+test "the organizer opens one round at a time, and may cancel it" with scenarios {
+  with_server(() => {
+    Mudstock { path, olga, ann, .. } = mudstock()
+    expect ann.post("{path}/rounds", two_jobs).status() == 403
+    expect olga.post("{path}/rounds", two_jobs).int_at("number") == 1
+    expect olga.post("{path}/rounds", two_jobs).contains("round_open")
+    expect ann.get("{path}/rounds/1").text_at("jobs.1.name") == "campsite"
+    expect ann.get("{path}/rounds/2").status() == 404
+
+    expect ann.post("{path}/rounds/1/cancel", "").status() == 403
+    expect olga.post("{path}/rounds/1/cancel", "").status() == 200
+    expect olga.post("{path}/rounds/1/cancel", "").contains("round_over")
+    expect olga.post("{path}/rounds", two_jobs).int_at("number") == 2
+    expect ann.get("{path}/rounds").json_at("rounds")
+      == `[{"number":1,"status":"canceled"},{"number":2,"status":"open"}]`
+  })
+}
+
+test "a round needs jobs with different names, and there are at most 60 rounds" with scenarios {
+  with_server(() => {
+    Mudstock { path, olga, .. } = mudstock()
+    expect olga.post("{path}/rounds", `{"jobs":[]}`).status() == 400
+    expect olga.post("{path}/rounds", two_jobs.replace("240", "0")).status() == 400
+    expect olga.post("{path}/rounds", two_jobs.replace("campsite", "Drains")).status() == 400
+
+    for number in 1..=60 {
+      expect olga.post("{path}/rounds", two_jobs).status() == 201
+      expect olga.post("{path}/rounds/{number}/cancel", "").status() == 200
+    }
+
+    expect olga.post("{path}/rounds", two_jobs).contains("too_many_rounds")
+  })
+}
+
 test "an old session needs the password to delete the account" with scenarios {
   with_server(() => {
     ann = sign_up("ann")
@@ -128,6 +165,11 @@ fn set_up_customer(name: Str) -> Customer {
   path = new_festival(organizer)
   expect organizer.post("{path}/crews", crew_form("{name} crew", "{name}_lead")).status() == 201
   expect organizer.post("{path}/crews", crew_form("{name} extra", "{name}_spare")).status() == 201
+
+  jobs = two_jobs.replace("drains", "{name} drains")
+  expect organizer.post("{path}/rounds", jobs).status() == 201
+  expect organizer.post("{path}/rounds/1/cancel", "").status() == 200
+  expect organizer.post("{path}/rounds", jobs).status() == 201
 
   dismissal = organizer.new_request("PUT", "{path}/crews/2", crew_form("{name} extra", name))
   Customer { people: [organizer, leader], leavers: [(spare, dismissal)] }

@@ -2,6 +2,7 @@
 import server/saved_state { Tx }
 import server/store
 import ./festival { Festival }
+import ./round { Round }
 
 // `person` finds a festival by its organizer and by each of its leaders.
 pub data FestivalIndexes { organizer: store.Index<Text>, person: store.Index<Text> }
@@ -18,6 +19,9 @@ pub FestivalIndexes is store.Indexes<Text, Festival> {
 
 pub type State {
   pub festivals: store.Table<Text, Festival, store.InMemory, FestivalIndexes> = store.Table(),
+
+  // By festival and number.
+  pub rounds: store.Table<(Text, Int), Round> = store.Table(),
 }
 
 pub State is store.Tables
@@ -25,13 +29,14 @@ pub State is store.Tables
 pub const database = saved_state.Database<State>.new()
 
 pub fn State.remove_festival(edit self, id: Str) {
-  State { festivals: _ } = self  // A new table won't compile until it's listed here.
+  State { festivals: _, rounds: _ } = self  // A new table won't compile until it's listed here.
   @festivals.remove(id)
+  _ = @rounds.remove_range(:under(id))
 }
 
 // Deletes what a removed member leaves behind. The library calls it as that member.
 pub fn State.remove_member(edit self, edit tx: Tx, _member_id: Str) {
-  State { festivals: _ } = self  // A new table won't compile until it's listed here.
+  State { festivals: _, rounds: _ } = self  // A new table won't compile until it's listed here.
   for id in @festivals.all_with_key(it => it.organizer, tx.user_id).keys() { @remove_festival(id) }
   for id in @festivals.all_with_key(it => it.person, tx.user_id).keys() {
     _ = @festivals.update(id, festival => festival.remove_leader(tx.user_id))
@@ -54,11 +59,19 @@ pub State is saved_state.Stored {
   // This runs after every change, whichever route or job made it. If a rule is broken, nothing is
   // saved.
   fn rules(before: State, after: State, edit tx: Tx) {
-    State { festivals } = after  // A new table won't compile until it's listed here.
+    State { festivals, rounds } = after  // A new table won't compile until it's listed here.
 
     by_organizer =
       festivals.all_changes(before.festivals, (_, was, now) => may_change(tx.user_id, was, now))
     tx.guard_rule("only its organizer sets up a festival, though a leader may leave", by_organizer)
+
+    rounds_in_order = rounds.all_changes(before.rounds, ((id, _), was, now) => match (was, now) {
+      (none, some(opened)) => opened.status is :open and festivals.get(id)?.organizer == tx.user_id
+      (some(earlier), some(later)) => earlier.status is :open and later.jobs == earlier.jobs
+      (_, none) => not festivals.has(id)
+    })
+
+    tx.guard_rule("a round's jobs are fixed, and once it's over it never changes", rounds_in_order)
 
     within_quota = festivals.all_new_values(
       before.festivals,

@@ -2,18 +2,22 @@
 // would notice if a rule were weakened or removed.
 
 import ./festival { Leader, LedCrew }
-import ./work { Crew }
+import ./work { Crew, Job }
 
 fn crew_of(leader: Str) -> LedCrew {
   crew = Crew { name: "{leader}'s", people: 2, minutes: 60 }
   LedCrew { crew, leader: Leader { id: leader, name: leader } }
 }
 
-// Olga organizes festival "f", where Ann and Bo lead crews.
+const open_round = Round { jobs: [Job { name: "drains", person_minutes: 60 }], status: :open }
+
+// Olga organizes festival "f", where Ann and Bo lead crews. Round 1 is over, and round 2 is open.
 fn sample_state() -> State {
   var state = State {}, festival = Festival("Mudstock", "olga")
   for leader in ["ann", "bo"] { festival.add_crew(crew_of(leader)) }
   state.festivals.insert("f", festival)
+  state.rounds.insert(("f", 1), Round { ..open_round, status: :canceled })
+  state.rounds.insert(("f", 2), open_round)
   state
 }
 
@@ -31,8 +35,8 @@ fn is_allowed(user_id: Str, make_edit: fn(edit State)) -> Bool {
 }
 
 test "only its organizer sets up a festival" {
-  expect is_allowed("olga", state => state.festivals.remove("f"))
-  expect not is_allowed("ann", state => state.festivals.remove("f"))
+  expect is_allowed("olga", state => state.remove_festival("f"))
+  expect not is_allowed("ann", state => state.remove_festival("f"))
 
   other = Festival("Other", "olga")
   expect is_allowed("olga", state => state.festivals.insert("g", other))
@@ -46,9 +50,19 @@ test "a leader may leave, but can't change a crew" {
   expect is_allowed("olga", state => edit_festival(edit state, it => it.add_crew(crew_of("cy"))))
 }
 
+test "a round's jobs are fixed, and once it's over it never changes" {
+  canceled = Round { ..open_round, status: :canceled }
+  other_jobs = Round { ..open_round, jobs: [Job { name: "litter", person_minutes: 60 }] }
+  expect is_allowed("olga", state => state.rounds.put(("f", 2), canceled))
+  expect not is_allowed("olga", state => state.rounds.put(("f", 2), other_jobs))
+  expect not is_allowed("olga", state => state.rounds.put(("f", 1), open_round))
+  expect not is_allowed("olga", state => state.rounds.remove(("f", 1)))
+  expect not is_allowed("ann", state => state.rounds.put(("f", 3), open_round))
+}
+
 test "a removed organizer's festivals are deleted, and nobody else's are" {
   var state = sample_state(), tx = saved_state.fake_tx("olga", Moment.epoch())
   state.festivals.insert("g", Festival("Other", "ann"))
   state.remove_member(edit tx, "olga")
-  expect state.festivals.all().keys() == ["g"]
+  expect state.festivals.all().keys() == ["g"] and state.rounds.size() == 0
 }
