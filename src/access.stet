@@ -1,5 +1,8 @@
 // Who may do what. Handlers get rows through these functions, and don't test the caller themselves.
 import error
+import server/http { SignedIn }
+import server/private_rows { Private }
+import ./ballot { Ballot }
 import ./festival { Festival }
 import ./state { State }
 
@@ -20,4 +23,17 @@ pub fn festival_to_run(state: State, member: Str, id: Str) -> Festival {
   }
 
   festival
+}
+
+// Returns the position of the crew that this member leads.
+pub fn crew_to_vote_for(state: State, member: Str, id: Str) -> Size {
+  festival_to_see(state, member, id).crew_led_by(member)
+    else fail error.forbidden("only a crew's leader has a ballot", code: "not_leader")
+}
+
+// Returns none if someone else cast the ballot, such as the crew's previous leader.
+pub fn own_ballot(caller: SignedIn<Text>, sealed: Private<Ballot>) -> Ballot? {
+  claim if result is not none { sealed.owner == caller.id }
+
+  sealed.read(private_rows.read_as(caller.id))
 }

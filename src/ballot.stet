@@ -11,8 +11,9 @@ pub type Ballot { pub readonly points: List<Points> }
   claim @points.sum() == 1_000
 
 pub Ballot is store.Row
+pub Ballot is Equal
 
-pub type BallotError = unknown_job | wrong_total(Int)
+pub type BallotError = unknown_job | wrong_total
 
 // Reads points that are given by job name. A job that's left out gets none.
 pub fn fill_in(jobs: [Job], by_name: Map<Text, Points>) -> Ballot {
@@ -26,8 +27,7 @@ pub fn fill_in(jobs: [Job], by_name: Map<Text, Points>) -> Ballot {
   }
 
   points: List<Points> = jobs.map(job => by_name.get(job.name) else 0)
-  total = points.sum()
-  if total != points_per_crew { fail BallotError.wrong_total(total) }
+  if points.sum() != points_per_crew { fail BallotError.wrong_total }
   Ballot { points }
 }
 

@@ -11,9 +11,9 @@ test "points are put in the round's order, and a job that's left out gets none" 
 }
 
 test "a ballot has to spend exactly its points, on the round's jobs" {
-  expect filled([]) fails :wrong_total(0)
-  expect filled([("job 0", 999)]) fails :wrong_total(999)
-  expect filled([("job 0", 1_000), ("job 1", 1)]) fails :wrong_total(1_001)
+  expect filled([]) fails :wrong_total
+  expect filled([("job 0", 999)]) fails :wrong_total
+  expect filled([("job 0", 1_000), ("job 1", 1)]) fails :wrong_total
   expect filled([("job 0", 1_000), ("job 9", 0)]) fails :unknown_job
 }
 

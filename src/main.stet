@@ -8,18 +8,25 @@ import server/auth
 import server/config
 import server/http
 import server/members
+import server/private_rows
 import server/saved_state
+import ./access
 import ./accounts
+import ./ballot_routes
 import ./crew_routes
 import ./festival_routes
 import ./round_routes
 import ./state { database }
+
+// A stored ballot can only be read for the signed-in member who cast it.
+claim never uses private_rows.read_as except [access.own_ballot]
 
 fn add_routes(edit router: http.Router<Text>) {
   accounts.add_routes(edit router)
   festival_routes.add_routes(edit router)
   crew_routes.add_routes(edit router)
   round_routes.add_routes(edit router)
+  ballot_routes.add_routes(edit router)
   router.health("/healthz", () => true)
 }
 

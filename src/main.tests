@@ -5,6 +5,7 @@ import server/request_search
 import server/scenarios {
   Reply, TestClient, becomes_true, anonymous, as_user, day, kill, start, wait,
 }
+import server/two_worlds
 
 fn with_server(scenario: fn()) { scenarios.run(main, scenario) }
 
@@ -150,6 +151,64 @@ test "a round needs jobs with different names, and there are at most 60 rounds" 
   })
 }
 
+// Puts these points on the drains, and the rest on the campsite.
+fn vote(leader: TestClient, round: Str, drains: Int) -> Reply {
+  points = json.object().put("drains", drains).put("campsite", 1_000 - drains)
+  leader.put("{round}/ballot", json.object().object("points", points).finish())
+}
+
+// Returns the round's path.
+fn Mudstock.open_round(self, body: Str = two_jobs) -> Text {
+  number = @olga.post("{@path}/rounds", body).int_at("number")
+  "{@path}/rounds/{number}"
+}
+
+test "a leader spends exactly 1,000 points, and may think again" with scenarios {
+  with_server(() => {
+    festival = mudstock()
+    (round, ann) = (festival.open_round(), festival.ann)
+    expect ann.put("{round}/ballot", `{"points":{"drains":999}}`).contains("wrong_total")
+    expect ann.put("{round}/ballot", `{"points":{"Drains":1000}}`).contains("unknown_job")
+    expect vote(ann, round, -1).status() == 400
+    expect ann.get("{round}/ballot").status() == 404
+
+    expect vote(ann, round, 800).status() == 204
+    expect ann.put("{round}/ballot", `{"points":{"campsite":1000}}`).status() == 204
+    expect ann.get("{round}/ballot").json_at("points") == `{"drains":0,"campsite":1000}`
+    expect festival.olga.get(round).json_at("voted") == "[1]"
+    expect vote(festival.olga, round, 800).status() == 403
+
+    expect festival.olga.post("{round}/cancel", "").status() == 200
+    expect vote(ann, round, 800).contains("round_over")
+  })
+}
+
+test "an organizer who takes over a crew can't read its ballot" with scenarios {
+  with_server(() => {
+    festival = mudstock()
+    (round, olga) = (festival.open_round(), festival.olga)
+    expect vote(festival.ann, round, 800).status() == 204
+    expect olga.put("{festival.path}/crews/1", crew_form("Otters", "olga")).status() == 200
+    expect olga.get("{round}/ballot").status() == 404
+    expect olga.get(round).json_at("voted") == "[]"
+  })
+}
+
+// This runs in two worlds, where Ann votes differently. Then the others try every route, and it
+// fails if they're sent anything different.
+test "nobody else can tell how Ann voted" with scenarios {
+  two_worlds.run(with_server, worlds => {
+    festival = mudstock()
+    round = festival.open_round()
+    _ = worlds.secretly_either(
+      owner: festival.ann,
+      outsiders: [festival.olga, festival.bo, anonymous()],
+      () => vote(festival.ann, round, 800),
+      () => vote(festival.ann, round, 150),
+    )
+  })
+}
+
 test "an old session needs the password to delete the account" with scenarios {
   with_server(() => {
     ann = sign_up("ann")
@@ -170,6 +229,9 @@ fn set_up_customer(name: Str) -> Customer {
   expect organizer.post("{path}/rounds", jobs).status() == 201
   expect organizer.post("{path}/rounds/1/cancel", "").status() == 200
   expect organizer.post("{path}/rounds", jobs).status() == 201
+  points = json.object().put("{name} drains", 700).put("campsite", 300)
+  ballot = json.object().object("points", points).finish()
+  expect leader.put("{path}/rounds/2/ballot", ballot).status() == 204
 
   dismissal = organizer.new_request("PUT", "{path}/crews/2", crew_form("{name} extra", name))
   Customer { people: [organizer, leader], leavers: [(spare, dismissal)] }

@@ -43,7 +43,7 @@ fn open(caller: SignedIn<Text>, request: Request, id: Str, new: NewRound) -> Res
 
     round = Round { jobs: new.jobs, status: :open }
     state.rounds.insert((id, latest + 1), round)
-    Created(round_view(latest + 1, round)).respond()
+    Created(round_view(state, id, latest + 1)).respond()
   })
 }
 
@@ -65,7 +65,7 @@ fn list(caller: SignedIn<Text>, request: Request, id: Str) -> RoundList {
 fn show(caller: SignedIn<Text>, request: Request, id: Str, number: Int) -> RoundView {
   database.read(request, state => {
     _ = access.festival_to_see(state, caller.id, id)
-    round_view(number, error.found(state.rounds.get((id, number))))
+    round_view(state, id, number)
   })
 }
 
@@ -76,11 +76,11 @@ fn cancel(caller: SignedIn<Text>, request: Request, id: Str, number: Int) -> Res
     _ = access.festival_to_run(state, tx.user_id, id)
     round = Round { ..open_round(state, id, number), status: :canceled }
     state.rounds.put((id, number), round)
-    http.json_of(200, round_view(number, round))
+    http.json_of(200, round_view(state, id, number))
   })
 }
 
-fn open_round(state: State, id: Str, number: Int) -> Round {
+pub fn open_round(state: State, id: Str, number: Int) -> Round {
   round = error.found(state.rounds.get((id, number)))
   if round.status is not :open { fail error.conflict("the round is over", code: "round_over") }
   round

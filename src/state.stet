@@ -1,6 +1,8 @@
 // The stored data, and the rules that every change to it has to pass.
+import server/private_rows { Private }
 import server/saved_state { Tx }
 import server/store
+import ./ballot { Ballot }
 import ./festival { Festival }
 import ./round { Round }
 
@@ -17,11 +19,24 @@ pub FestivalIndexes is store.Indexes<Text, Festival> {
   }
 }
 
+// A festival, a round's number and a crew's position.
+pub type BallotKey = (Text, Int, Int)
+
+pub data BallotIndexes { voter: store.Index<Text> }
+
+pub BallotIndexes is store.Indexes<BallotKey, Private<Ballot>> {
+  fn add_keys(edit self, _key: BallotKey, sealed: Private<Ballot>) { @voter.add(sealed.owner) }
+}
+
 pub type State {
   pub festivals: store.Table<Text, Festival, store.InMemory, FestivalIndexes> = store.Table(),
 
   // By festival and number.
   pub rounds: store.Table<(Text, Int), Round> = store.Table(),
+
+  // A ballot belongs to the member who cast it, so a crew's next leader can't read it.
+  pub ballots: store.Table<BallotKey, Private<Ballot>, store.InMemory, BallotIndexes> =
+    store.Table(),
 }
 
 pub State is store.Tables
@@ -29,18 +44,23 @@ pub State is store.Tables
 pub const database = saved_state.Database<State>.new()
 
 pub fn State.remove_festival(edit self, id: Str) {
-  State { festivals: _, rounds: _ } = self  // A new table won't compile until it's listed here.
+  // A new table won't compile until it's listed here.
+  State { festivals: _, rounds: _, ballots: _ } = self
   @festivals.remove(id)
   _ = @rounds.remove_range(:under(id))
+  _ = @ballots.remove_range(:under(id))
 }
 
 // Deletes what a removed member leaves behind. The library calls it as that member.
 pub fn State.remove_member(edit self, edit tx: Tx, _member_id: Str) {
-  State { festivals: _, rounds: _ } = self  // A new table won't compile until it's listed here.
+  // A new table won't compile until it's listed here.
+  State { festivals: _, rounds: _, ballots: _ } = self
   for id in @festivals.all_with_key(it => it.organizer, tx.user_id).keys() { @remove_festival(id) }
   for id in @festivals.all_with_key(it => it.person, tx.user_id).keys() {
     _ = @festivals.update(id, festival => festival.remove_leader(tx.user_id))
   }
+
+  for key in @ballots.all_with_key(it => it.voter, tx.user_id).keys() { @ballots.remove(key) }
 }
 
 fn may_change(member: Str, before: Festival?, after: Festival?) -> Bool {
@@ -59,7 +79,8 @@ pub State is saved_state.Stored {
   // This runs after every change, whichever route or job made it. If a rule is broken, nothing is
   // saved.
   fn rules(before: State, after: State, edit tx: Tx) {
-    State { festivals, rounds } = after  // A new table won't compile until it's listed here.
+    // A new table won't compile until it's listed here.
+    State { festivals, rounds, ballots } = after
 
     by_organizer =
       festivals.all_changes(before.festivals, (_, was, now) => may_change(tx.user_id, was, now))
@@ -72,6 +93,15 @@ pub State is saved_state.Stored {
     })
 
     tx.guard_rule("a round's jobs are fixed, and once it's over it never changes", rounds_in_order)
+
+    cast_in_time = ballots.all_changes(before.ballots, ((id, number, crew), was, now) => match now {
+      some(sealed) => sealed.owner == tx.user_id
+        and festivals.get(id)?.crew_led_by(tx.user_id) == some(crew)
+        and before.rounds.get((id, number))?.status is some(:open)
+      none => was?.owner == tx.user_id or not festivals.has(id)
+    })
+
+    tx.guard_rule("only a crew's leader casts its ballot, while the round is open", cast_in_time)
 
     within_quota = festivals.all_new_values(
       before.festivals,

@@ -1,6 +1,7 @@
 // These tests break each rule in `State.rules` on purpose. The routes never do, so nothing else
 // would notice if a rule were weakened or removed.
 
+import ./ballot { in_proportion }
 import ./festival { Leader, LedCrew }
 import ./work { Crew, Job }
 
@@ -11,14 +12,20 @@ fn crew_of(leader: Str) -> LedCrew {
 
 const open_round = Round { jobs: [Job { name: "drains", person_minutes: 60 }], status: :open }
 
-// Olga organizes festival "f", where Ann and Bo lead crews. Round 1 is over, and round 2 is open.
+// Olga organizes festival "f", where Ann and Bo lead crews. Round 1 is over, and Bo has
+// voted in round 2.
 fn sample_state() -> State {
   var state = State {}, festival = Festival("Mudstock", "olga")
   for leader in ["ann", "bo"] { festival.add_crew(crew_of(leader)) }
   state.festivals.insert("f", festival)
   state.rounds.insert(("f", 1), Round { ..open_round, status: :canceled })
   state.rounds.insert(("f", 2), open_round)
+  cast(edit state, 2, 1, "bo")
   state
+}
+
+fn cast(edit state: State, number: Int, crew: Int, owner: Str) {
+  state.ballots.put(("f", number, crew), Private(owner, in_proportion(open_round.jobs)))
 }
 
 fn edit_festival(edit state: State, make_edit: fn(edit Festival)) {
@@ -60,9 +67,26 @@ test "a round's jobs are fixed, and once it's over it never changes" {
   expect not is_allowed("ann", state => state.rounds.put(("f", 3), open_round))
 }
 
+test "only a crew's leader casts its ballot, while the round is open" {
+  expect is_allowed("ann", state => cast(edit state, 2, 0, "ann"))
+  expect not is_allowed("ann", state => cast(edit state, 1, 0, "ann"))
+  expect not is_allowed("ann", state => cast(edit state, 2, 1, "ann"))
+  expect not is_allowed("ann", state => cast(edit state, 2, 0, "olga"))
+  expect not is_allowed("olga", state => cast(edit state, 2, 0, "ann"))
+  expect not is_allowed("olga", state => state.ballots.remove(("f", 2, 1)))
+}
+
+test "a removed leader's ballots are deleted" {
+  var state = sample_state(), tx = saved_state.fake_tx("ann", Moment.epoch())
+  cast(edit state, 2, 0, "ann")
+  state.remove_member(edit tx, "ann")
+  expect state.ballots.all().keys() == [("f", 2, 1)]
+}
+
 test "a removed organizer's festivals are deleted, and nobody else's are" {
   var state = sample_state(), tx = saved_state.fake_tx("olga", Moment.epoch())
   state.festivals.insert("g", Festival("Other", "ann"))
   state.remove_member(edit tx, "olga")
-  expect state.festivals.all().keys() == ["g"] and state.rounds.size() == 0
+  expect state.festivals.all().keys() == ["g"]
+  expect state.rounds.size() == 0 and state.ballots.size() == 0
 }
