@@ -44,3 +44,16 @@ pub fn Festival.remove_leader(edit self, member: Str) {
     if crew.is_led_by(member) { crew.leader = none }
   }
 }
+
+// `dread` is what each crew's jobs came to in a round.
+pub fn Festival.settle(edit self, dread: [Size]) {
+  require dread.size == @crews.size
+  claim @crews == old @crews
+  claim every at, led in @crews {
+    if led.crew.minutes == 0 { @credits.by_crew[at] == (old @credits).by_crew[at] }
+  }
+
+  felt: List<Size?> =
+    List.filled_by(dread.size, at => if @crews[at].crew.is_working() { dread[at] } else { none })
+  @credits.settle(felt)
+}

@@ -13,13 +13,14 @@ import server/saved_state
 import ./access
 import ./accounts
 import ./ballot_routes
+import ./closing
 import ./crew_routes
 import ./festival_routes
 import ./round_routes
 import ./state { database }
 
-// A stored ballot can only be read for the signed-in member who cast it.
-claim never uses private_rows.read_as except [access.own_ballot]
+// A stored ballot can only be read for the signed-in member who cast it, or to close its round.
+claim never uses private_rows.read_as except [access.own_ballot, closing.close_round]
 
 fn add_routes(edit router: http.Router<Text>) {
   accounts.add_routes(edit router)

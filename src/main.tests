@@ -191,22 +191,83 @@ test "an organizer who takes over a crew can't read its ballot" with scenarios {
     expect olga.put("{festival.path}/crews/1", crew_form("Otters", "olga")).status() == 200
     expect olga.get("{round}/ballot").status() == 404
     expect olga.get(round).json_at("voted") == "[]"
+    expect olga.post("{round}/close", "").json_at("crews.0.voted") == "false"
+  })
+}
+
+test "each crew is spared the job that it dreads, and the difference becomes credit"
+    with scenarios {
+  with_server(() => {
+    festival = mudstock()
+    (round, Mudstock { path, olga, ann, bo }) = (festival.open_round(), festival)
+    expect vote(ann, round, 800).status() == 204 and vote(bo, round, 300).status() == 204
+    expect ann.post("{round}/close", "").status() == 403
+    expect olga.post("{round}/close", "").text_at("status") == "closed"
+
+    closed = ann.get(round)
+    expect closed.json_at("crews.0")
+      == `{"number":1,"name":"Otters","voted":true,"jobs":[{"name":"campsite","minutes":120}],`
+        + `"minutes":120,"dread":200,"credit_before":0,"credit_after":-50}`
+    expect closed.json_at("crews.1.jobs") == `[{"name":"drains","minutes":60}]`
+    expect closed.json_at("uncovered") == "[]" and bo.get(path).int_at("crews.1.credit") == 50
+
+    expect vote(ann, round, 0).status() == 409
+    expect olga.post("{round}/close", "").status() == 409
+    expect olga.post("{round}/cancel", "").status() == 409
+    expect olga.put("{path}/crews/1", crew_form("Voles", "ann", 5)).int_at("credit") == -50
+    expect ann.get(round).body == closed.body
+  })
+}
+
+test "crews that dread the same job take turns at it" with scenarios {
+  with_server(() => {
+    festival = mudstock()
+    for (crew, credit) in [(0, 400), (1, 0), (0, 400), (1, 0)] {
+      round = festival.open_round()
+      for leader in [festival.ann, festival.bo] { expect vote(leader, round, 900).status() == 204 }
+      closed = festival.olga.post("{round}/close", "")
+      expect closed.json_at("crews.{crew}.jobs") == `[{"name":"drains","minutes":60}]`
+      expect closed.int_at("crews.0.credit_after") == credit
+    }
+  })
+}
+
+test "an uncovered job says why, and a crew with the day off owes nothing" with scenarios {
+  with_server(() => {
+    festival = mudstock()
+    off = `{"name":"Voles","people":9,"minutes":0,"training":["hazmat"]}`
+    expect festival.olga.post("{festival.path}/crews", off).status() == 201
+    round = festival.open_round("""
+      \{"jobs":[\{"name":"asbestos","person_minutes":79,"training":["hazmat"]},
+      \{"name":"beach","person_minutes":1921},\{"name":"bins","person_minutes":500}]}
+      """)
+
+    // Nobody voted, so the bins are a fifth of the work and of the points.
+    closed = festival.olga.post("{round}/close", "")
+    expect closed.json_at("uncovered")
+      == `[{"name":"asbestos","reason":"no_qualified_crew"},{"name":"beach","reason":"no_time"}]`
+    expect closed.json_at("crews.0.voted") == "false" and closed.int_at("crews.0.dread") == 200
+    expect [0, 1, 2].map(at => closed.int_at("crews.{at}.credit_after")) == [100, -100, 0]
   })
 }
 
 // This runs in two worlds, where Ann votes differently. Then the others try every route, and it
-// fails if they're sent anything different.
-test "nobody else can tell how Ann voted" with scenarios {
-  two_worlds.run(with_server, worlds => {
-    festival = mudstock()
-    round = festival.open_round()
-    _ = worlds.secretly_either(
-      owner: festival.ann,
-      outsiders: [festival.olga, festival.bo, anonymous()],
-      () => vote(festival.ann, round, 800),
-      () => vote(festival.ann, round, 150),
-    )
-  })
+// fails if they're sent anything different. Closing is left out, since its lists follow the votes.
+test "nobody else can tell how Ann voted while the round is open" with scenarios {
+  two_worlds.run(
+    with_server,
+    worlds => {
+      festival = mudstock()
+      round = festival.open_round()
+      _ = worlds.secretly_either(
+        owner: festival.ann,
+        outsiders: [festival.olga, festival.bo, anonymous()],
+        () => vote(festival.ann, round, 800),
+        () => vote(festival.ann, round, 150),
+      )
+    },
+    except: ["POST /festivals/:id/rounds/:number/close"],
+  )
 }
 
 test "an old session needs the password to delete the account" with scenarios {
@@ -232,6 +293,9 @@ fn set_up_customer(name: Str) -> Customer {
   points = json.object().put("{name} drains", 700).put("campsite", 300)
   ballot = json.object().object("points", points).finish()
   expect leader.put("{path}/rounds/2/ballot", ballot).status() == 204
+  expect organizer.post("{path}/rounds/2/close", "").status() == 200
+  expect organizer.post("{path}/rounds", jobs).status() == 201
+  expect leader.put("{path}/rounds/3/ballot", ballot).status() == 204
 
   dismissal = organizer.new_request("PUT", "{path}/crews/2", crew_form("{name} extra", name))
   Customer { people: [organizer, leader], leavers: [(spare, dismissal)] }

@@ -5,6 +5,7 @@ import unicode
 import server/http { Created, Reply, Request, Response, SignedIn }
 import server/verbs { Verbs }
 import ./access
+import ./closing { close_round }
 import ./round { Jobs, Round }
 import ./round_view { RoundView, round_view, status_name }
 import ./state { database, State }
@@ -19,6 +20,11 @@ pub fn add_routes(edit router: http.Router<Text>) {
   // This has room for 200 jobs with the longest names and the most training.
   router.with(http.Options { max_body: 512 << 10 }, group => {
     group.write("POST /festivals/:id/rounds", open)
+  })
+
+  // The hardest rounds take about a tenth of this to divide.
+  router.with(http.Options { cpu: 1s }, group => {
+    group.write("POST /festivals/:id/rounds/:number/close", close)
   })
 }
 
@@ -66,6 +72,15 @@ fn show(caller: SignedIn<Text>, request: Request, id: Str, number: Int) -> Round
   database.read(request, state => {
     _ = access.festival_to_see(state, caller.id, id)
     round_view(state, id, number)
+  })
+}
+
+fn close(caller: SignedIn<Text>, request: Request, id: Str, number: Int) -> Response {
+  database.write(request, caller, (state, tx) => {
+    _ = access.festival_to_run(state, tx.user_id, id)
+    _ = open_round(state, id, number)
+    close_round(edit state, id, number)
+    http.json_of(200, round_view(state, id, number))
   })
 }
 

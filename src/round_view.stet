@@ -1,18 +1,72 @@
 // What everyone at a festival may see of a round.
 import error
 import json { Json }
-import ./round { Round }
+import ./round { CrewRecord, Outcome, Round }
 import ./state { State }
 import ./work { Job }
 
-// `voted` has the numbers of the crews whose ballots are in, while the round is open.
-pub data RoundView is Json { number: Int, status: Text, jobs: List<Job>, voted: List<Int>? = none }
+// An open round has `voted`, the numbers of the crews whose ballots are in. A closed one has
+// `crews` and `uncovered`.
+pub data RoundView is Json {
+  number: Int,
+  status: Text,
+  jobs: List<Job>,
+  voted: List<Int>? = none,
+  crews: List<CrewResult>? = none,
+  uncovered: List<UncoveredJob>? = none,
+}
+
+pub data CrewResult {
+  number: Int,
+  name: Text,
+  voted: Bool,
+  jobs: List<ListedJob>,
+  minutes: Int,
+  dread: Int,
+  credit_before: Int,
+  credit_after: Int,
+}
+
+pub data ListedJob { name: Text, minutes: Int }
+pub data UncoveredJob { name: Text, reason: Reason }
+pub type Reason = no_qualified_crew | no_time
 
 pub fn round_view(state: State, id: Str, number: Int) -> RoundView {
   round = error.found(state.rounds.get((id, number)))
   var view = RoundView { number, status: status_name(round), jobs: round.jobs }
-  if round.status is :open { view.voted = crews_that_voted(state, id, number) }
+  match round.status {
+    :open => view.voted = crews_that_voted(state, id, number)
+    :closed(outcome) => {
+      view.crews = List.filled_by(outcome.crews.size, at => crew_result(round.jobs, outcome, at))
+      view.uncovered = outcome.division.uncovered.map(at => uncovered_job(round.jobs[at], outcome))
+    }
+    :canceled => {}
+  }
+
   view
+}
+
+fn crew_result(jobs: [Job], outcome: Outcome, at: Size) -> CrewResult {
+  CrewRecord { crew, voted, credit_before, credit_after } = outcome.crews[at]
+  list = outcome.division.lists[at]
+  CrewResult {
+    number: at + 1,
+    name: crew.name,
+    voted,
+    jobs: list.jobs.map(job => ListedJob {
+      name: jobs[job].name,
+      minutes: crew.minutes_for(jobs[job]),
+    }),
+    minutes: list.minutes,
+    dread: list.dread,
+    credit_before,
+    credit_after,
+  }
+}
+
+fn uncovered_job(job: Job, outcome: Outcome) -> UncoveredJob {
+  has_takers = outcome.crews.any(it => it.crew.is_working() and it.crew.is_qualified_for(job))
+  UncoveredJob { name: job.name, reason: if has_takers { :no_time } else { :no_qualified_crew } }
 }
 
 fn crews_that_voted(state: State, id: Str, number: Int) -> List<Int> {
@@ -29,6 +83,7 @@ fn crews_that_voted(state: State, id: Str, number: Int) -> List<Int> {
 pub fn status_name(round: Round) -> Text {
   match round.status {
     :open => "open"
+    :closed(_) => "closed"
     :canceled => "canceled"
   }
 }

@@ -73,6 +73,11 @@ fn may_change(member: Str, before: Festival?, after: Festival?) -> Bool {
   (before is none or before?.organizer == member) and (after is none or after?.organizer == member)
 }
 
+fn keeps_credits(before: Festival?, after: Festival?) -> Bool {
+  (some(was), some(now)) = (before, after) else return true
+  now.credits.by_crew.first_items(was.crews.size) == was.credits.by_crew
+}
+
 pub State is saved_state.Stored {
   keeps_members = true
 
@@ -102,6 +107,15 @@ pub State is saved_state.Stored {
     })
 
     tx.guard_rule("only a crew's leader casts its ballot, while the round is open", cast_in_time)
+
+    credits_are_earned = festivals.all_changes(before.festivals, (id, was, now) => {
+      latest = (id, rounds.count_under(id))
+      has_closed = before.rounds.get(latest)?.status is some(:open)
+        and rounds.get(latest)?.status is some(:closed(_))
+      has_closed or keeps_credits(was, now)
+    })
+
+    tx.guard_rule("credits only move when a round closes", credits_are_earned)
 
     within_quota = festivals.all_new_values(
       before.festivals,

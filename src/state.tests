@@ -2,6 +2,7 @@
 // would notice if a rule were weakened or removed.
 
 import ./ballot { in_proportion }
+import ./closing { close_round }
 import ./festival { Leader, LedCrew }
 import ./work { Crew, Job }
 
@@ -74,6 +75,11 @@ test "only a crew's leader casts its ballot, while the round is open" {
   expect not is_allowed("ann", state => cast(edit state, 2, 0, "olga"))
   expect not is_allowed("olga", state => cast(edit state, 2, 0, "ann"))
   expect not is_allowed("olga", state => state.ballots.remove(("f", 2, 1)))
+}
+
+test "credits only move when a round closes" {
+  expect is_allowed("olga", state => close_round(edit state, "f", 2))
+  expect not is_allowed("olga", state => edit_festival(edit state, it => it.settle([100, 0])))
 }
 
 test "a removed leader's ballots are deleted" {

@@ -26,6 +26,8 @@ pub data Job is Json {
 // `minutes` is how long the crew can work in one round. A crew with none has the day off.
 pub data Crew { name: Name, people: People, minutes: ShiftMinutes, training: Trainings = [] }
 
+pub fn Crew.is_working(self) -> Bool { @minutes > 0 }
+
 pub fn Crew.is_qualified_for(self, job: Job) -> Bool {
   claim result
     == (@people >= job.min_people and every needed in job.training {

@@ -1,0 +1,41 @@
+// Closes a round: unseals its ballots, divides its jobs and settles the credits, all in one change.
+import server/private_rows
+import ./ballot { Ballot, in_proportion }
+import ./division { Entrant, divide }
+import ./festival { Festival }
+import ./round { CrewRecord, Outcome }
+import ./state { State }
+
+// The round has to be open.
+pub fn close_round(edit state: State, id: Str, number: Int) {
+  var festival = state.festivals.get(id) else panic("a round's festival is there")
+  var round = state.rounds.get((id, number)) else panic("the round to close is there")
+  ballots = unseal(state, festival, id, number)
+  entrants = List.filled_by(festival.crews.size, at => Entrant {
+    crew: festival.crews[at].crew,
+    ballot: ballots[at] else in_proportion(round.jobs),
+    credit: festival.credits.by_crew[at],
+  })
+
+  division = divide(round.jobs, entrants)
+  festival.settle(division.lists.map(list => list.dread))
+  crews = List.filled_by(entrants.size, at => CrewRecord {
+    crew: entrants[at].crew,
+    voted: ballots[at] is not none,
+    credit_before: entrants[at].credit,
+    credit_after: festival.credits.by_crew[at],
+  })
+
+  round.status = :closed(Outcome { crews, division })
+  state.rounds.put((id, number), round)
+  state.festivals.put(id, festival)
+}
+
+// Each crew's ballot, if its present leader cast one. Keep this private: it reads everyone's.
+fn unseal(state: State, festival: Festival, id: Str, number: Int) -> List<Ballot?> {
+  List.filled_by(festival.crews.size, at => {
+    leader = try festival.crews[at].leader
+    sealed = try state.ballots.get((id, number, at))
+    sealed.read(private_rows.read_as(leader.id))
+  })
+}
