@@ -6,7 +6,6 @@ import server/private_rows { Private }
 import server/verbs { Verbs }
 import ./access
 import ./ballot { Ballot, Points, fill_in, points_per_crew }
-import ./round_routes { open_round }
 import ./state { database }
 import ./work { Job }
 
@@ -37,7 +36,11 @@ fn cast(
 ) -> Response {
   database.write(request, caller, (state, tx) => {
     crew = access.crew_to_vote_for(state, tx.user_id, id)
-    round = open_round(state, id, number)
+    round = error.found(state.rounds.get((id, number)))
+    if not round.takes_ballots(tx.now) {
+      fail error.conflict("the round is over", code: "round_over")
+    }
+
     ballot = fill_in(round.jobs, form.points) catch e {
       // These messages are logged, so they say nothing of the points.
       match e {

@@ -1,10 +1,27 @@
 // Closes a round: unseals its ballots, divides its jobs and settles the credits, all in one change.
+import server/http
+import server/jobs
 import server/private_rows
 import ./ballot { Ballot, in_proportion }
 import ./division { Entrant, divide }
 import ./festival { Festival }
 import ./round { CrewRecord, Outcome }
-import ./state { State }
+import ./state { database, State }
+
+pub fn close_rounds_when_due(edit router: http.Router<Text>) {
+  database.background(edit router, operator => {
+    jobs.when_due(
+      database,
+      state => state.rounds.times(it => it.closes),
+      (state, tx, (id, number)) => {
+        // The organizer set the deadline, so the round is closed in their name.
+        festival = state.festivals.get(id) else panic("a round's festival is there")
+        tx.act_for(operator, festival.organizer)
+        close_round(edit state, id, number)
+      },
+    )
+  })
+}
 
 // The round has to be open.
 pub fn close_round(edit state: State, id: Str, number: Int) {

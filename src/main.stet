@@ -28,6 +28,7 @@ fn add_routes(edit router: http.Router<Text>) {
   crew_routes.add_routes(edit router)
   round_routes.add_routes(edit router)
   ballot_routes.add_routes(edit router)
+  closing.close_rounds_when_due(edit router)
   router.health("/healthz", () => true)
 }
 

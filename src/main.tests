@@ -251,6 +251,51 @@ test "an uncovered job says why, and a crew with the day off owes nothing" with 
   })
 }
 
+fn two_jobs_closing_at(deadline: Moment) -> Text {
+  two_jobs.replace(`{"jobs"`, "\{\"closes_at\":\"{deadline}\",\"jobs\"")
+}
+
+test "a round closes itself at its deadline" with scenarios {
+  with_server(() => {
+    festival = mudstock()
+    late = festival.olga.post("{festival.path}/rounds", two_jobs_closing_at(Clock.now() - 1s))
+    expect late.contains("past_deadline")
+
+    round = festival.open_round(two_jobs_closing_at(Clock.now() + 1h))
+    wait(59m)
+    expect vote(festival.ann, round, 800).status() == 204
+    wait(61s)
+    expect vote(festival.bo, round, 300).contains("round_over")
+    closed = festival.bo.get(round)
+    expect closed.json_at("crews.0.voted") == "true" and closed.json_at("crews.1.voted") == "false"
+  })
+}
+
+test "a deadline that passes while the server is down is kept, unless the round was canceled"
+    with scenarios {
+  with_server(() => {
+    festival = mudstock()
+    canceled = festival.open_round(two_jobs_closing_at(Clock.now() + 1h))
+    expect festival.olga.post("{canceled}/cancel", "").status() == 200
+    round = festival.open_round(two_jobs_closing_at(Clock.now() + 1h))
+    kill()
+    wait(2h)
+    start([])
+    expect vote(festival.ann, round, 800).contains("round_over")
+    expect becomes_true(5s, () => festival.ann.get(round).text_at("status") == "closed")
+    expect festival.ann.get(canceled).text_at("status") == "canceled"
+  })
+}
+
+test "a deadline may be centuries away, and the organizer may still close early" with scenarios {
+  with_server(() => {
+    festival = mudstock()
+    round = festival.open_round(two_jobs_closing_at(Clock.now() + day * 365 * 7_000))
+    wait(1m)
+    expect festival.olga.post("{round}/close", "").status() == 200
+  })
+}
+
 // This runs in two worlds, where Ann votes differently. Then the others try every route, and it
 // fails if they're sent anything different. Closing is left out, since its lists follow the votes.
 test "nobody else can tell how Ann voted while the round is open" with scenarios {

@@ -13,4 +13,10 @@ pub data Outcome { crews: List<CrewRecord>, division: Division }
 pub type Status = open | closed(Outcome) | canceled
 
 // The jobs never change, so that every ballot is about the same ones.
-pub data Round { jobs: Jobs, status: Status }
+// Without `closes_at`, a round stays open until its organizer ends it.
+pub data Round { jobs: Jobs, status: Status, closes_at: Moment? = none }
+
+// The server may close a round late, as after a restart, so this looks at the deadline too.
+pub fn Round.takes_ballots(self, now: Moment) -> Bool {
+  @status is :open and not (@closes_at is some(deadline) and now >= deadline)
+}

@@ -28,7 +28,7 @@ pub fn add_routes(edit router: http.Router<Text>) {
   })
 }
 
-data NewRound is Json { jobs: Jobs }
+data NewRound is Json { jobs: Jobs, closes_at: Moment? }
 
 fn open(caller: SignedIn<Text>, request: Request, id: Str, new: NewRound) -> Response {
   // A ballot gives its points by name.
@@ -47,7 +47,8 @@ fn open(caller: SignedIn<Text>, request: Request, id: Str, new: NewRound) -> Res
       fail error.conflict("round {latest} is still open", code: "round_open")
     }
 
-    round = Round { jobs: new.jobs, status: :open }
+    round = Round { jobs: new.jobs, status: :open, closes_at: new.closes_at }
+    error.check(round.takes_ballots(tx.now), "closes_at has already passed", code: "past_deadline")
     state.rounds.insert((id, latest + 1), round)
     Created(round_view(state, id, latest + 1)).respond()
   })
@@ -95,7 +96,7 @@ fn cancel(caller: SignedIn<Text>, request: Request, id: Str, number: Int) -> Res
   })
 }
 
-pub fn open_round(state: State, id: Str, number: Int) -> Round {
+fn open_round(state: State, id: Str, number: Int) -> Round {
   round = error.found(state.rounds.get((id, number)))
   if round.status is not :open { fail error.conflict("the round is over", code: "round_over") }
   round

@@ -10,6 +10,7 @@ import ./work { Job }
 pub data RoundView is Json {
   number: Int,
   status: Text,
+  closes_at: Moment?,
   jobs: List<Job>,
   voted: List<Int>? = none,
   crews: List<CrewResult>? = none,
@@ -33,7 +34,13 @@ pub type Reason = no_qualified_crew | no_time
 
 pub fn round_view(state: State, id: Str, number: Int) -> RoundView {
   round = error.found(state.rounds.get((id, number)))
-  var view = RoundView { number, status: status_name(round), jobs: round.jobs }
+  var view = RoundView {
+    number,
+    status: status_name(round),
+    closes_at: round.closes_at,
+    jobs: round.jobs,
+  }
+
   match round.status {
     :open => view.voted = crews_that_voted(state, id, number)
     :closed(outcome) => {

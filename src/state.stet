@@ -19,6 +19,14 @@ pub FestivalIndexes is store.Indexes<Text, Festival> {
   }
 }
 
+pub data RoundIndexes { closes: store.Due }
+
+pub RoundIndexes is store.Indexes<(Text, Int), Round> {
+  fn add_keys(edit self, _key: (Text, Int), round: Round) {
+    if round.status is :open { @closes.add(round.closes_at) }
+  }
+}
+
 // A festival, a round's number and a crew's position.
 pub type BallotKey = (Text, Int, Int)
 
@@ -32,7 +40,7 @@ pub type State {
   pub festivals: store.Table<Text, Festival, store.InMemory, FestivalIndexes> = store.Table(),
 
   // By festival and number.
-  pub rounds: store.Table<(Text, Int), Round> = store.Table(),
+  pub rounds: store.Table<(Text, Int), Round, store.InMemory, RoundIndexes> = store.Table(),
 
   // A ballot belongs to the member who cast it, so a crew's next leader can't read it.
   pub ballots: store.Table<BallotKey, Private<Ballot>, store.InMemory, BallotIndexes> =
@@ -91,10 +99,21 @@ pub State is saved_state.Stored {
       festivals.all_changes(before.festivals, (_, was, now) => may_change(tx.user_id, was, now))
     tx.guard_rule("only its organizer sets up a festival, though a leader may leave", by_organizer)
 
-    rounds_in_order = rounds.all_changes(before.rounds, ((id, _), was, now) => match (was, now) {
-      (none, some(opened)) => opened.status is :open and festivals.get(id)?.organizer == tx.user_id
-      (some(earlier), some(later)) => earlier.status is :open and later.jobs == earlier.jobs
-      (_, none) => not festivals.has(id)
+    rounds_by_organizer = rounds.all_changes(before.rounds, ((id, _), _, now) => {
+      if now is none { not festivals.has(id) } else { festivals.get(id)?.organizer == tx.user_id }
+    })
+
+    tx.guard_rule(
+      "only the organizer runs a round, which lasts as its festival does",
+      rounds_by_organizer,
+    )
+
+    rounds_in_order = rounds.all_changes(before.rounds, (_, was, now) => match (was, now) {
+      (none, some(opened)) => opened.status is :open
+      (some(earlier), some(later)) => earlier.status is :open
+        and later.jobs == earlier.jobs
+        and later.closes_at == earlier.closes_at
+      (_, none) => true
     })
 
     tx.guard_rule("a round's jobs are fixed, and once it's over it never changes", rounds_in_order)
@@ -102,7 +121,8 @@ pub State is saved_state.Stored {
     cast_in_time = ballots.all_changes(before.ballots, ((id, number, crew), was, now) => match now {
       some(sealed) => sealed.owner == tx.user_id
         and festivals.get(id)?.crew_led_by(tx.user_id) == some(crew)
-        and before.rounds.get((id, number))?.status is some(:open)
+        and before.rounds.get((id, number)) is some(round)
+        and round.takes_ballots(tx.now)
       none => was?.owner == tx.user_id or not festivals.has(id)
     })
 

@@ -11,7 +11,11 @@ fn crew_of(leader: Str) -> LedCrew {
   LedCrew { crew, leader: Leader { id: leader, name: leader } }
 }
 
-const open_round = Round { jobs: [Job { name: "drains", person_minutes: 60 }], status: :open }
+const open_round = Round {
+  jobs: [Job { name: "drains", person_minutes: 60 }],
+  status: :open,
+  closes_at: Moment.epoch() + 1h,
+}
 
 // Olga organizes festival "f", where Ann and Bo lead crews. Round 1 is over, and Bo has
 // voted in round 2.
@@ -34,9 +38,9 @@ fn edit_festival(edit state: State, make_edit: fn(edit Festival)) {
 }
 
 // Returns whether the rules let `user_id` make this edit to the sample.
-fn is_allowed(user_id: Str, make_edit: fn(edit State)) -> Bool {
+fn is_allowed(user_id: Str, make_edit: fn(edit State), elapsed: Duration = 0s) -> Bool {
   before = sample_state()
-  var after = copy before, tx = saved_state.fake_tx(user_id, Moment.epoch())
+  var after = copy before, tx = saved_state.fake_tx(user_id, Moment.epoch() + elapsed)
   make_edit(edit after)
   saved_state.run_rules(before, after, edit tx)
   tx.broken_rule is none
@@ -64,6 +68,11 @@ test "a round's jobs are fixed, and once it's over it never changes" {
   expect is_allowed("olga", state => state.rounds.put(("f", 2), canceled))
   expect not is_allowed("olga", state => state.rounds.put(("f", 2), other_jobs))
   expect not is_allowed("olga", state => state.rounds.put(("f", 1), open_round))
+}
+
+test "only the organizer runs a round, which lasts as its festival does" {
+  expect is_allowed("olga", state => state.rounds.put(("f", 3), open_round))
+  expect not is_allowed("ann", state => close_round(edit state, "f", 2))
   expect not is_allowed("olga", state => state.rounds.remove(("f", 1)))
   expect not is_allowed("ann", state => state.rounds.put(("f", 3), open_round))
 }
@@ -71,6 +80,8 @@ test "a round's jobs are fixed, and once it's over it never changes" {
 test "only a crew's leader casts its ballot, while the round is open" {
   expect is_allowed("ann", state => cast(edit state, 2, 0, "ann"))
   expect not is_allowed("ann", state => cast(edit state, 1, 0, "ann"))
+  expect is_allowed("ann", state => cast(edit state, 2, 0, "ann"), elapsed: 1h - 1ms)
+  expect not is_allowed("ann", state => cast(edit state, 2, 0, "ann"), elapsed: 1h)
   expect not is_allowed("ann", state => cast(edit state, 2, 1, "ann"))
   expect not is_allowed("ann", state => cast(edit state, 2, 0, "olga"))
   expect not is_allowed("olga", state => cast(edit state, 2, 0, "ann"))
