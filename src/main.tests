@@ -1,9 +1,10 @@
 // These tests run the real server on a simulated network, disk and clock.
 import json
+import tasks
 import server/access_test { Customer }
 import server/request_search
 import server/scenarios {
-  Reply, TestClient, becomes_true, anonymous, as_user, day, kill, start, wait,
+  Reply, TestClient, becomes_true, anonymous, as_user, day, kill, move_clock, start, wait,
 }
 import server/two_worlds
 
@@ -313,6 +314,106 @@ test "nobody else can tell how Ann voted while the round is open" with scenarios
     },
     except: ["POST /festivals/:id/rounds/:number/close"],
   )
+}
+
+// `simulate` runs this many times, with the server's tasks in different orders.
+test "when votes race two closings, the round closes once with just the accepted votes"
+    with scenarios {
+  with_server(() => {
+    festival = mudstock()
+    round = festival.open_round()
+    statuses = simulate(only: [], () => tasks.map_index(4, caller => match caller {
+      0 => vote(festival.ann, round, 800).status()
+      2 => vote(festival.bo, round, 300).status()
+      else => festival.olga.post("{round}/close", "").status()
+    }))
+
+    expect [statuses[1], statuses[3]].sorted() == [200, 409]
+    (closed, standing) = (festival.olga.get(round), festival.olga.get(festival.path))
+    for crew, status in [statuses[0], statuses[2]] {
+      expect status == if closed.json_at("crews.{crew}.voted") == "true" { 204 } else { 409 }
+      expect closed.int_at("crews.{crew}.credit_before") == 0
+      expect standing.int_at("crews.{crew}.credit") == closed.int_at("crews.{crew}.credit_after")
+    }
+  })
+}
+
+// This runs with a crash, a power loss, a full disk or a failed sync at each write in turn.
+test "whatever fails, an accepted vote counts and the credits are settled once" with scenarios {
+  with_server(() => {
+    festival = mudstock()
+    round = festival.open_round(two_jobs_closing_at(Clock.now() + 1h))
+    expect vote(festival.ann, round, 800).status() == 204
+    (voted, closed) =
+      simulate(() => (vote(festival.bo, round, 300), festival.olga.post("{round}/close", "")))
+    if closed.end is :status(200) { expect festival.olga.get(round).body == closed.body }
+
+    // If the closing was lost, the deadline makes up for it.
+    move_clock(1h)
+    expect becomes_true(2m, () => festival.olga.get(round).text_at("status") == "closed")
+    counted = festival.olga.get(round).json_at("crews.1.voted") == "true"
+    if voted.end is :status(204) { expect counted }
+
+    // The Moles get the drains, which are 333 points if their ballot was lost.
+    standing = festival.olga.get(festival.path)
+    credits = [standing.int_at("crews.0.credit"), standing.int_at("crews.1.credit")]
+    expect credits == if counted { [-50, 50] } else { [-66, 66] }
+  })
+}
+
+type Drains = Int where 0 <= it <= 1_000
+data CrewDay { drains: Drains?, shift: Shift }
+
+table Shift | minutes: Int {
+  off       | 0
+  short     | 60
+  medium    | 120
+  long      | 180
+}
+
+type Days = List<[CrewDay; 2]> where it.size <= 4
+
+// This checks what's sent against sums of its own, so it covers the code on both sides of `divide`.
+test "day after day, the lists and credits follow from the ballots and the hours" (days: Days)
+    with scenarios {
+  with_server(() => {
+    festival = mudstock()
+    var credits = [0, 0]
+    for crews in days {
+      round = festival.open_round()
+      for at, (name, leader) in [("Otters", festival.ann), ("Moles", festival.bo)] {
+        form = crew_form(name, leader.name, crews[at].shift.minutes)
+        expect festival.olga.put("{festival.path}/crews/{at + 1}", form).status() == 200
+        if crews[at].drains is some(points) { expect vote(leader, round, points).status() == 204 }
+      }
+
+      closed = festival.olga.post("{round}/close", "")
+      lists = [0, 1].map(at => closed.json_at("crews.{at}.jobs"))
+      for job in ["drains", "campsite"] {
+        expect (lists + [closed.json_at("uncovered")]).count(list => list.contains(job)) == 1
+      }
+
+      var dread = [0, 0]
+      for at, crew in crews {
+        (drains, campsite) =
+          (Int(lists[at].contains("drains")), Int(lists[at].contains("campsite")))
+        expect 60 * drains + 120 * campsite <= crew.shift.minutes
+        points = crew.drains else 333
+        dread[at] = drains * points + campsite * (1_000 - points)
+        expect closed.int_at("crews.{at}.dread") == dread[at]
+        expect closed.int_at("crews.{at}.credit_before") == credits[at]
+      }
+
+      // Two working crews split the gap between their loads, less any odd point.
+      if crews.all(crew => crew.shift is not :off) {
+        half_gap = (credits[0] + dread[0] - credits[1] - dread[1]) / 2
+        credits = [half_gap, -half_gap]
+      }
+
+      standing = festival.ann.get(festival.path)
+      for at, credit in credits { expect standing.int_at("crews.{at}.credit") == credit }
+    }
+  })
 }
 
 test "an old session needs the password to delete the account" with scenarios {
