@@ -61,7 +61,9 @@ fn pack(empty: Plan, jobs: [Size]) -> Plan? {
 }
 
 // Backtracks over the crew for each job. If it returns false, the jobs are left uncovered.
+// allow(deep-input): it goes one level deeper for each job, and a round has at most 200
 fn place_all(edit plan: Plan, jobs: [Size], crews: [Size], edit tries_left: Int) -> Bool {
+  claim terminates
   claim plan.bidders == old plan.bidders and plan.crew_of.size == old plan.crew_of.size
 
   job = jobs.first() else return true
