@@ -1,14 +1,70 @@
-// A short check of the built server, for what a simulation can't show: real sockets and files.
-// It starts in an empty folder, with the program's path in PROGRAM and its address in URL.
+// Runs the largest festival through the built server, over real sockets and files. It starts in an
+// empty folder, with the program's path in PROGRAM and its address in URL.
 import exec
 import json { Json }
 import settings
+import tasks
 import unix
 import web
 
 data Login is Json { name: Text, password: Text }
 data Joined is Json { token: Text }
-data Named is Json { name: Text }
+data Created is Json { id: Text }
+data Crew is Json { name: Text, leader: Text?, people: Int, minutes: Int, training: List<Text> }
+data Job is Json { name: Text, person_minutes: Int, training: List<Text> }
+data NewRound is Json { jobs: List<Job>, closes_at: Moment? }
+data Ballot is Json { points: Map<Text, Int> }
+
+data Named { name: Text }
+data CrewResult { jobs: List<Named>, minutes: Int, credit_after: Int }
+data Round is Json { status: Text, crews: List<CrewResult> = [], uncovered: List<Named> = [] }
+
+const crew_count = 40
+const job_count = 200
+const shift = 480
+
+fn longest_name(number: Int) -> Text { "🧹".repeat(77) + number.zero_pad(3) }
+
+fn most_training() -> List<Text> { List.filled_by(20, number => number.zero_pad(40)) }
+
+// There's nearly twice as much work as time, so the search for room often runs to its limit.
+fn hardest_jobs() -> List<Job> {
+  List.filled_by(job_count, at => Job {
+    name: longest_name(at),
+    person_minutes: 100 + at * 7_919 % 1_900,
+    training: most_training(),
+  })
+}
+
+fn add_crews(api: web.Client, festival: Str) {
+  for at in 0..crew_count {
+    leader: Text? = if at == 0 { "olga" } else { none }
+    (name, training) = (longest_name(at), most_training())
+    crew = Crew { name, leader, people: 2 + at % 9, minutes: shift, training }
+    _ = api.post_json<Crew>("/festivals/{festival}/crews", json.encode(crew))
+  }
+}
+
+fn open_and_vote(api: web.Client, festival: Str, number: Int, closes_at: Moment?) {
+  jobs = hardest_jobs()
+  ballot = Ballot { points: Map.of(jobs, job => (job.name, 1_000 / job_count)) }
+  _ = api.post_json<Round>("/festivals/{festival}/rounds", json.encode(NewRound {
+    jobs,
+    closes_at,
+  }))
+
+  vote = web.Request { method: "PUT", body: :json(json.encode(ballot)) }
+  _ = api.request("/festivals/{festival}/rounds/{number}/ballot", vote)
+}
+
+fn check_rules(round: Round) {
+  if round.status != "closed" { panic("the round isn't closed") }
+  names = (round.crews.flat_map(crew => crew.jobs) + round.uncovered).map(job => job.name)
+  if names.sorted() != hardest_jobs().map(job => job.name) { panic("a job is lost or repeated") }
+  if round.crews.any(crew => crew.minutes > shift) { panic("a crew is over its hours") }
+  if round.crews.any(crew => crew.minutes < shift / 2) { panic("a crew is left half idle") }
+  if round.crews.sum(crew => crew.credit_after) != 0 { panic("the credits don't sum to zero") }
+}
 
 // Starts the server, and waits until it says that it's ready.
 fn start() -> exec.Child {
@@ -25,12 +81,27 @@ fn main() {
   login = Login { name: "olga", password: "a long password" }
   token = api.post_json<Joined>("/join", json.encode(login)).token
   api.auth = web.bearer_from_secret(copy token, url)
+  festival = api.post_json<Created>("/festivals", `{"name":"Mudstock"}`).id
+  add_crews(api, festival)
 
-  // The session is really on the disk.
+  open_and_vote(api, festival, 1, none)
+  began = Clock.monotonic()
+  first = api.post_json<Round>("/festivals/{festival}/rounds/1/close", "\{}")
+  Console.print("closed the largest round in {Clock.monotonic() - began}")
+  check_rules(first)
+
+  // The outcome and the next deadline are really on the disk.
+  open_and_vote(api, festival, 2, Clock.now() + 5s)
   _ = exec.stop(server, :kill, 0s)
   server = start()
-  festival = Named { name: "Mudstock" }
-  if api.post_json<Named>("/festivals", json.encode(festival)) != festival { panic("wrong name") }
+  if api.get_json<Round>("/festivals/{festival}/rounds/1") != first { panic("the outcome is lost") }
+  for _ in 0..120 {
+    if api.get_json<Round>("/festivals/{festival}/rounds/2").status != "open" { break }
+    _ = tasks.sleep(500ms)
+  }
+
+  check_rules(api.get_json<Round>("/festivals/{festival}/rounds/2"))
+  _ = api.request("/festivals/{festival}", web.Request { method: "DELETE" })
 
   // On Windows, :term is a kill.
   stopped = exec.stop(server, :term, 10s)
