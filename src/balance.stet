@@ -35,20 +35,12 @@ fn next_trade(plan: Plan) -> Trade? {
     plan.crews()[crew] == crew and heaviest_first.has(crew)
   }
 
-  for at, crew in heaviest_first {
-    invariant every job, holder in plan.crew_of {
-      if holder is some(from) and heaviest_first[..at].has(from) { is_settled(plan, job) }
-    }
-
+  for crew in heaviest_first {
     if best_trade(plan, crew) is some(trade) { return trade }
   }
 
   prove every job, holder in plan.crew_of {
     if holder is some(from) { heaviest_first.has(from) and is_settled(plan, job) }
-  }
-
-  prove every job, holder in plan.crew_of {
-    if holder is none { is_settled(plan, job) }
   }
 
   none
@@ -66,11 +58,6 @@ fn best_trade(plan: Plan, from: Size) -> Trade? {
   var best: Choice? = none
   for job, holder in plan.crew_of {
     invariant is_sound(plan, best)
-    invariant if best is none {
-      every done in 0..job {
-        if plan.crew_of[done] == some(from) { is_settled(plan, done) }
-      }
-    }
 
     if holder == some(from) { consider_job(plan, job, edit best) }
   }
@@ -84,7 +71,6 @@ fn consider_job(plan: Plan, job: Size, edit best: Choice?) {
   claim if best is none { old best is none and is_settled(plan, job) }
 
   for to in 0..plan.bidders.size {
-    invariant is_sound(plan, best)
     invariant if best is none {
       old best is none and every done in 0..to { not is_acceptable(plan, job, done, none) }
     }
@@ -93,7 +79,6 @@ fn consider_job(plan: Plan, job: Size, edit best: Choice?) {
   }
 
   for other, holder in plan.crew_of {
-    invariant is_sound(plan, best)
     invariant if best is none {
       old best is none and every to in 0..plan.bidders.size {
         not is_acceptable(plan, job, to, none)

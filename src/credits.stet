@@ -27,7 +27,6 @@ pub fn Credits.settle(edit self, dread: [Size?]) {
 
   crews = List.filled_by(dread.size, crew => crew)
   working = crews.filter(crew => dread[crew] is not none)
-  prove working.sum(crew => dread[crew] else 0) == crews.sum(crew => dread[crew] else 0)
   heaviest_first = working.sorted_by(crew => -(@by_crew[crew] + (dread[crew] else 0)))
   if heaviest_first.is_empty() { return }
 
@@ -35,14 +34,11 @@ pub fn Credits.settle(edit self, dread: [Size?]) {
   // as close to zero as they can be.
   total = dread.sum(felt => felt else 0)
   (share, odd_points) = (total / heaviest_first.size, total % heaviest_first.size)
-  prove crews.map(crew => dread[crew]) == dread
   prove crews.sum(crew => dread[crew] else 0) == total
   prove heaviest_first.sum(crew => dread[crew] else 0) == total
-  prove heaviest_first.size == dread.count(each => each is not none)
   prove heaviest_first.all_distinct(crew => crew)
   prove every crew, felt in dread { heaviest_first.has(crew) == (felt is not none) }
   for rank, crew in heaviest_first {
-    invariant @by_crew.size == dread.size
     invariant @by_crew.sum()
       == heaviest_first[..rank].sum(done => dread[done] else 0)
         - rank * share

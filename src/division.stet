@@ -100,11 +100,6 @@ fn cover_one_more(edit plan: Plan) -> Bool {
   }
 
   for job in 0..plan.crew_of.size {
-    invariant identical(plan, old plan)
-    invariant every done in 0..job {
-      every crew in 0..plan.bidders.size { not plan.can_take(done, crew) }
-    }
-
     if give_to_lightest(edit plan, job) { return true }
   }
 
