@@ -15,6 +15,10 @@ SPEC.md leaves these open. Each has the answer that the service gives today.
   explains the credits. For a crew with one job, that total is its points for that job.
 - **Should a leader be stopped from gaming the points?** Nothing stops it. A crew that puts all of
   its points on a job that only it can do will earn credit for it.
+- **Is there a cap on credit?** No. A crew that works short days, or can do few of the jobs, may
+  build up a debt that it has no way to work off.
+- **Does a leader have to agree?** No. An organizer may name any member, and the festival then shows
+  in that member's list.
 
 ## Rules that must always hold
 1. Every job is on the list of exactly one crew that's qualified for it, or is reported as uncovered.
@@ -24,3 +28,27 @@ SPEC.md leaves these open. Each has the answer that the service gives today.
 5. A festival's credits always sum to zero.
 6. Every crew has the same number of dread points, and nobody else sees how its leader spread them.
 7. A round closes once. After that, no ballot gets in and its job lists never change.
+
+## Other rules
+- Anyone may sign up. An organizer may also lead a crew, and nobody leads two at one festival.
+- A festival has one open round at a time. Its jobs and deadline are fixed, so to correct them,
+  cancel it and open another. A canceled round keeps its number and counts toward the 60.
+- The organizer may close a round before its deadline, whoever has voted.
+- A job's time is its person-minutes divided by the crew's people, rounded up to a whole minute. A
+  job is never split between crews.
+- Crews may be added and edited while a round is open, and count as they are at closing. A PUT
+  replaces the whole crew, so one without `leader` leaves it with none.
+- A crew can't be deleted. With `minutes` of 0 it has the day off: it gets no jobs, doesn't count in
+  the average, and keeps its credit. A new crew starts with no credit.
+- Points that don't divide evenly are added to the shares of the crews with the heaviest loads.
+- A ballot gives no points to a job that it leaves out. It may give points to a job that the crew
+  can't do. A leader may vote again until closing, and the last ballot counts.
+- A ballot counts, and can be read back, only while the member who cast it leads that crew.
+- An uncovered job's reason is `no_qualified_crew` if no working crew has the people and training
+  for it, and otherwise `no_time`. It isn't carried into the next round.
+- Deleting an account deletes its ballots and the festivals that it organizes. A crew that it led
+  stays, with no leader, and closed rounds keep their lists.
+- Names have up to 80 characters. A festival's crews, and a round's jobs, need names that differ by
+  more than case. A ballot has to spell a job's name exactly.
+- A training is up to 40 lower-case letters, digits and hyphens, and a crew or a job lists up to 20.
+- A crew has up to 1,000 people and 1,440 minutes, and a job up to 1,000,000 person-minutes.

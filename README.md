@@ -1,4 +1,105 @@
 # Dividing the Dirty Work
 
-An HTTP service that shares a festival's cleanup among crews, from their sealed opinions of how bad
-each job is. SPEC.md is the brief, and NOTES.md has the rules.
+An HTTP service that shares a festival's cleanup among crews, so that their loads feel fair.
+
+An organizer sets up the crews, and opens a round of jobs each day. Each crew's leader privately
+spreads 1,000 dread points across those jobs. At closing, the service covers as much as training
+and hours allow, most urgent job first. Then it moves and swaps jobs to lighten the load that feels
+heaviest. Each crew gets an ordered list, and what's still uneven is carried into the next round as
+credit.
+
+## Running it
+
+    stet build
+    tmp/main
+
+It listens on `HOST` and `PORT` (127.0.0.1 and 8080), and keeps its data in the folder `DATA`
+(data/). If it's reached by a domain name, list that in `HOSTS`.
+
+## A first round
+
+```sh
+api=127.0.0.1:8080
+field() { python3 -c "import json, sys; print(json.load(sys.stdin)['$1'])"; }
+join() { curl -s $api/join --json "{\"name\": \"$1\", \"password\": \"a long password\"}" | field token; }
+call() { curl -s -w '\n' -H "Authorization: Bearer $1" -X "$2" "$api$3" --json "$4"; }
+
+olga=$(join olga) ann=$(join ann) bo=$(join bo)
+at=/festivals/$(call $olga POST /festivals '{"name": "Mudstock"}' | field id)
+call $olga POST $at/crews '{"name": "Otters", "leader": "ann", "people": 4, "minutes": 480}'
+call $olga POST $at/crews '{"name": "Moles", "leader": "bo", "people": 2, "minutes": 480}'
+call $olga POST $at/rounds '{"jobs": [
+  {"name": "drains", "person_minutes": 240},
+  {"name": "campsite", "person_minutes": 480, "min_people": 2},
+  {"name": "asbestos", "person_minutes": 60, "training": ["hazmat"]}]}'
+
+call $ann PUT $at/rounds/1/ballot '{"points": {"drains": 800, "campsite": 200}}'
+call $bo PUT $at/rounds/1/ballot '{"points": {"drains": 300, "campsite": 700}}'
+call $olga POST $at/rounds/1/close '{}'
+```
+
+The Otters get the campsite and the Moles get the drains. The Moles bore 100 points more, so they
+start tomorrow 50 in credit, and the Otters 50 in debt. The last reply ends with:
+
+```json
+"crews": [
+  {"number": 1, "name": "Otters", "voted": true, "jobs": [{"name": "campsite", "minutes": 120}],
+   "minutes": 120, "dread": 200, "credit_before": 0, "credit_after": -50},
+  {"number": 2, "name": "Moles", "voted": true, "jobs": [{"name": "drains", "minutes": 120}],
+   "minutes": 120, "dread": 300, "credit_before": 0, "credit_after": 50}],
+"uncovered": [{"name": "asbestos", "reason": "no_qualified_crew"}]
+```
+
+## Routes
+
+`…` stands for `/festivals/:id`. A field in brackets is optional. A festival is a 404 to anyone but
+its organizer and its leaders.
+
+| Route | Who | What |
+|-|-|-|
+| `POST /join`, `POST /login` | anyone | Takes `name` and `password`, and returns a bearer `token` |
+| `POST /logout`, `DELETE /me` | a member | Deleting the account needs its `password`, from ten minutes after logging in |
+| `POST /festivals` | a member | Takes a `name`. The caller becomes its organizer |
+| `GET /festivals` | a member | The caller's festivals. To page, pass `limit`, and the reply's `next` as `from` |
+| `GET …` | organizer, leaders | The crews and their credits |
+| `DELETE …` | organizer | Deletes it, with its rounds and ballots |
+| `POST …/crews`, `PUT …/crews/:number` | organizer | `name`, `people`, the `minutes` it can work in a round, [`training`] and [`leader`], a member's name |
+| `POST …/rounds` | organizer | `jobs`, most urgent first, and [`closes_at`] in RFC 3339. A job has `name`, `person_minutes`, [`min_people`] and [`training`] |
+| `GET …/rounds`, `GET …/rounds/:number` | organizer, leaders | An open round shows which crews have voted, and a closed one shows the job lists |
+| `PUT …/rounds/:number/ballot`, and `GET` | a leader | Their own `points`, by job name, which add up to 1,000 |
+| `POST …/rounds/:number/close` | organizer | Closes it now. Otherwise it closes at `closes_at`, if it has one |
+| `POST …/rounds/:number/cancel` | organizer | Ends it with no lists and no credits |
+| `GET /healthz` | anyone | Whether the server is up |
+
+A write that repeats an `Idempotency-Key` header gets the first reply. A member may organize 10
+festivals, each with 40 crews and 60 rounds of 200 jobs. Closing the largest round took about 0.1 s.
+
+## What's proved, and what isn't
+
+**Proved,** for any jobs, crews, ballots and credits (src/division.stet, balance.stet, credits.stet
+and ballot.stet):
+- When a round is divided, each job is on exactly one list or is reported as uncovered.
+- A crew has the people and the training for every job on its list, and the list fits its hours.
+- No uncovered job could be added to any qualified crew's list in the time that it has left.
+- Each move or swap leaves both crews lighter than the heavier of them was, and uncovers nothing.
+  They stop only when there's no such move or swap left.
+- Credits sum to zero. Settling adds to a working crew's credit its dread less the working crews'
+  average, rounded up or down, and leaves the credit of a crew that had the day off alone.
+- Every ballot adds up to 1,000 points.
+- A stored ballot is only read for the member who cast it, or by the code that closes a round. That
+  trusts sign-in, and the data folder isn't encrypted.
+
+**Checked at every change** to the data, which is refused if it breaks one (src/state.stet):
+- Only its organizer sets up a festival or runs its rounds.
+- Only a crew's leader casts its ballot, and only while the round is open and before its deadline.
+- A round that's over never changes, and credits only move when one closes.
+
+**Only tested:**
+- That closing passes the right crews, ballots and credits to the proved code, and that replies show
+  its answer, with the right reason for an uncovered job.
+- That no reply gives a vote away before closing, and that festivals are kept apart.
+- That urgent jobs win when time is short. Up to 8 jobs and 4 crews, coverage matches a search of
+  every assignment. In a larger round the search for room is cut short, so it may miss a tight fit.
+- That the heaviest crew trades first, and that the trading ends. The result is one that no single
+  move or swap improves, which needn't be the fairest one possible.
+- Deadlines, races, crashes and full disks.
