@@ -1,5 +1,6 @@
 import random
 import ./ballot { fill_in, Points }
+import ./samples { bidder }
 import ./work { Training }
 
 fn entrant(crew: Crew, jobs: [Job], points: [Int], credit: Int = 0) -> Entrant {
@@ -120,4 +121,29 @@ test "the largest round is covered when it fills nine tenths of the crews' time"
   rng.shuffle(edit jobs)
   entrants = crews.map(crew => entrant(crew, jobs, random_points(edit rng, jobs.size)))
   expect divide(jobs, entrants).uncovered == []
+}
+
+fn covered_count(plan: Plan) -> Int { plan.crew_of.count(holder => holder is not none) }
+
+test "a job that the search gave up on is covered if the trades make room for it" {
+  var rescued = 0
+  for seed in 0..10 {
+    var rng = random.new(u64(seed))
+    bidders = List.filled_by(4, _ => {
+      minutes = List.filled_by(40, _ => 1 + rng.below(20))
+      bidder(50, minutes, minutes)
+    })
+
+    (first, last) = (cover(bidders, 40), make_plan(bidders, 40))
+    for job, holder in last.crew_of {
+      if holder is none {
+        expect first.crew_of[job] is none
+        expect not last.crews().any(crew => last.can_take(job, crew))
+      }
+    }
+
+    rescued += covered_count(last) - covered_count(first)
+  }
+
+  expect rescued > 0
 }
