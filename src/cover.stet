@@ -1,5 +1,5 @@
 // The first assignment, which covers as much as it can, most urgent job first.
-import ./plan { Bidder, Plan }
+import ./plan { Bidder, Plan, keeps_covered }
 
 // Packing jobs into shifts can take exponential time, so the search for room for one job gives up
 // after trying a job on a crew this many times. That's enough to try every way to give 8 jobs to 4
@@ -10,18 +10,50 @@ const tries_per_job = 100_000
 pub fn cover(take bidders: List<Bidder>, job_count: Size) -> Plan {
   proved require every bidder in bidders { bidder.costs.size == job_count }
   claim result.bidders == bidders and result.crew_of.size == job_count
+  claim puts_urgent_first(result)
 
   empty = Plan(bidders, job_count)
   var plan = copy empty
   for job in 0..job_count {
-    if give_to_lightest(edit plan, job) { continue }
+    invariant plan.bidders == empty.bidders and plan.crew_of.size == job_count
+    invariant every later in job..job_count { plan.crew_of[later] is none }
+    invariant every done in 0..job { has_had_its_turn(plan, done) }
 
-    // Nobody has room, but they might if the earlier jobs were shared out differently.
-    wanted = plan.jobs().filter(at => at == job or plan.crew_of[at] is not none)
-    if pack(empty, wanted) is some(packed) { plan = packed }
+    spec before = plan
+    make_room_for(edit plan, job, empty)
+    prove every done in 0..job { has_had_its_turn(plan, done) } by {
+      turn_is_kept(before, plan, done)
+    }
+
+    prove has_had_its_turn(plan, job) by {
+      if plan.crew_of[job] is none { turn_is_over(plan, job) }
+    }
   }
 
   plan
+}
+
+// Covers this job too if it can, and never at the cost of another.
+fn make_room_for(edit plan: Plan, job: Size, empty: Plan) {
+  proved require job < plan.crew_of.size
+  proved require empty.bidders == plan.bidders and empty.crew_of.size == plan.crew_of.size
+  proved require every holder in empty.crew_of { holder is none }
+  claim plan.bidders == old plan.bidders and keeps_covered(old plan, plan)
+  claim every other, holder in plan.crew_of {
+    if other != job { (holder is none) == ((old plan).crew_of[other] is none) }
+  }
+
+  claim every crew in 0..plan.bidders.size { not plan.can_take(job, crew) }
+
+  if give_to_lightest(edit plan, job) { return }
+
+  // Nobody has room, but they might if the earlier jobs were shared out differently.
+  wanted = plan.jobs().filter(at => at == job or plan.crew_of[at] is not none)
+  prove every at, holder in plan.crew_of {
+    plan.jobs()[at] == at and wanted.has(at) == (at == job or holder is not none)
+  }
+
+  if pack(empty, wanted) is some(packed) { plan = packed }
 }
 
 // Gives an uncovered job to the crew whose load would then be the lightest. Returns false if no
@@ -31,6 +63,8 @@ pub fn give_to_lightest(edit plan: Plan, job: Size) -> Bool {
   claim plan.bidders == old plan.bidders and plan.crew_of.size == old plan.crew_of.size
   claim result == any crew in 0..plan.bidders.size { (old plan).can_take(job, crew) }
   claim if not result { identical(plan, old plan) }
+  claim if result { plan.crew_of[job] is not none }
+  claim every other, holder in plan.crew_of { other == job or holder == (old plan).crew_of[other] }
 
   able = plan.crews().filter(crew => plan.can_take(job, crew))
   lightest = able.min_by(crew => plan.load(crew) + plan.cost(job, crew).dread) else return false
@@ -42,6 +76,12 @@ pub fn give_to_lightest(edit plan: Plan, job: Size) -> Bool {
 fn pack(empty: Plan, jobs: [Size]) -> Plan? {
   claim if result is some(packed) {
     packed.bidders == empty.bidders and packed.crew_of.size == empty.crew_of.size
+  }
+
+  claim if result is some(packed) {
+    every job, holder in packed.crew_of {
+      (holder is not none) == (jobs.has(job) or empty.crew_of[job] is not none)
+    }
   }
 
   crews = empty.crews()
@@ -65,9 +105,17 @@ fn pack(empty: Plan, jobs: [Size]) -> Plan? {
 fn place_all(edit plan: Plan, jobs: [Size], crews: [Size], edit tries_left: Int) -> Bool {
   claim terminates
   claim plan.bidders == old plan.bidders and plan.crew_of.size == old plan.crew_of.size
+  claim if not result { plan.crew_of == old plan.crew_of }
+  claim if result {
+    every at, holder in plan.crew_of {
+      (holder is not none) == (jobs.has(at) or (old plan).crew_of[at] is not none)
+    }
+  }
 
   job = jobs.first() else return true
   for crew in crews {
+    invariant plan.crew_of == old plan.crew_of
+
     if tries_left == 0 { return false }
     tries_left -= 1
     if not plan.can_take(job, crew) { continue }
@@ -78,4 +126,61 @@ fn place_all(edit plan: Plan, jobs: [Size], crews: [Size], edit tries_left: Int)
   }
 
   false
+}
+
+// What the claims above mean.
+
+// How long a crew would take over all of the covered jobs that are more urgent than this one.
+pub spec fn minutes_ahead(plan: Plan, job: Int, bidder: Bidder) -> Int {
+  range_list(0, job).sum(earlier => {
+    is_covered = plan.crew_of.get(earlier) is some(some(_))
+    if is_covered and bidder.costs.get(earlier) is some(cost) and cost.is_qualified {
+      cost.minutes
+    } else {
+      0
+    }
+  })
+}
+
+// Whether the job is covered, or else the more urgent ones would be enough to crowd it out of each
+// qualified crew's shift.
+pub spec fn has_had_its_turn(plan: Plan, job: Int) -> Bool {
+  if plan.crew_of.get(job) is not some(none) { return true }
+  every bidder in plan.bidders {
+    if bidder.costs.get(job) is some(cost) and cost.is_qualified {
+      minutes_ahead(plan, job, bidder) + cost.minutes > bidder.shift
+    }
+  }
+}
+
+pub spec fn puts_urgent_first(plan: Plan) -> Bool {
+  every job in 0..plan.crew_of.size { has_had_its_turn(plan, job) }
+}
+
+// While only more urgent jobs are covered, they're all that can fill a shift.
+proof fn turn_is_over(plan: Plan, job: Size) {
+  require job < plan.crew_of.size
+  require every later in job..plan.crew_of.size { plan.crew_of[later] is none }
+  require every crew in 0..plan.bidders.size { not plan.can_take(job, crew) }
+  claim has_had_its_turn(plan, job)
+
+  prove every crew, bidder in plan.bidders {
+    plan.minutes[crew] <= minutes_ahead(plan, job, bidder)
+  } by {
+    prove range_list(job, plan.crew_of.size)
+        .sum(at => if plan.crew_of[at] == some(crew) { bidder.costs[at].minutes } else { 0 })
+      == 0
+    prove plan.minutes[crew] == range_list(0, job)
+      .sum(at => if plan.crew_of[at] == some(crew) { bidder.costs[at].minutes } else { 0 })
+  }
+}
+
+pub proof fn turn_is_kept(earlier: Plan, later: Plan, job: Int) {
+  require later.bidders == earlier.bidders and keeps_covered(earlier, later)
+  require has_had_its_turn(earlier, job)
+  claim has_had_its_turn(later, job)
+
+  prove every bidder in earlier.bidders {
+    minutes_ahead(earlier, job, bidder) <= minutes_ahead(later, job, bidder)
+  }
 }

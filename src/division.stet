@@ -1,8 +1,10 @@
 // Divides a round's jobs among its crews. The claims on `divide` are the service's main promises.
 import ./balance { balance, is_balanced }
 import ./ballot { Ballot }
-import ./cover { cover, give_to_lightest }
-import ./plan { Bidder, Cost, Plan }
+import ./cover {
+  cover, give_to_lightest, has_had_its_turn, minutes_ahead, puts_urgent_first, turn_is_kept,
+}
+import ./plan { Bidder, Cost, Plan, keeps_covered }
 import ./work { Crew, Job }
 
 // A crew as it enters a round.
@@ -44,6 +46,11 @@ pub fn divide(jobs: [Job], entrants: [Entrant]) -> Division {
     }
   }
 
+  // Less urgent jobs alone never crowd one out. So the first job that any crew could do is covered.
+  claim every job in result.uncovered {
+    every entrant in entrants { is_crowded_out(jobs, result.uncovered, job, entrant.crew) }
+  }
+
   // A crew's dread is measured by its own ballot.
   claim every at, list in result.lists {
     list.dread == list.jobs.sum(job => entrants[at].ballot.points[job])
@@ -51,7 +58,15 @@ pub fn divide(jobs: [Job], entrants: [Entrant]) -> Division {
 
   plan = make_plan(entrants.map(entrant => bidder_for(entrant, jobs)), jobs.size)
   lists = List.filled_by(entrants.size, crew => job_list(plan, crew))
-  Division { lists, uncovered: jobs_held_by(plan, none) }
+  uncovered = jobs_held_by(plan, none)
+  prove every job in uncovered {
+    every at, entrant in entrants {
+      minutes_ahead(plan, job, plan.bidders[at])
+        == urgent_minutes(jobs, uncovered, job, entrant.crew)
+    }
+  }
+
+  Division { lists, uncovered }
 }
 
 fn bidder_for(entrant: Entrant, jobs: [Job]) -> Bidder {
@@ -77,21 +92,33 @@ fn bidder_for(entrant: Entrant, jobs: [Job]) -> Bidder {
 fn make_plan(take bidders: List<Bidder>, job_count: Size) -> Plan {
   proved require every bidder in bidders { bidder.costs.size == job_count }
   claim result.bidders == bidders and result.crew_of.size == job_count
-  claim is_balanced(result)
+  claim is_balanced(result) and puts_urgent_first(result)
+  claim if cover(bidders, job_count) returns covered { keeps_covered(covered, result) }
   claim every job in 0..job_count {
     every crew in 0..bidders.size { not result.can_take(job, crew) }
   }
 
   var plan = cover(bidders, job_count)
+  spec first = plan
   balance(edit plan)
 
   // Trades may have opened a gap for a job that didn't fit before.
-  while cover_one_more(edit plan) { balance(edit plan) }
+  while cover_one_more(edit plan) {
+    invariant keeps_covered(first, plan)
+
+    balance(edit plan)
+  }
+
+  prove every job in 0..job_count { has_had_its_turn(plan, job) } by {
+    turn_is_kept(first, plan, job)
+  }
+
   plan
 }
 
 fn cover_one_more(edit plan: Plan) -> Bool {
   claim plan.bidders == old plan.bidders and plan.crew_of.size == old plan.crew_of.size
+  claim keeps_covered(old plan, plan)
   claim if not result { identical(plan, old plan) }
   claim if not result {
     every job in 0..plan.crew_of.size {
@@ -128,4 +155,23 @@ fn jobs_held_by(plan: Plan, crew: Size?) -> List<Size> {
 // Whether these are jobs of the round, in its order and with none twice.
 pub spec fn is_in_order(jobs: [Size], job_count: Int) -> Bool {
   every at, job in jobs { job < job_count and (at == 0 or jobs[at - 1] < job) }
+}
+
+// How long a crew would take over the covered jobs ahead of this one that it's qualified for.
+spec fn urgent_minutes(jobs: [Job], uncovered: [Size], job: Int, crew: Crew) -> Int {
+  range_list(0, job).sum(earlier => {
+    is_covered = not uncovered.has(earlier)
+    if is_covered and jobs.get(earlier) is some(ahead) and crew.is_qualified_for(ahead) {
+      crew.minutes_for(ahead)
+    } else {
+      0
+    }
+  })
+}
+
+// Whether a crew isn't qualified for a job, or couldn't do it on top of the more urgent ones.
+spec fn is_crowded_out(jobs: [Job], uncovered: [Size], job: Int, crew: Crew) -> Bool {
+  wanted = jobs.get(job) else return false
+  not crew.is_qualified_for(wanted)
+    or urgent_minutes(jobs, uncovered, job, crew) + crew.minutes_for(wanted) > crew.minutes
 }

@@ -1,5 +1,6 @@
 import random
 import ./ballot { fill_in, Points }
+import ./model { best_coverage, minutes_needed }
 import ./samples { bidder }
 import ./work { Training }
 
@@ -42,10 +43,7 @@ fn random_training(edit rng: random.Rng, one_in: Int) -> List<Training> {
 fn model_load(jobs: [Job], entrant: Entrant, list: [Size]) -> Int? {
   var minutes = 0, load = entrant.credit
   for at in list {
-    job = jobs[at]
-    if entrant.crew.people < job.min_people { return none }
-    if job.training.any(needed => not entrant.crew.training.has(needed)) { return none }
-    minutes += (job.person_minutes + entrant.crew.people - 1) / entrant.crew.people
+    minutes += try minutes_needed(entrant.crew, jobs[at])
     load += entrant.ballot.points[at]
   }
 
@@ -58,20 +56,43 @@ fn exchanged(list: [Size], gives: Size?, takes: Size?) -> List<Size> {
   jobs
 }
 
-test "no two crews could lighten the heavier of their loads by a move or a swap" (seed: u64) {
-  var rng = random.new(seed)
-  jobs = List.filled_by(1 + rng.below(9), at => Job {
+fn random_jobs(edit rng: random.Rng, count: Size) -> List<Job> {
+  List.filled_by(count, at => Job {
     name: "job {at}",
     person_minutes: 1 + rng.below(200),
     min_people: 1 + rng.below(2),
     training: random_training(edit rng, 6),
   })
+}
 
-  entrants = List.filled_by(1 + rng.below(3), _ => {
-    (people, minutes) = (1 + rng.below(5), rng.below(200))
-    crew = Crew { name: "crew", people, minutes, training: random_training(edit rng, 2) }
-    entrant(crew, jobs, random_points(edit rng, jobs.size), rng.below(401) - 200)
-  })
+fn random_entrant(edit rng: random.Rng, jobs: [Job], shift_limit: Int) -> Entrant {
+  (people, minutes) = (1 + rng.below(5), rng.below(shift_limit))
+  crew = Crew { name: "crew", people, minutes, training: random_training(edit rng, 2) }
+  entrant(crew, jobs, random_points(edit rng, jobs.size), rng.below(401) - 200)
+}
+
+test "when time is short, urgent jobs do as well as by trying every assignment" (seed: u64) {
+  var rng = random.new(seed)
+  jobs = random_jobs(edit rng, 1 + rng.below(8))
+  entrants = List.filled_by(1 + rng.below(4), _ => random_entrant(edit rng, jobs, 100))
+  uncovered = divide(jobs, entrants).uncovered
+  expect List.filled_by(jobs.size, job => not uncovered.has(job))
+    == best_coverage(jobs, entrants.map(it => it.crew))
+}
+
+// Giving each job to the lightest crew leaves no room for the last, so this needs the search.
+test "eight jobs that fit four crews only in pairs are all covered" {
+  sizes = [10, 20, 30, 45, 55, 70, 80, 90]
+  jobs = sizes.map(size => Job { name: "{size}", person_minutes: size })
+  crew = Crew { name: "crew", people: 1, minutes: 100 }
+  even = entrant(crew, jobs, List.filled(8, 125))
+  expect divide(jobs, List.filled(4, even)).lists.map(list => list.minutes) == [100, 100, 100, 100]
+}
+
+test "no two crews could lighten the heavier of their loads by a move or a swap" (seed: u64) {
+  var rng = random.new(seed)
+  jobs = random_jobs(edit rng, 1 + rng.below(9))
+  entrants = List.filled_by(1 + rng.below(3), _ => random_entrant(edit rng, jobs, 200))
 
   Division { lists, uncovered } = divide(jobs, entrants)
   expect (lists.flat_map(list => list.jobs) + uncovered).sorted()

@@ -41,6 +41,7 @@ pub type Plan {
 pub fn Plan.new(take bidders: List<Bidder>, job_count: Size) -> Plan {
   proved require every bidder in bidders { bidder.costs.size == job_count }
   claim result.bidders == bidders and result.crew_of.size == job_count
+  claim every holder in result.crew_of { holder is none }
 
   zeros = List.filled(bidders.size, 0)
   Plan { bidders, crew_of: List.filled(job_count, none), minutes: zeros, dread: zeros }
@@ -63,9 +64,18 @@ pub fn Plan.can_take(self, job: Size, crew: Size) -> Bool {
     and @minutes[crew] + cost.minutes <= @bidders[crew].shift
 }
 
+// Whether every job that was covered in the earlier plan still is, though its crew may have
+// changed.
+pub spec fn keeps_covered(earlier: Plan, later: Plan) -> Bool {
+  later.crew_of.size == earlier.crew_of.size and every job, holder in earlier.crew_of {
+    if holder is not none { later.crew_of[job] is not none }
+  }
+}
+
 pub fn Plan.give(edit self, job: Size, crew: Size) {
   proved require job < @crew_of.size and crew < @bidders.size
   proved require @can_take(job, crew)
+  claim @crew_of == (old @crew_of).with_item_at(job, crew)
 
   cost = @cost(job, crew)
   @crew_of[job] = crew
