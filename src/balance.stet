@@ -9,6 +9,7 @@ data Choice { trade: Trade, heavier_load: Int }
 // Trades until no move or swap would lighten the heavier of any two crews. This ends, because each
 // trade replaces a load with two lighter ones.
 pub fn balance(edit plan: Plan) {
+  claim terminates
   claim plan.bidders == old plan.bidders and plan.crew_of.size == old plan.crew_of.size
   claim is_balanced(plan)
 
@@ -22,7 +23,13 @@ pub fn balance(edit plan: Plan) {
   claim never uses Plan.give except [make_trade]
   claim never uses Plan.take_back except [make_trade]
 
-  while next_trade(plan) is some(trade) { make_trade(edit plan, trade) }
+  while next_trade(plan) is some(trade) {
+    decreases strain(plan)
+
+    spec before = plan
+    make_trade(edit plan, trade)
+    proof strain_falls(before, plan, before.crew_of[trade.job] else 0, trade.to)
+  }
 }
 
 // The best trade for the heaviest crew that has one.
@@ -200,4 +207,41 @@ spec fn is_settled(plan: Plan, job: Int) -> Bool {
 
 pub spec fn is_balanced(plan: Plan) -> Bool {
   every job in 0..plan.crew_of.size { is_settled(plan, job) }
+}
+
+// Why the trading ends.
+
+// How far a crew's load is above the lowest that there could be.
+spec fn height_of(plan: Plan, crew: Int) -> Int { load_of(plan, crew) - Int.min_value() }
+
+// This doubles with each point of load, so two lighter crews together never outweigh a heavier one.
+spec fn weight_of(plan: Plan, crew: Int) -> Int { Int(2).power(height_of(plan, crew)) }
+
+spec fn strain(plan: Plan) -> Int {
+  claim result >= 0
+
+  range_list(0, plan.bidders.size).sum(crew => weight_of(plan, crew))
+}
+
+proof fn strain_falls(before: Plan, after: Plan, from: Size, to: Size) {
+  require after.bidders == before.bidders
+  require from != to and from < before.bidders.size and to < before.bidders.size
+  require every crew in 0..after.bidders.size {
+    if crew == from or crew == to {
+      load_of(after, crew) < max(load_of(before, from), load_of(before, to))
+    } else {
+      load_of(after, crew) == load_of(before, crew)
+    }
+  }
+
+  claim strain(after) < strain(before)
+
+  prove after.dread[from] >= 0 and after.dread[to] >= 0
+
+  spec heavier = if load_of(before, from) > load_of(before, to) { from } else { to }
+  power_grows_with_exponent(2, height_of(after, from), height_of(before, heavier))
+  power_grows_with_exponent(2, height_of(after, to), height_of(before, heavier))
+  prove weight_of(before, from) > 0 and weight_of(before, to) > 0
+  prove strain(after) - weight_of(after, from) - weight_of(after, to)
+    == strain(before) - weight_of(before, from) - weight_of(before, to)
 }

@@ -18,6 +18,7 @@ pub data Division { lists: List<JobList>, uncovered: List<Size> }
 
 pub fn divide(jobs: [Job], entrants: [Entrant]) -> Division {
   require every entrant in entrants { entrant.ballot.points.size == jobs.size }
+  claim terminates
   claim result.lists.size == entrants.size
 
   // Every job is on exactly one list, or else it's reported. The most urgent jobs come first.
@@ -105,6 +106,7 @@ fn make_plan(take bidders: List<Bidder>, job_count: Size) -> Plan {
   // Trades may have opened a gap for a job that didn't fit before.
   while cover_one_more(edit plan) {
     invariant keeps_covered(first, plan)
+    decreases uncovered_count(plan)
 
     balance(edit plan)
   }
@@ -119,6 +121,7 @@ fn make_plan(take bidders: List<Bidder>, job_count: Size) -> Plan {
 fn cover_one_more(edit plan: Plan) -> Bool {
   claim plan.bidders == old plan.bidders and plan.crew_of.size == old plan.crew_of.size
   claim keeps_covered(old plan, plan)
+  claim if result { uncovered_count(plan) < uncovered_count(old plan) }
   claim if not result { identical(plan, old plan) }
   claim if not result {
     every job in 0..plan.crew_of.size {
@@ -175,3 +178,5 @@ spec fn is_crowded_out(jobs: [Job], uncovered: [Size], job: Int, crew: Crew) -> 
   not crew.is_qualified_for(wanted)
     or urgent_minutes(jobs, uncovered, job, crew) + crew.minutes_for(wanted) > crew.minutes
 }
+
+spec fn uncovered_count(plan: Plan) -> Int { plan.crew_of.count(holder => holder is none) }
