@@ -57,14 +57,36 @@ pub fn divide(jobs: [Job], entrants: [Entrant]) -> Division {
     list.dread == list.jobs.sum(job => entrants[at].ballot.points[job])
   }
 
+  // No two crews could lighten the heavier of their loads by a move or a swap.
+  claim every from in 0..entrants.size {
+    every to in 0..entrants.size {
+      from == to
+        or has_no_trade(jobs, entrants[from], result.lists[from], entrants[to], result.lists[to])
+    }
+  }
+
   plan = make_plan(entrants.map(entrant => bidder_for(entrant, jobs)), jobs.size)
   lists = List.filled_by(entrants.size, crew => job_list(plan, crew))
   uncovered = jobs_held_by(plan, none)
+  prove every job in 0..jobs.size {
+    lists.count(list => list.jobs.has(job)) == if uncovered.has(job) { 0 } else { 1 }
+  } by {
+    is_only_on_its_list(lists, job, plan.crew_of[job])
+  }
+
   prove every job in uncovered {
     every at, entrant in entrants {
       minutes_ahead(plan, job, plan.bidders[at])
         == urgent_minutes(jobs, uncovered, job, entrant.crew)
     }
+  }
+
+  prove every from in 0..entrants.size {
+    every to in 0..entrants.size {
+      from == to or has_no_trade(jobs, entrants[from], lists[from], entrants[to], lists[to])
+    }
+  } by {
+    if from != to { no_trade_is_left(jobs, plan, entrants, lists, from, to) }
   }
 
   Division { lists, uncovered }
@@ -180,3 +202,86 @@ spec fn is_crowded_out(jobs: [Job], uncovered: [Size], job: Int, crew: Crew) -> 
 }
 
 spec fn uncovered_count(plan: Plan) -> Int { plan.crew_of.count(holder => holder is none) }
+
+// Whether a crew could give up one job of its list and take on another, and end up under `limit`.
+spec fn could_end_under(
+  jobs: [Job],
+  entrant: Entrant,
+  list: JobList,
+  gives: Int?,
+  takes: Int?,
+  limit: Int,
+) -> Bool {
+  var load = entrant.credit + list.dread, minutes = list.minutes
+  if gives is some(at) {
+    job = jobs.get(at) else return false
+    load -= entrant.ballot.points.get(at) else 0
+    minutes -= entrant.crew.minutes_for(job)
+  }
+
+  if takes is some(at) {
+    job = jobs.get(at) else return false
+    if not entrant.crew.is_qualified_for(job) { return false }
+    load += entrant.ballot.points.get(at) else 0
+    minutes += entrant.crew.minutes_for(job)
+  }
+
+  minutes <= entrant.crew.minutes and load < limit
+}
+
+// Whether no job of the giver's, moved or swapped, would leave both lighter than the heavier is.
+spec fn has_no_trade(
+  jobs: [Job],
+  giver: Entrant,
+  own: JobList,
+  taker: Entrant,
+  theirs: JobList,
+) -> Bool {
+  heavier = max(giver.credit + own.dread, taker.credit + theirs.dread)
+  every job in own.jobs {
+    not (could_end_under(jobs, giver, own, job, none, heavier)
+        and could_end_under(jobs, taker, theirs, none, job, heavier))
+      and every other in theirs.jobs {
+        not (could_end_under(jobs, giver, own, job, other, heavier)
+          and could_end_under(jobs, taker, theirs, other, job, heavier))
+      }
+  }
+}
+
+// Whether the plan's crew at this position is this entrant, with this list.
+spec fn stands_for(plan: Plan, crew: Int, jobs: [Job], entrant: Entrant, list: JobList) -> Bool {
+  bidder = plan.bidders.get(crew) else return false
+  jobs.size == plan.crew_of.size
+    and entrant.ballot.points.size == jobs.size
+    and bidder.shift == entrant.crew.minutes
+    and bidder.credit == entrant.credit
+    and list.minutes == plan.minutes[crew]
+    and list.dread == plan.dread[crew]
+    and (every job in list.jobs { job < jobs.size and plan.crew_of[job] == some(crew) })
+    and every job, cost in bidder.costs {
+      cost.is_qualified == entrant.crew.is_qualified_for(jobs[job])
+        and cost.minutes == entrant.crew.minutes_for(jobs[job])
+        and cost.dread == entrant.ballot.points[job]
+    }
+}
+
+proof fn no_trade_is_left(
+  jobs: [Job],
+  plan: Plan,
+  entrants: [Entrant],
+  lists: [JobList],
+  from: Size,
+  to: Size,
+) {
+  require from != to and from < entrants.size and to < entrants.size and lists.size == entrants.size
+  require stands_for(plan, from, jobs, entrants[from], lists[from])
+  require stands_for(plan, to, jobs, entrants[to], lists[to])
+  require is_balanced(plan)
+  claim has_no_trade(jobs, entrants[from], lists[from], entrants[to], lists[to])
+}
+
+proof fn is_only_on_its_list(lists: [JobList], job: Size, holder: Size?) {
+  require if holder is some(crew) { crew < lists.size }
+  require every crew, list in lists { list.jobs.has(job) == (holder == some(crew)) }
+  claim lists.count(list => list.jobs.has(job)) == if holder is none { 0 } else { 1 }
+}
