@@ -17,6 +17,12 @@ pub type BallotError = unknown_job | wrong_total
 
 // Reads points that are given by job name. A job that's left out gets none.
 pub fn fill_in(jobs: [Job], by_name: Map<Text, Points>) -> Ballot {
+  // Nothing is refused but a job that isn't in the round, or the wrong total.
+  claim succeeds
+    == ((every name, _ in by_name {
+      any job in jobs { job.name == name }
+    }) and jobs.sum(job => by_name.get(job.name) else 0) == 1_000)
+
   claim if succeeds { result.points.size == jobs.size }
   claim if succeeds {
     every at, job in jobs { result.points[at] == (by_name.get(job.name) else 0) }
@@ -35,11 +41,13 @@ pub fn fill_in(jobs: [Job], by_name: Map<Text, Points>) -> Ballot {
 pub fn in_proportion(jobs: [Job]) -> Ballot {
   require not jobs.is_empty()
   claim result.points.size == jobs.size
+  claim every at, job in jobs { is_within_a_point(result.points[at], job, jobs) }
 
   all_work = jobs.sum(job => job.person_minutes)
   var points = List<Points>(), left_over = 0
   for at, job in jobs {
     invariant points.size == at and 0 <= left_over < all_work
+    invariant every done in 0..at { is_within_a_point(points[done], jobs[done], jobs) }
     invariant points.sum() * all_work + left_over
       == points_per_crew * jobs[..at].sum(done => done.person_minutes)
 
@@ -49,4 +57,10 @@ pub fn in_proportion(jobs: [Job]) -> Ballot {
   }
 
   Ballot { points }
+}
+
+// Whether these points are the job's part of all the work, rounded up or down.
+spec fn is_within_a_point(points: Int, job: Job, jobs: [Job]) -> Bool {
+  all_work = jobs.sum(each => each.person_minutes)
+  (points - 1) * all_work < 1_000 * job.person_minutes < (points + 1) * all_work
 }

@@ -33,6 +33,8 @@ pub fn Festival.crew_led_by(self, member: Str) -> Size? {
 }
 
 pub fn Festival.add_crew(edit self, take crew: LedCrew) {
+  claim @crews == old @crews + [crew] and @credits.by_crew == (old @credits).by_crew + [0]
+
   @crews.push(crew)
   @credits.add_crew()
 }
@@ -48,12 +50,26 @@ pub fn Festival.remove_leader(edit self, member: Str) {
 // `dread` is what each crew's jobs came to in a round.
 pub fn Festival.settle(edit self, dread: [Size]) {
   require dread.size == @crews.size
-  claim @crews == old @crews
+  claim @name == old @name and @organizer == old @organizer and @crews == old @crews
   claim every at, led in @crews {
     if led.crew.minutes == 0 { @credits.by_crew[at] == (old @credits).by_crew[at] }
   }
 
+  // A working crew gains its dread, less a share that's within a point of the working crews'
+  // average.
+  claim every at, led in @crews {
+    share = dread[at] - (@credits.by_crew[at] - (old @credits).by_crew[at])
+    working = @crews.count(each => each.crew.minutes > 0)
+    total = range_list(0, dread.size)
+      .sum(each => if @crews[each].crew.minutes > 0 { dread[each] } else { 0 })
+    if led.crew.minutes > 0 { (share - 1) * working < total < (share + 1) * working }
+  }
+
   felt: List<Size?> =
     List.filled_by(dread.size, at => if @crews[at].crew.is_working() { dread[at] } else { none })
+  prove felt.count(each => each is not none) == @crews.count(each => each.crew.minutes > 0)
+  prove felt.sum(each => each else 0)
+    == range_list(0, dread.size)
+      .sum(each => if @crews[each].crew.minutes > 0 { dread[each] } else { 0 })
   @credits.settle(felt)
 }
