@@ -10,6 +10,25 @@ pub data CrewRecord { crew: Crew, voted: Bool, credit_before: Int, credit_after:
 
 pub data Outcome { crews: List<CrewRecord>, division: Division }
 
+// Whether each working crew's credit has moved by its dread, less a share that's within a point of
+// their average, and each other crew's hasn't moved. This checks `Festival.settle`, so it does its
+// own sums.
+pub fn Outcome.is_settled(self) -> Bool {
+  lists = @division.lists
+  if lists.size != @crews.size { return false }
+
+  working = @crews.count(record => record.crew.minutes > 0)
+  total = lists.sum(list => list.dread)
+  every at, record in @crews {
+    share = lists[at].dread - (record.credit_after - record.credit_before)
+    if record.crew.minutes > 0 {
+      (share - 1) * working < total < (share + 1) * working
+    } else {
+      record.credit_after == record.credit_before and lists[at].dread == 0
+    }
+  }
+}
+
 pub type Status = open | closed(Outcome) | canceled
 
 // The jobs never change, so that every ballot is about the same ones.

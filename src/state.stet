@@ -4,7 +4,7 @@ import server/saved_state { Tx }
 import server/store
 import ./ballot { Ballot }
 import ./festival { Festival }
-import ./round { Round }
+import ./round { Outcome, Round }
 
 // `person` finds a festival by its organizer and by each of its leaders.
 pub data FestivalIndexes { organizer: store.Index<Text>, person: store.Index<Text> }
@@ -81,9 +81,32 @@ fn may_change(member: Str, before: Festival?, after: Festival?) -> Bool {
   (before is none or before?.organizer == member) and (after is none or after?.organizer == member)
 }
 
+// Whether each crew is still there with the credit that it had, and any new one has none.
 fn keeps_credits(before: Festival?, after: Festival?) -> Bool {
-  (some(was), some(now)) = (before, after) else return true
-  now.credits.by_crew.first_items(was.crews.size) == was.credits.by_crew
+  now = after else return true
+  was = before else return now.credits.by_crew.all(credit => credit == 0)
+  was.crews.size <= now.crews.size
+    and every at, credit in now.credits.by_crew { credit == (was.credits.by_crew.get(at) else 0) }
+}
+
+fn closes_a_round(before: State, after: State, festival_id: Str) -> Bool {
+  closes_none = after.rounds.all_changes(before.rounds, ((id, _), _, now) => {
+    id != festival_id or now?.status is not some(:closed(_))
+  })
+
+  not closes_none
+}
+
+// Whether an outcome has the festival's crews, and their credits before and after the change.
+fn is_recorded(outcome: Outcome, before: Festival?, after: Festival?) -> Bool {
+  (some(was), some(now)) = (before, after) else return false
+  outcome.crews.size == was.crews.size
+    and outcome.crews.size == now.crews.size
+    and every at, record in outcome.crews {
+      record.crew == was.crews[at].crew
+        and record.credit_before == was.credits.by_crew[at]
+        and record.credit_after == now.credits.by_crew[at]
+    }
 }
 
 pub State is saved_state.Stored {
@@ -129,13 +152,20 @@ pub State is saved_state.Stored {
     tx.guard_rule("only a crew's leader casts its ballot, while the round is open", cast_in_time)
 
     credits_are_earned = festivals.all_changes(before.festivals, (id, was, now) => {
-      latest = (id, rounds.count_under(id))
-      has_closed = before.rounds.get(latest)?.status is some(:open)
-        and rounds.get(latest)?.status is some(:closed(_))
-      has_closed or keeps_credits(was, now)
+      keeps_credits(was, now) or closes_a_round(before, after, id)
     })
 
     tx.guard_rule("credits only move when a round closes", credits_are_earned)
+
+    settled_as_published = rounds.all_changes(before.rounds, ((id, _), _, now) => {
+      some(:closed(outcome)) = now?.status else return true
+      is_recorded(outcome, before.festivals.get(id), festivals.get(id)) and outcome.is_settled()
+    })
+
+    tx.guard_rule(
+      "closing settles the credits by the dread that it publishes",
+      settled_as_published,
+    )
 
     within_quota = festivals.all_new_values(
       before.festivals,

@@ -17,12 +17,17 @@ const open_round = Round {
   closes_at: Moment.epoch() + 1h,
 }
 
+fn sample_festival() -> Festival {
+  var festival = Festival("Mudstock", "olga")
+  for leader in ["ann", "bo"] { festival.add_crew(crew_of(leader)) }
+  festival
+}
+
 // Olga organizes festival "f", where Ann and Bo lead crews. Round 1 is over, and Bo has
 // voted in round 2.
 fn sample_state() -> State {
-  var state = State {}, festival = Festival("Mudstock", "olga")
-  for leader in ["ann", "bo"] { festival.add_crew(crew_of(leader)) }
-  state.festivals.insert("f", festival)
+  var state = State {}
+  state.festivals.insert("f", sample_festival())
   state.rounds.insert(("f", 1), Round { ..open_round, status: :canceled })
   state.rounds.insert(("f", 2), open_round)
   cast(edit state, 2, 1, "bo")
@@ -91,6 +96,65 @@ test "only a crew's leader casts its ballot, while the round is open" {
 test "credits only move when a round closes" {
   expect is_allowed("olga", state => close_round(edit state, "f", 2))
   expect not is_allowed("olga", state => edit_festival(edit state, it => it.settle([100, 0])))
+}
+
+test "a new crew, or a new festival, starts with no credit" {
+  idle = LedCrew { crew: Crew { name: "idle", people: 2, minutes: 0 }, leader: none }
+  expect not is_allowed("olga", state => edit_festival(edit state, it => {
+    for at in 0..2 { it.replace_crew(at, idle) }
+    for leader in ["cy", "di"] { it.add_crew(crew_of(leader)) }
+    it.settle([0, 0, 100, 0])
+  }))
+
+  var other = sample_festival()
+  expect is_allowed("olga", state => state.festivals.insert("g", other))
+  other.settle([100, 0])
+  expect not is_allowed("olga", state => state.festivals.insert("g", other))
+}
+
+test "closing one festival's round doesn't let another's credits move" {
+  var before = sample_state(), tx = saved_state.fake_tx("olga", Moment.epoch())
+  before.festivals.insert("g", sample_festival())
+  var after = copy before
+  close_round(edit after, "f", 2)
+  expect after.festivals.update("g", it => it.settle([100, 0]))
+  saved_state.run_rules(before, after, edit tx)
+  expect tx.broken_rule is not none
+}
+
+// Whether round 2 may be closed with its outcome edited, and the credits settled as if by `dread`.
+// Left alone, Ann's crew gets the only job, and the credits become 500 and -500.
+fn may_close(dread: [Size], make_edit: fn(edit Outcome)) -> Bool {
+  is_allowed("olga", state => {
+    close_round(edit state, "f", 2)
+    expect state.rounds.update(("f", 2), round => {
+      if edit round.status is :closed(outcome) { make_edit(edit outcome) }
+    })
+
+    var festival = sample_festival()
+    festival.settle(dread)
+    state.festivals.put("f", festival)
+  })
+}
+
+test "closing leaves the credits that its outcome shows" {
+  expect may_close([1_000, 0], _ => {})
+  expect not may_close(each([0, 0], [0, 1_000], [998, 0]), _ => {})
+  expect not may_close([1_000, 0], outcome => outcome.crews[0].crew.people = 3)
+  expect not may_close([1_000, 0], outcome => outcome.crews.clear())
+  expect not may_close([998, 0], outcome => {
+    (outcome.crews[0].credit_before, outcome.crews[1].credit_before) = (-1, 1)
+    (outcome.crews[0].credit_after, outcome.crews[1].credit_after) = (499, -499)
+  })
+}
+
+test "an outcome's credits have to follow from its dread" {
+  expect not may_close([998, 0], outcome => {
+    (outcome.crews[0].credit_after, outcome.crews[1].credit_after) = (499, -499)
+  })
+
+  expect not may_close([1_000, 0], outcome => outcome.division.lists[1].dread = 2)
+  expect not may_close([1_000, 0], outcome => outcome.division.lists.clear())
 }
 
 test "a removed leader's ballots are deleted" {
