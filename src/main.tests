@@ -338,6 +338,25 @@ test "when votes race two closings, the round closes once with just the accepted
   })
 }
 
+test "when two openings race a closing, at most one more round opens" with scenarios {
+  with_server(() => {
+    festival = mudstock()
+    (round, Mudstock { path, olga, .. }) = (festival.open_round(), festival)
+    statuses = simulate(only: [], () => tasks.map_index(3, caller => match caller {
+      0 => olga.post("{round}/close", "").status()
+      else => olga.post("{path}/rounds", two_jobs).status()
+    }))
+
+    rounds = olga.get("{path}/rounds").json_at("rounds")
+    if rounds == `[{"number":1,"status":"closed"}]` {
+      expect statuses == [200, 409, 409]
+    } else {
+      expect rounds == `[{"number":1,"status":"closed"},{"number":2,"status":"open"}]`
+      expect statuses[0] == 200 and statuses[1..].sorted() == [201, 409]
+    }
+  })
+}
+
 // This runs with a crash, a power loss, a full disk or a failed sync at each write in turn.
 test "whatever fails, an accepted vote counts and the credits are settled once" with scenarios {
   with_server(() => {

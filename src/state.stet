@@ -89,6 +89,10 @@ fn keeps_credits(before: Festival?, after: Festival?) -> Bool {
     and every at, credit in now.credits.by_crew { credit == (was.credits.by_crew.get(at) else 0) }
 }
 
+fn follows_a_finished_round(state: State, id: Str, number: Int) -> Bool {
+  number > 1 and state.rounds.get((id, number - 1)) is some(earlier) and earlier.status is not :open
+}
+
 fn closes_a_round(before: State, after: State, festival_id: Str) -> Bool {
   closes_none = after.rounds.all_changes(before.rounds, ((id, _), _, now) => {
     id != festival_id or now?.status is not some(:closed(_))
@@ -140,6 +144,13 @@ pub State is saved_state.Stored {
     })
 
     tx.guard_rule("a round's jobs are fixed, and once it's over it never changes", rounds_in_order)
+
+    // Since a round that's over stays over, this leaves only the latest one open.
+    one_at_a_time = rounds.all_changes(before.rounds, ((id, number), was, _) => {
+      was is not none or number == 1 or follows_a_finished_round(after, id, number)
+    })
+
+    tx.guard_rule("a round opens only once the one before it is over", one_at_a_time)
 
     cast_in_time = ballots.all_changes(before.ballots, ((id, number, crew), was, now) => match now {
       some(sealed) => sealed.owner == tx.user_id

@@ -24,10 +24,10 @@ fn sample_festival() -> Festival {
 }
 
 // Olga organizes festival "f", where Ann and Bo lead crews. Round 1 is over, and Bo has
-// voted in round 2.
+// voted in round 2. Her festival "e" is the same, but has no rounds yet.
 fn sample_state() -> State {
   var state = State {}
-  state.festivals.insert("f", sample_festival())
+  for id in ["e", "f"] { state.festivals.insert(id, sample_festival()) }
   state.rounds.insert(("f", 1), Round { ..open_round, status: :canceled })
   state.rounds.insert(("f", 2), open_round)
   cast(edit state, 2, 1, "bo")
@@ -76,10 +76,23 @@ test "a round's jobs are fixed, and once it's over it never changes" {
 }
 
 test "only the organizer runs a round, which lasts as its festival does" {
-  expect is_allowed("olga", state => state.rounds.put(("f", 3), open_round))
+  expect is_allowed("olga", state => state.rounds.put(("e", 1), open_round))
   expect not is_allowed("ann", state => close_round(edit state, "f", 2))
   expect not is_allowed("olga", state => state.rounds.remove(("f", 1)))
-  expect not is_allowed("ann", state => state.rounds.put(("f", 3), open_round))
+  expect not is_allowed("ann", state => state.rounds.put(("e", 1), open_round))
+}
+
+// Cancels round 2, and opens rounds with these numbers.
+fn cancel_and_open(edit state: State, numbers: [Int]) {
+  state.rounds.put(("f", 2), Round { ..open_round, status: :canceled })
+  for number in numbers { state.rounds.put(("f", number), open_round) }
+}
+
+test "a round opens only once the one before it is over" {
+  expect is_allowed("olga", state => cancel_and_open(edit state, [3]))
+  expect not is_allowed("olga", state => state.rounds.put(("f", each(-1, 0, 3, 4)), open_round))
+  expect not is_allowed("olga", state => cancel_and_open(edit state, [3, 4]))
+  expect not is_allowed("olga", state => cancel_and_open(edit state, [4]))
 }
 
 test "only a crew's leader casts its ballot, while the round is open" {
@@ -113,13 +126,10 @@ test "a new crew, or a new festival, starts with no credit" {
 }
 
 test "closing one festival's round doesn't let another's credits move" {
-  var before = sample_state(), tx = saved_state.fake_tx("olga", Moment.epoch())
-  before.festivals.insert("g", sample_festival())
-  var after = copy before
-  close_round(edit after, "f", 2)
-  expect after.festivals.update("g", it => it.settle([100, 0]))
-  saved_state.run_rules(before, after, edit tx)
-  expect tx.broken_rule is not none
+  expect not is_allowed("olga", state => {
+    close_round(edit state, "f", 2)
+    expect state.festivals.update("e", it => it.settle([100, 0]))
+  })
 }
 
 // Whether round 2 may be closed with its outcome edited, and the credits settled as if by `dread`.
