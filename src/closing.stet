@@ -27,6 +27,8 @@ pub fn close_rounds_when_due(edit router: http.Router<Text>) {
 pub fn close_round(edit state: State, id: Str, number: Int) {
   var festival = state.festivals.get(id) else panic("a round's festival is there")
   var round = state.rounds.get((id, number)) else panic("the round to close is there")
+  if round.status is not :open { panic("only an open round is closed") }
+
   ballots = unseal(state, festival, id, number)
   entrants = List.filled_by(festival.crews.size, at => Entrant {
     crew: festival.crews[at].crew,
@@ -35,7 +37,15 @@ pub fn close_round(edit state: State, id: Str, number: Int) {
   })
 
   division = divide(round.jobs, entrants)
-  festival.settle(division.lists.map(list => list.dread))
+  prove every at, list in division.lists {
+    if entrants[at].crew.minutes == 0 { list.jobs.is_empty() and list.dread == 0 }
+  }
+
+  dread: List<Size> = division.lists.map(list => list.dread)
+  prove range_list(0, dread.size)
+      .sum(at => if festival.crews[at].crew.minutes > 0 { dread[at] } else { 0 })
+    == division.lists.sum(list => list.dread)
+  festival.settle(dread)
   crews = List.filled_by(entrants.size, at => CrewRecord {
     crew: entrants[at].crew,
     voted: ballots[at] is not none,
@@ -43,6 +53,8 @@ pub fn close_round(edit state: State, id: Str, number: Int) {
     credit_after: festival.credits.by_crew[at],
   })
 
+  prove crews.count(record => record.crew.minutes > 0)
+    == festival.crews.count(each => each.crew.minutes > 0)
   round.status = :closed(Outcome { crews, division })
   state.rounds.put((id, number), round)
   state.festivals.put(id, festival)

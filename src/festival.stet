@@ -42,6 +42,13 @@ pub fn Festival.add_crew(edit self, take crew: LedCrew) {
 pub fn Festival.replace_crew(edit self, at: Size, take crew: LedCrew) { @crews[at] = crew }
 
 pub fn Festival.remove_leader(edit self, member: Str) {
+  claim @name == old @name and @organizer == old @organizer and @credits == old @credits
+  claim @crews.size == old @crews.size
+  claim every at, was in old @crews {
+    @crews[at].crew == was.crew
+      and @crews[at].leader == if was.leader?.id == member { none } else { was.leader }
+  }
+
   for edit crew in @crews {
     if crew.is_led_by(member) { crew.leader = none }
   }

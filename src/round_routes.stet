@@ -43,8 +43,11 @@ fn open(caller: SignedIn<Text>, request: Request, id: Str, new: NewRound) -> Res
     }
 
     // A round starts from the credits that the one before it left.
-    if state.rounds.get((id, latest))?.status is some(:open) {
-      fail error.conflict("round {latest} is still open", code: "round_open")
+    if latest > 0 {
+      previous = state.rounds.get((id, latest)) else panic("rounds are numbered with no gaps")
+      if previous.status is :open {
+        fail error.conflict("round {latest} is still open", code: "round_open")
+      }
     }
 
     round = Round { jobs: new.jobs, status: :open, closes_at: new.closes_at }

@@ -11,6 +11,10 @@ pub data FestivalIndexes { organizer: store.Index<Text>, person: store.Index<Tex
 
 pub FestivalIndexes is store.Indexes<Text, Festival> {
   fn add_keys(edit self, _id: Text, festival: Festival) {
+    claim every id: Text {
+      @organizer.has(id) == ((old @organizer).has(id) or id == festival.organizer)
+    }
+
     @organizer.add(festival.organizer)
     @person.add(festival.organizer)
     for crew in festival.crews {
@@ -61,24 +65,73 @@ pub fn State.remove_festival(edit self, id: Str) {
 
 // Deletes what a removed member leaves behind. The library calls it as that member.
 pub fn State.remove_member(edit self, edit tx: Tx, _member_id: Str) {
+  claim every key: BallotKey {
+    identical(@ballots.row(key), (old @ballots).row(key))
+      or (@ballots.row(key) is none
+        and ((old @ballots).row(key)?.owner == tx.user_id or @festivals.row(key.0) is none))
+  }
+
   // A new table won't compile until it's listed here.
   State { festivals: _, rounds: _, ballots: _ } = self
   for id in @festivals.all_with_key(it => it.organizer, tx.user_id).keys() { @remove_festival(id) }
-  for id in @festivals.all_with_key(it => it.person, tx.user_id).keys() {
-    _ = @festivals.update(id, festival => festival.remove_leader(tx.user_id))
+  prove every key: BallotKey {
+    identical(@ballots.row(key), (old @ballots).row(key))
+      or (@ballots.row(key) is none and @festivals.row(key.0) is none)
   }
 
-  for key in @ballots.all_with_key(it => it.voter, tx.user_id).keys() { @ballots.remove(key) }
+  @leave_crews(tx.user_id)
+  @remove_ballots(tx.user_id)
+}
+
+fn State.leave_crews(edit self, member: Str) {
+  claim identical(@rounds, old @rounds) and identical(@ballots, old @ballots)
+  claim every id: Text {
+    is_kept_or_left(member, (old @festivals).row(id), @festivals.row(id))
+  }
+
+  for led in @festivals.all_with_key(it => it.person, member).keys() {
+    invariant every id: Text {
+      is_kept_or_left(member, (old @festivals).row(id), @festivals.row(id))
+    }
+
+    _ = @festivals.update(led, festival => festival.remove_leader(member))
+  }
+}
+
+spec fn is_kept_or_left(member: Str, before: Festival?, after: Festival?) -> Bool {
+  was = before else return after is none
+  now = after else return false
+  now == was or has_left(member, was, now)
+}
+
+fn State.remove_ballots(edit self, voter: Str) {
+  claim identical(@rounds, old @rounds) and identical(@festivals, old @festivals)
+  claim every key: BallotKey {
+    identical(@ballots.row(key), (old @ballots).row(key))
+      or (@ballots.row(key) is none and (old @ballots).row(key)?.owner == voter)
+  }
+
+  for key in @ballots.all_with_key(it => it.voter, voter).keys() { @ballots.remove(key) }
 }
 
 fn may_change(member: Str, before: Festival?, after: Festival?) -> Bool {
   if before is some(was) and after is some(now) and was.organizer != member {
-    var without_member = copy was
-    without_member.remove_leader(member)
-    return now == without_member
+    return has_left(member, was, now)
   }
 
   (before is none or before?.organizer == member) and (after is none or after?.organizer == member)
+}
+
+// Whether all that has changed is that the member no longer leads a crew.
+fn has_left(member: Str, was: Festival, now: Festival) -> Bool {
+  now.name == was.name
+    and now.organizer == was.organizer
+    and now.credits == was.credits
+    and now.crews.size == was.crews.size
+    and every at, led in was.crews {
+      now.crews[at].crew == led.crew
+        and now.crews[at].leader == if led.leader?.id == member { none } else { led.leader }
+    }
 }
 
 // Whether each crew is still there with the credit that it had, and any new one has none.
@@ -124,16 +177,21 @@ pub State is saved_state.Stored {
 
     by_organizer =
       festivals.all_changes(before.festivals, (_, was, now) => may_change(tx.user_id, was, now))
-    tx.guard_rule("only its organizer sets up a festival, though a leader may leave", by_organizer)
+    kept_by_organizer = tx.keeps_rule(
+      "only its organizer sets up a festival, though a leader may leave",
+      by_organizer,
+    )
+    proved require kept_by_organizer
 
     rounds_by_organizer = rounds.all_changes(before.rounds, ((id, _), _, now) => {
       if now is none { not festivals.has(id) } else { festivals.get(id)?.organizer == tx.user_id }
     })
 
-    tx.guard_rule(
+    kept_rounds_by_organizer = tx.keeps_rule(
       "only the organizer runs a round, which lasts as its festival does",
       rounds_by_organizer,
     )
+    proved require kept_rounds_by_organizer
 
     rounds_in_order = rounds.all_changes(before.rounds, (_, was, now) => match (was, now) {
       (none, some(opened)) => opened.status is :open
@@ -143,14 +201,20 @@ pub State is saved_state.Stored {
       (_, none) => true
     })
 
-    tx.guard_rule("a round's jobs are fixed, and once it's over it never changes", rounds_in_order)
+    kept_rounds_in_order = tx.keeps_rule(
+      "a round's jobs are fixed, and once it's over it never changes",
+      rounds_in_order,
+    )
+    proved require kept_rounds_in_order
 
     // Since a round that's over stays over, this leaves only the latest one open.
     one_at_a_time = rounds.all_changes(before.rounds, ((id, number), was, _) => {
       was is not none or number == 1 or follows_a_finished_round(after, id, number)
     })
 
-    tx.guard_rule("a round opens only once the one before it is over", one_at_a_time)
+    kept_one_at_a_time =
+      tx.keeps_rule("a round opens only once the one before it is over", one_at_a_time)
+    proved require kept_one_at_a_time
 
     cast_in_time = ballots.all_changes(before.ballots, ((id, number, crew), was, now) => match now {
       some(sealed) => sealed.owner == tx.user_id
@@ -160,23 +224,28 @@ pub State is saved_state.Stored {
       none => was?.owner == tx.user_id or not festivals.has(id)
     })
 
-    tx.guard_rule("only a crew's leader casts its ballot, while the round is open", cast_in_time)
+    kept_cast_in_time =
+      tx.keeps_rule("only a crew's leader casts its ballot, while the round is open", cast_in_time)
+    proved require kept_cast_in_time
 
     credits_are_earned = festivals.all_changes(before.festivals, (id, was, now) => {
       keeps_credits(was, now) or closes_a_round(before, after, id)
     })
 
-    tx.guard_rule("credits only move when a round closes", credits_are_earned)
+    kept_credits_are_earned =
+      tx.keeps_rule("credits only move when a round closes", credits_are_earned)
+    proved require kept_credits_are_earned
 
     settled_as_published = rounds.all_changes(before.rounds, ((id, _), _, now) => {
       some(:closed(outcome)) = now?.status else return true
       is_recorded(outcome, before.festivals.get(id), festivals.get(id)) and outcome.is_settled()
     })
 
-    tx.guard_rule(
+    kept_settled_as_published = tx.keeps_rule(
       "closing settles the credits by the dread that it publishes",
       settled_as_published,
     )
+    proved require kept_settled_as_published
 
     within_quota = festivals.all_new_values(
       before.festivals,
