@@ -1,5 +1,5 @@
 // One day's round of jobs.
-import ./division { Division }
+import ./division { Division, JobList, is_in_order }
 import ./work { Crew, Job }
 
 // The most urgent come first.
@@ -27,6 +27,28 @@ pub fn Outcome.is_settled(self) -> Bool {
       record.credit_after == record.credit_before and lists[at].dread == 0
     }
   }
+}
+
+// Whether each job is on the list of one crew that can do it, or is reported and fits on none.
+pub spec fn Outcome.is_sound(self, jobs: [Job]) -> Bool {
+  Division { lists, uncovered } = @division
+  lists.size == @crews.size
+    and is_in_order(uncovered, jobs.size)
+    and (every job in 0..jobs.size {
+      lists.count(list => list.jobs.has(job)) == if uncovered.has(job) { 0 } else { 1 }
+    })
+    and every at, list in lists { suits(list, @crews[at].crew, jobs, uncovered) }
+}
+
+spec fn suits(list: JobList, crew: Crew, jobs: [Job], uncovered: [Size]) -> Bool {
+  is_in_order(list.jobs, jobs.size)
+    and (every job in list.jobs { crew.is_qualified_for(jobs[job]) })
+    and list.minutes == list.jobs.sum(job => crew.minutes_for(jobs[job]))
+    and list.minutes <= crew.minutes
+    and every at in uncovered {
+      jobs.get(at) is some(job)
+        and (not crew.is_qualified_for(job) or list.minutes + crew.minutes_for(job) > crew.minutes)
+    }
 }
 
 pub type Status = open | closed(Outcome) | canceled

@@ -257,5 +257,45 @@ pub State is saved_state.Stored {
       within_quota,
       message: "You already organize 10 festivals.",
     )
+
+    // These are proved for every route and job, and cost nothing as the server runs.
+    if not tx.skips_proof {
+      proved require if before.has_rounds_in_sequence() { after.has_rounds_in_sequence() }
+      proved require if before.has_sound_outcomes() { after.has_sound_outcomes() }
+    }
+  }
+}
+
+// What's true of all the stored rounds. A new server starts that way, and every change keeps it so.
+
+pub proof fn new_state_is_valid() {
+  claim State {}.has_rounds_in_sequence() and State {}.has_sound_outcomes()
+}
+
+// A festival's rounds are numbered from 1 with no gaps, and all but the latest are over.
+spec fn State.has_rounds_in_sequence(self) -> Bool {
+  every id: Text {
+    every number: Int {
+      if @rounds.row((id, number)) is not none {
+        number >= 1 and every earlier in 1..number {
+          @rounds.row((id, earlier)) is some(round) and round.status is not :open
+        }
+      }
+    }
+  }
+}
+
+pub proof fn only_one_round_is_open(state: State, id: Text, a: Int, b: Int) {
+  require state.has_rounds_in_sequence()
+  require state.rounds.row((id, a))?.status is some(:open)
+  require state.rounds.row((id, b))?.status is some(:open)
+  claim a == b
+}
+
+spec fn State.has_sound_outcomes(self) -> Bool {
+  every key: (Text, Int) {
+    if @rounds.row(key) is some(round) and round.status is :closed(outcome) {
+      outcome.is_sound(round.jobs)
+    }
   }
 }
