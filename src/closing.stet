@@ -1,11 +1,11 @@
 // Closes a round: unseals its ballots, divides its jobs and settles the credits, all in one change.
 import server/http
 import server/jobs
-import server/private_rows
+import server/private_rows { Private }
 import ./ballot { Ballot, in_proportion }
-import ./division { Entrant, divide }
+import ./division { Division, Entrant, divide }
 import ./festival { Festival }
-import ./round { CrewRecord, Outcome }
+import ./round { CrewRecord, Jobs, Outcome }
 import ./state { database, State }
 
 pub fn close_rounds_when_due(edit router: http.Router<Text>) {
@@ -25,31 +25,36 @@ pub fn close_rounds_when_due(edit router: http.Router<Text>) {
 
 // The round has to be open.
 pub fn close_round(edit state: State, id: Str, number: Int) {
-  var festival = state.festivals.get(id) else panic("a round's festival is there")
+  // What's published is this round's division, and which crews' ballots it counted.
+  claim (old state).festivals.row(id) is some(festival)
+    and (old state).rounds.row((id, number)) is some(round)
+    and state.rounds.row((id, number))?.status is some(:closed(outcome))
+    and outcome.division == divide_by_ballots(old state, id, number, festival, round.jobs)
+    and outcome.crews.size == festival.crews.size
+    and every at, led in festival.crews {
+      outcome.crews[at].voted == ((old state).ballot_of(led, (id, number, at)) is not none)
+    }
+
+  was = state.festivals.get(id) else panic("a round's festival is there")
   var round = state.rounds.get((id, number)) else panic("the round to close is there")
   if round.status is not :open { panic("only an open round is closed") }
 
-  ballots = unseal(state, festival, id, number)
-  entrants = List.filled_by(festival.crews.size, at => Entrant {
-    crew: festival.crews[at].crew,
-    ballot: ballots[at] else in_proportion(round.jobs),
-    credit: festival.credits.by_crew[at],
-  })
-
-  division = divide(round.jobs, entrants)
+  division = divide_by_ballots(state, id, number, was, round.jobs)
   prove every at, list in division.lists {
-    if entrants[at].crew.minutes == 0 { list.jobs.is_empty() and list.dread == 0 }
+    if was.crews[at].crew.minutes == 0 { list.jobs.is_empty() and list.dread == 0 }
   }
 
   dread: List<Size> = division.lists.map(list => list.dread)
-  prove range_list(0, dread.size)
-      .sum(at => if festival.crews[at].crew.minutes > 0 { dread[at] } else { 0 })
-    == division.lists.sum(list => list.dread)
+  prove range_list(0, dread.size).sum(at => {
+    if was.crews[at].crew.minutes > 0 { dread[at] } else { 0 }
+  }) == division.lists.sum(list => list.dread)
+
+  var festival = copy was
   festival.settle(dread)
-  crews = List.filled_by(entrants.size, at => CrewRecord {
-    crew: entrants[at].crew,
-    voted: ballots[at] is not none,
-    credit_before: entrants[at].credit,
+  crews = List.filled_by(was.crews.size, at => CrewRecord {
+    crew: was.crews[at].crew,
+    voted: state.ballot_of(was.crews[at], (id, number, at)) is not none,
+    credit_before: was.credits.by_crew[at],
     credit_after: festival.credits.by_crew[at],
   })
 
@@ -60,11 +65,37 @@ pub fn close_round(edit state: State, id: Str, number: Int) {
   state.festivals.put(id, festival)
 }
 
-// Each crew's ballot, if its present leader cast one. Keep this private: it reads everyone's.
-fn unseal(state: State, festival: Festival, id: Str, number: Int) -> List<Ballot?> {
-  List.filled_by(festival.crews.size, at => {
-    leader = try festival.crews[at].leader
-    sealed = try state.ballots.get((id, number, at))
-    sealed.read(private_rows.read_as(leader.id))
+// This reads everyone's ballots. It can't save, log or refuse, so the Division is all that it
+// tells.
+fn divide_by_ballots(state: State, id: Str, number: Int, festival: Festival, jobs: Jobs) -> Division
+    fails nothing uses nothing {
+  // Each crew enters as it is now, with its credit and its own leader's ballot for this round.
+  claim any divide(given_jobs, entrants) returned division {
+    result == division
+      and given_jobs == jobs
+      and entrants.size == festival.crews.size
+      and every at, entrant in entrants {
+        entrant.crew == festival.crews[at].crew
+          and entrant.credit == festival.credits.by_crew[at]
+          and if state.ballots.row((id, number, at)) is some(sealed)
+              and festival.crews[at].leader?.id == sealed.owner {
+                sealed.read(private_rows.read_as(sealed.owner)) == some(entrant.ballot)
+              } else {
+                entrant.ballot == in_proportion(jobs)
+              }
+      }
+  }
+
+  entrants = List.filled_by(festival.crews.size, at => Entrant {
+    crew: festival.crews[at].crew,
+    ballot: unseal(state.ballot_of(festival.crews[at], (id, number, at))) else in_proportion(jobs),
+    credit: festival.credits.by_crew[at],
   })
+
+  divide(jobs, entrants)
+}
+
+fn unseal(ballot: Private<Ballot>?) -> Ballot? {
+  sealed = try ballot
+  sealed.read(private_rows.read_as(sealed.owner))
 }

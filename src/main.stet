@@ -19,8 +19,12 @@ import ./festival_routes
 import ./round_routes
 import ./state { database }
 
-// A stored ballot can only be read for the signed-in member who cast it, or to close its round.
-claim never uses private_rows.read_as except [access.own_ballot, closing.close_round]
+// A stored ballot can only be read for the signed-in member who cast it, or to divide its round.
+claim never uses private_rows.read_as except [access.own_ballot, closing.divide_by_ballots]
+
+// A round is only divided to close it, since trying out divisions would give the ballots away.
+claim never uses closing.divide_by_ballots except [closing.close_round]
+claim never uses closing.close_round except [round_routes.close, closing.close_rounds_when_due]
 
 fn add_routes(edit router: http.Router<Text>) {
   accounts.add_routes(edit router)

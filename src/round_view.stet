@@ -80,8 +80,7 @@ fn crews_that_voted(state: State, id: Str, number: Int) -> List<Int> {
   festival = state.festivals.get(id) else panic("a round's festival is there")
   var numbers = List<Int>()
   for at, crew in festival.crews {
-    sealed = state.ballots.get((id, number, at)) else continue
-    if crew.is_led_by(sealed.owner) { numbers.push(at + 1) }
+    if state.ballot_of(crew, (id, number, at)) is not none { numbers.push(at + 1) }
   }
 
   numbers

@@ -3,7 +3,7 @@ import server/private_rows { Private }
 import server/saved_state { Tx }
 import server/store
 import ./ballot { Ballot }
-import ./festival { Festival }
+import ./festival { Festival, LedCrew }
 import ./round { Outcome, Round }
 
 // `person` finds a festival by its organizer and by each of its leaders.
@@ -54,6 +54,18 @@ pub type State {
 pub State is store.Tables
 
 pub const database = saved_state.Database<State>.new()
+
+// A crew's ballot, which counts only while the member who cast it leads the crew.
+pub fn State.ballot_of(self, crew: LedCrew, key: BallotKey) -> Private<Ballot>? {
+  claim if @ballots.row(key) is some(sealed) and crew.leader?.id == sealed.owner {
+    identical(result, some(sealed))
+  } else {
+    result is none
+  }
+
+  sealed = try @ballots.get(key)
+  if crew.is_led_by(sealed.owner) { sealed } else { none }
+}
 
 pub fn State.remove_festival(edit self, id: Str) {
   // A new table won't compile until it's listed here.
