@@ -252,17 +252,17 @@ test "an uncovered job says why, and a crew with the day off owes nothing" with 
   })
 }
 
-fn two_jobs_closing_at(deadline: Moment) -> Text {
-  two_jobs.replace(`{"jobs"`, "\{\"closes_at\":\"{deadline}\",\"jobs\"")
+fn closing_at(deadline: Moment, jobs: Str = two_jobs) -> Text {
+  jobs.replace(`{"jobs"`, "\{\"closes_at\":\"{deadline}\",\"jobs\"")
 }
 
 test "a round closes itself at its deadline" with scenarios {
   with_server(() => {
     festival = mudstock()
-    late = festival.olga.post("{festival.path}/rounds", two_jobs_closing_at(Clock.now() - 1s))
+    late = festival.olga.post("{festival.path}/rounds", closing_at(Clock.now() - 1s))
     expect late.contains("past_deadline")
 
-    round = festival.open_round(two_jobs_closing_at(Clock.now() + 1h))
+    round = festival.open_round(closing_at(Clock.now() + 1h))
     wait(59m)
     expect vote(festival.ann, round, 800).status() == 204
     wait(61s)
@@ -276,9 +276,9 @@ test "a deadline that passes while the server is down is kept, unless the round 
     with scenarios {
   with_server(() => {
     festival = mudstock()
-    canceled = festival.open_round(two_jobs_closing_at(Clock.now() + 1h))
+    canceled = festival.open_round(closing_at(Clock.now() + 1h))
     expect festival.olga.post("{canceled}/cancel", "").status() == 200
-    round = festival.open_round(two_jobs_closing_at(Clock.now() + 1h))
+    round = festival.open_round(closing_at(Clock.now() + 1h))
     kill()
     wait(2h)
     start([])
@@ -291,7 +291,7 @@ test "a deadline that passes while the server is down is kept, unless the round 
 test "a deadline may be centuries away, and the organizer may still close early" with scenarios {
   with_server(() => {
     festival = mudstock()
-    round = festival.open_round(two_jobs_closing_at(Clock.now() + day * 365 * 7_000))
+    round = festival.open_round(closing_at(Clock.now() + day * 365 * 7_000))
     wait(1m)
     expect festival.olga.post("{round}/close", "").status() == 200
   })
@@ -314,6 +314,63 @@ test "nobody else can tell how Ann voted while the round is open" with scenarios
     },
     except: ["POST /festivals/:id/rounds/:number/close"],
   )
+}
+
+const five_jobs = `{"jobs":[{"name":"drains","person_minutes":240},`
+  + `{"name":"toilets","person_minutes":240},{"name":"campsite","person_minutes":480},`
+  + `{"name":"bins","person_minutes":240},{"name":"asbestos","person_minutes":240,"min_people":5}]}`
+
+fn vote_on_five(leader: TestClient, round: Str, points: [Int; 5]) -> Reply {
+  var by_name = json.object()
+  for at, job in ["drains", "toilets", "campsite", "bins", "asbestos"] {
+    by_name = by_name.put(job, points[at])
+  }
+
+  leader.put("{round}/ballot", json.object().object("points", by_name).finish())
+}
+
+// Ann's two ballots differ on every job, and rank both crews' jobs in opposite orders. But either
+// way the Otters get the campsite and the bins, for 200 points. Returns the round's path.
+fn Mudstock.vote_in_secret(self, edit worlds: two_worlds.Worlds, jobs: Str = five_jobs) -> Text {
+  round = @open_round(jobs)
+  expect vote_on_five(@bo, round, [100, 150, 400, 350, 0]).status() == 204
+  _ = worlds.secretly_either(
+    owner: @ann,
+    outsiders: [@olga, @bo, anonymous()],
+    () => vote_on_five(@ann, round, [350, 400, 150, 50, 50]),
+    () => vote_on_five(@ann, round, [450, 350, 50, 150, 0]),
+  )
+
+  round
+}
+
+// The rounds end in the scene, where the crews are known, so no route has to be left out.
+test "once a round is over, nothing tells more of a ballot than the lists and each crew's total"
+    with scenarios {
+  set_time_limit(5m)
+  two_worlds.run(with_server, worlds => {
+    festival = mudstock()
+    (path, olga) = (festival.path, festival.olga)
+    canceled = festival.vote_in_secret(edit worlds)
+    expect olga.post("{canceled}/cancel", "").status() == 200
+
+    by_hand = festival.vote_in_secret(edit worlds)
+    expect olga.post("{by_hand}/close", "").int_at("crews.0.dread") == 200
+
+    at_deadline = festival.vote_in_secret(edit worlds, closing_at(Clock.now() + 1h, five_jobs))
+    wait(61m)
+    expect olga.get(at_deadline).int_at("crews.0.dread") == 200
+
+    // The organizer takes Ann's place, to ask for the ballots as their crew's leader.
+    expect olga.put("{path}/crews/1", crew_form("Otters", "olga")).status() == 200
+    for round in [canceled, by_hand, at_deadline] {
+      expect olga.get("{round}/ballot").status() == 404
+    }
+
+    // Ann is back, but doesn't vote. Her old ballots mustn't show through this round's lists.
+    expect olga.put("{path}/crews/1", crew_form("Otters", "ann")).status() == 200
+    expect olga.post("{festival.open_round(five_jobs)}/close", "").status() == 200
+  })
 }
 
 // `simulate` runs this many times, with the server's tasks in different orders.
@@ -361,7 +418,7 @@ test "when two openings race a closing, at most one more round opens" with scena
 test "whatever fails, an accepted vote counts and the credits are settled once" with scenarios {
   with_server(() => {
     festival = mudstock()
-    round = festival.open_round(two_jobs_closing_at(Clock.now() + 1h))
+    round = festival.open_round(closing_at(Clock.now() + 1h))
     expect vote(festival.ann, round, 800).status() == 204
     (voted, closed) =
       simulate(() => (vote(festival.bo, round, 300), festival.olga.post("{round}/close", "")))
