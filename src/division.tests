@@ -1,8 +1,7 @@
 import random
 import ./ballot { fill_in, Points }
-import ./model { best_coverage, minutes_needed }
-import ./samples { bidder }
-import ./work { Training }
+import ./model { Side, best_coverage, expect_no_trade }
+import ./samples { bidder, random_crew, random_jobs, random_points, random_training }
 
 fn entrant(crew: Crew, jobs: [Job], points: [Int], credit: Int = 0) -> Entrant {
   var by_name = Map<Text, Points>()
@@ -28,46 +27,8 @@ test "one crew clears the campsite, the other the drains, and nobody can touch t
   }
 }
 
-fn random_points(edit rng: random.Rng, job_count: Size) -> List<Int> {
-  var points = List.filled(job_count, 0)
-  for _ in 0..40 { points[rng.below(job_count)] += 25 }
-  points
-}
-
-fn random_training(edit rng: random.Rng, one_in: Int) -> List<Training> {
-  ["hazmat", "forklift", "heights"].filter(_ => rng.below(one_in) == 0).map(name => "{name}")
-}
-
-// A crew's load if it had these jobs, or none if it can't do them. This is written from the spec,
-// and shares nothing with the code.
-fn model_load(jobs: [Job], entrant: Entrant, list: [Size]) -> Int? {
-  var minutes = 0, load = entrant.credit
-  for at in list {
-    minutes += try minutes_needed(entrant.crew, jobs[at])
-    load += entrant.ballot.points[at]
-  }
-
-  if minutes <= entrant.crew.minutes { load } else { none }
-}
-
-fn exchanged(list: [Size], gives: Size?, takes: Size?) -> List<Size> {
-  var jobs = list.filter(job => some(job) != gives)
-  if takes is some(job) { jobs.push(job) }
-  jobs
-}
-
-fn random_jobs(edit rng: random.Rng, count: Size) -> List<Job> {
-  List.filled_by(count, at => Job {
-    name: "job {at}",
-    person_minutes: 1 + rng.below(200),
-    min_people: 1 + rng.below(2),
-    training: random_training(edit rng, 6),
-  })
-}
-
 fn random_entrant(edit rng: random.Rng, jobs: [Job], shift_limit: Int) -> Entrant {
-  (people, minutes) = (1 + rng.below(5), rng.below(shift_limit))
-  crew = Crew { name: "crew", people, minutes, training: random_training(edit rng, 2) }
+  crew = random_crew(edit rng, "crew", shift_limit)
   entrant(crew, jobs, random_points(edit rng, jobs.size), rng.below(401) - 200)
 }
 
@@ -98,25 +59,13 @@ test "no two crews could lighten the heavier of their loads by a move or a swap"
   expect (lists.flat_map(list => list.jobs) + uncovered).sorted()
     == List.filled_by(jobs.size, job => job)
 
-  loads = List.filled_by(lists.size, at => {
-    model_load(jobs, entrants[at], lists[at].jobs) else panic("a crew can't do its list")
+  sides = List.filled_by(lists.size, at => {
+    Entrant { crew, ballot, credit } = entrants[at]
+    Side { crew, points: ballot.points, credit, list: lists[at].jobs }
   })
 
-  for a, own in lists {
-    expect loads[a] == entrants[a].credit + own.dread
-    for b, theirs in lists {
-      if a == b { continue }
-      for job in own.jobs {
-        var returns: List<Size?> = theirs.jobs.map(other => some(other))
-        returns.push(none)
-        for other in returns {
-          load_a = model_load(jobs, entrants[a], exchanged(own.jobs, job, other)) else continue
-          load_b = model_load(jobs, entrants[b], exchanged(theirs.jobs, other, job)) else continue
-          expect max(load_a, load_b) >= max(loads[a], loads[b])
-        }
-      }
-    }
-  }
+  for at, side in sides { expect side.load(jobs) == side.credit + lists[at].dread }
+  expect_no_trade(jobs, sides)
 }
 
 // The jobs are cut from the crews' own shifts, so there's a way to cover them all.

@@ -1,4 +1,5 @@
 // Slow, plain answers to compare with. They're written from the spec, and call none of the code.
+import ./ballot { Points }
 import ./work { Crew, Job }
 
 // How long a crew would take over a job, or none if it lacks the people or the training.
@@ -27,4 +28,37 @@ fn best_in_time(jobs: [Job], crews: [Crew], minutes_left: [Int]) -> List<Bool> {
   }
 
   best
+}
+
+// A crew in a round, with the positions of the jobs on its list.
+pub data Side { crew: Crew, points: List<Points>, credit: Int, list: List<Size> }
+
+pub fn Side.load(self, jobs: [Job]) -> Int {
+  @load_after(jobs, none, none) else panic("a crew can't do its list")
+}
+
+// The load after giving up one job and taking on another, or none if the crew couldn't do that.
+fn Side.load_after(self, jobs: [Job], gives: Size?, takes: Size?) -> Int? {
+  var list = @list.filter(job => some(job) != gives), minutes = 0
+  if takes is some(job) { list.push(job) }
+  for job in list { minutes += try minutes_needed(@crew, jobs[job]) }
+  if minutes <= @crew.minutes { @credit + list.sum(job => Int(@points[job])) } else { none }
+}
+
+// No two crews could lighten the heavier of their loads by a move or a swap.
+pub fn expect_no_trade(jobs: [Job], sides: [Side]) {
+  for a, giver in sides {
+    for b, taker in sides {
+      if a == b { continue }
+      var returns: List<Size?> = taker.list.map(other => some(other))
+      returns.push(none)
+      for job in giver.list {
+        for other in returns {
+          giver_load = giver.load_after(jobs, job, other) else continue
+          taker_load = taker.load_after(jobs, other, job) else continue
+          expect max(giver_load, taker_load) >= max(giver.load(jobs), taker.load(jobs))
+        }
+      }
+    }
+  }
 }

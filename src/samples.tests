@@ -1,6 +1,8 @@
-// Plans for tests.
+// Plans, jobs and crews for tests.
 import random
+import ./ballot { Points }
 import ./plan { Bidder, Cost, Plan }
+import ./work { Crew, Job, Training }
 
 // A crew with no credit, for which each job takes these minutes and has these points. A job of no
 // minutes stands for one that the crew isn't qualified for.
@@ -32,4 +34,28 @@ pub fn random_bidders(edit rng: random.Rng, crew_count: Size, job_count: Size) -
     dread = List.filled_by(job_count, _ => rng.below(10))
     Bidder { ..bidder(rng.below(13), minutes, dread), credit: rng.below(11) - 5 }
   })
+}
+
+pub fn random_points(edit rng: random.Rng, job_count: Size) -> List<Points> {
+  var points: List<Points> = List.filled(job_count, 0)
+  for _ in 0..40 { points[rng.below(job_count)] += 25 }
+  points
+}
+
+pub fn random_training(edit rng: random.Rng, one_in: Int) -> List<Training> {
+  ["hazmat", "forklift", "heights"].filter(_ => rng.below(one_in) == 0).map(name => "{name}")
+}
+
+pub fn random_jobs(edit rng: random.Rng, count: Size) -> List<Job> {
+  List.filled_by(count, at => Job {
+    name: "job {at}",
+    person_minutes: 1 + rng.below(200),
+    min_people: 1 + rng.below(3),
+    training: random_training(edit rng, 6),
+  })
+}
+
+pub fn random_crew(edit rng: random.Rng, name: Str, shift_limit: Int) -> Crew {
+  (people, minutes) = (1 + rng.below(5), rng.below(shift_limit))
+  Crew { name, people, minutes, training: random_training(edit rng, 2) }
 }
