@@ -1,5 +1,6 @@
 // These tests run the real server on a simulated network, disk and clock.
 import json
+import random
 import tasks
 import server/access_test { Customer }
 import server/request_search
@@ -7,6 +8,9 @@ import server/scenarios {
   Reply, TestClient, becomes_true, anonymous, as_user, day, kill, move_clock, start, wait,
 }
 import server/two_worlds
+import ./published { Sent, check_closed_round }
+import ./samples { random_crew, random_jobs, random_points }
+import ./work { Crew, Job }
 
 fn with_server(scenario: fn()) { scenarios.run(main, scenario) }
 
@@ -488,6 +492,105 @@ test "day after day, the lists and credits follow from the ballots and the hours
 
       standing = festival.ann.get(festival.path)
       for at, credit in credits { expect standing.int_at("crews.{at}.credit") == credit }
+    }
+  })
+}
+
+test "a job that needs five people goes to the crew that has them, or to nobody" with scenarios {
+  with_server(() => {
+    festival = mudstock()
+    stage = `{"jobs":[{"name":"stage","person_minutes":101,"min_people":5}]}`
+    first = festival.olga.post("{festival.open_round(stage)}/close", "")
+    expect first.json_at("uncovered") == `[{"name":"stage","reason":"no_qualified_crew"}]`
+
+    // The Moles find a fifth person while the round is open.
+    round = festival.open_round(stage)
+    moles = `{"name":"Moles","people":5,"minutes":21}`
+    expect festival.olga.put("{festival.path}/crews/2", moles).status() == 200
+    second = festival.olga.post("{round}/close", "")
+    expect second.json_at("crews.1.jobs") == `[{"name":"stage","minutes":21}]`
+    expect festival.olga.get("{festival.path}/rounds/1").body == first.body
+  })
+}
+
+// A festival of drawn crews, and what the server should know of them. Each crew has the leader at
+// its own position, or none.
+data Drawn { path: Text, olga: TestClient, leaders: List<TestClient>, crews: List<Sent> = [] }
+
+// Adds or replaces the crew at this position, with new people, hours and training.
+fn Drawn.send_crew(edit self, edit rng: random.Rng, at: Size, has_leader: Bool = true) {
+  var crew = random_crew(edit rng, "crew {at}", 150)
+  if rng.below(6) == 0 { crew.minutes = 0 }
+
+  var form = json.object()
+    .put("name", crew.name)
+    .put("people", crew.people)
+    .put("minutes", crew.minutes)
+    .put("training", crew.training)
+  if has_leader { form = form.put("leader", @leaders[at].name) }
+
+  if at == @crews.size {
+    expect @olga.post("{@path}/crews", form.finish()).status() == 201
+    @crews.push(Sent { crew })
+  } else {
+    expect @olga.put("{@path}/crews/{at + 1}", form.finish()).status() == 200
+    @crews[at].crew = crew
+  }
+}
+
+// Each leader votes up to twice. Then a crew may change, and may lose its leader and so its ballot.
+fn Drawn.vote_and_edit(edit self, edit rng: random.Rng, round: Str, jobs: [Job]) {
+  for at in 0..@crews.size {
+    @send_crew(edit rng, at)
+    @crews[at].points = none
+    for _ in 0..rng.below(3) {
+      points = random_points(edit rng, jobs.size)
+      var by_name = json.object()
+      for job in reverse 0..jobs.size { by_name = by_name.put(jobs[job].name, points[job]) }
+      ballot = json.object().object("points", by_name).finish()
+      expect @leaders[at].put("{round}/ballot", ballot).status() == 204
+      @crews[at].points = points
+    }
+
+    if rng.below(3) == 0 {
+      has_leader = rng.below(2) == 0
+      @send_crew(edit rng, at, has_leader)
+      if not has_leader { @crews[at].points = none }
+    }
+  }
+}
+
+test "with any crews and jobs, each day's lists and credits agree with the model" (seed: u64)
+    with scenarios {
+  with_server(() => {
+    var rng = random.new(seed)
+    olga = sign_up("olga")
+    leaders = List.filled_by(4, at => sign_up("leader{at}"))
+    var festival = Drawn { path: new_festival(olga), olga, leaders }
+    for number in 1..=5 {
+      jobs = random_jobs(edit rng, 1 + rng.below(7))
+      body = closing_at(Clock.now() + 1m, json.object().put("jobs", jobs).finish())
+      expect olga.post("{festival.path}/rounds", body).status() == 201
+
+      // Crews join as the days go by, up to four.
+      for _ in 0..rng.below(3) {
+        if festival.crews.size < 4 { festival.send_crew(edit rng, festival.crews.size) }
+      }
+
+      round = "{festival.path}/rounds/{number}"
+      festival.vote_and_edit(edit rng, round, jobs)
+      if rng.below(3) == 0 {
+        wait(61s)
+      } else {
+        expect olga.post("{round}/close", "").status() == 200
+      }
+
+      credits = check_closed_round(olga.get(round).body, jobs, festival.crews)
+      standing = olga.get(festival.path)
+      for at, credit in credits {
+        expect standing.int_at("crews.{at}.credit") == credit
+        festival.crews[at].credit = credit
+      }
     }
   })
 }

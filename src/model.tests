@@ -9,6 +9,13 @@ pub fn minutes_needed(crew: Crew, job: Job) -> Int? {
   (job.person_minutes + crew.people - 1) / crew.people
 }
 
+// The points of a crew that didn't vote. Each running total is its part of 1,000, rounded down.
+pub fn points_by_size(jobs: [Job]) -> List<Points> {
+  work = List.filled_by(jobs.size + 1, at => jobs[..at].sum(job => Int(job.person_minutes)))
+  totals = work.map(so_far => 1_000 * so_far / work[jobs.size])
+  List.filled_by(jobs.size, at => totals[at + 1] - totals[at])
+}
+
 // Tries every assignment, and returns which jobs are covered by the one that does best by the most
 // urgent of them.
 pub fn best_coverage(jobs: [Job], crews: [Crew]) -> List<Bool> {
