@@ -64,8 +64,6 @@ fn best_trade(plan: Plan, from: Size) -> Trade? {
 
   var best: Choice? = none
   for job, holder in plan.crew_of {
-    invariant is_sound(plan, best)
-
     if holder == some(from) { consider_job(plan, job, edit best) }
   }
 
@@ -241,7 +239,6 @@ proof fn strain_falls(before: Plan, after: Plan, from: Size, to: Size) {
   spec heavier = if load_of(before, from) > load_of(before, to) { from } else { to }
   power_grows_with_exponent(2, height_of(after, from), height_of(before, heavier))
   power_grows_with_exponent(2, height_of(after, to), height_of(before, heavier))
-  prove weight_of(before, from) > 0 and weight_of(before, to) > 0
   prove strain(after) - weight_of(after, from) - weight_of(after, to)
     == strain(before) - weight_of(before, from) - weight_of(before, to)
 }

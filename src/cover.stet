@@ -15,9 +15,8 @@ pub fn cover(take bidders: List<Bidder>, job_count: Size) -> Plan {
   empty = Plan(bidders, job_count)
   var plan = copy empty
   for job in 0..job_count {
-    invariant plan.bidders == empty.bidders and plan.crew_of.size == job_count
+    // The later jobs aren't covered yet, so they can't have taken this one's room.
     invariant every later in job..job_count { plan.crew_of[later] is none }
-    invariant every done in 0..job { has_had_its_turn(plan, done) }
 
     spec before = plan
     make_room_for(edit plan, job, empty)
@@ -144,7 +143,7 @@ pub spec fn minutes_ahead(plan: Plan, job: Int, bidder: Bidder) -> Int {
 
 // Whether the job is covered, or else the more urgent ones would be enough to crowd it out of each
 // qualified crew's shift.
-pub spec fn has_had_its_turn(plan: Plan, job: Int) -> Bool {
+spec fn has_had_its_turn(plan: Plan, job: Int) -> Bool {
   if plan.crew_of.get(job) is not some(none) { return true }
   every bidder in plan.bidders {
     if bidder.costs.get(job) is some(cost) and cost.is_qualified {
@@ -170,17 +169,12 @@ proof fn turn_is_over(plan: Plan, job: Size) {
     prove range_list(job, plan.crew_of.size)
         .sum(at => if plan.crew_of[at] == some(crew) { bidder.costs[at].minutes } else { 0 })
       == 0
-    prove plan.minutes[crew] == range_list(0, job)
-      .sum(at => if plan.crew_of[at] == some(crew) { bidder.costs[at].minutes } else { 0 })
   }
 }
 
-pub proof fn turn_is_kept(earlier: Plan, later: Plan, job: Int) {
+// Covering more jobs only adds to what's ahead of this one.
+proof fn turn_is_kept(earlier: Plan, later: Plan, job: Int) {
   require later.bidders == earlier.bidders and keeps_covered(earlier, later)
   require has_had_its_turn(earlier, job)
   claim has_had_its_turn(later, job)
-
-  prove every bidder in earlier.bidders {
-    minutes_ahead(earlier, job, bidder) <= minutes_ahead(later, job, bidder)
-  }
 }

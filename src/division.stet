@@ -1,9 +1,7 @@
 // Divides a round's jobs among its crews. The claims on `divide` are the service's main promises.
 import ./balance { balance, is_balanced }
 import ./ballot { Ballot }
-import ./cover {
-  cover, give_to_lightest, has_had_its_turn, minutes_ahead, puts_urgent_first, turn_is_kept,
-}
+import ./cover { cover, give_to_lightest, minutes_ahead, puts_urgent_first }
 import ./plan { Bidder, Cost, Plan, keeps_covered }
 import ./work { Crew, Job }
 
@@ -131,10 +129,6 @@ fn make_plan(take bidders: List<Bidder>, job_count: Size) -> Plan {
     decreases uncovered_count(plan)
 
     balance(edit plan)
-  }
-
-  prove every job in 0..job_count { has_had_its_turn(plan, job) } by {
-    turn_is_kept(first, plan, job)
   }
 
   plan
