@@ -17,6 +17,11 @@ test "when time is short the urgent job comes first, and a later one fills the g
 
 test "with no crews, nothing is covered" { expect cover([], 2).crew_of == [none, none] }
 
+// README.md promises this, and a drawn round seldom needs the whole search.
+test "the search has enough tries for every way to give 8 jobs to 4 crews" {
+  expect tries_per_job >= List.filled_by(8, job => Int(4).pow(job + 1)).sum()
+}
+
 // Tries every way to give out the jobs from `job` on, and returns which are covered by the one that
 // does best by the earliest of them.
 fn best_coverage(bidders: [Bidder], job: Size, job_count: Size, used: [Int]) -> List<Bool> {

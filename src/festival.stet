@@ -29,6 +29,12 @@ pub fn Festival.new(take name: Name, organizer: Str) -> Festival {
 }
 
 pub fn Festival.crew_led_by(self, member: Str) -> Size? {
+  // The routes and the stored rules both ask this, so neither would notice a mistake in it.
+  claim match result {
+    some(at) => at < @crews.size and @crews[at].leader?.id == member
+    none => every led in @crews { led.leader?.id != member }
+  }
+
   @crews.find_where(crew => crew.is_led_by(member))
 }
 

@@ -418,6 +418,33 @@ test "when two openings race a closing, at most one more round opens" with scena
   })
 }
 
+test "when the organizer races the deadline, the round ends once" with scenarios {
+  with_server(() => {
+    festival = mudstock()
+    (olga, deadline) = (festival.olga, Clock.now() + 1m)
+    round = festival.open_round(closing_at(deadline))
+    expect vote(festival.ann, round, 800).status() == 204
+    expect vote(festival.bo, round, 300).status() == 204
+
+    early = each(-1ms, 0ms, 1ms)
+    replies = simulate(only: [], () => {
+      wait(deadline - early - Clock.now())
+      tasks.map(["close", "cancel"], action => olga.post("{round}/{action}", "").status())
+    })
+
+    wait(1m)
+    is_canceled = replies[1] == 200
+    expect if is_canceled {
+      replies[0] == 409
+    } else {
+      replies[1] == 409 and replies[0] is 200 | 409
+    }
+
+    expect olga.get(round).text_at("status") == if is_canceled { "canceled" } else { "closed" }
+    expect olga.get(festival.path).int_at("crews.1.credit") == if is_canceled { 0 } else { 50 }
+  })
+}
+
 // This runs with a crash, a power loss, a full disk or a failed sync at each write in turn.
 test "whatever fails, an accepted vote counts and the credits are settled once" with scenarios {
   with_server(() => {

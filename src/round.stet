@@ -59,5 +59,12 @@ pub data Round { jobs: Jobs, status: Status, closes_at: Moment? = none }
 
 // The server may close a round late, as after a restart, so this looks at the deadline too.
 pub fn Round.takes_ballots(self, now: Moment) -> Bool {
+  // The route and the stored rules both ask this, so neither would notice a mistake in it.
+  claim result == match (@status, @closes_at) {
+    (:open, none) => true
+    (:open, some(deadline)) => now < deadline
+    (:closed(_) | :canceled, _) => false
+  }
+
   @status is :open and not (@closes_at is some(deadline) and now >= deadline)
 }
