@@ -27,6 +27,9 @@ pub fn cover(take bidders: List<Bidder>, job_count: Size) -> Plan {
     prove has_had_its_turn(plan, job) by {
       if plan.crew_of[job] is none { turn_is_over(plan, job) }
     }
+
+    // No turn uncovers a job. This is a promise of its own, so keep it last in the loop.
+    prove keeps_covered(before, plan)
   }
 
   plan
