@@ -12,7 +12,8 @@ SPEC.md leaves these open. Each has the answer that the service gives today.
   Ordering by dread would show everyone a sealed opinion.
 - **What if a leader doesn't vote?** The crew's points are spread in proportion to each job's work.
 - **Are opinions unsealed after closing?** No. But each crew's total dread is published, since it
-  explains the credits. For a crew with one job, that total is its points for that job.
+  explains the credits. For a crew with one job, that total is its points for that job. An
+  organizer can arrange that, by editing the crews' hours or training just before closing.
 - **Should a leader be stopped from gaming the points?** Nothing stops it. A crew that puts all of
   its points on a job that only it can do will earn credit for it.
 - **Is there a cap on credit?** No. A crew that works short days, or can do few of the jobs, may
@@ -25,14 +26,15 @@ SPEC.md leaves these open. Each has the answer that the service gives today.
 2. No crew is given more work than fits in its hours.
 3. No job is left uncovered while a qualified crew has time to spare for it.
 4. A move or a swap is made only if it lightens the heavier of the two loads.
-5. A festival's credits always sum to zero.
+5. A festival's credits always sum to zero. They move only when a round closes, as its outcome shows.
 6. Every crew has the same number of dread points, and nobody else sees how its leader spread them.
 7. A round closes once. After that, no ballot gets in and its job lists never change.
+8. A festival has one open round at a time.
 
 ## Other rules
 - Anyone may sign up. An organizer may also lead a crew, and nobody leads two at one festival.
-- A festival has one open round at a time. Its jobs and deadline are fixed, so to correct them,
-  cancel it and open another. A canceled round keeps its number and counts toward the 60.
+- A round's jobs and deadline are fixed, so to correct them, cancel it and open another. A canceled
+  round keeps its number and counts toward the 60.
 - The organizer may close a round before its deadline, whoever has voted.
 - A job's time is its person-minutes divided by the crew's people, rounded up to a whole minute. A
   job is never split between crews.

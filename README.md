@@ -76,30 +76,57 @@ festivals, each with 40 crews and 60 rounds of 200 jobs. Closing the largest rou
 
 ## What's proved, and what isn't
 
-**Proved,** for any jobs, crews, ballots and credits (src/division.stet, balance.stet, credits.stet
-and ballot.stet):
-- When a round is divided, each job is on exactly one list or is reported as uncovered.
+**Proved of dividing a round,** for any jobs, crews, ballots and credits (src/division.stet,
+cover.stet, balance.stet and ballot.stet):
+- Each job is on exactly one list or is reported as uncovered, and each list is in order of urgency.
 - A crew has the people and the training for every job on its list, and the list fits its hours.
 - No uncovered job could be added to any qualified crew's list in the time that it has left.
+- A job that the first assignment has covered stays covered. One is left out only if no qualified
+  crew could do it on top of all the more urgent, covered jobs that that crew is qualified for. So
+  the most urgent job that anyone could do is always covered.
 - Each move or swap leaves both crews lighter than the heavier of them was, and uncovers nothing.
-  They stop only when there's no such move or swap left.
-- Credits sum to zero. Settling adds to a working crew's credit its dread less the working crews'
-  average, rounded up or down, and leaves the credit of a crew that had the day off alone.
-- Every ballot adds up to 1,000 points.
-- A stored ballot is only read for the member who cast it, or by the code that closes a round. That
-  trusts sign-in, and the data folder isn't encrypted.
+- In the final lists, no two crews could lighten the heavier of their loads by a move or a swap.
+  That needn't be the fairest division possible.
+- The trading ends, and so does the whole division. The proof doesn't say how soon.
+- Every ballot adds up to 1,000 points. A crew that didn't vote dreads each job in proportion to its
+  work, to within a point.
 
-**Checked at every change** to the data, which is refused if it breaks one (src/state.stet):
-- Only its organizer sets up a festival or runs its rounds.
+**Proved of closing** (src/closing.stet): the saved lists are the division of that round's jobs
+among the crews as they are then, each with its own credit and its present leader's ballot.
+
+**Proved of the stored data,** for every route and background job (src/state.stet and
+credits.stet). Apart from the zero sum and the last line, these are also checked at every change.
+- Only its organizer sets up a festival or runs its rounds, though a leader may leave.
 - Only a crew's leader casts its ballot, and only while the round is open and before its deadline.
-- A round that's over never changes, and credits only move when one closes.
+- A round's jobs are fixed, and a round that's over never changes, until its festival is deleted.
+- A festival has at most one open round.
+- A festival's credits sum to zero. They start at zero, and only move when one of its rounds closes.
+- Closing moves the credits just as the round's outcome shows. A working crew gains its dread less
+  the working crews' average, rounded up or down. A crew with the day off keeps what it had.
+- A closed round's saved lists keep the first three promises about dividing, above.
+
+These proofs stop at the saved rows, and trust the store. They don't say that a request is accepted,
+that what's saved is what was sent, or that a reply shows what's saved. No proof here rules out a
+panic, which fails the change and saves nothing.
+
+**Proved of secrecy** (src/main.stet): a stored ballot is only read for the member who cast it, or
+by the one function that divides a round. Only closing calls that function. It can't save, log or
+refuse, and returns just the lists, their totals and the uncovered jobs. This trusts sign-in, and
+says nothing of timing, of a panic's message, or of code that compares a sealed ballot with a guess.
+The data folder isn't encrypted. The lists and totals do tell something of the ballots (NOTES.md).
+
+**Only checked as the server runs:** the quotas, that names differ, and that nobody leads two crews
+at a festival. The routes check those, but for the quota of festivals, which is a stored rule.
 
 **Only tested:**
-- That closing passes the right crews, ballots and credits to the proved code, and that replies show
-  its answer, with the right reason for an uncovered job.
-- That no reply gives a vote away before closing, and that festivals are kept apart.
-- That urgent jobs win when time is short. Up to 8 jobs and 4 crews, coverage matches a search of
-  every assignment. In a larger round the search for room is cut short, so it may miss a tight fit.
-- That the heaviest crew trades first, and that the trading ends. The result is one that no single
-  move or swap improves, which needn't be the fairest one possible.
-- Deadlines, races, crashes and full disks.
+- That valid requests are accepted and saved as they were sent, and that replies show the saved
+  lists and credits, with the right reason for an uncovered job. Drawn festivals of up to 4 crews
+  and 7 jobs are run through the server for five days, and compared with a plain model.
+- That no reply gives a vote away while its round is open, or tells more afterwards than the lists
+  and each crew's total. And that festivals are kept apart.
+- That urgent jobs do as well as they could. Up to 8 jobs and 4 crews, coverage matches a search of
+  every assignment. In a larger round the search for room is cut short, so it may miss a tight fit,
+  and then cover a less urgent job instead.
+- That the heaviest crew trades first, and that odd points go on the heaviest crews' shares.
+- That the largest round closes within the server's time limit.
+- That a round closes itself at its deadline, and what happens in races, crashes and full disks.

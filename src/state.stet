@@ -77,6 +77,7 @@ pub fn State.remove_festival(edit self, id: Str) {
 
 // Deletes what a removed member leaves behind. The library calls it as that member.
 pub fn State.remove_member(edit self, edit tx: Tx, _member_id: Str) {
+  // No ballot goes but their own, and those of a festival that goes too.
   claim every key: BallotKey {
     identical(@ballots.row(key), (old @ballots).row(key))
       or (@ballots.row(key) is none
@@ -182,7 +183,7 @@ pub State is saved_state.Stored {
   keeps_members = true
 
   // This runs after every change, whichever route or job made it. If a rule is broken, nothing is
-  // saved.
+  // saved. Each `proved require` also has the prover show that none of them can break it.
   fn rules(before: State, after: State, edit tx: Tx) {
     // A new table won't compile until it's listed here.
     State { festivals, rounds, ballots } = after
