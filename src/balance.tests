@@ -1,3 +1,4 @@
+import ./cover { cover }
 import ./plan { Bidder }
 import ./samples { bidder, plan_of }
 
@@ -44,4 +45,27 @@ test "the heaviest crew gets the first chance of a spare hour" {
 test "credit from yesterday passes a job to the other crew" {
   even = bidder(60, [5], [1_000])
   expect balanced([Bidder { ..even, credit: 1 }, Bidder { ..even, credit: -1 }], [0]) == [1]
+}
+
+// Finding a trade can take 48,000 comparisons, so it's their number that decides how long the
+// largest round takes to close. The server's time limit is enough for about 5,000.
+fn count_trades(take start: Plan) -> Int {
+  var plan = start, count = 0
+  while next_trade(plan) is some(trade) {
+    make_trade(edit plan, trade)
+    count += 1
+  }
+
+  count
+}
+
+// Only the last crew can do the last job, which takes its whole shift. To make room for that, the
+// search puts all of the other jobs on the first crew, which has the most credit.
+test "jobs aren't handed down from crew to crew when their credits are far apart" {
+  bidders = List.filled_by(40, crew => {
+    minutes = List.filled(199, 2) + [if crew == 39 { 480 } else { 0 }]
+    Bidder { ..bidder(480, minutes, List.filled(200, 5)), credit: 1_400 * (20 - crew) - 700 }
+  })
+
+  expect count_trades(cover(bidders, 200)) <= 1_000
 }
