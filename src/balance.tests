@@ -1,6 +1,8 @@
+import random
+import ./ballot { Points }
 import ./cover { cover }
 import ./plan { Bidder }
-import ./samples { bidder, plan_of }
+import ./samples { bidder, plan_of, random_points }
 
 fn balanced(bidders: List<Bidder>, crew_of: List<Size?>) -> List<Size?> {
   var plan = plan_of(bidders, crew_of)
@@ -68,4 +70,34 @@ test "jobs aren't handed down from crew to crew when their credits are far apart
   })
 
   expect count_trades(cover(bidders, 200)) <= 1_000
+}
+
+// Crews of the largest round, each with `gap` less credit than the one before. It takes
+// `crews_needed` of them to do all of the work.
+fn largest_bidders(edit rng: random.Rng, gap: Int, crews_needed: Int) -> List<Bidder> {
+  longest = 1 + rng.below(6 * crews_needed)
+  sizes = List.filled_by(200, _ => 1 + rng.below(longest))
+  (barred_percent, is_even) = (25 * rng.below(4), rng.below(2) == 0)
+  List.filled_by(40, crew => {
+    minutes = sizes.map(size => if rng.below(100) < barred_percent { 0 } else { size })
+    points: List<Points> = if is_even { List.filled(200, 5) } else { random_points(edit rng, 200) }
+    Bidder {
+      ..bidder(sizes.sum() / crews_needed, minutes, points),
+      credit: gap * (20 - crew) - gap / 2,
+    }
+  })
+}
+
+// The search for room pays no heed to dread, so the trading may start with the first crews full.
+// In 59 rounds, an organizer can open gaps of 1,400 between all of the crews' credits.
+test "whatever the credits, the largest round takes at most five trades a job" {
+  var rng = random.new(each(1, 2, 3))
+  var plan = Plan(largest_bidders(edit rng, each(1_400, 100, 0, -1_400), each(1, 5, 30)), 200)
+  for job in plan.jobs() {
+    if plan.crews().find_where(crew => plan.can_take(job, crew)) is some(crew) {
+      plan.give(job, crew)
+    }
+  }
+
+  expect count_trades(plan) <= 1_000
 }
