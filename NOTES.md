@@ -42,6 +42,7 @@ SPEC.md leaves these open. Each has the answer that the service gives today.
   replaces the whole crew, so one without `leader` leaves it with none.
 - A crew can't be deleted. With `minutes` of 0 it has the day off: it gets no jobs, doesn't count in
   the average, and keeps its credit. A new crew starts with no credit.
+- Of trades that lighten the heavier load equally, the one that leaves the other crew lightest wins.
 - Points that don't divide evenly are added to the shares of the crews with the heaviest loads.
 - A ballot gives no points to a job that it leaves out. It may give points to a job that the crew
   can't do. A leader may vote again until closing, and the last ballot counts.

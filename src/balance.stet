@@ -4,7 +4,8 @@ import ./plan { Plan }
 // `job` goes to the crew `to`. In a swap, that crew hands back one of its own.
 data Trade { job: Size, to: Size, in_return: Size? }
 
-data Choice { trade: Trade, heavier_load: Int }
+// `loads` are what the trade leaves its two crews with, the heavier first.
+data Choice { trade: Trade, loads: (Int, Int) }
 
 // Trades until no move or swap would lighten the heavier of any two crews. This ends, because each
 // trade replaces a load with two lighter ones.
@@ -54,6 +55,7 @@ fn next_trade(plan: Plan) -> Trade? {
 }
 
 // Of the acceptable trades of one of this crew's jobs, the one whose heavier load ends up lightest.
+// The lighter load breaks a tie, or else a job could be handed down through every crew in turn.
 fn best_trade(plan: Plan, from: Size) -> Trade? {
   claim if result is some(trade) { is_acceptable(plan, trade.job, trade.to, trade.in_return) }
   claim if result is none {
@@ -98,13 +100,13 @@ fn consider_job(plan: Plan, job: Size, edit best: Choice?) {
 }
 
 fn consider(plan: Plan, trade: Trade, edit best: Choice?) {
-  heavier_load = heavier_load_after(plan, trade) else return
-  if best is some(choice) and choice.heavier_load <= heavier_load { return }
-  best = Choice { trade, heavier_load }
+  loads = loads_after(plan, trade) else return
+  if best is some(choice) and choice.loads <= loads { return }
+  best = Choice { trade, loads }
 }
 
 // Returns none if the trade isn't acceptable.
-fn heavier_load_after(plan: Plan, trade: Trade) -> Int? {
+fn loads_after(plan: Plan, trade: Trade) -> (Int, Int)? {
   Trade { job, to, in_return } = trade
   from = try plan.crew_of[job]
   if from == to { return none }
@@ -124,8 +126,8 @@ fn heavier_load_after(plan: Plan, trade: Trade) -> Int? {
   }
 
   if from_minutes > plan.bidders[from].shift or to_minutes > plan.bidders[to].shift { return none }
-  heavier = max(from_load, to_load)
-  if heavier < max(plan.load(from), plan.load(to)) { heavier } else { none }
+  (heavier, lighter) = (max(from_load, to_load), min(from_load, to_load))
+  if heavier < max(plan.load(from), plan.load(to)) { (heavier, lighter) } else { none }
 }
 
 fn make_trade(edit plan: Plan, trade: Trade) {
