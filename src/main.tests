@@ -119,6 +119,28 @@ test "a crew outlasts its leader's account, but not its organizer's" with scenar
   })
 }
 
+// Under the real limit of 64 MiB, it takes about 1,500 festivals to fill one change.
+fn serve_with_small_changes() -> u8 {
+  serve(saved_state.Options { max_change_bytes: 8 << 10 }) catch _ { return 1 }
+  0
+}
+
+test "an account's data is deleted, however many festivals have named it as a leader"
+    with scenarios {
+  scenarios.run(serve_with_small_changes, () => {
+    Mudstock { path, olga, ann, bo } = mudstock()
+    training = List.filled_by(20, number => number.zero_pad(40))
+    crew = json.object().put("name", "Voles").put("people", 1).put("minutes", 1)
+    form = crew.put("training", training).put("leader", "olga").finish()
+    others = List.filled_by(10, _ => new_festival(bo))
+    for other in others { expect bo.post("{other}/crews", form).status() == 201 }
+
+    expect olga.delete("/me").status() == 204
+    expect becomes_true(1m, () => ann.get(path).status() == 404)
+    expect becomes_true(1m, () => others.all(it => bo.get(it).json_at("crews.0.leader") == "null"))
+  })
+}
+
 const two_jobs =
   `{"jobs":[{"name":"drains","person_minutes":240},{"name":"campsite","person_minutes":480}]}`
 
