@@ -275,8 +275,29 @@ pub State is saved_state.Stored {
     if not tx.skips_proof {
       proved require if before.has_rounds_in_sequence() { after.has_rounds_in_sequence() }
       proved require if before.has_sound_outcomes() { after.has_sound_outcomes() }
+      proved require changes_one_festival_at_most(before, after)
     }
   }
+}
+
+// A festival's size is limited, so such a change always fits in the store's limit. Nothing limits
+// how many festivals a member is named in.
+spec fn changes_one_festival_at_most(before: State, after: State) -> Bool {
+  every a: Text {
+    every b: Text {
+      a == b or is_untouched(before, after, a) or is_untouched(before, after, b)
+    }
+  }
+}
+
+spec fn is_untouched(before: State, after: State, id: Text) -> Bool {
+  identical(after.festivals.row(id), before.festivals.row(id))
+    and (every key: (Text, Int) {
+      if key.0 == id { identical(after.rounds.row(key), before.rounds.row(key)) }
+    })
+    and every key: BallotKey {
+      if key.0 == id { identical(after.ballots.row(key), before.ballots.row(key)) }
+    }
 }
 
 // What's true of all the stored rounds. A new server starts that way, and every change keeps it so.
