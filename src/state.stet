@@ -15,6 +15,10 @@ pub FestivalIndexes is store.Indexes<Text, Festival> {
       @organizer.has(id) == ((old @organizer).has(id) or id == festival.organizer)
     }
 
+    claim every id: Text {
+      @person.has(id) == ((old @person).has(id) or has_part_in(festival, id))
+    }
+
     @organizer.add(festival.organizer)
     @person.add(festival.organizer)
     for crew in festival.crews {
@@ -75,56 +79,39 @@ pub fn State.remove_festival(edit self, id: Str) {
   _ = @ballots.remove_range(:under(id))
 }
 
-// Deletes what a removed member leaves behind. The library calls it as that member.
-pub fn State.remove_member(edit self, edit tx: Tx, _member_id: Str) {
+// Deletes a little of what a removed member leaves behind, or returns false if there's no more.
+pub fn State.remove_part_of_member(edit self, member: Str) -> Bool {
   // No ballot goes but their own, and those of a festival that goes too.
   claim every key: BallotKey {
     identical(@ballots.row(key), (old @ballots).row(key))
       or (@ballots.row(key) is none
-        and ((old @ballots).row(key)?.owner == tx.user_id or @festivals.row(key.0) is none))
+        and ((old @ballots).row(key)?.owner == member or @festivals.row(key.0) is none))
+  }
+
+  // It doesn't stop while they still organize a festival, lead a crew or have a ballot.
+  claim if not result {
+    (every id: Text {
+      if @festivals.row(id) is some(festival) { not has_part_in(festival, member) }
+    }) and every key: BallotKey { @ballots.row(key)?.owner != member }
   }
 
   // A new table won't compile until it's listed here.
   State { festivals: _, rounds: _, ballots: _ } = self
-  for id in @festivals.all_with_key(it => it.organizer, tx.user_id).keys() { @remove_festival(id) }
-  prove every key: BallotKey {
-    identical(@ballots.row(key), (old @ballots).row(key))
-      or (@ballots.row(key) is none and @festivals.row(key.0) is none)
+  if @festivals.all_with_key(it => it.organizer, member).keys().first() is some(id) {
+    @remove_festival(id)
+  } else if @festivals.all_with_key(it => it.person, member).limit(1).keys().first() is some(id) {
+    _ = @festivals.update(id, festival => festival.remove_leader(member))
+  } else if @ballots.all_with_key(it => it.voter, member).limit(1).keys().first() is some(key) {
+    @ballots.remove(key)
+  } else {
+    return false
   }
 
-  @leave_crews(tx.user_id)
-  @remove_ballots(tx.user_id)
+  true
 }
 
-fn State.leave_crews(edit self, member: Str) {
-  claim identical(@rounds, old @rounds) and identical(@ballots, old @ballots)
-  claim every id: Text {
-    is_kept_or_left(member, (old @festivals).row(id), @festivals.row(id))
-  }
-
-  for led in @festivals.all_with_key(it => it.person, member).keys() {
-    invariant every id: Text {
-      is_kept_or_left(member, (old @festivals).row(id), @festivals.row(id))
-    }
-
-    _ = @festivals.update(led, festival => festival.remove_leader(member))
-  }
-}
-
-spec fn is_kept_or_left(member: Str, before: Festival?, after: Festival?) -> Bool {
-  was = before else return after is none
-  now = after else return false
-  now == was or has_left(member, was, now)
-}
-
-fn State.remove_ballots(edit self, voter: Str) {
-  claim identical(@rounds, old @rounds) and identical(@festivals, old @festivals)
-  claim every key: BallotKey {
-    identical(@ballots.row(key), (old @ballots).row(key))
-      or (@ballots.row(key) is none and (old @ballots).row(key)?.owner == voter)
-  }
-
-  for key in @ballots.all_with_key(it => it.voter, voter).keys() { @ballots.remove(key) }
+spec fn has_part_in(festival: Festival, member: Str) -> Bool {
+  festival.organizer == member or any led in festival.crews { led.leader?.id == member }
 }
 
 fn may_change(member: Str, before: Festival?, after: Festival?) -> Bool {

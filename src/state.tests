@@ -168,16 +168,16 @@ test "an outcome's credits have to follow from its dread" {
 }
 
 test "a removed leader's ballots are deleted" {
-  var state = sample_state(), tx = saved_state.fake_tx("ann", Moment.epoch())
+  var state = sample_state()
   cast(edit state, 2, 0, "ann")
-  state.remove_member(edit tx, "ann")
+  while state.remove_part_of_member("ann") {}
   expect state.ballots.all().keys() == [("f", 2, 1)]
 }
 
 test "a removed organizer's festivals are deleted, and nobody else's are" {
-  var state = sample_state(), tx = saved_state.fake_tx("olga", Moment.epoch())
+  var state = sample_state()
   state.festivals.insert("g", Festival("Other", "ann"))
-  state.remove_member(edit tx, "olga")
+  while state.remove_part_of_member("olga") {}
   expect state.festivals.all().keys() == ["g"]
   expect state.rounds.size() == 0 and state.ballots.size() == 0
 }
