@@ -1,5 +1,5 @@
 import random
-import ./ballot { fill_in, Points }
+import ./ballot { fill_in, in_proportion, Points }
 import ./model { Side, best_coverage, expect_no_trade }
 import ./samples { bidder, random_crew, random_jobs, random_points, random_training }
 
@@ -48,6 +48,28 @@ test "eight jobs that fit four crews only in pairs are all covered" {
   crew = Crew { name: "crew", people: 1, minutes: 100 }
   even = entrant(crew, jobs, List.filled(8, 125))
   expect divide(jobs, List.filled(4, even)).lists.map(list => list.minutes) == [100, 100, 100, 100]
+}
+
+// The fields can be shared out in a million ways, which uses up the search's tries.
+test "a crew with hours to spare takes over the drains, so that the asbestos is covered" {
+  fields =
+    List.filled_by(20, at => Job { name: "field {at}", person_minutes: 100, training: ["litter"] })
+  jobs = [
+    Job { name: "drains", person_minutes: 120, training: ["drains"] },
+    Job { name: "gutters", person_minutes: 120, training: ["heights"] },
+  ]
+    + fields
+    + [Job { name: "asbestos", person_minutes: 60, training: ["hazmat"] }]
+
+  crews = [
+    Crew { name: "Otters", people: 1, minutes: 120, training: ["drains", "hazmat"] },
+    Crew { name: "Stoats", people: 1, minutes: 120, training: ["heights", "hazmat"] },
+    Crew { name: "Moles", people: 10, minutes: 480, training: ["drains", "litter"] },
+    Crew { name: "Voles", people: 10, minutes: 480, training: ["litter"] },
+  ]
+
+  entrants = crews.map(crew => Entrant { crew, ballot: in_proportion(jobs), credit: 0 })
+  expect divide(jobs, entrants).uncovered == []
 }
 
 test "no two crews could lighten the heavier of their loads by a move or a swap" (seed: u64) {
