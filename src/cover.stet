@@ -47,6 +47,11 @@ fn make_room_for(edit plan: Plan, job: Size, empty: Plan) {
 
   claim every crew in 0..plan.bidders.size { not plan.can_take(job, crew) }
 
+  // However large the round, it isn't left out if moving one other job would make room for it.
+  claim if plan.crew_of[job] is none {
+    every other in 0..plan.crew_of.size { not could_make_way(plan, other, job) }
+  }
+
   if give_to_lightest(edit plan, job) { return }
 
   // Nobody has room, but they might if the earlier jobs were shared out differently.
@@ -131,6 +136,19 @@ fn place_all(edit plan: Plan, jobs: [Size], crews: [Size], edit tries_left: Int)
 }
 
 // What the claims above mean.
+
+// Whether the crew that has `other` could do `job` instead, and another crew has room for `other`.
+spec fn could_make_way(plan: Plan, other: Int, job: Int) -> Bool {
+  some(some(from)) = plan.crew_of.get(other) else return false
+  giver = plan.bidders.get(from) else return false
+  (some(given), some(taken)) = (giver.costs.get(other), giver.costs.get(job)) else return false
+  taken.is_qualified
+    and plan.minutes[from] - given.minutes + taken.minutes <= giver.shift
+    and any to, taker in plan.bidders {
+      cost = taker.costs[other]
+      to != from and cost.is_qualified and plan.minutes[to] + cost.minutes <= taker.shift
+    }
+}
 
 // How long a crew would take over all of the covered jobs that are more urgent than this one.
 pub spec fn minutes_ahead(plan: Plan, job: Int, bidder: Bidder) -> Int {

@@ -47,3 +47,20 @@ test "a small round is covered as well as by trying every assignment" (seed: u64
   covered = cover(bidders, job_count).crew_of.map(holder => holder is not none)
   expect covered == best_coverage(bidders, 0, job_count, List.filled(crew_count, 0))
 }
+
+// Each crew can do a job of its own, and a few of the others'. So there's a way to cover them all,
+// though it may take a long chain of moves. Nobody is left for the last job, which anyone could do.
+test "when each crew has time for one job, the urgent jobs are all covered" (seed: u64) {
+  var rng = random.new(seed)
+  crew_count = 20 + rng.below(21)
+  var own_jobs = List.filled_by(crew_count, job => job)
+  rng.shuffle(edit own_jobs)
+  bidders = own_jobs.map(own => {
+    minutes =
+      List.filled_by(crew_count, job => if job == own or rng.below(12) == 0 { 60 } else { 0 })
+    bidder(60, minutes + [60], List.filled_by(crew_count + 1, _ => rng.below(10)))
+  })
+
+  covered = cover(bidders, crew_count + 1).crew_of.map(holder => holder is not none)
+  expect covered == List.filled(crew_count, true) + [false]
+}
