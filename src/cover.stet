@@ -37,7 +37,7 @@ pub fn cover(take bidders: List<Bidder>, job_count: Size) -> Plan {
 
 // Covers this job too if it can, and never at the cost of another.
 fn make_room_for(edit plan: Plan, job: Size, empty: Plan) {
-  proved require job < plan.crew_of.size
+  proved require job < plan.crew_of.size and plan.crew_of[job] is none
   proved require empty.bidders == plan.bidders and empty.crew_of.size == plan.crew_of.size
   proved require every holder in empty.crew_of { holder is none }
   claim plan.bidders == old plan.bidders and keeps_covered(old plan, plan)
@@ -52,9 +52,10 @@ fn make_room_for(edit plan: Plan, job: Size, empty: Plan) {
     every other in 0..plan.crew_of.size { not could_make_way(plan, other, job) }
   }
 
-  if give_to_lightest(edit plan, job) { return }
+  // The search for a long chain can pass over a single move, so those are tried first.
+  if fit_in(edit plan, job, 1) or fit_in(edit plan, job, plan.crew_of.size) { return }
 
-  // Nobody has room, but they might if the earlier jobs were shared out differently.
+  // There might still be room if all of the earlier jobs were shared out differently.
   wanted = plan.jobs().filter(at => at == job or plan.crew_of[at] is not none)
   prove every at, holder in plan.crew_of {
     plan.jobs()[at] == at and wanted.has(at) == (at == job or holder is not none)
@@ -77,6 +78,67 @@ pub fn give_to_lightest(edit plan: Plan, job: Size) -> Bool {
   lightest = able.min_by(crew => plan.load(crew) + plan.cost(job, crew).dread) else return false
   plan.give(job, lightest)
   true
+}
+
+// Covers an uncovered job, and moves up to this many others to make room.
+fn fit_in(edit plan: Plan, job: Size, max_moves: Size) -> Bool {
+  proved require job < plan.crew_of.size and plan.crew_of[job] is none
+
+  var was_moved = List.filled(plan.crew_of.size, false)
+  fit_by_chain(edit plan, job, max_moves, edit was_moved)
+}
+
+// If no crew has room, the job takes another's place, and that one is fitted in the same way. Each
+// job is only moved once, so the search is quick.
+// allow(deep-input): it goes one level deeper for each job, and a round has at most 200
+fn fit_by_chain(edit plan: Plan, job: Size, moves_left: Size, edit was_moved: List<Bool>) -> Bool {
+  proved require job < plan.crew_of.size and plan.crew_of[job] is none
+  proved require was_moved.size == plan.crew_of.size
+  claim terminates
+  claim plan.bidders == old plan.bidders and plan.crew_of.size == old plan.crew_of.size
+  claim was_moved.size == old was_moved.size and if moves_left == 0 { was_moved == old was_moved }
+  claim if result {
+    every at, holder in plan.crew_of {
+      (holder is not none) == (at == job or (old plan).crew_of[at] is not none)
+    }
+  }
+
+  claim if not result {
+    plan.crew_of == old plan.crew_of and plan.minutes == old plan.minutes
+  }
+
+  claim if not result {
+    every crew in 0..plan.bidders.size { not plan.can_take(job, crew) }
+  }
+
+  claim if not result and moves_left == 1 {
+    every other, is_out in old was_moved { is_out or not could_make_way(old plan, other, job) }
+  }
+
+  if give_to_lightest(edit plan, job) { return true }
+  if moves_left == 0 { return false }
+
+  for other in 0..plan.crew_of.size {
+    invariant plan.crew_of == old plan.crew_of and plan.minutes == old plan.minutes
+    invariant if moves_left == 1 {
+      every at, is_out in old was_moved {
+        if at < other {
+          is_out or not could_make_way(old plan, at, job)
+        } else {
+          was_moved[at] == is_out
+        }
+      }
+    }
+
+    if was_moved[other] or not plan.can_replace(other, job) { continue }
+
+    was_moved[other] = true
+    plan.replace(other, job)
+    if fit_by_chain(edit plan, other, moves_left - 1, edit was_moved) { return true }
+    plan.replace(job, other)
+  }
+
+  false
 }
 
 // Looks for any way to fit all of these jobs into an empty plan. It pays no heed to dread.

@@ -90,3 +90,28 @@ pub fn Plan.take_back(edit self, job: Size) {
   @minutes[crew] -= cost.minutes
   @dread[crew] -= cost.dread
 }
+
+// Whether the crew that has `held` could do the uncovered `job` instead.
+pub fn Plan.can_replace(self, held: Size, job: Size) -> Bool {
+  crew = @crew_of[held] else return false
+  cost = @cost(job, crew)
+  @crew_of[job] is none
+    and cost.is_qualified
+    and @minutes[crew] - @cost(held, crew).minutes + cost.minutes <= @bidders[crew].shift
+}
+
+pub fn Plan.replace(edit self, held: Size, job: Size) {
+  proved require held < @crew_of.size and job < @crew_of.size
+  proved require @can_replace(held, job)
+  claim @bidders == old @bidders
+  claim (old @crew_of)[held] is some(crew)
+    and @crew_of == (old @crew_of).with_item_at(held, none).with_item_at(job, crew)
+    and @minutes == (old @minutes).with_item_at(
+      crew,
+      (old @minutes)[crew] - @cost(held, crew).minutes + @cost(job, crew).minutes,
+    )
+
+  crew = @crew_of[held] else panic("only a covered job is replaced")
+  @take_back(held)
+  @give(job, crew)
+}
