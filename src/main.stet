@@ -22,6 +22,9 @@ import ./state { database }
 // A stored ballot can only be read for the signed-in member who cast it, or to divide its round.
 claim never uses private_rows.read_as except [access.own_ballot, closing.divide_by_ballots]
 
+// Any code can search an index, so a ballot's points stay out of those.
+claim never uses private_rows.Private.read_for_index
+
 // A round is only divided to close it, since trying out divisions would give the ballots away.
 claim never uses closing.divide_by_ballots except [closing.close_round]
 claim never uses closing.close_round except [round_routes.close, closing.close_rounds_when_due]
