@@ -11,6 +11,12 @@ test "the only trained crew is freed for the job that needs it" {
   expect cover(copy bidders, 2).crew_of == [1, 0]
 }
 
+// A chain of moves takes one job off a crew for each that it adds, so this needs the full search.
+test "the only trained crew is freed of two jobs at once" {
+  bidders = [bidder(60, [30, 30, 60], [0, 0, 1_000]), bidder(60, [30, 30, 0], [500, 500, 0])]
+  expect cover(copy bidders, 3).crew_of == [1, 1, 0]
+}
+
 test "when time is short the urgent job comes first, and a later one fills the gap" {
   expect cover([bidder(60, [50, 30, 30, 10], [1, 1, 1, 1])], 4).crew_of == [0, none, none, 0]
 }

@@ -41,7 +41,7 @@ test "when time is short, urgent jobs do as well as by trying every assignment" 
     == best_coverage(jobs, entrants.map(it => it.crew))
 }
 
-// Giving each job to the lightest crew leaves no room for the last, so this needs the search.
+// Giving each job to the lightest crew leaves no room for the last, so others have to move.
 test "eight jobs that fit four crews only in pairs are all covered" {
   sizes = [10, 20, 30, 45, 55, 70, 80, 90]
   jobs = sizes.map(size => Job { name: "{size}", person_minutes: size })
