@@ -13,7 +13,21 @@ SPEC.md leaves these open. Each has the answer that the service gives today.
 - **What if a leader doesn't vote?** The crew's points are spread in proportion to each job's work.
 - **Are opinions unsealed after closing?** No. But each crew's total dread is published, since it
   explains the credits. For a crew with one job, that total is its points for that job. An
-  organizer can arrange that, by editing the crews' hours or training just before closing.
+  organizer can arrange that, by editing the crews' hours or training just before closing, and in a
+  round of two jobs it gives away the whole ballot. To stop that, each crew's total and credit would
+  have to be hidden from everyone else.
+- **Should points count on a job that a crew can't do, or that's left uncovered?** They do, so its
+  other jobs seem lighter. A crew that put 800 points on asbestos that nobody could clear got all
+  four other jobs, and an equal crew got none. One huge job does the same to crews that don't vote.
+  The alternative is to scale each ballot to the covered jobs that its crew could do.
+- **May a covered job be dropped for a more urgent one?** No, and after the first assignment nothing
+  is moved just to make room. In about half of the largest rounds with 30% more work than time, some
+  crew could do an uncovered job in place of less urgent ones. Another pass could find those.
+- **Should an organizer be able to overrule a ballot?** They can, by naming another leader, even
+  themselves. The outcome says that a crew voted, but not who led it.
+- **Is there a limit on sign-ups, or on how often rounds close?** None of the service's own. One
+  organizer's festivals can take about 300 MB of memory, and once that's short, everyone's new data
+  is refused. One who keeps closing hard rounds delays everyone's writes by about 0.3 s.
 - **Should a leader be stopped from gaming the points?** Nothing stops it. A crew that puts all of
   its points on a job that only it can do will earn credit for it.
 - **Is there a cap on credit?** No. A crew that works short days, or can do few of the jobs, may
@@ -25,9 +39,11 @@ SPEC.md leaves these open. Each has the answer that the service gives today.
 1. Every job is on the list of exactly one crew that's qualified for it, or is reported as uncovered.
 2. No crew is given more work than fits in its hours.
 3. No job is left uncovered while a qualified crew has time to spare for it.
-4. A move or a swap is made only if it lightens the heavier of the two loads.
+4. After the first assignment, a move or a swap is made only if it lightens the heavier of the two
+   loads.
 5. A festival's credits always sum to zero. They move only when a round closes, as its outcome shows.
-6. Every crew has the same number of dread points, and nobody else sees how its leader spread them.
+6. Every crew has the same number of dread points, and nobody else sees how its leader spread them,
+   beyond what the lists and each crew's total tell.
 7. A round closes once. After that, no ballot gets in and its job lists never change.
 8. A festival has one open round at a time.
 
@@ -46,12 +62,16 @@ SPEC.md leaves these open. Each has the answer that the service gives today.
 - Points that don't divide evenly are added to the shares of the crews with the heaviest loads.
 - A ballot gives no points to a job that it leaves out. It may give points to a job that the crew
   can't do. A leader may vote again until closing, and the last ballot counts.
-- A ballot counts, and can be read back, only while the member who cast it leads that crew.
+- A ballot counts, and can be read back, only while the member who cast it leads that crew. It's
+  gone for good once another leader of that crew votes in the same round.
 - An uncovered job's reason is `no_qualified_crew` if no working crew has the people and training
   for it, and otherwise `no_time`. It isn't carried into the next round.
 - Deleting an account deletes its ballots and the festivals that it organizes. A crew that it led
-  stays, with no leader, and closed rounds keep their lists.
+  stays, with no leader, and closed rounds keep their lists. This happens just after the reply, one
+  festival at a time.
+- For a day, a repeated `Idempotency-Key` gets its first reply, even once the festival is deleted.
 - Names have up to 80 characters. A festival's crews, and a round's jobs, need names that differ by
-  more than case. A ballot has to spell a job's name exactly.
+  more than case. Any character is allowed, even an invisible one. A ballot has to spell a job's
+  name exactly.
 - A training is up to 40 lower-case letters, digits and hyphens, and a crew or a job lists up to 20.
 - A crew has up to 1,000 people and 1,440 minutes, and a job up to 1,000,000 person-minutes.

@@ -3,10 +3,10 @@
 An HTTP service that shares a festival's cleanup among crews, so that their loads feel fair.
 
 An organizer sets up the crews, and opens a round of jobs each day. Each crew's leader privately
-spreads 1,000 dread points across those jobs. At closing, the service covers as much as training
-and hours allow, most urgent job first. Then it moves and swaps jobs to lighten the load that feels
-heaviest. Each crew gets an ordered list, and what's still uneven is carried into the next round as
-credit.
+spreads 1,000 dread points across those jobs. At closing, the service covers as much as it can find
+room for, given training and hours, most urgent job first. Then it moves and swaps jobs to lighten
+the load that feels heaviest. Each crew gets an ordered list, and what's still uneven is carried
+into the next round as credit.
 
 ## Running it
 
@@ -72,7 +72,7 @@ its organizer and its leaders.
 | `GET /healthz` | anyone | Whether the server is up |
 
 A write that repeats an `Idempotency-Key` header gets the first reply. A member may organize 10
-festivals, each with 40 crews and 60 rounds of 200 jobs. Closing the largest round took about 0.1 s.
+festivals, each with 40 crews and 60 rounds of 200 jobs. The slowest closing seen took 0.14 s.
 
 ## What's proved, and what isn't
 
@@ -84,7 +84,10 @@ cover.stet, balance.stet and ballot.stet):
 - A job that the first assignment has covered stays covered. One is left out only if no qualified
   crew could do it on top of all the more urgent, covered jobs that that crew is qualified for. So
   the most urgent job that anyone could do is always covered.
-- Each move or swap leaves both crews lighter than the heavier of them was, and uncovers nothing.
+- When a job's turn comes in the first assignment, it's covered if moving one other job would make
+  room for it. Later turns and trades may open such a chance again, and it isn't taken then.
+- After that, each move or swap leaves both crews lighter than the heavier of them was, and uncovers
+  nothing.
 - In the final lists, no two crews could lighten the heavier of their loads by a move or a swap.
   That needn't be the fairest division possible.
 - The trading ends, and so does the whole division. The proof doesn't say how soon.
@@ -95,7 +98,7 @@ cover.stet, balance.stet and ballot.stet):
 among the crews as they are then, each with its own credit and its present leader's ballot.
 
 **Proved of the stored data,** for every route and background job (src/state.stet and
-credits.stet). Apart from the zero sum and the last line, these are also checked at every change.
+credits.stet). All but the zero sum and the last two lines are also checked at every change.
 - Only its organizer sets up a festival or runs its rounds, though a leader may leave.
 - Only a crew's leader casts its ballot, and only while the round is open and before its deadline.
 - A round's jobs are fixed, and a round that's over never changes, until its festival is deleted.
@@ -104,6 +107,10 @@ credits.stet). Apart from the zero sum and the last line, these are also checked
 - Closing moves the credits just as the round's outcome shows. A working crew gains its dread less
   the working crews' average, rounded up or down. A crew with the day off keeps what it had.
 - A closed round's saved lists keep the first three promises about dividing, above.
+- No change touches more than one festival, so others can't make your changes too large to save.
+
+**Proved of deleting an account** (src/state.stet): the cleanup doesn't call itself done while that
+member still has a festival, a crew or a ballot. That it gets there is only tested.
 
 These proofs stop at the saved rows, and trust the store. They don't say that a request is accepted,
 that what's saved is what was sent, or that a reply shows what's saved. No proof here rules out a
@@ -113,7 +120,8 @@ panic, which fails the change and saves nothing.
 by the one function that divides a round. Only closing calls that function. It can't save, log or
 refuse, and returns just the lists, their totals and the uncovered jobs. This trusts sign-in, and
 says nothing of timing, of a panic's message, or of code that compares a sealed ballot with a guess.
-The data folder isn't encrypted. The lists and totals do tell something of the ballots (NOTES.md).
+The data folder isn't encrypted. The totals do tell something of the ballots, and in a round of two
+jobs they can tell everything (NOTES.md).
 
 **Only checked as the server runs:** the quotas, that names differ, and that nobody leads two crews
 at a festival. The routes check those, but for the quota of festivals, which is a stored rule.
@@ -125,8 +133,10 @@ at a festival. The routes check those, but for the quota of festivals, which is 
 - That no reply gives a vote away while its round is open, or tells more afterwards than the lists
   and each crew's total. And that festivals are kept apart.
 - That urgent jobs do as well as they could. Up to 8 jobs and 4 crews, coverage matches a search of
-  every assignment. In a larger round the search for room is cut short, so it may miss a tight fit,
-  and then cover a less urgent job instead.
+  every assignment. Up to 40 crews that each have time for one job, urgent jobs that are known to
+  fit are all covered. Otherwise the search for room may be cut short, and a less urgent job covered
+  instead. That's common in the largest rounds when there's more work than time (NOTES.md).
 - That the heaviest crew trades first, and that odd points go on the heaviest crews' shares.
-- That the largest round closes within the server's time limit.
+- That the largest round closes within the server's limit of 1 s, and takes at most 1,000 trades
+  even when credits are far apart. A round that went over that second would get 422, and stay open.
 - That a round closes itself at its deadline, and what happens in races, crashes and full disks.
