@@ -8,6 +8,8 @@ import server/scenarios {
   Reply, TestClient, becomes_true, anonymous, as_user, day, kill, move_clock, start, wait,
 }
 import server/two_worlds
+import ./ballot { Points }
+import ./model { points_that_count }
 import ./published { Sent, check_closed_round }
 import ./samples { random_crew, random_jobs, random_points }
 import ./work { Crew, Job }
@@ -626,13 +628,16 @@ test "day after day, the lists and credits follow from the ballots and the hours
         expect (lists + [closed.json_at("uncovered")]).count(list => list.contains(job)) == 1
       }
 
+      jobs = [new_job("drains", 240), new_job("campsite", 480)]
+      on_shift = crews.map(crew => Crew { name: "crew", people: 4, minutes: crew.shift.minutes })
       var dread = [0, 0]
       for at, crew in crews {
         (drains, campsite) =
           (Int(lists[at].contains("drains")), Int(lists[at].contains("campsite")))
         expect 60 * drains + 120 * campsite <= crew.shift.minutes
-        points = crew.drains else 333
-        dread[at] = drains * points + campsite * (1_000 - points)
+        ballot: List<Points>? = if crew.drains is some(cast) { [cast, 1_000 - cast] } else { none }
+        points = points_that_count(jobs, on_shift, at, ballot)
+        dread[at] = drains * points[0] + campsite * points[1]
         expect closed.int_at("crews.{at}.dread") == dread[at]
         expect closed.int_at("crews.{at}.credit_before") == credits[at]
       }
@@ -666,6 +671,14 @@ test "a job that needs five people goes to the crew that has them, or to nobody"
   })
 }
 
+fn form_of(crew: Crew) -> json.Writer {
+  json.object()
+    .put("name", crew.name)
+    .put("people", crew.people)
+    .put("minutes", crew.minutes)
+    .put("training", crew.training)
+}
+
 // A festival of drawn crews, and what the server should know of them. Each crew has the leader at
 // its own position, or none.
 data Drawn { path: Text, olga: TestClient, leaders: List<TestClient>, crews: List<Sent> = [] }
@@ -675,11 +688,7 @@ fn Drawn.send_crew(edit self, edit rng: random.Rng, at: Size, has_leader: Bool =
   var crew = random_crew(edit rng, "crew {at}", 150)
   if rng.below(6) == 0 { crew.minutes = 0 }
 
-  var form = json.object()
-    .put("name", crew.name)
-    .put("people", crew.people)
-    .put("minutes", crew.minutes)
-    .put("training", crew.training)
+  var form = form_of(crew)
   if has_leader { form = form.put("leader", @leaders[at].name) }
 
   if at == @crews.size {
@@ -745,6 +754,49 @@ test "with any crews and jobs, each day's lists and credits agree with the model
         festival.crews[at].credit = credit
       }
     }
+  })
+}
+
+// Another festival of the same people, in which Ann and Bo lead these crews.
+fn Mudstock.with_crews(self, crews: [Crew; 2]) -> Mudstock {
+  path = new_festival(@olga)
+  for at, leader in ["ann", "bo"] {
+    expect @olga.post("{path}/crews", form_of(crews[at]).put("leader", leader).finish()).status()
+      == 201
+  }
+
+  Mudstock { ..self, path }
+}
+
+// This needs no model: it compares a round with the same round plus one impossible job.
+test "a job that nobody could do changes no list or credit, whatever it's given" (seed: u64)
+    with scenarios {
+  with_server(() => {
+    var rng = random.new(seed)
+    (people, jobs) = (mudstock(), random_jobs(edit rng, 1 + rng.below(7)))
+    crews = [random_crew(edit rng, "Otters", 300), random_crew(edit rng, "Moles", 300)]
+    ballots = crews.map(_ => random_points(edit rng, jobs.size).map(points => Int(points)))
+    usual = people.with_crews(crews).run_round(jobs, ballots[0], ballots[1])
+
+    at = rng.below(jobs.size + 1)
+    impossible = [
+      new_job("lake", 1_000_000),
+      Job { name: "stage", person_minutes: 60, min_people: 6 },
+      Job { name: "reactor", person_minutes: 60, training: ["nuclear"] },
+    ]
+
+    // Each leader moves some fifths of every job's points to it.
+    padded = ballots.map(ballot => {
+      fifths_kept = 1 + rng.below(5)
+      var points = ballot.map(points => points / 5 * fifths_kept)
+      points.insert(at, 1_000 - 200 * fifths_kept)
+      points
+    })
+
+    var more_jobs = copy jobs
+    more_jobs.insert(at, impossible[rng.below(3)])
+    closed = people.with_crews(crews).run_round(more_jobs, padded[0], padded[1])
+    expect closed.json_at("crews") == usual.json_at("crews")
   })
 }
 

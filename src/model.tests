@@ -9,11 +9,47 @@ pub fn minutes_needed(crew: Crew, job: Job) -> Int? {
   (job.person_minutes + crew.people - 1) / crew.people
 }
 
-// The points of a crew that didn't vote. Each running total is its part of 1,000, rounded down.
-pub fn points_by_size(jobs: [Job]) -> List<Points> {
-  work = List.filled_by(jobs.size + 1, at => jobs[..at].sum(job => Int(job.person_minutes)))
-  totals = work.map(so_far => 1_000 * so_far / work[jobs.size])
-  List.filled_by(jobs.size, at => totals[at + 1] - totals[at])
+fn is_within_reach(crew: Crew, job: Job) -> Bool {
+  minutes_needed(crew, job) is some(minutes) and minutes <= crew.minutes
+}
+
+// Gives `total` to the jobs of a group by their weights, or by their work if those are all 0.
+fn share_out(edit points: List<Points>, total: Int, group: [Int], weights: [Points], jobs: [Job]) {
+  has_weights = group.any(at => weights[at] > 0)
+  parts = group.map(at => if has_weights { Int(weights[at]) } else { Int(jobs[at].person_minutes) })
+  for nth, at in group {
+    points[at] =
+      total * parts[..nth + 1].sum() / parts.sum() - total * parts[..nth].sum() / parts.sum()
+  }
+}
+
+// What each job counts for the crew at this position.
+pub fn points_that_count(
+  jobs: [Job],
+  crews: [Crew],
+  own: Size,
+  ballot: List<Points>?,
+) -> List<Points> {
+  takers = jobs.map(job => crews.count(crew => is_within_reach(crew, job)))
+  doable = List.filled_by(jobs.size, at => at).filter(at => takers[at] > 0)
+  nothing: List<Points> = List.filled(jobs.size, 0)
+  var plain = copy nothing
+  share_out(edit plain, 1_000, doable, nothing, jobs)
+  cast = ballot else return plain
+
+  var points = copy plain
+  reached = doable.filter(at => is_within_reach(crews[own], jobs[at]))
+  rest = 1_000 - doable.filter(at => not reached.has(at)).sum(at => Int(plain[at]))
+  share_out(edit points, rest, reached, cast, jobs)
+
+  alone = reached.filter(at => takers[at] == 1)
+  twice = 2 * alone.sum(at => Int(plain[at]))
+  if alone.sum(at => Int(points[at])) > twice {
+    share_out(edit points, twice, alone, cast, jobs)
+    share_out(edit points, rest - twice, reached.filter(at => takers[at] > 1), cast, jobs)
+  }
+
+  points
 }
 
 // Tries every assignment, and returns which jobs are covered by the one that does best by the most

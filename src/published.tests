@@ -1,6 +1,6 @@
 // A closed round as a client reads it, and a check of all of it against the model.
 import json { Json }
-import ./model { Side, best_coverage, expect_no_trade, minutes_needed, points_by_size }
+import ./model { Side, best_coverage, expect_no_trade, minutes_needed, points_that_count }
 import ./ballot { Points }
 import ./work { Crew, Job }
 
@@ -28,16 +28,16 @@ pub fn check_closed_round(body: Str, jobs: [Job], sent: [Sent]) -> List<Int> {
   round = json.decode<ClosedRound>(body)
   expect round.jobs == jobs and round.crews.size == sent.size
 
-  sides = List.filled_by(sent.size, at => check_list(round.crews[at], at + 1, jobs, sent[at]))
+  sides = List.filled_by(sent.size, at => check_list(round.crews[at], at, jobs, sent))
   check_coverage(round.uncovered, jobs, sides)
   expect_no_trade(jobs, sides)
   check_credits(round.crews, sent)
   round.crews.map(crew => crew.credit_after)
 }
 
-fn check_list(shown: CrewResult, number: Int, jobs: [Job], sent: Sent) -> Side {
-  Sent { crew, points, credit } = sent
-  expect shown.number == number and shown.name == crew.name
+fn check_list(shown: CrewResult, position: Size, jobs: [Job], sent: [Sent]) -> Side {
+  Sent { crew, points, credit } = sent[position]
+  expect shown.number == position + 1 and shown.name == crew.name
   expect shown.voted == (points is not none) and shown.credit_before == credit
 
   var list = List<Size>()
@@ -47,7 +47,8 @@ fn check_list(shown: CrewResult, number: Int, jobs: [Job], sent: Sent) -> Side {
     list.push(at)
   }
 
-  side = Side { crew, points: points else points_by_size(jobs), credit, list }
+  counted = points_that_count(jobs, sent.map(it => it.crew), position, points)
+  side = Side { crew, points: counted, credit, list }
   expect side.list.is_sorted() and side.load(jobs) == credit + shown.dread
   expect shown.minutes == shown.jobs.sum(job => job.minutes) and shown.minutes <= crew.minutes
   side
