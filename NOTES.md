@@ -6,20 +6,16 @@ SPEC.md leaves these open. Each has the answer that the service gives today.
 - **How does crew size count?** A job needs a least number of people, and its work is given in
   person-minutes, so a larger crew finishes it sooner. Size doesn't change a crew's fair share of
   dread: every crew has the same number of points.
-- **Does a load include credit?** Yes. A load is the credit that a crew brought in, plus its own
+- **Does a load include credit?** Yes. A load is the credit that a crew brought in, plus its counted
   points for its jobs. So a crew that is in debt may be given the most dread of the day.
 - **What orders a job list?** The order in which the organizer listed the jobs, most urgent first.
   Ordering by dread would show everyone a sealed opinion.
-- **What if a leader doesn't vote?** The crew's points are spread in proportion to each job's work.
+- **What if a leader doesn't vote?** The crew counts plain points (README.md).
 - **Are opinions unsealed after closing?** No. But each crew's total dread is published, since it
-  explains the credits. For a crew with one job, that total is its points for that job. An
-  organizer can arrange that, by editing the crews' hours or training just before closing, and in a
-  round of two jobs it gives away the whole ballot. To stop that, each crew's total and credit would
-  have to be hidden from everyone else.
-- **Should points count on a job that a crew can't do, or that's left uncovered?** They do, so its
-  other jobs seem lighter. A crew that put 800 points on asbestos that nobody could clear got all
-  four other jobs, and an equal crew got none. One huge job does the same to crews that don't vote.
-  The alternative is to scale each ballot to the covered jobs that its crew could do.
+  explains the credits. For a crew with one job, that total is its counted points for that job.
+  An organizer can arrange that, by editing the crews just before closing, and in a round of two
+  jobs it can give away the whole ballot. To stop that, each crew's total and credit would have to
+  be hidden from everyone else.
 - **May a covered job be dropped for a more urgent one?** No, and after the first assignment nothing
   is moved just to make room. In about half of the largest rounds with 30% more work than time, some
   crew could do an uncovered job in place of less urgent ones. Another pass could find those.
@@ -28,8 +24,6 @@ SPEC.md leaves these open. Each has the answer that the service gives today.
 - **Is there a limit on sign-ups, or on how often rounds close?** None of the service's own. One
   organizer's festivals can take about 300 MB of memory, and once that's short, everyone's new data
   is refused. One who keeps closing hard rounds delays everyone's writes by about 0.3 s.
-- **Should a leader be stopped from gaming the points?** Nothing stops it. A crew that puts all of
-  its points on a job that only it can do will earn credit for it.
 - **Is there a cap on credit?** No. A crew that works short days, or can do few of the jobs, may
   build up a debt that it has no way to work off.
 - **Does a leader have to agree?** No. An organizer may name any member, and the festival then shows
@@ -43,9 +37,11 @@ SPEC.md leaves these open. Each has the answer that the service gives today.
    loads.
 5. A festival's credits always sum to zero. They move only when a round closes, as its outcome shows.
 6. Every crew has the same number of dread points, and nobody else sees how its leader spread them,
-   beyond what the lists and each crew's total tell.
+   beyond what the lists and each crew's total tell. Counted points are just as secret.
 7. A round closes once. After that, no ballot gets in and its job lists never change.
 8. A festival has one open round at a time.
+9. Every crew's counted points add up to 1,000 whenever some job could be done, and a job that a
+   crew couldn't do counts the same whatever its leader gave it.
 
 ## Other rules
 - Anyone may sign up. An organizer may also lead a crew, and nobody leads two at one festival.
@@ -60,8 +56,8 @@ SPEC.md leaves these open. Each has the answer that the service gives today.
   the average, and keeps its credit. A new crew starts with no credit.
 - Of trades that lighten the heavier load equally, the one that leaves the other crew lightest wins.
 - Points that don't divide evenly are added to the shares of the crews with the heaviest loads.
-- A ballot gives no points to a job that it leaves out. It may give points to a job that the crew
-  can't do. A leader may vote again until closing, and the last ballot counts.
+- A ballot gives no points to a job that it leaves out. A leader may vote again until closing, and
+  the last ballot counts.
 - A ballot counts, and can be read back, only while the member who cast it leads that crew. It's
   gone for good once another leader of that crew votes in the same round.
 - An uncovered job's reason is `no_qualified_crew` if no working crew has the people and training

@@ -50,6 +50,36 @@ start tomorrow 50 in credit, and the Otters 50 in debt. The last reply ends with
 "uncovered": [{"name": "asbestos", "reason": "no_qualified_crew"}]
 ```
 
+## How your points count
+
+You may spread your points as you like, and your ballot reads back as you cast it. But your opinion
+only counts where your crew could work. A crew *could do* a job if, at closing, it has the people
+and the training, and that job alone fits its minutes. *Plain points* are 1,000 spread by
+person-minutes over the jobs that some crew could do. If you don't vote, those are what count.
+Otherwise:
+
+1. A job that no crew could do counts 0.
+2. A job that only other crews could do counts its plain points.
+3. The rest of your 1,000 goes to the jobs that you could do, in proportion to your ballot.
+4. The jobs that you alone could do share at most twice their plain points. If step 3 gave them
+   more, they share exactly twice, and your other jobs share what's left, each in proportion to
+   your ballot.
+
+Where you gave nothing to the jobs that are sharing some points, they share by person-minutes. Each
+spread goes through its jobs in order and rounds its running total down, so it adds up exactly. If
+no crew could do any job, everything counts 0.
+
+Say that the asbestos, the drains and the campsite take 200, 400 and 400 person-minutes, and only
+the Otters have hazmat. If the Moles vote 800, 150 and 50, that counts as 200, 600 and 200. If the
+Otters put all 1,000 on the asbestos, that counts as 400, 300 and 300.
+
+Loads, trades, each crew's published `dread` and the credits all use these counted points, which
+are as secret as your ballot. The counting has two limits:
+- Points still count on a job that's left out because the shifts are full, so they make your other
+  jobs seem lighter.
+- Step 4 can't tell gaming from real dread. A leader can still claim twice the plain points for a
+  job that they don't mind, and one who truly dreads it more gets no more.
+
 ## Routes
 
 `…` stands for `/festivals/:id`. A field in brackets is optional. A festival is a 404 to anyone but
@@ -76,8 +106,16 @@ festivals, each with 40 crews and 60 rounds of 200 jobs. The slowest closing see
 
 ## What's proved, and what isn't
 
-**Proved of dividing a round,** for any jobs, crews, ballots and credits (src/division.stet,
-cover.stet, balance.stet and ballot.stet):
+**Proved of counting the points,** for any jobs, crews and ballots (src/counting.stet and
+ballot.stet):
+- Every ballot adds up to 1,000. So do every crew's counted points, if some job could be done.
+- A job that no crew could do counts 0. One that only other crews could do counts its plain points,
+  whatever the leader gave it, and so does every job of a crew that didn't vote.
+- Plain points are in proportion to person-minutes, to within a point.
+- The jobs that a crew alone could do count, together, at most twice their plain points.
+
+**Proved of dividing a round,** for any jobs, crews, counted points and credits (src/division.stet,
+cover.stet and balance.stet):
 - Each job is on exactly one list or is reported as uncovered, and each list is in order of urgency.
 - A crew has the people and the training for every job on its list, and the list fits its hours.
 - No uncovered job could be added to any qualified crew's list in the time that it has left.
@@ -91,11 +129,10 @@ cover.stet, balance.stet and ballot.stet):
 - In the final lists, no two crews could lighten the heavier of their loads by a move or a swap.
   That needn't be the fairest division possible.
 - The trading ends, and so does the whole division. The proof doesn't say how soon.
-- Every ballot adds up to 1,000 points. A crew that didn't vote dreads each job in proportion to its
-  work, to within a point.
 
 **Proved of closing** (src/closing.stet): the saved lists are the division of that round's jobs
-among the crews as they are then, each with its own credit and its present leader's ballot.
+among the crews as they are then, each with its own credit and the counted points of its present
+leader's ballot.
 
 **Proved of the stored data,** for every route and background job (src/state.stet and
 credits.stet). All but the zero sum and the last two lines are also checked at every change.
@@ -130,6 +167,8 @@ at a festival. The routes check those, but for the quota of festivals, which is 
 - That valid requests are accepted and saved as they were sent, and that replies show the saved
   lists and credits, with the right reason for an uncovered job. Drawn festivals of up to 4 crews
   and 7 jobs are run through the server for five days, and compared with a plain model.
+- That the jobs that a crew could do share their points as steps 3 and 4 say, and how each spread is
+  rounded. Drawn ballots are compared with the model.
 - That no reply gives a vote away while its round is open, or tells more afterwards than the lists
   and each crew's total. And that festivals are kept apart.
 - That urgent jobs do as well as they could. Up to 8 jobs and 4 crews, coverage matches a search of

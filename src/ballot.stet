@@ -36,31 +36,3 @@ pub fn fill_in(jobs: [Job], by_name: Map<Text, Points>) -> Ballot {
   if points.sum() != points_per_crew { fail BallotError.wrong_total }
   Ballot { points }
 }
-
-// The ballot of a crew that didn't vote, which dreads each job in proportion to its work.
-pub fn in_proportion(jobs: [Job]) -> Ballot {
-  require not jobs.is_empty()
-  claim result.points.size == jobs.size
-  claim every at, job in jobs { is_within_a_point(result.points[at], job, jobs) }
-
-  all_work = jobs.sum(job => job.person_minutes)
-  var points = List<Points>(), left_over = 0
-  for at, job in jobs {
-    invariant points.size == at and 0 <= left_over < all_work
-    invariant every done in 0..at { is_within_a_point(points[done], jobs[done], jobs) }
-    invariant points.sum() * all_work + left_over
-      == points_per_crew * jobs[..at].sum(done => done.person_minutes)
-
-    due = points_per_crew * job.person_minutes + left_over
-    points.push(due / all_work)
-    left_over = due % all_work
-  }
-
-  Ballot { points }
-}
-
-// Whether these points are the job's part of all the work, rounded up or down.
-spec fn is_within_a_point(points: Int, job: Job, jobs: [Job]) -> Bool {
-  all_work = jobs.sum(each => each.person_minutes)
-  (points - 1) * all_work < 1_000 * job.person_minutes < (points + 1) * all_work
-}

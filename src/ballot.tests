@@ -16,17 +16,3 @@ test "a ballot has to spend exactly its points, on the round's jobs" {
   expect filled([("job 0", 1_000), ("job 1", 1)]) fails :wrong_total
   expect filled([("job 0", 1_000), ("job 9", 0)]) fails :unknown_job
 }
-
-test "a crew that doesn't vote dreads jobs by their size" {
-  expect in_proportion(jobs_of([7])).points == [1_000]
-  expect in_proportion(jobs_of([30, 10])).points == [750, 250]
-  expect in_proportion(jobs_of([1, 1, 1])).points == [333, 333, 334]
-}
-
-test "each of those shares is within a point of exact" (first: Job, rest: List<Job>) {
-  jobs = [first] + rest
-  all_work = jobs.sum(job => job.person_minutes)
-  for at, points in in_proportion(jobs).points {
-    expect (points * all_work - 1_000 * jobs[at].person_minutes).abs() < all_work
-  }
-}

@@ -2,7 +2,8 @@
 import server/http
 import server/jobs
 import server/private_rows { Private }
-import ./ballot { Ballot, in_proportion }
+import ./ballot { Ballot }
+import ./counting { count_points }
 import ./division { Division, Entrant, divide }
 import ./festival { Festival }
 import ./round { CrewRecord, Jobs, Outcome }
@@ -69,30 +70,40 @@ pub fn close_round(edit state: State, id: Str, number: Int) {
 // tells.
 fn divide_by_ballots(state: State, id: Str, number: Int, festival: Festival, jobs: Jobs) -> Division
     fails nothing uses nothing {
-  // Each crew enters as it is now, with its credit and its own leader's ballot for this round.
-  claim any divide(given_jobs, entrants) returned division {
-    result == division
-      and given_jobs == jobs
-      and entrants.size == festival.crews.size
-      and every at, entrant in entrants {
-        entrant.crew == festival.crews[at].crew
-          and entrant.credit == festival.credits.by_crew[at]
-          and if state.ballots.row((id, number, at)) is some(sealed)
-              and festival.crews[at].leader?.id == sealed.owner {
-                sealed.read(private_rows.read_as(sealed.owner)) == some(entrant.ballot)
-              } else {
-                entrant.ballot == in_proportion(jobs)
-              }
-      }
+  // The ballots are counted for the crews as they are now, each with its own leader's for this
+  // round. Each crew enters with those points and its credit.
+  claim any count_points(counted_jobs, given_crews, given_ballots) returned counted {
+    any divide(given_jobs, entrants) returned division {
+      result == division
+        and counted_jobs == jobs
+        and given_jobs == jobs
+        and given_crews.size == festival.crews.size
+        and entrants.size == festival.crews.size
+        and every at, entrant in entrants {
+          entrant.crew == festival.crews[at].crew
+            and entrant.credit == festival.credits.by_crew[at]
+            and entrant.points == counted[at]
+            and given_crews[at] == entrant.crew
+            and if state.ballots.row((id, number, at)) is some(sealed)
+                and festival.crews[at].leader?.id == sealed.owner {
+                  given_ballots[at] is not none
+                    and given_ballots[at] == sealed.read(private_rows.read_as(sealed.owner))
+                } else {
+                  given_ballots[at] is none
+                }
+        }
+    }
   }
 
-  entrants = List.filled_by(festival.crews.size, at => Entrant {
-    crew: festival.crews[at].crew,
-    ballot: unseal(state.ballot_of(festival.crews[at], (id, number, at))) else in_proportion(jobs),
+  crews = festival.crews.map(led => led.crew)
+  ballots =
+    List.filled_by(crews.size, at => unseal(state.ballot_of(festival.crews[at], (id, number, at))))
+  points = count_points(jobs, crews, ballots)
+  divide(jobs, List.filled_by(crews.size, at => Entrant {
+    crew: crews[at],
+    points: points[at],
     credit: festival.credits.by_crew[at],
-  })
-
-  divide(jobs, entrants)
+  }))
 }
 
 fn unseal(ballot: Private<Ballot>?) -> Ballot? {

@@ -1,12 +1,12 @@
 // Divides a round's jobs among its crews. The claims on `divide` are the service's main promises.
 import ./balance { balance, is_balanced }
-import ./ballot { Ballot }
+import ./ballot { Points }
 import ./cover { cover, give_to_lightest, minutes_ahead, puts_urgent_first }
 import ./plan { Bidder, Cost, Plan, keeps_covered }
 import ./work { Crew, Job }
 
-// A crew as it enters a round.
-pub data Entrant { crew: Crew, ballot: Ballot, credit: Int }
+// A crew as it enters a round, with what each job counts for it.
+pub data Entrant { crew: Crew, points: List<Points>, credit: Int }
 
 // One crew's jobs, by their positions in the round, and what they add up to for that crew.
 pub data JobList { jobs: List<Size>, minutes: Int, dread: Size }
@@ -15,7 +15,7 @@ pub data JobList { jobs: List<Size>, minutes: Int, dread: Size }
 pub data Division { lists: List<JobList>, uncovered: List<Size> }
 
 pub fn divide(jobs: [Job], entrants: [Entrant]) -> Division {
-  require every entrant in entrants { entrant.ballot.points.size == jobs.size }
+  require every entrant in entrants { entrant.points.size == jobs.size }
   claim terminates
   claim result.lists.size == entrants.size
 
@@ -50,9 +50,9 @@ pub fn divide(jobs: [Job], entrants: [Entrant]) -> Division {
     every entrant in entrants { is_crowded_out(jobs, result.uncovered, job, entrant.crew) }
   }
 
-  // A crew's dread is measured by its own ballot.
+  // A crew's dread is measured by its own counted points.
   claim every at, list in result.lists {
-    list.dread == list.jobs.sum(job => entrants[at].ballot.points[job])
+    list.dread == list.jobs.sum(job => entrants[at].points[job])
   }
 
   // No two crews could lighten the heavier of their loads by a move or a swap.
@@ -91,20 +91,20 @@ pub fn divide(jobs: [Job], entrants: [Entrant]) -> Division {
 }
 
 fn bidder_for(entrant: Entrant, jobs: [Job]) -> Bidder {
-  require entrant.ballot.points.size == jobs.size
+  require entrant.points.size == jobs.size
   claim result.shift == entrant.crew.minutes and result.credit == entrant.credit
   claim result.costs.size == jobs.size
   claim every job, cost in result.costs {
     cost.is_qualified == entrant.crew.is_qualified_for(jobs[job])
       and cost.minutes == entrant.crew.minutes_for(jobs[job])
-      and cost.dread == entrant.ballot.points[job]
+      and cost.dread == entrant.points[job]
   }
 
-  Entrant { crew, ballot, credit } = entrant
+  Entrant { crew, points, credit } = entrant
   costs = List.filled_by(jobs.size, job => Cost {
     is_qualified: crew.is_qualified_for(jobs[job]),
     minutes: crew.minutes_for(jobs[job]),
-    dread: ballot.points[job],
+    dread: points[job],
   })
 
   Bidder { shift: crew.minutes, credit, costs }
@@ -209,14 +209,14 @@ spec fn could_end_under(
   var load = entrant.credit + list.dread, minutes = list.minutes
   if gives is some(at) {
     job = jobs.get(at) else return false
-    load -= entrant.ballot.points.get(at) else 0
+    load -= entrant.points.get(at) else 0
     minutes -= entrant.crew.minutes_for(job)
   }
 
   if takes is some(at) {
     job = jobs.get(at) else return false
     if not entrant.crew.is_qualified_for(job) { return false }
-    load += entrant.ballot.points.get(at) else 0
+    load += entrant.points.get(at) else 0
     minutes += entrant.crew.minutes_for(job)
   }
 
@@ -246,7 +246,7 @@ spec fn has_no_trade(
 spec fn stands_for(plan: Plan, crew: Int, jobs: [Job], entrant: Entrant, list: JobList) -> Bool {
   bidder = plan.bidders.get(crew) else return false
   jobs.size == plan.crew_of.size
-    and entrant.ballot.points.size == jobs.size
+    and entrant.points.size == jobs.size
     and bidder.shift == entrant.crew.minutes
     and bidder.credit == entrant.credit
     and list.minutes == plan.minutes[crew]
@@ -255,7 +255,7 @@ spec fn stands_for(plan: Plan, crew: Int, jobs: [Job], entrant: Entrant, list: J
     and every job, cost in bidder.costs {
       cost.is_qualified == entrant.crew.is_qualified_for(jobs[job])
         and cost.minutes == entrant.crew.minutes_for(jobs[job])
-        and cost.dread == entrant.ballot.points[job]
+        and cost.dread == entrant.points[job]
     }
 }
 

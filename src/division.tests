@@ -1,12 +1,10 @@
 import random
-import ./ballot { fill_in, in_proportion, Points }
-import ./model { Side, best_coverage, expect_no_trade }
+import ./ballot { Points }
+import ./model { Side, best_coverage, expect_no_trade, points_that_count }
 import ./samples { bidder, random_crew, random_jobs, random_points, random_training }
 
-fn entrant(crew: Crew, jobs: [Job], points: [Int], credit: Int = 0) -> Entrant {
-  var by_name = Map<Text, Points>()
-  for at, job in jobs { by_name[job.name] = points[at] }
-  Entrant { crew, ballot: fill_in(jobs, by_name), credit }
+fn entrant(crew: Crew, points: List<Points>, credit: Int = 0) -> Entrant {
+  Entrant { crew, points, credit }
 }
 
 test "one crew clears the campsite, the other the drains, and nobody can touch the asbestos" {
@@ -16,8 +14,8 @@ test "one crew clears the campsite, the other the drains, and nobody can touch t
     Job { name: "campsite", person_minutes: 480 },
   ]
 
-  otters = entrant(Crew { name: "Otters", people: 4, minutes: 480 }, jobs, [800, 0, 200])
-  moles = entrant(Crew { name: "Moles", people: 2, minutes: 480 }, jobs, [300, 100, 600])
+  otters = entrant(Crew { name: "Otters", people: 4, minutes: 480 }, [800, 0, 200])
+  moles = entrant(Crew { name: "Moles", people: 2, minutes: 480 }, [300, 100, 600])
   expect divide(jobs, [otters, moles]) == Division {
     lists: [
       JobList { jobs: [2], minutes: 120, dread: 200 },
@@ -29,7 +27,7 @@ test "one crew clears the campsite, the other the drains, and nobody can touch t
 
 fn random_entrant(edit rng: random.Rng, jobs: [Job], shift_limit: Int) -> Entrant {
   crew = random_crew(edit rng, "crew", shift_limit)
-  entrant(crew, jobs, random_points(edit rng, jobs.size), rng.below(401) - 200)
+  entrant(crew, random_points(edit rng, jobs.size), rng.below(401) - 200)
 }
 
 test "when time is short, urgent jobs do as well as by trying every assignment" (seed: u64) {
@@ -46,8 +44,12 @@ test "eight jobs that fit four crews only in pairs are all covered" {
   sizes = [10, 20, 30, 45, 55, 70, 80, 90]
   jobs = sizes.map(size => Job { name: "{size}", person_minutes: size })
   crew = Crew { name: "crew", people: 1, minutes: 100 }
-  even = entrant(crew, jobs, List.filled(8, 125))
+  even = entrant(crew, List.filled(8, 125))
   expect divide(jobs, List.filled(4, even)).lists.map(list => list.minutes) == [100, 100, 100, 100]
+}
+
+fn without_votes(jobs: [Job], crews: [Crew]) -> List<Entrant> {
+  List.filled_by(crews.size, at => entrant(crews[at], points_that_count(jobs, crews, at, none)))
 }
 
 // The fields can be shared out in a million ways, which uses up the search's tries.
@@ -68,8 +70,7 @@ test "a crew with hours to spare takes over the drains, so that the asbestos is 
     Crew { name: "Voles", people: 10, minutes: 480, training: ["litter"] },
   ]
 
-  entrants = crews.map(crew => Entrant { crew, ballot: in_proportion(jobs), credit: 0 })
-  expect divide(jobs, entrants).uncovered == []
+  expect divide(jobs, without_votes(jobs, crews)).uncovered == []
 }
 
 test "no two crews could lighten the heavier of their loads by a move or a swap" (seed: u64) {
@@ -82,8 +83,8 @@ test "no two crews could lighten the heavier of their loads by a move or a swap"
     == List.filled_by(jobs.size, job => job)
 
   sides = List.filled_by(lists.size, at => {
-    Entrant { crew, ballot, credit } = entrants[at]
-    Side { crew, points: ballot.points, credit, list: lists[at].jobs }
+    Entrant { crew, points, credit } = entrants[at]
+    Side { crew, points, credit, list: lists[at].jobs }
   })
 
   for at, side in sides { expect side.load(jobs) == side.credit + lists[at].dread }
@@ -111,7 +112,7 @@ test "the largest round is covered when it fills nine tenths of the crews' time"
   }
 
   rng.shuffle(edit jobs)
-  entrants = crews.map(crew => entrant(crew, jobs, random_points(edit rng, jobs.size)))
+  entrants = crews.map(crew => entrant(crew, random_points(edit rng, jobs.size)))
   expect divide(jobs, entrants).uncovered == []
 }
 

@@ -271,12 +271,12 @@ test "an uncovered job says why, and a crew with the day off owes nothing" with 
       \{"name":"beach","person_minutes":1921},\{"name":"bins","person_minutes":500}]}
       """)
 
-    // Nobody voted, so the bins are a fifth of the work and of the points.
+    // Nobody voted, and the bins are the only job that could be done, so they have all the points.
     closed = festival.olga.post("{round}/close", "")
     expect closed.json_at("uncovered")
       == `[{"name":"asbestos","reason":"no_qualified_crew"},{"name":"beach","reason":"no_time"}]`
-    expect closed.json_at("crews.0.voted") == "false" and closed.int_at("crews.0.dread") == 200
-    expect [0, 1, 2].map(at => closed.int_at("crews.{at}.credit_after")) == [100, -100, 0]
+    expect closed.json_at("crews.0.voted") == "false" and closed.int_at("crews.0.dread") == 1_000
+    expect [0, 1, 2].map(at => closed.int_at("crews.{at}.credit_after")) == [500, -500, 0]
   })
 }
 
@@ -461,15 +461,16 @@ fn vote_on_five(leader: TestClient, round: Str, points: [Int; 5]) -> Reply {
   leader.put("{round}/ballot", json.object().object("points", by_name).finish())
 }
 
-// Ann's two ballots differ on every job, and rank both crews' jobs in opposite orders. But either
-// way the Otters get the campsite and the bins, for 200 points. Returns the round's path.
+// Ann's two ballots differ on every job, and rank both crews' jobs in opposite orders. Nobody could
+// clear the asbestos, so the first counts 350, 450, 150 and 50. Either way the Otters get the
+// campsite and the bins, for 200 points. Returns the round's path.
 fn Mudstock.vote_in_secret(self, edit worlds: two_worlds.Worlds, jobs: Str = five_jobs) -> Text {
   round = @open_round(jobs)
   expect vote_on_five(@bo, round, [100, 150, 400, 350, 0]).status() == 204
   _ = worlds.secretly_either(
     owner: @ann,
     outsiders: [@olga, @bo, anonymous()],
-    () => vote_on_five(@ann, round, [350, 400, 150, 50, 50]),
+    () => vote_on_five(@ann, round, [175, 225, 75, 25, 500]),
     () => vote_on_five(@ann, round, [450, 350, 50, 150, 0]),
   )
 

@@ -1,6 +1,6 @@
 // Plans, jobs and crews for tests.
 import random
-import ./ballot { Points }
+import ./ballot { Ballot, Points, fill_in }
 import ./plan { Bidder, Cost, Plan }
 import ./work { Crew, Job, Training }
 
@@ -34,6 +34,12 @@ pub fn random_bidders(edit rng: random.Rng, crew_count: Size, job_count: Size) -
     dread = List.filled_by(job_count, _ => rng.below(10))
     Bidder { ..bidder(rng.below(13), minutes, dread), credit: rng.below(11) - 5 }
   })
+}
+
+pub fn ballot_of(jobs: [Job], points: [Int]) -> Ballot {
+  var by_name = Map<Text, Points>()
+  for at, job in jobs { by_name[job.name] = points[at] }
+  fill_in(jobs, by_name)
 }
 
 pub fn random_points(edit rng: random.Rng, job_count: Size) -> List<Points> {

@@ -1,7 +1,7 @@
 // These tests break each rule in `State.rules` on purpose. The routes never do, so nothing else
 // would notice if a rule were weakened or removed.
 
-import ./ballot { in_proportion }
+import ./samples { ballot_of }
 import ./closing { close_round }
 import ./festival { Leader, LedCrew }
 import ./work { Crew, Job }
@@ -35,7 +35,7 @@ fn sample_state() -> State {
 }
 
 fn cast(edit state: State, number: Int, crew: Int, owner: Str) {
-  state.ballots.put(("f", number, crew), Private(owner, in_proportion(open_round.jobs)))
+  state.ballots.put(("f", number, crew), Private(owner, ballot_of(open_round.jobs, [1_000])))
 }
 
 fn edit_festival(edit state: State, make_edit: fn(edit Festival)) {

@@ -43,3 +43,10 @@ pub fn Crew.minutes_for(self, job: Job) -> PersonMinutes {
 
   job.person_minutes.ceil_div(@people)
 }
+
+// Whether the crew could do this job if it had no others.
+pub fn Crew.could_do(self, job: Job) -> Bool {
+  claim result == (@is_qualified_for(job) and job.person_minutes <= @people * @minutes)
+
+  @minutes_for(job) <= @minutes and @is_qualified_for(job)
+}
