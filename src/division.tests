@@ -73,6 +73,25 @@ test "a crew with hours to spare takes over the drains, so that the asbestos is 
   expect divide(jobs, without_votes(jobs, crews)).uncovered == []
 }
 
+test "a job isn't left undone while a crew spends the same time on a less urgent one" {
+  crews = [
+    Crew { name: "A", people: 8, minutes: 240, training: ["hazmat"] },
+    Crew { name: "B", people: 6, minutes: 360 },
+    Crew { name: "C", people: 5, minutes: 240 },
+    Crew { name: "D", people: 2, minutes: 240, training: ["hazmat"] },
+    Crew { name: "E", people: 8, minutes: 480 },
+    Crew { name: "F", people: 5, minutes: 480 },
+  ]
+
+  sizes = [
+    2010, 330, 1340, 160, 500, 2010, 500, 330, 830, 330, 160, 330, 1340, 160, 160, 500, 500, 160,
+  ]
+  jobs = List.filled_by(18, at => Job { name: "job {at + 1}", person_minutes: sizes[at] })
+    + [Job { name: "job 19", person_minutes: 160, training: ["hazmat"] }]
+
+  expect divide(jobs, without_votes(jobs, crews)).uncovered.filter(job => job < 18) == []
+}
+
 test "no two crews could lighten the heavier of their loads by a move or a swap" (seed: u64) {
   var rng = random.new(seed)
   jobs = random_jobs(edit rng, 1 + rng.below(9))
