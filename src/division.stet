@@ -50,6 +50,15 @@ pub fn divide(jobs: [Job], entrants: [Entrant]) -> Division {
     every entrant in entrants { is_crowded_out(jobs, result.uncovered, job, entrant.crew) }
   }
 
+  // Nor could a crew fit an uncovered job by giving up all of its less urgent ones.
+  claim every job in result.uncovered {
+    every at, list in result.lists {
+      crew = entrants[at].crew
+      ahead = list.jobs.sum(held => if held < job { crew.minutes_for(jobs[held]) } else { 0 })
+      not crew.is_qualified_for(jobs[job]) or ahead + crew.minutes_for(jobs[job]) > crew.minutes
+    }
+  }
+
   // A crew's dread is measured by its own counted points.
   claim every at, list in result.lists {
     list.dread == list.jobs.sum(job => entrants[at].points[job])

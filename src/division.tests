@@ -1,6 +1,6 @@
 import random
 import ./ballot { Points }
-import ./model { Side, best_coverage, expect_no_trade, points_that_count }
+import ./model { Side, best_coverage, expect_no_trade, expect_urgent_first, points_that_count }
 import ./samples { bidder, random_crew, random_jobs, random_points, random_training }
 
 fn entrant(crew: Crew, points: List<Points>, credit: Int = 0) -> Entrant {
@@ -92,6 +92,23 @@ test "a job isn't left undone while a crew spends the same time on a less urgent
   expect divide(jobs, without_votes(jobs, crews)).uncovered.filter(job => job < 18) == []
 }
 
+fn sides_of(entrants: [Entrant], lists: [JobList]) -> List<Side> {
+  List.filled_by(lists.size, at => {
+    Entrant { crew, points, credit } = entrants[at]
+    Side { crew, points, credit, list: lists[at].jobs }
+  })
+}
+
+// These rounds have more work than time, and are too large for the search to try every way.
+test "no crew could fit an uncovered job in place of less urgent ones, or make a trade" {
+  var rng = random.new(u64(each(0..20)))
+  jobs = random_jobs(edit rng, 30 + rng.below(20))
+  entrants = List.filled_by(6 + rng.below(6), _ => random_entrant(edit rng, jobs, 250))
+  sides = sides_of(entrants, divide(jobs, entrants).lists)
+  expect_urgent_first(jobs, sides)
+  expect_no_trade(jobs, sides)
+}
+
 test "no two crews could lighten the heavier of their loads by a move or a swap" (seed: u64) {
   var rng = random.new(seed)
   jobs = random_jobs(edit rng, 1 + rng.below(9))
@@ -101,11 +118,7 @@ test "no two crews could lighten the heavier of their loads by a move or a swap"
   expect (lists.flat_map(list => list.jobs) + uncovered).sorted()
     == List.filled_by(jobs.size, job => job)
 
-  sides = List.filled_by(lists.size, at => {
-    Entrant { crew, points, credit } = entrants[at]
-    Side { crew, points, credit, list: lists[at].jobs }
-  })
-
+  sides = sides_of(entrants, lists)
   for at, side in sides { expect side.load(jobs) == side.credit + lists[at].dread }
   expect_no_trade(jobs, sides)
 }

@@ -88,6 +88,17 @@ fn Side.load_after(self, jobs: [Job], gives: Size?, takes: Size?) -> Int? {
   if minutes <= @crew.minutes { @credit + list.sum(job => Int(@points[job])) } else { none }
 }
 
+// No crew could fit an uncovered job by giving up only less urgent ones.
+pub fn expect_urgent_first(jobs: [Job], sides: [Side]) {
+  for job in 0..jobs.size {
+    if sides.any(side => side.list.has(job)) { continue }
+    for side in sides {
+      stripped = Side { ..side, list: side.list.filter(held => held < job) }
+      expect stripped.load_after(jobs, none, job) is none
+    }
+  }
+}
+
 // No two crews could lighten the heavier of their loads by a move or a swap.
 pub fn expect_no_trade(jobs: [Job], sides: [Side]) {
   for a, giver in sides {
