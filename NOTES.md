@@ -16,9 +16,6 @@ SPEC.md leaves these open. Each has the answer that the service gives today.
   An organizer can arrange that, by editing the crews just before closing, and in a round of two
   jobs it can give away the whole ballot. To stop that, each crew's total and credit would have to
   be hidden from everyone else.
-- **May a covered job be dropped for a more urgent one?** No, and after the first assignment nothing
-  is moved just to make room. In about half of the largest rounds with 30% more work than time, some
-  crew could do an uncovered job in place of less urgent ones. Another pass could find those.
 - **Should an organizer be able to overrule a ballot?** They can, by naming another leader, even
   themselves. The outcome says that a crew voted, but not who led it.
 - **Is there a limit on sign-ups, or on how often rounds close?** None of the service's own. One
@@ -32,9 +29,10 @@ SPEC.md leaves these open. Each has the answer that the service gives today.
 ## Rules that must always hold
 1. Every job is on the list of exactly one crew that's qualified for it, or is reported as uncovered.
 2. No crew is given more work than fits in its hours.
-3. No job is left uncovered while a qualified crew has time to spare for it.
+3. No job is left uncovered while a qualified crew has time to spare for it, or could fit it by
+   giving up only less urgent jobs. A covered job is only given up for a more urgent one.
 4. After the first assignment, a move or a swap is made only if it lightens the heavier of the two
-   loads.
+   loads. Making room under rule 3, and placing the jobs that are given up, isn't such a trade.
 5. A festival's credits always sum to zero. They move only when a round closes, as its outcome shows.
 6. Every crew has the same number of dread points, and nobody else sees how its leader spread them,
    beyond what the lists and each crew's total tell. Counted points are just as secret.
@@ -54,6 +52,9 @@ SPEC.md leaves these open. Each has the answer that the service gives today.
   replaces the whole crew, so one without `leader` leaves it with none.
 - A crew can't be deleted. With `minutes` of 0 it has the day off: it gets no jobs, doesn't count in
   the average, and keeps its credit. A new crew starts with no credit.
+- An uncovered job goes to a crew that has room, or else to the one that would give up the least
+  urgent work for it. That crew keeps each job that still fits, most urgent first. A job that's
+  given up is placed in the same way, so it may push out others that are less urgent still.
 - Of trades that lighten the heavier load equally, the one that leaves the other crew lightest wins.
 - Points that don't divide evenly are added to the shares of the crews with the heaviest loads.
 - A ballot gives no points to a job that it leaves out. A leader may vote again until closing, and

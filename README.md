@@ -5,8 +5,9 @@ An HTTP service that shares a festival's cleanup among crews, so that their load
 An organizer sets up the crews, and opens a round of jobs each day. Each crew's leader privately
 spreads 1,000 dread points across those jobs. At closing, the service covers as much as it can find
 room for, given training and hours, most urgent job first. Then it moves and swaps jobs to lighten
-the load that feels heaviest. Each crew gets an ordered list, and what's still uneven is carried
-into the next round as credit.
+the load that feels heaviest. If a crew could then fit an uncovered job by giving up less urgent
+ones, it does, and the trading goes on. Each crew gets an ordered list, and what's still uneven is
+carried into the next round as credit.
 
 ## Running it
 
@@ -115,17 +116,18 @@ ballot.stet):
 - The jobs that a crew alone could do count, together, at most twice their plain points.
 
 **Proved of dividing a round,** for any jobs, crews, counted points and credits (src/division.stet,
-cover.stet and balance.stet):
+cover.stet, urgency.stet and balance.stet):
 - Each job is on exactly one list or is reported as uncovered, and each list is in order of urgency.
 - A crew has the people and the training for every job on its list, and the list fits its hours.
 - No uncovered job could be added to any qualified crew's list in the time that it has left.
-- A job that the first assignment has covered stays covered. One is left out only if no qualified
-  crew could do it on top of all the more urgent, covered jobs that that crew is qualified for. So
-  the most urgent job that anyone could do is always covered.
+- Nor could a qualified crew fit an uncovered job by giving up only less urgent ones. So the most
+  urgent job that anyone could do is always covered.
 - When a job's turn comes in the first assignment, it's covered if moving one other job would make
   room for it. Later turns and trades may open such a chance again, and it isn't taken then.
-- After that, each move or swap leaves both crews lighter than the heavier of them was, and uncovers
-  nothing.
+- After that, a crew only gives up a job to take a more urgent one that was uncovered, and only if
+  the job no longer fits. It stays uncovered only if no qualified crew has room for it.
+- Each move or swap in the trading leaves both crews lighter than the heavier of them was, and
+  uncovers nothing.
 - In the final lists, no two crews could lighten the heavier of their loads by a move or a swap.
   That needn't be the fairest division possible.
 - The trading ends, and so does the whole division. The proof doesn't say how soon.
@@ -173,8 +175,10 @@ at a festival. The routes check those, but for the quota of festivals, which is 
   and each crew's total. And that festivals are kept apart.
 - That urgent jobs do as well as they could. Up to 8 jobs and 4 crews, coverage matches a search of
   every assignment. Up to 40 crews that each have time for one job, urgent jobs that are known to
-  fit are all covered. Otherwise the search for room may be cut short, and a less urgent job covered
-  instead. That's common in the largest rounds when there's more work than time (NOTES.md).
+  fit are all covered. Otherwise the search for room may be cut short, so a job may be left out
+  that could be covered if several crews' lists were rearranged.
+- That the crew that makes room for a job is the one that gives up the least urgent work, and that
+  nothing is given up while a qualified crew has room.
 - That the heaviest crew trades first, and that odd points go on the heaviest crews' shares.
 - That the largest round closes within the server's limit of 1 s, and takes at most 1,000 trades
   even when credits are far apart. A round that went over that second would get 422, and stay open.

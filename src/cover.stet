@@ -66,7 +66,7 @@ fn make_room_for(edit plan: Plan, job: Size, empty: Plan) {
 
 // Gives an uncovered job to the crew whose load would then be the lightest. Returns false if no
 // qualified crew has room.
-pub fn give_to_lightest(edit plan: Plan, job: Size) -> Bool {
+fn give_to_lightest(edit plan: Plan, job: Size) -> Bool {
   proved require job < plan.crew_of.size
   claim plan.bidders == old plan.bidders and plan.crew_of.size == old plan.crew_of.size
   claim result == any crew in 0..plan.bidders.size { (old plan).can_take(job, crew) }
@@ -213,7 +213,7 @@ spec fn could_make_way(plan: Plan, other: Int, job: Int) -> Bool {
 }
 
 // How long a crew would take over all of the covered jobs that are more urgent than this one.
-pub spec fn minutes_ahead(plan: Plan, job: Int, bidder: Bidder) -> Int {
+spec fn minutes_ahead(plan: Plan, job: Int, bidder: Bidder) -> Int {
   range_list(0, job).sum(earlier => {
     is_covered = plan.crew_of.get(earlier) is some(some(_))
     if is_covered and bidder.costs.get(earlier) is some(cost) and cost.is_qualified {
@@ -235,7 +235,7 @@ spec fn has_had_its_turn(plan: Plan, job: Int) -> Bool {
   }
 }
 
-pub spec fn puts_urgent_first(plan: Plan) -> Bool {
+spec fn puts_urgent_first(plan: Plan) -> Bool {
   every job in 0..plan.crew_of.size { has_had_its_turn(plan, job) }
 }
 

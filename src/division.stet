@@ -1,8 +1,11 @@
 // Divides a round's jobs among its crews. The claims on `divide` are the service's main promises.
 import ./balance { balance, is_balanced }
 import ./ballot { Points }
-import ./cover { cover, give_to_lightest, minutes_ahead, puts_urgent_first }
-import ./plan { Bidder, Cost, Plan, keeps_covered }
+import ./cover { cover }
+import ./plan { Bidder, Cost, Plan }
+import ./urgency {
+  cover_by_urgency, minutes_before, respects_urgency, shortfall, shortfall_is_kept,
+}
 import ./work { Crew, Job }
 
 // A crew as it enters a round, with what each job counts for it.
@@ -45,12 +48,8 @@ pub fn divide(jobs: [Job], entrants: [Entrant]) -> Division {
     }
   }
 
-  // Less urgent jobs alone never crowd one out. So the first job that any crew could do is covered.
-  claim every job in result.uncovered {
-    every entrant in entrants { is_crowded_out(jobs, result.uncovered, job, entrant.crew) }
-  }
-
-  // Nor could a crew fit an uncovered job by giving up all of its less urgent ones.
+  // Nor could a crew fit an uncovered job by giving up all of its less urgent ones. So the first
+  // job that any crew could do is covered.
   claim every job in result.uncovered {
     every at, list in result.lists {
       crew = entrants[at].crew
@@ -82,10 +81,17 @@ pub fn divide(jobs: [Job], entrants: [Entrant]) -> Division {
   }
 
   prove every job in uncovered {
-    every at, entrant in entrants {
-      minutes_ahead(plan, job, plan.bidders[at])
-        == urgent_minutes(jobs, uncovered, job, entrant.crew)
+    every at, list in lists {
+      minutes_before(plan, at, job) == list.jobs.sum(held => if held < job {
+        entrants[at].crew.minutes_for(jobs[held])
+      } else {
+        0
+      })
     }
+  }
+
+  prove every job in uncovered {
+    every at in 0..lists.size { minutes_before(plan, at, job) <= plan.minutes[at] }
   }
 
   prove every from in 0..entrants.size {
@@ -122,48 +128,41 @@ fn bidder_for(entrant: Entrant, jobs: [Job]) -> Bidder {
 fn make_plan(take bidders: List<Bidder>, job_count: Size) -> Plan {
   proved require every bidder in bidders { bidder.costs.size == job_count }
   claim result.bidders == bidders and result.crew_of.size == job_count
-  claim is_balanced(result) and puts_urgent_first(result)
-  claim if cover(bidders, job_count) returns covered { keeps_covered(covered, result) }
-  claim every job in 0..job_count {
-    every crew in 0..bidders.size { not result.can_take(job, crew) }
-  }
+  claim is_balanced(result) and respects_urgency(result)
+
+  // If a job of the first assignment ends up uncovered, a more urgent one has been gained.
+  claim if cover(bidders, job_count) returns covered { shortfall(result) <= shortfall(covered) }
 
   var plan = cover(bidders, job_count)
   spec first = plan
   balance(edit plan)
+  proof shortfall_is_kept(first, plan, job_count)
 
-  // Trades may have opened a gap for a job that didn't fit before.
-  while cover_one_more(edit plan) {
-    invariant keeps_covered(first, plan)
-    decreases uncovered_count(plan)
+  // Trades may open a gap for a job, or bring less urgent jobs together where it could replace
+  // them.
+  while cover_by_urgency(edit plan) {
+    invariant shortfall(plan) <= shortfall(first)
+    decreases shortfall(plan)
 
+    spec before = plan
     balance(edit plan)
+    proof shortfall_is_kept(before, plan, job_count)
   }
 
   plan
 }
 
-fn cover_one_more(edit plan: Plan) -> Bool {
-  claim plan.bidders == old plan.bidders and plan.crew_of.size == old plan.crew_of.size
-  claim keeps_covered(old plan, plan)
-  claim if result { uncovered_count(plan) < uncovered_count(old plan) }
-  claim if not result { identical(plan, old plan) }
-  claim if not result {
-    every job in 0..plan.crew_of.size {
-      every crew in 0..plan.bidders.size { not plan.can_take(job, crew) }
-    }
-  }
-
-  for job in 0..plan.crew_of.size {
-    if give_to_lightest(edit plan, job) { return true }
-  }
-
-  false
-}
-
 fn job_list(plan: Plan, crew: Size) -> JobList {
   require crew < plan.bidders.size
   claim is_in_order(result.jobs, plan.crew_of.size)
+  claim every job in 0..plan.crew_of.size {
+    minutes_before(plan, crew, job) == result.jobs.sum(held => if held < job {
+      plan.bidders[crew].costs[held].minutes
+    } else {
+      0
+    })
+  }
+
   claim every job, holder in plan.crew_of { result.jobs.has(job) == (holder == some(crew)) }
   claim result.minutes == plan.minutes[crew] and result.dread == plan.dread[crew]
   claim result.minutes == result.jobs.sum(job => plan.bidders[crew].costs[job].minutes)
@@ -184,27 +183,6 @@ fn jobs_held_by(plan: Plan, crew: Size?) -> List<Size> {
 pub spec fn is_in_order(jobs: [Size], job_count: Int) -> Bool {
   every at, job in jobs { job < job_count and (at == 0 or jobs[at - 1] < job) }
 }
-
-// How long a crew would take over the covered jobs ahead of this one that it's qualified for.
-spec fn urgent_minutes(jobs: [Job], uncovered: [Size], job: Int, crew: Crew) -> Int {
-  range_list(0, job).sum(earlier => {
-    is_covered = not uncovered.has(earlier)
-    if is_covered and jobs.get(earlier) is some(ahead) and crew.is_qualified_for(ahead) {
-      crew.minutes_for(ahead)
-    } else {
-      0
-    }
-  })
-}
-
-// Whether a crew isn't qualified for a job, or couldn't do it on top of the more urgent ones.
-spec fn is_crowded_out(jobs: [Job], uncovered: [Size], job: Int, crew: Crew) -> Bool {
-  wanted = jobs.get(job) else return false
-  not crew.is_qualified_for(wanted)
-    or urgent_minutes(jobs, uncovered, job, crew) + crew.minutes_for(wanted) > crew.minutes
-}
-
-spec fn uncovered_count(plan: Plan) -> Int { plan.crew_of.count(holder => holder is none) }
 
 // Whether a crew could give up one job of its list and take on another, and end up under `limit`.
 spec fn could_end_under(

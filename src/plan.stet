@@ -84,6 +84,11 @@ pub fn Plan.give(edit self, job: Size, crew: Size) {
 }
 
 pub fn Plan.take_back(edit self, job: Size) {
+  claim @bidders == old @bidders and @crew_of == (old @crew_of).with_item_at(job, none)
+  claim if (old @crew_of)[job] is some(crew) {
+    @minutes == (old @minutes).with_item_at(crew, (old @minutes)[crew] - @cost(job, crew).minutes)
+  }
+
   crew = @crew_of[job] else return
   cost = @cost(job, crew)
   @crew_of[job] = none
