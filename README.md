@@ -181,5 +181,6 @@ at a festival. The routes check those, but for the quota of festivals, which is 
   nothing is given up while a qualified crew has room.
 - That the heaviest crew trades first, and that odd points go on the heaviest crews' shares.
 - That the largest round closes within the server's limit of 1 s, and takes at most 1,000 trades
-  even when credits are far apart. A round that went over that second would get 422, and stay open.
+  even when credits are far apart, or many jobs have to make room for urgent ones. A round that went
+  over that second would get 422, and stay open.
 - That a round closes itself at its deadline, and what happens in races, crashes and full disks.

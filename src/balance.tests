@@ -3,6 +3,7 @@ import ./ballot { Points }
 import ./cover { cover }
 import ./plan { Bidder }
 import ./samples { bidder, plan_of, random_points }
+import ./urgency { cover_by_urgency }
 
 fn balanced(bidders: List<Bidder>, crew_of: List<Size?>) -> List<Size?> {
   var plan = plan_of(bidders, crew_of)
@@ -51,8 +52,8 @@ test "credit from yesterday passes a job to the other crew" {
 
 // Finding a trade can take 48,000 comparisons, so it's their number that decides how long the
 // largest round takes to close. The server's time limit is enough for about 5,000.
-fn count_trades(take start: Plan) -> Int {
-  var plan = start, count = 0
+fn count_trades(edit plan: Plan) -> Int {
+  var count = 0
   while next_trade(plan) is some(trade) {
     make_trade(edit plan, trade)
     count += 1
@@ -69,7 +70,8 @@ test "jobs aren't handed down from crew to crew when their credits are far apart
     Bidder { ..bidder(480, minutes, List.filled(200, 5)), credit: 1_400 * (20 - crew) - 700 }
   })
 
-  expect count_trades(cover(bidders, 200)) <= 1_000
+  var plan = cover(bidders, 200)
+  expect count_trades(edit plan) <= 1_000
 }
 
 // Crews of the largest round, each with `gap` less credit than the one before. It takes
@@ -88,16 +90,35 @@ fn largest_bidders(edit rng: random.Rng, gap: Int, crews_needed: Int) -> List<Bi
   })
 }
 
+fn fill_first_crews(edit plan: Plan, jobs: [Size]) {
+  for job in jobs {
+    if plan.crews().find_where(crew => plan.can_take(job, crew)) is some(crew) {
+      plan.give(job, crew)
+    }
+  }
+}
+
 // The search for room pays no heed to dread, so the trading may start with the first crews full.
 // In 59 rounds, an organizer can open gaps of 1,400 between all of the crews' credits.
 test "whatever the credits, the largest round takes at most five trades a job" {
   var rng = random.new(each(1, 2, 3))
   var plan = Plan(largest_bidders(edit rng, each(1_400, 100, 0, -1_400), each(1, 5, 30)), 200)
-  for job in plan.jobs() {
-    if plan.crews().find_where(crew => plan.can_take(job, crew)) is some(crew) {
-      plan.give(job, crew)
-    }
+  fill_first_crews(edit plan, plan.jobs())
+  expect count_trades(edit plan) <= 1_000
+}
+
+// Each pass that makes room sets off more trades. This starts with the least urgent jobs covered,
+// which is far worse than any first assignment.
+test "when time is short too, making room for urgent jobs keeps within those trades" {
+  var rng = random.new(each(1, 2, 3))
+  var plan = Plan(largest_bidders(edit rng, each(1_400, 100, 0), each(42, 52, 80)), 200)
+  fill_first_crews(edit plan, plan.jobs().reversed())
+
+  var trades = count_trades(edit plan), passes = 0
+  while cover_by_urgency(edit plan) {
+    trades += count_trades(edit plan)
+    passes += 1
   }
 
-  expect count_trades(plan) <= 1_000
+  expect trades <= 1_000 and 1 <= passes <= 20
 }
