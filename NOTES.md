@@ -1,30 +1,7 @@
 # Notes
 
 ## Open questions
-SPEC.md leaves these open. Each has the answer that the service gives today.
-
-- **How does crew size count?** A job needs a least number of people, and its work is given in
-  person-minutes, so a larger crew finishes it sooner. Size doesn't change a crew's fair share of
-  dread: every crew has the same number of points.
-- **Does a load include credit?** Yes. A load is the credit that a crew brought in, plus its counted
-  points for its jobs. So a crew that is in debt may be given the most dread of the day.
-- **What orders a job list?** The order in which the organizer listed the jobs, most urgent first.
-  Ordering by dread would show everyone a sealed opinion.
-- **What if a leader doesn't vote?** The crew counts plain points (README.md).
-- **Are opinions unsealed after closing?** No. But each crew's total dread is published, since it
-  explains the credits. For a crew with one job, that total is its counted points for that job.
-  An organizer can arrange that, by editing the crews just before closing, and in a round of two
-  jobs it can give away the whole ballot. To stop that, each crew's total and credit would have to
-  be hidden from everyone else.
-- **Should an organizer be able to overrule a ballot?** They can, by naming another leader, even
-  themselves. The outcome says that a crew voted, but not who led it.
-- **Is there a limit on sign-ups, or on how often rounds close?** None of the service's own. One
-  organizer's festivals can take about 300 MB of memory, and once that's short, everyone's new data
-  is refused. One who keeps closing hard rounds delays everyone's writes by about 0.3 s.
-- **Is there a cap on credit?** No. A crew that works short days, or can do few of the jobs, may
-  build up a debt that it has no way to work off.
-- **Does a leader have to agree?** No. An organizer may name any member, and the festival then shows
-  in that member's list.
+None.
 
 ## Rules that must always hold
 1. Every job is on the list of exactly one crew that's qualified for it, or is reported as uncovered.
@@ -42,6 +19,28 @@ SPEC.md leaves these open. Each has the answer that the service gives today.
    crew couldn't do counts the same whatever its leader gave it.
 
 ## Other rules
+The owner has decided these:
+- **Crew size.** A job needs a least number of people, and its work is given in person-minutes, so a
+  larger crew finishes it sooner. Size doesn't change a crew's fair share of dread.
+- **Loads.** A load is the credit that a crew brought in, plus its counted points for its jobs. So a
+  crew that is in debt may be given the most dread of the day.
+- **The order of a list.** It's the organizer's order, most urgent first. Ordering by dread would
+  show everyone a sealed opinion.
+- **Published totals.** Ballots stay sealed after closing, but each crew's total dread is published,
+  since it explains the credits. For a crew with one job, that's its counted points for that job. An
+  organizer can arrange that by editing the crews just before closing, and in a round of two jobs it
+  can give away the whole ballot.
+- **No cap on credit.** A crew that works short days, or can do few of the jobs, may build up a debt
+  that it has no way to work off.
+- **Naming leaders.** An organizer may name any member, who doesn't have to agree. The festival then
+  shows in that member's list.
+- **Replacing leaders.** An organizer can overrule a ballot by naming another leader, even
+  themselves. The outcome says that a crew voted, but not who led it.
+- **No limit on sign-ups or closings.** One organizer's festivals can take about 300 MB of memory,
+  and once that's short, everyone's new data is refused. One who keeps closing hard rounds delays
+  everyone's writes by about 0.3 s.
+
+And these also hold:
 - Anyone may sign up. An organizer may also lead a crew, and nobody leads two at one festival.
 - A round's jobs and deadline are fixed, so to correct them, cancel it and open another. A canceled
   round keeps its number and counts toward the 60.
