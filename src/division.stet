@@ -133,6 +133,10 @@ fn make_plan(take bidders: List<Bidder>, job_count: Size) -> Plan {
   // If a job of the first assignment ends up uncovered, a more urgent one has been gained.
   claim if cover(bidders, job_count) returns covered { shortfall(result) <= shortfall(covered) }
 
+  // So the claims of these three cover every change that's made here.
+  claim never uses Plan.give except [cover, balance, cover_by_urgency]
+  claim never uses Plan.take_back except [cover, balance, cover_by_urgency]
+
   var plan = cover(bidders, job_count)
   spec first = plan
   balance(edit plan)
