@@ -207,7 +207,4 @@ proof fn rest_is_kept(group: [Bool], before: [Points], after: [Points]) {
   require before.size == group.size and after.size == group.size
   require every at, belongs in group { belongs or after[at] == before[at] }
   claim after.sum() - sum_in(group, after) == before.sum() - sum_in(group, before)
-
-  prove after.sum() == range_list(0, group.size).sum(at => after[at])
-  prove before.sum() == range_list(0, group.size).sum(at => before[at])
 }

@@ -3,9 +3,7 @@ import ./balance { balance, is_balanced }
 import ./ballot { Points }
 import ./cover { cover }
 import ./plan { Bidder, Cost, Plan }
-import ./urgency {
-  cover_by_urgency, minutes_before, respects_urgency, shortfall, shortfall_is_kept,
-}
+import ./urgency { cover_by_urgency, minutes_before, respects_urgency, shortfall }
 import ./work { Crew, Job }
 
 // A crew as it enters a round, with what each job counts for it.
@@ -140,7 +138,6 @@ fn make_plan(take bidders: List<Bidder>, job_count: Size) -> Plan {
   var plan = cover(bidders, job_count)
   spec first = plan
   balance(edit plan)
-  proof shortfall_is_kept(first, plan, job_count)
 
   // Trades may open a gap for a job, or bring less urgent jobs together where it could replace
   // them.
@@ -148,9 +145,7 @@ fn make_plan(take bidders: List<Bidder>, job_count: Size) -> Plan {
     invariant shortfall(plan) <= shortfall(first)
     decreases shortfall(plan)
 
-    spec before = plan
     balance(edit plan)
-    proof shortfall_is_kept(before, plan, job_count)
   }
 
   plan

@@ -20,12 +20,6 @@ pub fn cover_by_urgency(edit plan: Plan) -> Bool {
   // trade can use the room. One pass also settles a whole chain of those, with no trading between.
   var has_changed = false
   for job in 0..plan.crew_of.size {
-    invariant if has_changed {
-      shortfall(plan) < shortfall(old plan)
-    } else {
-      identical(plan, old plan)
-    }
-
     invariant every done in 0..job { is_covered_or_crowded_out(plan, done) }
 
     if plan.crew_of[job] is not none { continue }
@@ -34,9 +28,6 @@ pub fn cover_by_urgency(edit plan: Plan) -> Bool {
     spec before = plan
     accept(edit plan, job, offer)
     proof shortfall_falls(before, plan, job, plan.crew_of.size)
-    prove every done in 0..job { is_covered_or_crowded_out(plan, done) } by {
-      stays_crowded_out(before, plan, done)
-    }
 
     has_changed = true
   }
@@ -123,7 +114,6 @@ fn accept(edit plan: Plan, job: Size, offer: Offer) {
   }
 
   for at, held in offer.given_up {
-    invariant plan.bidders == old plan.bidders and plan.crew_of.size == old plan.crew_of.size
     invariant plan.minutes[offer.crew]
       == (old plan).minutes[offer.crew]
         - offer.given_up[..at].sum(done => plan.bidders[offer.crew].costs[done].minutes)
@@ -131,7 +121,6 @@ fn accept(edit plan: Plan, job: Size, offer: Offer) {
       plan.crew_of[other] == if offer.given_up[..at].has(other) { none } else { was }
     }
 
-    prove held < plan.crew_of.size and plan.crew_of[held] == some(offer.crew)
     plan.take_back(held)
   }
 
@@ -208,30 +197,9 @@ proof fn shortfall_falls(before: Plan, after: Plan, job: Size, count: Size) {
   if count > 0 { shortfall_falls(before, after, job, count - 1) }
 }
 
-pub proof fn shortfall_is_kept(before: Plan, after: Plan, count: Size) {
-  require after.crew_of.size == before.crew_of.size
-  require every job, holder in after.crew_of { (holder is none) == (before.crew_of[job] is none) }
-  claim shortfall_in_first(after, count) == shortfall_in_first(before, count)
-
-  if count > 0 { shortfall_is_kept(before, after, count - 1) }
-}
-
 proof fn one_more_before(plan: Plan, crew: Size, job: Size) {
   require crew < plan.bidders.size and job < plan.crew_of.size
   claim minutes_before(plan, crew, job + 1)
     == minutes_before(plan, crew, job)
       + if plan.crew_of[job] == some(crew) { plan.bidders[crew].costs[job].minutes } else { 0 }
-}
-
-proof fn stays_crowded_out(before: Plan, after: Plan, job: Size) {
-  require after.bidders == before.bidders
-    and job < before.crew_of.size
-    and after.crew_of.size == before.crew_of.size
-  require every earlier in 0..=job { after.crew_of[earlier] == before.crew_of[earlier] }
-  require is_covered_or_crowded_out(before, job)
-  claim is_covered_or_crowded_out(after, job)
-
-  prove every crew in 0..after.bidders.size {
-    minutes_before(after, crew, job) == minutes_before(before, crew, job)
-  }
 }
