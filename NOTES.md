@@ -10,13 +10,18 @@ None.
    giving up only less urgent jobs. A covered job is only given up for a more urgent one.
 4. After the first assignment, a move or a swap is made only if it lightens the heavier of the two
    loads. Making room under rule 3, and placing the jobs that are given up, isn't such a trade.
-5. A festival's credits always sum to zero. They move only when a round closes, as its outcome shows.
+5. A festival's credits always sum to zero. They move only when a round closes, or once when it's
+   signed off, as that round shows.
 6. Every crew has the same number of dread points, and nobody else sees how its leader spread them,
    beyond what the lists and each crew's total tell. Counted points are just as secret.
 7. A round closes once. After that, no ballot gets in and its job lists never change.
 8. A festival has one open round at a time.
 9. Every crew's counted points add up to 1,000 whenever some job could be done, and a job that a
    crew couldn't do counts the same whatever its leader gave it.
+10. Carried work is never lost or doubled: a round's leftovers go to at most one uncanceled round,
+    which inherits exactly their person-minutes, except those dropped by name.
+11. Only a crew's present leader or the organizer reports on its list, and only between the closing
+    and the sign-off. Once the organizer has, only the organizer may.
 
 ## Other rules
 The owner has decided these:
@@ -61,7 +66,19 @@ And these also hold:
 - A ballot counts, and can be read back, only while the member who cast it leads that crew. It's
   gone for good once another leader of that crew votes in the same round.
 - An uncovered job's reason is `no_qualified_crew` if no working crew has the people and training
-  for it, and otherwise `no_time`. It isn't carried into the next round.
+  for it, and otherwise `no_time`. It's only carried into a round that asks for its leftovers.
+- A report stands when its crew's leader is replaced or deletes their account. An organizer who also
+  leads the crew reports as the organizer, which overrules any later leader for that round.
+- A crew with an empty list or the day off may report too, with nothing left.
+- A report is refused for the first of these: `not_leader`, an unknown round, `not_closed`,
+  `signed_off`, a crew that wasn't in the round, `overruled`, `unknown_job` and `too_much_left`.
+- A crew that joined after a round closed has no part in its sign-off.
+- Any earlier round that's signed off may be carried, even one with no leftovers. `round_open` and
+  `too_many_rounds` come before the refusals about carrying.
+- Without `carry_from` there are no leftovers, so any name in `drop` is `unknown_job`. A name that's
+  dropped twice is shown once. A new job with a dropped leftover's name inherits nothing.
+- A new job absorbs a leftover whenever the two names couldn't be in one round, so spaces at either
+  end are ignored as case is.
 - Deleting an account deletes its ballots and the festivals that it organizes. A crew that it led
   stays, with no leader, and closed rounds keep their lists. This happens just after the reply, one
   festival at a time.
