@@ -31,6 +31,15 @@ pub fn crew_to_vote_for(state: State, member: Str, id: Str) -> Size {
     else fail error.forbidden("only a crew's leader has a ballot", code: "not_leader")
 }
 
+// Fails unless the member may report for the crew with this number. An organizer who leads it too
+// reports as the organizer.
+pub fn reports_as_organizer(state: State, member: Str, id: Str, crew: Int) -> Bool {
+  festival = festival_to_see(state, member, id)
+  if festival.organizer == member { return true }
+  if festival.crew_led_by(member) is some(at) and at + 1 == crew { return false }
+  fail error.forbidden("only its leader or the organizer reports for a crew", code: "not_leader")
+}
+
 // Returns none if someone else cast the ballot, such as the crew's previous leader.
 pub fn own_ballot(caller: SignedIn<Text>, sealed: Private<Ballot>) -> Ballot? {
   claim if result is not none { sealed.owner == caller.id }

@@ -16,6 +16,7 @@ import ./ballot_routes
 import ./closing
 import ./crew_routes
 import ./festival_routes
+import ./report_routes
 import ./round_routes
 import ./state { database }
 
@@ -35,6 +36,7 @@ fn add_routes(edit router: http.Router<Text>) {
   crew_routes.add_routes(edit router)
   round_routes.add_routes(edit router)
   ballot_routes.add_routes(edit router)
+  report_routes.add_routes(edit router)
   closing.close_rounds_when_due(edit router)
   router.health("/healthz", () => true)
 }

@@ -235,9 +235,10 @@ test "each crew is spared the job that it dreads, and the difference becomes cre
 
     closed = ann.get(round)
     expect closed.json_at("crews.0")
-      == `{"number":1,"name":"Otters","voted":true,"jobs":[{"name":"campsite","minutes":120}],`
+      == `{"number":1,"name":"Otters","voted":true,"reported":false,`
+        + `"jobs":[{"name":"campsite","minutes":120,"left":0}],`
         + `"minutes":120,"dread":200,"credit_before":0,"credit_after":-50}`
-    expect closed.json_at("crews.1.jobs") == `[{"name":"drains","minutes":60}]`
+    expect closed.json_at("crews.1.jobs") == `[{"name":"drains","minutes":60,"left":0}]`
     expect closed.json_at("uncovered") == "[]" and bo.get(path).int_at("crews.1.credit") == 50
 
     expect vote(ann, round, 0).status() == 409
@@ -255,7 +256,7 @@ test "crews that dread the same job take turns at it" with scenarios {
       round = festival.open_round()
       for leader in [festival.ann, festival.bo] { expect vote(leader, round, 900).status() == 204 }
       closed = festival.olga.post("{round}/close", "")
-      expect closed.json_at("crews.{crew}.jobs") == `[{"name":"drains","minutes":60}]`
+      expect closed.json_at("crews.{crew}.jobs") == `[{"name":"drains","minutes":60,"left":0}]`
       expect closed.int_at("crews.0.credit_after") == credit
     }
   })
@@ -429,8 +430,11 @@ test "a deadline may be centuries away, and the organizer may still close early"
   })
 }
 
+const report_route = "PUT /festivals/:id/rounds/:number/crews/:crew/report"
+
 // This runs in two worlds, where Ann votes differently. Then the others try every route, and it
-// fails if they're sent anything different. Closing is left out, since its lists follow the votes.
+// fails if they're sent anything different. Closing is left out, since its lists follow the votes,
+// and so is what needs a closed round, which the next test has.
 test "nobody else can tell how Ann voted while the round is open" with scenarios {
   two_worlds.run(
     with_server,
@@ -444,7 +448,7 @@ test "nobody else can tell how Ann voted while the round is open" with scenarios
         () => vote(festival.ann, round, 150),
       )
     },
-    except: ["POST /festivals/:id/rounds/:number/close"],
+    except: ["POST /festivals/:id/rounds/:number/close", report_route],
   )
 }
 
@@ -477,11 +481,12 @@ fn Mudstock.vote_in_secret(self, edit worlds: two_worlds.Worlds, jobs: Str = fiv
   round
 }
 
-// The rounds end in the scene, where the crews are known, so no route has to be left out.
+// The rounds end in the scene, where the crews are known, so closing needn't be left out. Reports
+// are sent in the scene too, since made-up ones go past the test tool's limit on its own messages.
 test "once a round is over, nothing tells more of a ballot than the lists and each crew's total"
     with scenarios {
   set_time_limit(5m)
-  two_worlds.run(with_server, worlds => {
+  two_worlds.run(with_server, except: [report_route], scene: worlds => {
     festival = mudstock()
     (path, olga) = (festival.path, festival.olga)
     canceled = festival.vote_in_secret(edit worlds)
@@ -489,6 +494,11 @@ test "once a round is over, nothing tells more of a ballot than the lists and ea
 
     by_hand = festival.vote_in_secret(edit worlds)
     expect olga.post("{by_hand}/close", "").int_at("crews.0.dread") == 200
+
+    // The Otters leave the bins, which count 50 for them in one world and 150 in the other.
+    for (sender, status) in [(anonymous(), 401), (festival.bo, 403), (olga, 204)] {
+      expect sender.put("{by_hand}/crews/1/report", `{"left":{"bins":240}}`).status() == status
+    }
 
     at_deadline = festival.vote_in_secret(edit worlds, closing_at(Clock.now() + 1h, five_jobs))
     wait(61m)
@@ -667,7 +677,7 @@ test "a job that needs five people goes to the crew that has them, or to nobody"
     moles = `{"name":"Moles","people":5,"minutes":21}`
     expect festival.olga.put("{festival.path}/crews/2", moles).status() == 200
     second = festival.olga.post("{round}/close", "")
-    expect second.json_at("crews.1.jobs") == `[{"name":"stage","minutes":21}]`
+    expect second.json_at("crews.1.jobs") == `[{"name":"stage","minutes":21,"left":0}]`
     expect festival.olga.get("{festival.path}/rounds/1").body == first.body
   })
 }
@@ -801,6 +811,111 @@ test "a job that nobody could do changes no list or credit, whatever it's given"
   })
 }
 
+// A festival of four crews, each with its own leader, whose first round has closed.
+data FirstDay { path: Text, round: Text, olga: TestClient, leaders: List<TestClient> }
+
+// The Otters get the campsite, the Moles the drains and the bins, and the Hares the stage. The Owls
+// have the day off, and the asbestos is uncovered.
+fn first_day() -> FirstDay {
+  olga = sign_up("olga")
+  leaders = ["ann", "bo", "cy", "di"].map(name => sign_up(name))
+  path = new_festival(olga)
+  crews = [("Otters", 4, 480), ("Moles", 2, 480), ("Hares", 4, 480), ("Owls", 4, 0)]
+  for at, (name, people, minutes) in crews {
+    form = form_of(Crew { name, people, minutes }).put("leader", leaders[at].name)
+    expect olga.post("{path}/crews", form.finish()).status() == 201
+  }
+
+  campsite = Job { name: "campsite", person_minutes: 480, min_people: 2 }
+  jobs = [
+    new_job("drains", 240),
+    asbestos(60),
+    campsite,
+    new_job("bins", 120),
+    new_job("stage", 300),
+  ]
+  expect olga.post("{path}/rounds", json.object().put("jobs", jobs).finish()).status() == 201
+
+  round = "{path}/rounds/1"
+  ballots = [[400, 0, 180, 200, 220], [150, 0, 400, 60, 390], [350, 0, 300, 180, 170]]
+  for crew, points in ballots {
+    var by_name = json.object()
+    for at, job in jobs { by_name = by_name.put(job.name, points[at]) }
+    ballot = json.object().object("points", by_name).finish()
+    expect leaders[crew].put("{round}/ballot", ballot).status() == 204
+  }
+
+  expect column(olga.post("{round}/close", ""), "dread") == [180, 210, 170, 0]
+  FirstDay { path, round, olga, leaders }
+}
+
+// One field of every crew in a round or a festival.
+fn column(reply: Reply, field: Str) -> List<Int> {
+  List.filled_by(reply.int_at("crews.size"), at => reply.int_at("crews.{at}.{field}"))
+}
+
+fn refusal(reply: Reply) -> Text { "{reply.status()} {reply.text_at("error")}" }
+
+fn FirstDay.credits(self) -> List<Int> { column(@olga.get(@path), "credit") }
+
+fn FirstDay.report(self, sender: TestClient, crew: Int, left: Str) -> Reply {
+  sender.put("{@round}/crews/{crew}/report", "\{\"left\":{left}}")
+}
+
+test "a report replaces the one before it, and moves no credit" with scenarios {
+  with_server(() => {
+    first = first_day()
+    (olga, bo) = (first.olga, first.leaders[1])
+    expect first.report(bo, 2, `{"drains":240,"bins":7}`).status() == 204
+    expect first.report(bo, 2, `{"bins":120}`).status() == 204
+
+    shown = olga.get(first.round)
+    expect shown.json_at("crews.1.jobs")
+      == `[{"name":"drains","minutes":120,"left":0},{"name":"bins","minutes":60,"left":120}]`
+    expect [0, 1, 2, 3].filter(at => shown.json_at("crews.{at}.reported") == "true") == [1]
+    expect first.credits() == [-7, 23, -16, 0]
+  })
+}
+
+test "a leader reports only on their own list, until the organizer overrules them" with scenarios {
+  with_server(() => {
+    first = first_day()
+    (olga, bo) = (first.olga, first.leaders[1])
+    expect first.report(bo, 2, `{}`).status() == 204
+    expect bo.get(first.round).json_at("crews.1.reported") == "true"
+    expect refusal(first.report(bo, 1, `{}`)) == "403 not_leader"
+    expect refusal(first.report(bo, 2, `{"campsite":1}`)) == "400 unknown_job"
+    expect refusal(first.report(bo, 2, `{"Drains":0}`)) == "400 unknown_job"
+    expect refusal(first.report(bo, 2, `{"drains":241}`)) == "400 too_much_left"
+    expect refusal(first.report(bo, 2, `{"drains":9223372036854775807}`)) == "400 too_much_left"
+    expect first.report(bo, 2, `{"drains":-1}`).status() == 400
+    for crew in [Int.min_value(), 0, 5] { expect first.report(olga, crew, `{}`).status() == 404 }
+
+    expect first.report(olga, 2, `{"drains":240,"bins":1}`).status() == 204
+    expect refusal(first.report(bo, 2, `{}`)) == "409 overruled"
+    expect first.report(olga, 2, `{"drains":240,"bins":120}`).status() == 204
+    expect first.report(first.leaders[3], 4, `{}`).status() == 204
+  })
+}
+
+test "a crew's present leader reports, if the crew was in the round" with scenarios {
+  with_server(() => {
+    first = first_day()
+    (FirstDay { path, olga, .. }, ann, eve) = (first, first.leaders[0], sign_up("eve"))
+    expect first.report(ann, 1, `{"campsite":9}`).status() == 204
+    expect olga.put("{path}/crews/1", crew_form("Otters", "eve")).status() == 200
+    expect olga.post("{path}/crews", crew_form("Voles", "ann")).int_at("number") == 5
+    expect refusal(first.report(ann, 1, `{}`)) == "403 not_leader"
+    expect first.report(ann, 5, `{}`).status() == 404
+    expect olga.get(first.round).int_at("crews.0.jobs.0.left") == 9
+
+    expect first.report(eve, 1, `{"campsite":8}`).status() == 204
+    expect eve.delete("/me").status() == 204
+    expect becomes_true(1m, () => olga.get(path).json_at("crews.0.leader") == "null")
+    expect olga.get(first.round).int_at("crews.0.jobs.0.left") == 8
+  })
+}
+
 test "an old session needs the password to delete the account" with scenarios {
   with_server(() => {
     ann = sign_up("ann")
@@ -817,7 +932,8 @@ fn set_up_customer(name: Str) -> Customer {
   expect organizer.post("{path}/crews", crew_form("{name} crew", "{name}_lead")).status() == 201
   expect organizer.post("{path}/crews", crew_form("{name} extra", "{name}_spare")).status() == 201
 
-  jobs = two_jobs.replace("drains", "{name} drains")
+  listed = [new_job("{name} drains", 240), new_job("campsite", 480), new_job("bins", 10)]
+  jobs = json.object().put("jobs", listed).finish()
   expect organizer.post("{path}/rounds", jobs).status() == 201
   expect organizer.post("{path}/rounds/1/cancel", "").status() == 200
   expect organizer.post("{path}/rounds", jobs).status() == 201
@@ -825,6 +941,8 @@ fn set_up_customer(name: Str) -> Customer {
   ballot = json.object().object("points", points).finish()
   expect leader.put("{path}/rounds/2/ballot", ballot).status() == 204
   expect organizer.post("{path}/rounds/2/close", "").status() == 200
+  left = json.object().object("left", json.object().put("campsite", 60).put("bins", 5)).finish()
+  expect leader.put("{path}/rounds/2/crews/1/report", left).status() == 204
   expect organizer.post("{path}/rounds", jobs).status() == 201
   expect leader.put("{path}/rounds/3/ballot", ballot).status() == 204
 

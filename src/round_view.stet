@@ -1,6 +1,7 @@
 // What everyone at a festival may see of a round.
 import error
 import json { Json }
+import ./report { Report, left_on }
 import ./round { CrewRecord, Outcome, Round }
 import ./state { State }
 import ./work { Job }
@@ -21,6 +22,7 @@ pub data CrewResult {
   number: Int,
   name: Text,
   voted: Bool,
+  reported: Bool,
   jobs: List<ListedJob>,
   minutes: Int,
   dread: Int,
@@ -28,7 +30,7 @@ pub data CrewResult {
   credit_after: Int,
 }
 
-pub data ListedJob { name: Text, minutes: Int }
+pub data ListedJob { name: Text, minutes: Int, left: Int }
 pub data UncoveredJob { name: Text, reason: Reason }
 pub type Reason = no_qualified_crew | no_time
 
@@ -44,7 +46,9 @@ pub fn round_view(state: State, id: Str, number: Int) -> RoundView {
   match round.status {
     :open => view.voted = crews_that_voted(state, id, number)
     :closed(outcome) => {
-      view.crews = List.filled_by(outcome.crews.size, at => crew_result(round.jobs, outcome, at))
+      reports = state.reports_on(id, number, outcome)
+      view.crews =
+        List.filled_by(reports.size, at => crew_result(round.jobs, outcome, at, reports[at]))
       view.uncovered = outcome.division.uncovered.map(at => uncovered_job(round.jobs[at], outcome))
     }
     :canceled => {}
@@ -53,16 +57,17 @@ pub fn round_view(state: State, id: Str, number: Int) -> RoundView {
   view
 }
 
-fn crew_result(jobs: [Job], outcome: Outcome, at: Size) -> CrewResult {
+fn crew_result(jobs: [Job], outcome: Outcome, at: Size, report: Report?) -> CrewResult {
   CrewRecord { crew, voted, credit_before, credit_after } = outcome.crews[at]
   list = outcome.division.lists[at]
   CrewResult {
     number: at + 1,
     name: crew.name,
     voted,
-    jobs: list.jobs.map(job => ListedJob {
-      name: jobs[job].name,
-      minutes: crew.minutes_for(jobs[job]),
+    reported: report is not none,
+    jobs: List.filled_by(list.jobs.size, nth => {
+      job = jobs[list.jobs[nth]]
+      ListedJob { name: job.name, minutes: crew.minutes_for(job), left: left_on(report, nth) }
     }),
     minutes: list.minutes,
     dread: list.dread,

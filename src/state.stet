@@ -4,6 +4,7 @@ import server/saved_state { Tx }
 import server/store
 import ./ballot { Ballot }
 import ./festival { Festival, LedCrew }
+import ./report { Report }
 import ./round { Outcome, Round }
 
 // `person` finds a festival by its organizer and by each of its leaders.
@@ -53,6 +54,9 @@ pub type State {
   // A ballot belongs to the member who cast it, so a crew's next leader can't read it.
   pub ballots: store.Table<BallotKey, Private<Ballot>, store.InMemory, BallotIndexes> =
     store.Table(),
+
+  // By festival, round and crew's position. A report is the crew's, so it outlasts its leader.
+  pub reports: store.Table<(Text, Int, Int), Report> = store.Table(),
 }
 
 pub State is store.Tables
@@ -71,12 +75,18 @@ pub fn State.ballot_of(self, crew: LedCrew, key: BallotKey) -> Private<Ballot>? 
   if crew.is_led_by(sealed.owner) { sealed } else { none }
 }
 
+// A report, or none, for each crew that was in a closed round.
+pub fn State.reports_on(self, id: Str, number: Int, outcome: Outcome) -> List<Report?> {
+  List.filled_by(outcome.crews.size, at => @reports.get((id, number, at)))
+}
+
 pub fn State.remove_festival(edit self, id: Str) {
   // A new table won't compile until it's listed here.
-  State { festivals: _, rounds: _, ballots: _ } = self
+  State { festivals: _, rounds: _, ballots: _, reports: _ } = self
   @festivals.remove(id)
   _ = @rounds.remove_range(:under(id))
   _ = @ballots.remove_range(:under(id))
+  _ = @reports.remove_range(:under(id))
 }
 
 // Deletes a little of what a removed member leaves behind, or returns false if there's no more.
@@ -96,7 +106,7 @@ pub fn State.remove_part_of_member(edit self, member: Str) -> Bool {
   }
 
   // A new table won't compile until it's listed here.
-  State { festivals: _, rounds: _, ballots: _ } = self
+  State { festivals: _, rounds: _, ballots: _, reports: _ } = self
   if @festivals.all_with_key(it => it.organizer, member).keys().first() is some(id) {
     @remove_festival(id)
   } else if @festivals.all_with_key(it => it.person, member).limit(1).keys().first() is some(id) {
@@ -166,6 +176,19 @@ fn is_recorded(outcome: Outcome, before: Festival?, after: Festival?) -> Bool {
     }
 }
 
+fn may_report(member: Str, festival: Festival, crew: Int, was: Report?, now: Report) -> Bool {
+  if festival.organizer == member { return now.by_organizer }
+  festival.crew_led_by(member) == some(crew) and not now.by_organizer and was?.by_organizer != true
+}
+
+// Whether the round is closed, and the report leaves at most the whole of each job on that list.
+fn fits_list(report: Report, round: Round, crew: Int) -> Bool {
+  :closed(outcome) = round.status else return false
+  list = outcome.division.lists.get(crew) else return false
+  report.left.size == list.jobs.size
+    and every nth, job in list.jobs { report.left[nth] <= round.jobs[job].person_minutes }
+}
+
 pub State is saved_state.Stored {
   keeps_members = true
 
@@ -173,7 +196,7 @@ pub State is saved_state.Stored {
   // saved. Each `proved require` also has the prover show that none of them can break it.
   fn rules(before: State, after: State, edit tx: Tx) {
     // A new table won't compile until it's listed here.
-    State { festivals, rounds, ballots } = after
+    State { festivals, rounds, ballots, reports } = after
 
     by_organizer =
       festivals.all_changes(before.festivals, (_, was, now) => may_change(tx.user_id, was, now))
@@ -227,6 +250,20 @@ pub State is saved_state.Stored {
     kept_cast_in_time =
       tx.keeps_rule("only a crew's leader casts its ballot, while the round is open", cast_in_time)
     proved require kept_cast_in_time
+
+    reported_by_right = reports.all_changes(before.reports, ((id, number, crew), was, now) => {
+      report = now else return not festivals.has(id)
+      festivals.get(id) is some(festival)
+        and may_report(tx.user_id, festival, crew, was, report)
+        and before.rounds.get((id, number)) is some(round)
+        and fits_list(report, round, crew)
+    })
+
+    kept_reported_by_right = tx.keeps_rule(
+      "only the organizer, or a leader who isn't overruled, reports on a crew's list",
+      reported_by_right,
+    )
+    proved require kept_reported_by_right
 
     credits_are_earned = festivals.all_changes(before.festivals, (id, was, now) => {
       keeps_credits(was, now) or closes_a_round(before, after, id)
@@ -283,7 +320,10 @@ spec fn is_untouched(before: State, after: State, id: Text) -> Bool {
       if key.0 == id { identical(after.rounds.row(key), before.rounds.row(key)) }
     })
     and every key: BallotKey {
-      if key.0 == id { identical(after.ballots.row(key), before.ballots.row(key)) }
+      if key.0 == id {
+        identical(after.ballots.row(key), before.ballots.row(key))
+          and identical(after.reports.row(key), before.reports.row(key))
+      }
     }
 }
 

@@ -4,6 +4,7 @@
 import ./samples { ballot_of }
 import ./closing { close_round }
 import ./festival { Leader, LedCrew }
+import ./report { MinutesLeft }
 import ./work { Crew, Job }
 
 fn crew_of(leader: Str) -> LedCrew {
@@ -44,7 +45,10 @@ fn edit_festival(edit state: State, make_edit: fn(edit Festival)) {
 
 // Returns whether the rules let `user_id` make this edit to the sample.
 fn is_allowed(user_id: Str, make_edit: fn(edit State), elapsed: Duration = 0s) -> Bool {
-  before = sample_state()
+  allows(sample_state(), user_id, make_edit, elapsed)
+}
+
+fn allows(before: State, user_id: Str, make_edit: fn(edit State), elapsed: Duration = 0s) -> Bool {
   var after = copy before, tx = saved_state.fake_tx(user_id, Moment.epoch() + elapsed)
   make_edit(edit after)
   saved_state.run_rules(before, after, edit tx)
@@ -167,6 +171,35 @@ test "an outcome's credits have to follow from its dread" {
   expect not may_close([1_000, 0], outcome => outcome.division.lists.clear())
 }
 
+// The sample with round 2 closed. Ann's crew has the only job, and the credits are 500 and -500.
+fn closed_state() -> State {
+  var state = sample_state()
+  close_round(edit state, "f", 2)
+  state
+}
+
+fn report(edit state: State, crew: Int, left: List<MinutesLeft>, by_organizer: Bool = false) {
+  state.reports.put(("f", 2, crew), Report { left, by_organizer })
+}
+
+test "only the organizer, or a leader who isn't overruled, reports on a crew's list" {
+  var before = closed_state()
+  expect allows(before, "ann", state => report(edit state, 0, [60]))
+  expect not allows(before, each("bo", "olga"), state => report(edit state, 0, [60]))
+  expect not allows(before, "ann", state => report(edit state, 0, [60], by_organizer: true))
+
+  report(edit before, 0, [60], by_organizer: true)
+  expect allows(before, "olga", state => report(edit state, 0, [0], by_organizer: true))
+  expect not allows(before, "ann", state => report(edit state, 0, [0]))
+  expect not allows(before, "olga", state => state.reports.remove(("f", 2, 0)))
+}
+
+test "a report fits a list of a closed round" {
+  expect not is_allowed("ann", state => report(edit state, 0, [60]))
+  expect not allows(closed_state(), "ann", state => report(edit state, 0, each([], [61], [0, 0])))
+  expect not allows(closed_state(), "olga", state => report(edit state, 2, [], by_organizer: true))
+}
+
 test "a removed leader's ballots are deleted" {
   var state = sample_state()
   cast(edit state, 2, 0, "ann")
@@ -175,9 +208,10 @@ test "a removed leader's ballots are deleted" {
 }
 
 test "a removed organizer's festivals are deleted, and nobody else's are" {
-  var state = sample_state()
+  var state = closed_state()
+  report(edit state, 0, [60])
   state.festivals.insert("g", Festival("Other", "ann"))
   while state.remove_part_of_member("olga") {}
   expect state.festivals.all().keys() == ["g"]
-  expect state.rounds.size() == 0 and state.ballots.size() == 0
+  expect state.rounds.size() == 0 and state.ballots.size() == 0 and state.reports.size() == 0
 }
