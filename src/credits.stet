@@ -25,35 +25,55 @@ pub fn Credits.settle(edit self, dread: [Size?]) {
     is_fair_change(dread, felt, @by_crew[crew] - (old @by_crew)[crew])
   }
 
-  crews = List.filled_by(dread.size, crew => crew)
-  working = crews.filter(crew => dread[crew] is not none)
-  heaviest_first = working.sorted_by(crew => -(@by_crew[crew] + (dread[crew] else 0)))
-  if heaviest_first.is_empty() { return }
+  loads: List<Int?> =
+    List.filled_by(dread.size, crew => dread[crew].map(felt => @by_crew[crew] + felt))
+  shares = equal_shares(dread.sum(felt => felt else 0), loads)
+  for crew, felt in dread { @by_crew[crew] += (felt else 0) - shares[crew] }
+}
 
-  // Points that don't divide evenly go on the shares of the heaviest crews, which keeps the credits
-  // as close to zero as they can be.
-  total = dread.sum(felt => felt else 0)
-  (share, odd_points) = (total / heaviest_first.size, total % heaviest_first.size)
-  prove crews.sum(crew => dread[crew] else 0) == total
-  prove heaviest_first.sum(crew => dread[crew] else 0) == total
-  prove heaviest_first.all_distinct(crew => crew)
-  prove every crew, felt in dread { heaviest_first.has(crew) == (felt is not none) }
-  for rank, crew in heaviest_first {
-    invariant @by_crew.sum()
-      == heaviest_first[..rank].sum(done => dread[done] else 0)
-        - rank * share
-        - min(rank, odd_points)
-    invariant every each, felt in dread {
-      change = @by_crew[each] - (old @by_crew)[each]
-      if heaviest_first[..rank].has(each) {
-        share <= (felt else 0) - change <= share + min(odd_points, 1)
-      } else {
-        change == 0
+// Shares `total` among the working crews, which are those that have a load. Points that don't
+// divide evenly go to the heaviest, which keeps the credits as close to zero as they can be.
+pub fn equal_shares(total: Size, loads: [Int?]) -> List<Int> {
+  claim result.size == loads.size
+  claim if loads.count(load => load is not none) > 0 { result.sum() == total }
+  claim every crew, load in loads {
+    working = loads.count(each => each is not none)
+    if load is none {
+      result[crew] == 0
+    } else {
+      working > 0 and total / working <= result[crew] <= total / working + min(total % working, 1)
+    }
+  }
+
+  // No odd point passes over a heavier crew, or one that's as heavy and has a lower number.
+  claim every a, first in loads {
+    every b, second in loads {
+      if first is some(x) and second is some(y) and (x > y or (x == y and a < b)) {
+        result[a] >= result[b]
       }
     }
-
-    @by_crew[crew] += (dread[crew] else 0) - share - if rank < odd_points { 1 } else { 0 }
   }
+
+  working = List.filled_by(loads.size, crew => crew).filter(crew => loads[crew] is not none)
+  heaviest_first = working.sorted_by(crew => -(loads[crew] else 0))
+  var shares: List<Int> = List.filled(loads.size, 0)
+  if heaviest_first.is_empty() { return shares }
+
+  (share, odd_points) = (total / heaviest_first.size, total % heaviest_first.size)
+  prove heaviest_first.size == loads.count(load => load is not none)
+  prove heaviest_first.all_distinct(crew => crew)
+  prove every crew, load in loads { heaviest_first.has(crew) == (load is not none) }
+  for rank, crew in heaviest_first {
+    invariant shares.sum() == rank * share + min(rank, odd_points)
+    invariant every each, load in loads { if load is none { shares[each] == 0 } }
+    invariant every place, each in heaviest_first {
+      shares[each] == if place >= rank { 0 } else if place < odd_points { share + 1 } else { share }
+    }
+
+    shares[crew] = share + if rank < odd_points { 1 } else { 0 }
+  }
+
+  shares
 }
 
 // Whether `change` is how far `felt` is above the working crews' average, rounded up or down.

@@ -23,3 +23,9 @@ test "a crew with the day off keeps its credit, and a new one starts from nothin
   expect after_rounds([[300, 100], [none, none]]) == [100, -100]
   expect after_rounds([[]]) == []
 }
+
+test "of crews with equal loads, the lowest number gets the odd point" {
+  expect equal_shares(5, [7, none, 7, 7]) == [2, 0, 2, 1]
+  expect equal_shares(5, [-7, none, -7, 7]) == [2, 0, 1, 2]
+  expect equal_shares(0, [none]) == [0]
+}
