@@ -31,6 +31,16 @@ pub fn Credits.settle(edit self, dread: [Size?]) {
   for crew, felt in dread { @by_crew[crew] += (felt else 0) - shares[crew] }
 }
 
+// Crews past the end of `corrections` joined too late for them, and keep what they have.
+pub fn Credits.correct(edit self, corrections: [Int]) {
+  require corrections.size <= @by_crew.size
+  proved require corrections.sum() == 0
+  claim @by_crew.size == (old @by_crew).size
+  claim every crew, was in old @by_crew { @by_crew[crew] == was + (corrections.get(crew) else 0) }
+
+  for crew, correction in corrections { @by_crew[crew] += correction }
+}
+
 // Shares `total` among the working crews, which are those that have a load. Points that don't
 // divide evenly go to the heaviest, which keeps the credits as close to zero as they can be.
 pub fn equal_shares(total: Size, loads: [Int?]) -> List<Int> {
@@ -65,7 +75,10 @@ pub fn equal_shares(total: Size, loads: [Int?]) -> List<Int> {
   prove every crew, load in loads { heaviest_first.has(crew) == (load is not none) }
   for rank, crew in heaviest_first {
     invariant shares.sum() == rank * share + min(rank, odd_points)
-    invariant every each, load in loads { if load is none { shares[each] == 0 } }
+    invariant every each, load in loads {
+      if load is none { shares[each] == 0 }
+    }
+
     invariant every place, each in heaviest_first {
       shares[each] == if place >= rank { 0 } else if place < odd_points { share + 1 } else { share }
     }

@@ -86,3 +86,9 @@ pub fn Festival.settle(edit self, dread: [Size]) {
       .sum(each => if @crews[each].crew.minutes > 0 { dread[each] } else { 0 })
   @credits.settle(felt)
 }
+
+pub fn Festival.correct(edit self, corrections: [Int]) {
+  proved require corrections.sum() == 0
+
+  @credits.correct(corrections)
+}

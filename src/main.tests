@@ -448,7 +448,11 @@ test "nobody else can tell how Ann voted while the round is open" with scenarios
         () => vote(festival.ann, round, 150),
       )
     },
-    except: ["POST /festivals/:id/rounds/:number/close", report_route],
+    except: [
+      "POST /festivals/:id/rounds/:number/close",
+      "POST /festivals/:id/rounds/:number/sign-off",
+      report_route,
+    ],
   )
 }
 
@@ -499,6 +503,8 @@ test "once a round is over, nothing tells more of a ballot than the lists and ea
     for (sender, status) in [(anonymous(), 401), (festival.bo, 403), (olga, 204)] {
       expect sender.put("{by_hand}/crews/1/report", `{"left":{"bins":240}}`).status() == status
     }
+
+    expect olga.post("{by_hand}/sign-off", "").int_at("crews.0.forfeit") == 66
 
     at_deadline = festival.vote_in_secret(edit worlds, closing_at(Clock.now() + 1h, five_jobs))
     wait(61m)
@@ -862,6 +868,15 @@ fn FirstDay.report(self, sender: TestClient, crew: Int, left: Str) -> Reply {
   sender.put("{@round}/crews/{crew}/report", "\{\"left\":{left}}")
 }
 
+fn FirstDay.sign_off(self) -> Reply { @olga.post("{@round}/sign-off", "") }
+
+// Afterwards, all of the drains and a quarter of the campsite are left.
+fn FirstDay.report_some_left(self) {
+  expect @report(@leaders[0], 1, `{"campsite":480}`).status() == 204
+  expect @report(@leaders[0], 1, `{"campsite":120}`).status() == 204
+  expect @report(@leaders[1], 2, `{"drains":240,"bins":0}`).status() == 204
+}
+
 test "a report replaces the one before it, and moves no credit" with scenarios {
   with_server(() => {
     first = first_day()
@@ -895,6 +910,9 @@ test "a leader reports only on their own list, until the organizer overrules the
     expect refusal(first.report(bo, 2, `{}`)) == "409 overruled"
     expect first.report(olga, 2, `{"drains":240,"bins":120}`).status() == 204
     expect first.report(first.leaders[3], 4, `{}`).status() == 204
+
+    expect refusal(bo.post("{first.round}/sign-off", "")) == "403 not_organizer"
+    expect column(first.sign_off(), "correction") == [70, -140, 70, 0]
   })
 }
 
@@ -913,6 +931,86 @@ test "a crew's present leader reports, if the crew was in the round" with scenar
     expect eve.delete("/me").status() == 204
     expect becomes_true(1m, () => olga.get(path).json_at("crews.0.leader") == "null")
     expect olga.get(first.round).int_at("crews.0.jobs.0.left") == 8
+  })
+}
+
+test "with no reports, a sign-off moves no credit and leaves only the uncovered job"
+    with scenarios {
+  with_server(() => {
+    first = first_day()
+    closed = first.olga.get(first.round)
+    expect closed.json_at("signed_off") == "false"
+    expect not ["forfeit", "correction", "leftovers"].any(field => closed.contains(field))
+
+    signed = first.sign_off()
+    expect signed.json_at("signed_off") == "true" and signed.text_at("status") == "closed"
+    expect signed.body.count(`"reported":false`) == 4 and signed.body.count(`"left":0`) == 4
+    expect column(signed, "forfeit") == [0, 0, 0, 0]
+      and column(signed, "correction") == [0, 0, 0, 0]
+    expect first.credits() == [-7, 23, -16, 0]
+    expect signed.json_at("leftovers")
+      == `[{"name":"asbestos","person_minutes":60,"min_people":1,"training":["hazmat"]}]`
+
+    expect refusal(first.sign_off()) == "409 signed_off"
+    expect refusal(first.report(first.olga, 1, `{}`)) == "409 signed_off"
+    expect refusal(first.report(first.leaders[0], 1, `{}`)) == "409 signed_off"
+  })
+}
+
+test "a sign-off shares out the credit for work that wasn't done" with scenarios {
+  with_server(() => {
+    first = first_day()
+    first.report_some_left()
+    expect first.credits() == [-7, 23, -16, 0]
+
+    signed = first.sign_off()
+    expect column(signed, "forfeit") == [45, 140, 0, 0]
+    expect column(signed, "correction") == [17, -78, 61, 0] and first.credits() == [10, -55, 45, 0]
+    expect column(signed, "credit_after") == [-7, 23, -16, 0]
+    expect json.decode<List<Job>>(signed.json_at("leftovers")) == [
+      new_job("drains", 240),
+      asbestos(60),
+      Job { name: "campsite", person_minutes: 120, min_people: 2 },
+    ]
+    expect first.leaders[3].get(first.round).body == signed.body
+  })
+}
+
+test "a late sign-off goes by the crews as they were, and corrects the credits as they are"
+    with scenarios {
+  with_server(() => {
+    first = first_day()
+    FirstDay { path, olga, .. } = first
+    for at, left in [`{"campsite":480}`, `{"drains":240,"bins":120}`, `{"stage":300}`, `{}`] {
+      expect first.report(olga, at + 1, left).status() == 204
+    }
+
+    expect olga.post("{path}/crews", crew_form("Voles", "olga")).status() == 201
+    expect olga.put("{path}/crews/3", crew_form("Hares", "cy", 0)).status() == 200
+    expect olga.put("{path}/crews/4", crew_form("Owls", "di")).status() == 200
+    signs = `{"jobs":[{"name":"signs","person_minutes":90}]}`
+    expect olga.post("{path}/rounds", signs).status() == 201
+    expect refusal(olga.put("{path}/rounds/2/crews/1/report", `{"left":{}}`)) == "409 not_closed"
+    expect refusal(olga.post("{path}/rounds/2/sign-off", "")) == "409 not_closed"
+    expect olga.post("{path}/rounds/3/sign-off", "").status() == 404
+
+    expect column(first.sign_off(), "correction") == [7, -23, 16, 0]
+    expect first.credits() == [0, 0, 0, 0, 0]
+    expect column(olga.post("{path}/rounds/2/close", ""), "credit_before") == [0, 0, 0, 0, 0]
+  })
+}
+
+test "a round that had no crews, or none working, may be signed off" with scenarios {
+  with_server(() => {
+    olga = sign_up("olga")
+    path = new_festival(olga)
+    if each(false, true) {
+      expect olga.post("{path}/crews", crew_form("Owls", "olga", 0)).status() == 201
+    }
+
+    expect olga.post("{path}/rounds", two_jobs).status() == 201
+    expect olga.post("{path}/rounds/1/close", "").status() == 200
+    expect olga.post("{path}/rounds/1/sign-off", "").int_at("leftovers.size") == 2
   })
 }
 
@@ -943,6 +1041,7 @@ fn set_up_customer(name: Str) -> Customer {
   expect organizer.post("{path}/rounds/2/close", "").status() == 200
   left = json.object().object("left", json.object().put("campsite", 60).put("bins", 5)).finish()
   expect leader.put("{path}/rounds/2/crews/1/report", left).status() == 204
+  expect organizer.post("{path}/rounds/2/sign-off", "").status() == 200
   expect organizer.post("{path}/rounds", jobs).status() == 201
   expect leader.put("{path}/rounds/3/ballot", ballot).status() == 204
 

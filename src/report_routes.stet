@@ -1,14 +1,18 @@
-// The route with which a crew reports what's left of its jobs.
+// The routes with which crews report what's left of their jobs, and the organizer signs that off.
 import error
 import json { Json }
 import server/http { Request, Response, SignedIn }
 import server/verbs { Verbs }
 import ./access
 import ./report { MinutesLeft, Report, read_left }
-import ./round { Outcome, Round }
-import ./state { database }
+import ./round { Jobs, Outcome }
+import ./round_view { round_view }
+import ./sign_off { SignOff }
+import ./state { database, State }
 
 pub fn add_routes(edit router: http.Router<Text>) {
+  router.write("POST /festivals/:id/rounds/:number/sign-off", sign_off_round)
+
   // This has room for 200 of the longest names.
   router.with(http.Options { max_body: 256 << 10 }, group => {
     group.write("PUT /festivals/:id/rounds/:number/crews/:crew/report", report)
@@ -28,8 +32,8 @@ fn report(
 ) -> Response {
   database.write(request, caller, (state, tx) => {
     by_organizer = access.reports_as_organizer(state, tx.user_id, id, crew)
-    round = error.found(state.rounds.get((id, number)))
-    lists = outcome_of(round).division.lists
+    (jobs, outcome) = round_to_sign_off(state, id, number)
+    lists = outcome.division.lists
     if not 1 <= crew <= lists.size { fail error.not_found() }
 
     key = (id, number, crew - 1)
@@ -37,7 +41,7 @@ fn report(
       fail error.conflict("the organizer has reported for this crew", code: "overruled")
     }
 
-    left = read_left(lists[crew - 1].jobs.map(job => round.jobs[job]), form.left) catch e {
+    left = read_left(lists[crew - 1].jobs.map(job => jobs[job]), form.left) catch e {
       match e {
         :unknown_job => fail error.bad_request("the crew has no such job", code: "unknown_job")
         :too_much_left =>
@@ -50,8 +54,27 @@ fn report(
   })
 }
 
-fn outcome_of(round: Round) -> Outcome {
+// Later rounds may have opened or closed, so this corrects the credits as they are now.
+fn sign_off_round(caller: SignedIn<Text>, request: Request, id: Str, number: Int) -> Response {
+  database.write(request, caller, (state, tx) => {
+    var festival = access.festival_to_run(state, tx.user_id, id)
+    (jobs, outcome) = round_to_sign_off(state, id, number)
+    signed = SignOff(jobs, outcome, state.reports_on(id, number, outcome))
+    festival.correct(signed.corrections)
+    state.festivals.put(id, festival)
+    state.sign_offs.insert((id, number), signed)
+    http.json_of(200, round_view(state, id, number))
+  })
+}
+
+// Fails unless the round is closed, and isn't signed off yet.
+fn round_to_sign_off(state: State, id: Str, number: Int) -> (Jobs, Outcome) {
+  round = error.found(state.rounds.get((id, number)))
   :closed(outcome) =
     round.status else fail error.conflict("the round isn't closed", code: "not_closed")
-  outcome
+  if state.sign_offs.has((id, number)) {
+    fail error.conflict("the round is signed off", code: "signed_off")
+  }
+
+  (round.jobs, outcome)
 }

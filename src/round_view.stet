@@ -3,11 +3,12 @@ import error
 import json { Json }
 import ./report { Report, left_on }
 import ./round { CrewRecord, Outcome, Round }
+import ./sign_off { SignOff, leftovers }
 import ./state { State }
 import ./work { Job }
 
 // An open round has `voted`, the numbers of the crews whose ballots are in. A closed one has
-// `crews` and `uncovered`.
+// `crews`, `uncovered` and `signed_off`, and once that's true, `leftovers`.
 pub data RoundView is Json {
   number: Int,
   status: Text,
@@ -16,6 +17,8 @@ pub data RoundView is Json {
   voted: List<Int>? = none,
   crews: List<CrewResult>? = none,
   uncovered: List<UncoveredJob>? = none,
+  signed_off: Bool? = none,
+  leftovers: List<Job>? = none,
 }
 
 pub data CrewResult {
@@ -28,6 +31,8 @@ pub data CrewResult {
   dread: Int,
   credit_before: Int,
   credit_after: Int,
+  forfeit: Int?,
+  correction: Int?,
 }
 
 pub data ListedJob { name: Text, minutes: Int, left: Int }
@@ -46,10 +51,16 @@ pub fn round_view(state: State, id: Str, number: Int) -> RoundView {
   match round.status {
     :open => view.voted = crews_that_voted(state, id, number)
     :closed(outcome) => {
-      reports = state.reports_on(id, number, outcome)
-      view.crews =
-        List.filled_by(reports.size, at => crew_result(round.jobs, outcome, at, reports[at]))
+      (reports, signed) = (state.reports_on(id, number, outcome), state.sign_offs.get((id, number)))
+      view.crews = List.filled_by(
+        reports.size,
+        at => crew_result(round.jobs, outcome, at, reports[at], signed),
+      )
       view.uncovered = outcome.division.uncovered.map(at => uncovered_job(round.jobs[at], outcome))
+      view.signed_off = signed is not none
+      if signed is not none {
+        view.leftovers = leftovers(round.jobs, outcome.division.lists, reports)
+      }
     }
     :canceled => {}
   }
@@ -57,7 +68,13 @@ pub fn round_view(state: State, id: Str, number: Int) -> RoundView {
   view
 }
 
-fn crew_result(jobs: [Job], outcome: Outcome, at: Size, report: Report?) -> CrewResult {
+fn crew_result(
+  jobs: [Job],
+  outcome: Outcome,
+  at: Size,
+  report: Report?,
+  signed: SignOff?,
+) -> CrewResult {
   CrewRecord { crew, voted, credit_before, credit_after } = outcome.crews[at]
   list = outcome.division.lists[at]
   CrewResult {
@@ -73,6 +90,8 @@ fn crew_result(jobs: [Job], outcome: Outcome, at: Size, report: Report?) -> Crew
     dread: list.dread,
     credit_before,
     credit_after,
+    forfeit: signed.map(it => it.forfeits[at]),
+    correction: signed.map(it => it.corrections[at]),
   }
 }
 

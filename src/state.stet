@@ -6,6 +6,7 @@ import ./ballot { Ballot }
 import ./festival { Festival, LedCrew }
 import ./report { Report }
 import ./round { Outcome, Round }
+import ./sign_off { SignOff }
 
 // `person` finds a festival by its organizer and by each of its leaders.
 pub data FestivalIndexes { organizer: store.Index<Text>, person: store.Index<Text> }
@@ -57,6 +58,9 @@ pub type State {
 
   // By festival, round and crew's position. A report is the crew's, so it outlasts its leader.
   pub reports: store.Table<(Text, Int, Int), Report> = store.Table(),
+
+  // By festival and round. This is kept apart so that a round that's over never changes.
+  pub sign_offs: store.Table<(Text, Int), SignOff> = store.Table(),
 }
 
 pub State is store.Tables
@@ -77,16 +81,20 @@ pub fn State.ballot_of(self, crew: LedCrew, key: BallotKey) -> Private<Ballot>? 
 
 // A report, or none, for each crew that was in a closed round.
 pub fn State.reports_on(self, id: Str, number: Int, outcome: Outcome) -> List<Report?> {
+  claim result.size == outcome.crews.size
+  claim every at, report in result { report == @reports.row((id, number, at)) }
+
   List.filled_by(outcome.crews.size, at => @reports.get((id, number, at)))
 }
 
 pub fn State.remove_festival(edit self, id: Str) {
   // A new table won't compile until it's listed here.
-  State { festivals: _, rounds: _, ballots: _, reports: _ } = self
+  State { festivals: _, rounds: _, ballots: _, reports: _, sign_offs: _ } = self
   @festivals.remove(id)
   _ = @rounds.remove_range(:under(id))
   _ = @ballots.remove_range(:under(id))
   _ = @reports.remove_range(:under(id))
+  _ = @sign_offs.remove_range(:under(id))
 }
 
 // Deletes a little of what a removed member leaves behind, or returns false if there's no more.
@@ -106,7 +114,7 @@ pub fn State.remove_part_of_member(edit self, member: Str) -> Bool {
   }
 
   // A new table won't compile until it's listed here.
-  State { festivals: _, rounds: _, ballots: _, reports: _ } = self
+  State { festivals: _, rounds: _, ballots: _, reports: _, sign_offs: _ } = self
   if @festivals.all_with_key(it => it.organizer, member).keys().first() is some(id) {
     @remove_festival(id)
   } else if @festivals.all_with_key(it => it.person, member).limit(1).keys().first() is some(id) {
@@ -164,6 +172,23 @@ fn closes_a_round(before: State, after: State, festival_id: Str) -> Bool {
   not closes_none
 }
 
+fn signs_off_a_round(before: State, after: State, festival_id: Str) -> Bool {
+  not after.sign_offs.all_changes(
+    before.sign_offs,
+    ((id, _), _, now) => id != festival_id or now is none,
+  )
+}
+
+// Whether each crew's credit has moved by its correction, and that of any later crew hasn't moved.
+fn is_corrected(signed: SignOff, before: Festival?, after: Festival?) -> Bool {
+  (some(was), some(now)) = (before, after) else return false
+  signed.corrections.size <= was.crews.size
+    and now.crews.size == was.crews.size
+    and every at, credit in was.credits.by_crew {
+      now.credits.by_crew[at] == credit + (signed.corrections.get(at) else 0)
+    }
+}
+
 // Whether an outcome has the festival's crews, and their credits before and after the change.
 fn is_recorded(outcome: Outcome, before: Festival?, after: Festival?) -> Bool {
   (some(was), some(now)) = (before, after) else return false
@@ -196,7 +221,7 @@ pub State is saved_state.Stored {
   // saved. Each `proved require` also has the prover show that none of them can break it.
   fn rules(before: State, after: State, edit tx: Tx) {
     // A new table won't compile until it's listed here.
-    State { festivals, rounds, ballots, reports } = after
+    State { festivals, rounds, ballots, reports, sign_offs } = after
 
     by_organizer =
       festivals.all_changes(before.festivals, (_, was, now) => may_change(tx.user_id, was, now))
@@ -265,12 +290,51 @@ pub State is saved_state.Stored {
     )
     proved require kept_reported_by_right
 
+    reports_frozen = reports.all_changes(before.reports, ((id, number, _), _, _) => {
+      not sign_offs.has((id, number))
+    })
+
+    kept_reports_frozen = tx.keeps_rule("a sign-off freezes the round's reports", reports_frozen)
+    proved require kept_reports_frozen
+
+    signed_off_once = sign_offs.all_changes(before.sign_offs, ((id, number), was, now) => {
+      signed = now else return not festivals.has(id)
+      was is none
+        and festivals.get(id)?.organizer == tx.user_id
+        and before.rounds.get((id, number)) is some(round)
+        and round.status is :closed(outcome)
+        and signed == SignOff(round.jobs, outcome, before.reports_on(id, number, outcome))
+    })
+
+    kept_signed_off_once = tx.keeps_rule(
+      "only the organizer signs off a closed round, once, and by its reports",
+      signed_off_once,
+    )
+    proved require kept_signed_off_once
+
+    // It's the change's only sign-off or closing, or one movement of the credits could pass for
+    // two.
+    corrected_as_published = sign_offs.all_changes(before.sign_offs, ((id, number), _, now) => {
+      signed = now else return true
+      is_corrected(signed, before.festivals.get(id), festivals.get(id))
+        and not closes_a_round(before, after, id)
+        and sign_offs.all_changes(before.sign_offs, ((_, other), _, _) => other == number)
+    })
+
+    kept_corrected_as_published = tx.keeps_rule(
+      "a sign-off moves the credits by the corrections that it publishes",
+      corrected_as_published,
+    )
+    proved require kept_corrected_as_published
+
     credits_are_earned = festivals.all_changes(before.festivals, (id, was, now) => {
-      keeps_credits(was, now) or closes_a_round(before, after, id)
+      keeps_credits(was, now)
+        or closes_a_round(before, after, id)
+        or signs_off_a_round(before, after, id)
     })
 
     kept_credits_are_earned =
-      tx.keeps_rule("credits only move when a round closes", credits_are_earned)
+      tx.keeps_rule("credits only move when a round closes or is signed off", credits_are_earned)
     proved require kept_credits_are_earned
 
     settled_as_published = rounds.all_changes(before.rounds, ((id, _), _, now) => {
@@ -317,7 +381,10 @@ spec fn changes_one_festival_at_most(before: State, after: State) -> Bool {
 spec fn is_untouched(before: State, after: State, id: Text) -> Bool {
   identical(after.festivals.row(id), before.festivals.row(id))
     and (every key: (Text, Int) {
-      if key.0 == id { identical(after.rounds.row(key), before.rounds.row(key)) }
+      if key.0 == id {
+        identical(after.rounds.row(key), before.rounds.row(key))
+          and identical(after.sign_offs.row(key), before.sign_offs.row(key))
+      }
     })
     and every key: BallotKey {
       if key.0 == id {

@@ -110,7 +110,7 @@ test "only a crew's leader casts its ballot, while the round is open" {
   expect not is_allowed("olga", state => state.ballots.remove(("f", 2, 1)))
 }
 
-test "credits only move when a round closes" {
+test "credits only move when a round closes or is signed off" {
   expect is_allowed("olga", state => close_round(edit state, "f", 2))
   expect not is_allowed("olga", state => edit_festival(edit state, it => it.settle([100, 0])))
 }
@@ -200,6 +200,54 @@ test "a report fits a list of a closed round" {
   expect not allows(closed_state(), "olga", state => report(edit state, 2, [], by_organizer: true))
 }
 
+// Ann's crew has left half of its job, so it forfeits 500 points, and the two crews share those.
+fn reported_state() -> State {
+  var state = closed_state()
+  report(edit state, 0, [30])
+  state
+}
+
+const half_done = SignOff { forfeits: [500, 0], corrections: [-250, 250] }
+
+// Saves a sign-off of round 2, and moves this much credit from Ann's crew to Bo's.
+fn sign(edit state: State, signed: SignOff = half_done, moved: Int = 250) {
+  state.sign_offs.put(("f", 2), signed)
+  edit_festival(edit state, it => it.correct([-moved, moved]))
+}
+
+test "only the organizer signs off a closed round, once, and by its reports" {
+  var before = reported_state()
+  nothing_left = SignOff { forfeits: [0, 0], corrections: [0, 0] }
+  expect allows(before, "olga", state => sign(edit state))
+  expect not allows(before, "olga", state => sign(edit state, nothing_left, 0))
+  expect allows(closed_state(), "olga", state => sign(edit state, nothing_left, 0))
+  expect not allows(closed_state(), "ann", state => sign(edit state, nothing_left, 0))
+  expect not is_allowed("olga", state => sign(edit state, nothing_left, 0))
+
+  sign(edit before, nothing_left, 0)
+  expect not allows(before, "olga", state => sign(edit state))
+  expect not allows(before, "olga", state => state.sign_offs.remove(("f", 2)))
+}
+
+test "a sign-off moves the credits by its corrections, and freezes the reports" {
+  var before = reported_state()
+  expect not allows(before, "olga", state => sign(edit state, moved: each(0, 249, 500)))
+
+  sign(edit before)
+  expect not allows(before, "olga", state => sign(edit state))
+  expect not allows(before, "olga", state => report(edit state, 0, [0], by_organizer: true))
+}
+
+test "two sign-offs can't share one movement of the credits" {
+  var before = reported_state()
+  before.rounds.put(("f", 1), before.rounds.get(("f", 2)) else panic("the sample has round 2"))
+  before.reports.put(("f", 1, 0), Report { left: [30], by_organizer: false })
+  expect not allows(before, "olga", state => {
+    sign(edit state)
+    state.sign_offs.put(("f", 1), half_done)
+  })
+}
+
 test "a removed leader's ballots are deleted" {
   var state = sample_state()
   cast(edit state, 2, 0, "ann")
@@ -208,10 +256,11 @@ test "a removed leader's ballots are deleted" {
 }
 
 test "a removed organizer's festivals are deleted, and nobody else's are" {
-  var state = closed_state()
-  report(edit state, 0, [60])
+  var state = reported_state()
+  sign(edit state)
   state.festivals.insert("g", Festival("Other", "ann"))
   while state.remove_part_of_member("olga") {}
   expect state.festivals.all().keys() == ["g"]
-  expect state.rounds.size() == 0 and state.ballots.size() == 0 and state.reports.size() == 0
+  expect state.rounds.size() == 0 and state.ballots.size() == 0
+  expect state.reports.size() == 0 and state.sign_offs.size() == 0
 }
