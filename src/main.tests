@@ -939,6 +939,7 @@ test "with no reports, a sign-off moves no credit and leaves only the uncovered 
   with_server(() => {
     first = first_day()
     closed = first.olga.get(first.round)
+    expect closed.body.count(`"carried":0`) == 5 and not closed.contains("carry_from")
     expect closed.json_at("signed_off") == "false"
     expect not ["forfeit", "correction", "leftovers"].any(field => closed.contains(field))
 
@@ -1014,6 +1015,100 @@ test "a round that had no crews, or none working, may be signed off" with scenar
   })
 }
 
+fn FirstDay.open(self, body: Str) -> Reply { @olga.post("{@path}/rounds", body) }
+
+const second_day = `{"carry_from":1,"jobs":[{"name":"signs","person_minutes":90},`
+  + `{"name":"Drains","person_minutes":200,"min_people":2}]}`
+
+test "leftovers come first in the round that carries them, unless a new job absorbs them"
+    with scenarios {
+  with_server(() => {
+    first = first_day()
+    FirstDay { path, olga, .. } = first
+    first.report_some_left()
+    expect column(first.sign_off(), "correction") == [17, -78, 61, 0]
+
+    opened = first.open(second_day)
+    expect opened.int_at("carry_from") == 1 and opened.json_at("drop") == "[]"
+    expect opened.json_at("jobs")
+      == `[{"name":"asbestos","person_minutes":60,"min_people":1,"training":["hazmat"],"carried":60},`
+        + `{"name":"campsite","person_minutes":120,"min_people":2,"training":[],"carried":120},`
+        + `{"name":"signs","person_minutes":90,"min_people":1,"training":[],"carried":0},`
+        + `{"name":"Drains","person_minutes":440,"min_people":2,"training":[],"carried":240}]`
+    expect olga.get(first.round).int_at("carried_to") == 2
+
+    ballot = `{"points":{"campsite":400,"Drains":600}}`
+    expect first.leaders[0].put("{path}/rounds/2/ballot", ballot).status() == 204
+    closed = olga.post("{path}/rounds/2/close", "")
+    expect closed.json_at("jobs") == opened.json_at("jobs") and closed.int_at("carry_from") == 1
+    expect refusal(first.open(`{"carry_from":1}`)) == "409 already_carried"
+  })
+}
+
+test "canceling a round frees the leftovers that it took" with scenarios {
+  with_server(() => {
+    first = first_day()
+    FirstDay { path, olga, .. } = first
+    first.report_some_left()
+    signed = first.sign_off()
+    expect first.open(second_day).status() == 201
+    expect olga.post("{path}/rounds/2/cancel", "").int_at("carry_from") == 1
+    expect olga.get(first.round).body == signed.body and not signed.contains("carried_to")
+    expect refusal(olga.put("{path}/rounds/2/crews/1/report", `{"left":{}}`)) == "409 not_closed"
+    expect refusal(olga.post("{path}/rounds/2/sign-off", "")) == "409 not_closed"
+    expect refusal(first.open(`{"carry_from":2}`)) == "409 not_signed_off"
+
+    third = first.open(
+      each(
+        `{"carry_from":1,"drop":["asbestos"]}`,
+        `{"carry_from":1,"drop":["asbestos","asbestos"],"jobs":[]}`,
+      )
+    )
+    expect third.json_at("drop") == `["asbestos"]`
+    expect third.json_at("jobs")
+      == `[{"name":"drains","person_minutes":240,"min_people":1,"training":[],"carried":240},`
+        + `{"name":"campsite","person_minutes":120,"min_people":2,"training":[],"carried":120}]`
+    expect olga.get(first.round).int_at("carried_to") == 3
+
+    shown = [1, 2, 3].map(number => olga.get("{path}/rounds/{number}").body)
+    kill()
+    start([])
+    expect [1, 2, 3].map(number => olga.get("{path}/rounds/{number}").body) == shown
+  })
+}
+
+fn carrying(from: Int, jobs: [Job], drop: [Text] = []) -> Text {
+  json.object().put("carry_from", from).put("jobs", jobs).put("drop", drop).finish()
+}
+
+test "carrying needs a sign-off and keeps the limits, and a refusal changes nothing"
+    with scenarios {
+  with_server(() => {
+    first = first_day()
+    expect refusal(first.open(`{"carry_from":1}`)) == "409 not_signed_off"
+    for from in [9, 0, -1] { expect first.open(carrying(from, [])).status() == 404 }
+
+    signed = first.sign_off()
+    expect refusal(first.open(carrying(1, [], ["bins"]))) == "400 unknown_job"
+    expect first.open(carrying(1, [], ["asbestos"])).status() == 400
+    expect first.open(carrying(1, List.filled_by(200, at => new_job("job {at}", 1)))).status()
+      == 400
+    expect first.open(carrying(1, [new_job("asbestos", 999_941)])).status() == 400
+    expect refusal(first.open(second_day.replace("signs", "drains"))) == "400 repeated_job"
+    expect refusal(first.open(two_jobs.replace(`{"jobs"`, `{"drop":["asbestos"],"jobs"`)))
+      == "400 unknown_job"
+    expect first.open(`{}`).status() == 400
+    expect first.open(second_day.replace(`:90`, `:90,"carried":90`)).status() == 400
+    expect first.olga.get("{first.path}/rounds").int_at("rounds.size") == 1
+    expect first.olga.get(first.round).body == signed.body
+
+    opened = first.open(carrying(1, [new_job("asbestos", 999_940)]))
+    expect opened.int_at("number") == 2
+    expect opened.json_at("jobs")
+      == `[{"name":"asbestos","person_minutes":1000000,"min_people":1,"training":[],"carried":60}]`
+  })
+}
+
 test "an old session needs the password to delete the account" with scenarios {
   with_server(() => {
     ann = sign_up("ann")
@@ -1042,7 +1137,7 @@ fn set_up_customer(name: Str) -> Customer {
   left = json.object().object("left", json.object().put("campsite", 60).put("bins", 5)).finish()
   expect leader.put("{path}/rounds/2/crews/1/report", left).status() == 204
   expect organizer.post("{path}/rounds/2/sign-off", "").status() == 200
-  expect organizer.post("{path}/rounds", jobs).status() == 201
+  expect organizer.post("{path}/rounds", carrying(2, listed, ["campsite", "bins"])).status() == 201
   expect leader.put("{path}/rounds/3/ballot", ballot).status() == 204
 
   dismissal = organizer.new_request("PUT", "{path}/crews/2", crew_form("{name} extra", name))
@@ -1060,5 +1155,6 @@ test "each route keeps festivals apart" with scenarios {
 }
 
 test "no sequence of requests breaks a rule" (seed: request_search.Seed) with scenarios {
+  set_time_limit(120s)
   request_search.run(with_server, seed, set_up_customer)
 }

@@ -53,9 +53,18 @@ spec fn suits(list: JobList, crew: Crew, jobs: [Job], uncovered: [Size]) -> Bool
 
 pub type Status = open | closed(Outcome) | canceled
 
+// What a round took over from the round numbered `from`. `drop` names the leftovers that were
+// abandoned, and `carried` has the person-minutes that each of this round's jobs inherited.
+pub data Carry { from: Int, drop: List<Text>, carried: List<Size> }
+
 // The jobs never change, so that every ballot is about the same ones.
 // Without `closes_at`, a round stays open until its organizer ends it.
-pub data Round { jobs: Jobs, status: Status, closes_at: Moment? = none }
+pub data Round { jobs: Jobs, status: Status, closes_at: Moment? = none, carry: Carry? = none }
+
+// The number of the round whose leftovers this one holds. Canceling it frees them.
+pub fn Round.holds_leftovers_of(self) -> Int? {
+  if @status is :canceled { none } else { @carry?.from }
+}
 
 // The server may close a round late, as after a restart, so this looks at the deadline too.
 pub fn Round.takes_ballots(self, now: Moment) -> Bool {

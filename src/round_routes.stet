@@ -5,10 +5,12 @@ import unicode
 import server/http { Created, Reply, Request, Response, SignedIn }
 import server/verbs { Verbs }
 import ./access
+import ./carry { Combined, combine }
 import ./closing { close_round }
-import ./round { Jobs, Round }
+import ./round { Carry, Jobs, Round }
 import ./round_view { RoundView, round_view, status_name }
 import ./state { database, State }
+import ./work { Job }
 
 const max_rounds = 60
 
@@ -17,8 +19,8 @@ pub fn add_routes(edit router: http.Router<Text>) {
   router.read("GET /festivals/:id/rounds/:number", show)
   router.write("POST /festivals/:id/rounds/:number/cancel", cancel)
 
-  // This has room for 200 jobs with the longest names and the most training.
-  router.with(http.Options { max_body: 512 << 10 }, group => {
+  // This has room for 200 jobs with the longest names and the most training, and 200 names to drop.
+  router.with(http.Options { max_body: 768 << 10 }, group => {
     group.write("POST /festivals/:id/rounds", open)
   })
 
@@ -28,13 +30,25 @@ pub fn add_routes(edit router: http.Router<Text>) {
   })
 }
 
-data NewRound is Json { jobs: Jobs, closes_at: Moment? }
+type NewJobs = List<Job> where it.size <= 200, "must have 1 to 200 items"
+
+data NewRound is Json {
+  jobs: NewJobs = [],
+  closes_at: Moment?,
+  carry_from: Int?,
+  drop: List<Text> = [],
+}
 
 fn open(caller: SignedIn<Text>, request: Request, id: Str, new: NewRound) -> Response {
+  if new.carry_from is none {
+    _ = error.check_field("jobs", Jobs.of(new.jobs), "must have 1 to 200 items")
+  }
+
   // A ballot gives its points by name.
   names = Set.of(new.jobs.map(job => unicode.name_key(job.name)))
   error.check(names.size == new.jobs.size, "two jobs have the same name", code: "repeated_job")
 
+  drop = Set.of(new.drop).keys()
   database.write(request, caller, (state, tx) => {
     _ = access.festival_to_run(state, tx.user_id, id)
     latest = state.rounds.count_under(id)
@@ -50,11 +64,36 @@ fn open(caller: SignedIn<Text>, request: Request, id: Str, new: NewRound) -> Res
       }
     }
 
-    round = Round { jobs: new.jobs, status: :open, closes_at: new.closes_at }
+    leftovers = if new.carry_from is some(from) { free_leftovers(state, id, from) } else { [] }
+    Combined { jobs, carried } = combine(leftovers, drop, new.jobs) catch e {
+      match e {
+        :unknown_job =>
+          fail error.bad_request("only a leftover can be dropped", code: "unknown_job")
+        :wrong_job_count =>
+          fail error.bad_request("a round has 1 to 200 jobs, with those it carries")
+        :too_much_work =>
+          fail error.bad_request("a job has at most 1000000 person-minutes, with those it carries")
+      }
+    }
+
+    carry = new.carry_from.map(from => Carry { from, drop, carried })
+    round = Round { jobs, status: :open, closes_at: new.closes_at, carry }
     error.check(round.takes_ballots(tx.now), "closes_at has already passed", code: "past_deadline")
     state.rounds.insert((id, latest + 1), round)
     Created(round_view(state, id, latest + 1)).respond()
   })
+}
+
+// Fails unless the round is signed off, and no other holds its leftovers.
+fn free_leftovers(state: State, id: Str, number: Int) -> List<Job> {
+  if not state.rounds.has((id, number)) { fail error.not_found() }
+  leftovers = state.leftovers_of(id, number)
+    else fail error.conflict("round {number} isn't signed off", code: "not_signed_off")
+  if state.carried_to(id, number) is some(holder) {
+    fail error.conflict("round {holder} has taken those leftovers", code: "already_carried")
+  }
+
+  leftovers
 }
 
 data RoundSummary is Json { number: Int, status: Text }

@@ -3,9 +3,9 @@ import error
 import json { Json }
 import ./report { Report, left_on }
 import ./round { CrewRecord, Outcome, Round }
-import ./sign_off { SignOff, leftovers }
+import ./sign_off { SignOff }
 import ./state { State }
-import ./work { Job }
+import ./work { Job, Trainings }
 
 // An open round has `voted`, the numbers of the crews whose ballots are in. A closed one has
 // `crews`, `uncovered` and `signed_off`, and once that's true, `leftovers`.
@@ -13,12 +13,23 @@ pub data RoundView is Json {
   number: Int,
   status: Text,
   closes_at: Moment?,
-  jobs: List<Job>,
+  carry_from: Int?,
+  drop: List<Text>?,
+  jobs: List<RoundJob>,
   voted: List<Int>? = none,
   crews: List<CrewResult>? = none,
   uncovered: List<UncoveredJob>? = none,
   signed_off: Bool? = none,
   leftovers: List<Job>? = none,
+  carried_to: Int? = none,
+}
+
+pub data RoundJob {
+  name: Text,
+  person_minutes: Int,
+  min_people: Int,
+  training: Trainings,
+  carried: Int,
 }
 
 pub data CrewResult {
@@ -45,7 +56,9 @@ pub fn round_view(state: State, id: Str, number: Int) -> RoundView {
     number,
     status: status_name(round),
     closes_at: round.closes_at,
-    jobs: round.jobs,
+    carry_from: round.carry?.from,
+    drop: round.carry?.drop,
+    jobs: List.filled_by(round.jobs.size, at => round_job(round, at)),
   }
 
   match round.status {
@@ -58,14 +71,19 @@ pub fn round_view(state: State, id: Str, number: Int) -> RoundView {
       )
       view.uncovered = outcome.division.uncovered.map(at => uncovered_job(round.jobs[at], outcome))
       view.signed_off = signed is not none
-      if signed is not none {
-        view.leftovers = leftovers(round.jobs, outcome.division.lists, reports)
-      }
+      view.leftovers = state.leftovers_of(id, number)
+      view.carried_to = state.carried_to(id, number)
     }
     :canceled => {}
   }
 
   view
+}
+
+fn round_job(round: Round, at: Size) -> RoundJob {
+  Job { name, person_minutes, min_people, training } = round.jobs[at]
+  carried = if round.carry is some(carry) { carry.carried[at] } else { 0 }
+  RoundJob { name, person_minutes, min_people, training, carried }
 }
 
 fn crew_result(

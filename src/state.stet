@@ -6,7 +6,8 @@ import ./ballot { Ballot }
 import ./festival { Festival, LedCrew }
 import ./report { Report }
 import ./round { Outcome, Round }
-import ./sign_off { SignOff }
+import ./sign_off { SignOff, leftovers }
+import ./work { Job }
 
 // `person` finds a festival by its organizer and by each of its leaders.
 pub data FestivalIndexes { organizer: store.Index<Text>, person: store.Index<Text> }
@@ -29,11 +30,13 @@ pub FestivalIndexes is store.Indexes<Text, Festival> {
   }
 }
 
-pub data RoundIndexes { closes: store.Due }
+// `source` finds a round by the earlier one whose leftovers it holds.
+pub data RoundIndexes { closes: store.Due, source: store.Index<(Text, Int)> }
 
 pub RoundIndexes is store.Indexes<(Text, Int), Round> {
-  fn add_keys(edit self, _key: (Text, Int), round: Round) {
+  fn add_keys(edit self, key: (Text, Int), round: Round) {
     if round.status is :open { @closes.add(round.closes_at) }
+    if round.holds_leftovers_of() is some(from) { @source.add_unique((key.0, from)) }
   }
 }
 
@@ -85,6 +88,19 @@ pub fn State.reports_on(self, id: Str, number: Int, outcome: Outcome) -> List<Re
   claim every at, report in result { report == @reports.row((id, number, at)) }
 
   List.filled_by(outcome.crews.size, at => @reports.get((id, number, at)))
+}
+
+// Returns none unless the round is signed off.
+pub fn State.leftovers_of(self, id: Str, number: Int) -> List<Job>? {
+  if not @sign_offs.has((id, number)) { return none }
+  round = try @rounds.get((id, number))
+  :closed(outcome) = round.status else return none
+  leftovers(round.jobs, outcome.division.lists, @reports_on(id, number, outcome))
+}
+
+// The number of the round that holds this one's leftovers.
+pub fn State.carried_to(self, id: Str, number: Int) -> Int? {
+  @rounds.all_with_key(it => it.source, (id, number)).keys().first()?.1
 }
 
 pub fn State.remove_festival(edit self, id: Str) {
@@ -214,6 +230,16 @@ fn fits_list(report: Report, round: Round, crew: Int) -> Bool {
     and every nth, job in list.jobs { report.left[nth] <= round.jobs[job].person_minutes }
 }
 
+// Whether a round that carries leftovers has all of their person-minutes, but for those it drops.
+fn inherits_exactly(round: Round, before: State, id: Str) -> Bool {
+  carry = round.carry else return true
+  left = before.leftovers_of(id, carry.from) else return false
+  carry.carried.size == round.jobs.size
+    and (every at, job in round.jobs { carry.carried[at] <= job.person_minutes })
+    and carry.carried.sum()
+      == left.sum(job => if carry.drop.has(job.name) { 0 } else { job.person_minutes })
+}
+
 pub State is saved_state.Stored {
   keeps_members = true
 
@@ -246,6 +272,7 @@ pub State is saved_state.Stored {
       (some(earlier), some(later)) => earlier.status is :open
         and later.jobs == earlier.jobs
         and later.closes_at == earlier.closes_at
+        and later.carry == earlier.carry
       (_, none) => true
     })
 
@@ -263,6 +290,17 @@ pub State is saved_state.Stored {
     kept_one_at_a_time =
       tx.keeps_rule("a round opens only once the one before it is over", one_at_a_time)
     proved require kept_one_at_a_time
+
+    carried_exactly = rounds.all_changes(before.rounds, ((id, _), was, now) => match (was, now) {
+      (none, some(opened)) => inherits_exactly(opened, before, id)
+      else => true
+    })
+
+    kept_carried_exactly = tx.keeps_rule(
+      "a round inherits exactly the signed-off leftovers that it doesn't drop",
+      carried_exactly,
+    )
+    proved require kept_carried_exactly
 
     cast_in_time = ballots.all_changes(before.ballots, ((id, number, crew), was, now) => match now {
       some(sealed) => sealed.owner == tx.user_id
@@ -363,6 +401,7 @@ pub State is saved_state.Stored {
     if not tx.skips_proof {
       proved require if before.has_rounds_in_sequence() { after.has_rounds_in_sequence() }
       proved require if before.has_sound_outcomes() { after.has_sound_outcomes() }
+      proved require if before.carries_work_once() { after.carries_work_once() }
       proved require changes_one_festival_at_most(before, after)
     }
   }
@@ -398,6 +437,7 @@ spec fn is_untouched(before: State, after: State, id: Text) -> Bool {
 
 pub proof fn new_state_is_valid() {
   claim State {}.has_rounds_in_sequence() and State {}.has_sound_outcomes()
+  claim State {}.carries_work_once()
 }
 
 // A festival's rounds are numbered from 1 with no gaps, and all but the latest are over.
@@ -424,6 +464,22 @@ spec fn State.has_sound_outcomes(self) -> Bool {
   every key: (Text, Int) {
     if @rounds.row(key) is some(round) and round.status is :closed(outcome) {
       outcome.is_sound(round.jobs)
+    }
+  }
+}
+
+// Of a festival's rounds that carry from the same one, all but one at most are canceled.
+spec fn State.carries_work_once(self) -> Bool {
+  every a: (Text, Int) {
+    every b: (Text, Int) {
+      if a.0 == b.0
+          and a != b
+          and @rounds.row(a) is some(first)
+          and @rounds.row(b) is some(second)
+          and first.carry is some(carry)
+          and second.carry?.from == carry.from {
+        first.status is :canceled or second.status is :canceled
+      }
     }
   }
 }

@@ -5,6 +5,7 @@ import ./samples { ballot_of }
 import ./closing { close_round }
 import ./festival { Leader, LedCrew }
 import ./report { MinutesLeft }
+import ./round { Carry }
 import ./work { Crew, Job }
 
 fn crew_of(leader: Str) -> LedCrew {
@@ -246,6 +247,26 @@ test "two sign-offs can't share one movement of the credits" {
     sign(edit state)
     state.sign_offs.put(("f", 1), half_done)
   })
+}
+
+// Round 3 has a job of 60 person-minutes, and says that these came from round 2.
+fn carry(edit state: State, carried: List<Size>, drop: List<Text> = []) {
+  state.rounds.put(("f", 3), Round { ..open_round, carry: Carry { from: 2, drop, carried } })
+}
+
+test "a round inherits exactly the signed-off leftovers that it doesn't drop" {
+  var before = reported_state()
+  expect not allows(before, "olga", state => carry(edit state, [30]))
+
+  sign(edit before)
+  expect allows(before, "olga", state => carry(edit state, [30]))
+  expect allows(before, "olga", state => carry(edit state, [0], ["drains"]))
+  expect not allows(before, "olga", state => carry(edit state, each([0], [29], [60], [30, 0])))
+  expect not allows(before, "olga", state => carry(edit state, [30], ["drains"]))
+
+  // Nor can it forget them later.
+  carry(edit before, [30])
+  expect not allows(before, "olga", state => state.rounds.put(("f", 3), open_round))
 }
 
 test "a removed leader's ballots are deleted" {
