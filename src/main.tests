@@ -9,7 +9,7 @@ import server/scenarios {
 }
 import server/two_worlds
 import ./ballot { Points }
-import ./model { points_that_count }
+import ./model { corrections_for, jobs_with_leftovers, points_that_count }
 import ./published { Sent, check_closed_round }
 import ./samples { random_crew, random_jobs, random_points }
 import ./work { Crew, Job }
@@ -1106,6 +1106,193 @@ test "carrying needs a sign-off and keeps the limits, and a refusal changes noth
     expect opened.int_at("number") == 2
     expect opened.json_at("jobs")
       == `[{"name":"asbestos","person_minutes":1000000,"min_people":1,"training":[],"carried":60}]`
+  })
+}
+
+// What a test knows of a round that's over. `crews` are as they were at closing.
+data Past { path: Text, jobs: List<Job>, crews: List<Sent>, stage: Stage }
+type Stage = canceled | closed | signed_off(List<Job>) | carried_to(Int)
+
+// Opens a round of drawn jobs, which often share a name with these leftovers. Returns its jobs.
+fn Drawn.open_with(self, edit rng: random.Rng, from: Int?, leftovers: [Job]) -> List<Job> {
+  drop = leftovers.filter(_ => rng.below(4) == 0).map(job => "{job.name}")
+  kept = leftovers.filter(job => not drop.has(job.name))
+  var new_jobs = random_jobs(edit rng, rng.below(6) + Int(kept.is_empty()))
+  for edit job in new_jobs {
+    if rng.below(2) == 0 { job.name = job.name.upper_ascii() }
+  }
+
+  plain = json.object().put("jobs", new_jobs).finish()
+  body = if from is some(number) { carrying(number, new_jobs, drop) } else { plain }
+  opened = @olga.post("{@path}/rounds", body)
+  expected = jobs_with_leftovers(kept, new_jobs)
+  for at, (_, carried) in expected { expect opened.int_at("jobs.{at}.carried") == carried }
+
+  jobs = expected.map(((job, _)) => job)
+  expect json.decode<List<Job>>(opened.json_at("jobs")) == jobs
+  jobs
+}
+
+// Has most crews report drawn amounts, and signs the round off. Returns its leftovers.
+fn Drawn.report_and_sign_off(edit self, edit rng: random.Rng, past: Past) -> List<Job> {
+  closed = @olga.get(past.path)
+  var left = Map.of(past.jobs, job => ("{job.name}", Int(job.person_minutes)))
+  var forfeits = List<Int>(), loads = List<Int?>()
+  for at, sent in past.crews {
+    var by_name = json.object(), whole = 0, undone = 0
+    reports = rng.below(4) > 0
+    for name in job_names(closed, at) {
+      total = left.get(name) else panic("a listed job is the round's")
+      minutes = if reports { [0, total, rng.below(total)][rng.below(3)] } else { 0 }
+      if minutes > 0 { by_name = by_name.put(name, minutes) }
+      (left[name], whole, undone) = (minutes, whole + total, undone + minutes)
+    }
+
+    form = json.object().object("left", by_name).finish()
+    if reports {
+      expect @olga.put("{past.path}/crews/{at + 1}/report", form).status() == 204
+    }
+
+    dread = closed.int_at("crews.{at}.dread")
+    forfeits.push(if whole == 0 { 0 } else { dread * undone / whole })
+    loads.push(if sent.crew.minutes > 0 { sent.credit + dread } else { none })
+  }
+
+  (signed, corrections) = (@olga.post("{past.path}/sign-off", ""), corrections_for(forfeits, loads))
+  expect column(signed, "forfeit") == forfeits and column(signed, "correction") == corrections
+  for at, correction in corrections { @crews[at].credit += correction }
+
+  leftovers = past.jobs.filter_map(job => {
+    if left.get(job.name) is some(minutes) and minutes > 0 {
+      Job { ..job, person_minutes: minutes }
+    } else {
+      none
+    }
+  })
+
+  expect json.decode<List<Job>>(signed.json_at("leftovers")) == leftovers
+  leftovers
+}
+
+test "with sign-offs and carrying in any order, the credits and jobs agree with the model" (
+  seed: u64,
+) with scenarios {
+  with_server(() => {
+    var rng = random.new(seed), days = List<Past>()
+    olga = sign_up("olga")
+    leaders = List.filled_by(4, at => sign_up("leader{at}"))
+    var festival = Drawn { path: new_festival(olga), olga, leaders }
+    for number in 1..=6 {
+      var from: Int? = none, leftovers = List<Job>()
+      for at, past in days {
+        if past.stage is :signed_off(free) {
+          if rng.below(3) > 0 { (from, leftovers) = (at + 1, free) }
+        } else {
+          code = if past.stage is :carried_to(_) { "already_carried" } else { "not_signed_off" }
+          expect refusal(olga.post("{festival.path}/rounds", carrying(at + 1, []))) == "409 {code}"
+        }
+      }
+
+      (path, jobs) =
+        ("{festival.path}/rounds/{number}", festival.open_with(edit rng, from, leftovers))
+      if festival.crews.size < 4 { festival.send_crew(edit rng, festival.crews.size) }
+      festival.vote_and_edit(edit rng, path, jobs)
+      if rng.below(5) == 0 {
+        expect olga.post("{path}/cancel", "").status() == 200
+        days.push(Past { path, jobs, crews: [], stage: :canceled })
+      } else {
+        days.push(Past { path, jobs, crews: festival.crews, stage: :closed })
+        credits = check_closed_round(olga.post("{path}/close", "").body, jobs, festival.crews)
+        for at, credit in credits { festival.crews[at].credit = credit }
+        if from is some(source) { days[source - 1].stage = :carried_to(number) }
+      }
+
+      for edit past in days {
+        if past.stage is :carried_to(holder) {
+          expect olga.get(past.path).int_at("carried_to") == holder
+        }
+
+        if past.stage is :closed and rng.below(2) == 0 {
+          past.stage = :signed_off(festival.report_and_sign_off(edit rng, past))
+        }
+      }
+
+      expect column(olga.get(festival.path), "credit") == festival.crews.map(crew => crew.credit)
+    }
+  })
+}
+
+test "when reports race two sign-offs, the credits are corrected once by just the accepted reports"
+    with scenarios {
+  with_server(() => {
+    first = first_day()
+    statuses = simulate(only: [], () => tasks.map_index(4, caller => match caller {
+      0 => first.report(first.leaders[1], 2, `{"drains":240}`).status()
+      2 => first.report(first.olga, 2, `{"drains":240,"bins":120}`).status()
+      else => first.sign_off().status()
+    }))
+
+    expect [statuses[1], statuses[3]].sorted() == [200, 409]
+    expect first.credits() == match (statuses[0], statuses[2]) {
+      (204 | 409, 204) => [63, -117, 54, 0]
+      (204, 409) => [40, -70, 30, 0]
+      (409, 409) => [-7, 23, -16, 0]
+      else => panic("a report is accepted, or comes too late")
+    }
+  })
+}
+
+test "when a sign-off races the next round's closing, both move the credits" with scenarios {
+  with_server(() => {
+    first = first_day()
+    first.report_some_left()
+    expect first.open(two_jobs).status() == 201
+    replies = simulate(only: [], () => {
+      tasks.map(
+        ["1/sign-off", "2/close"],
+        action => first.olga.post("{first.path}/rounds/{action}", ""),
+      )
+    })
+
+    (before, after) = (column(replies[1], "credit_before"), column(replies[1], "credit_after"))
+    expect before == [-7, 23, -16, 0] or before == [10, -55, 45, 0]
+    for at, credit in first.credits() {
+      expect credit == [10, -55, 45, 0][at] + after[at] - before[at]
+    }
+  })
+}
+
+test "when two openings race a canceling, at most one round holds the leftovers" with scenarios {
+  with_server(() => {
+    first = first_day()
+    expect first.sign_off().status() == 200 and first.open(second_day).status() == 201
+    statuses = simulate(only: [], () => tasks.map_index(3, caller => match caller {
+      0 => first.olga.post("{first.path}/rounds/2/cancel", "").status()
+      else => first.open(second_day).status()
+    }))
+
+    shown = first.olga.get(first.round)
+    if shown.contains("carried_to") {
+      expect shown.int_at("carried_to") == 3 and statuses.sorted() == [200, 201, 409]
+    } else {
+      expect statuses == [200, 409, 409]
+    }
+  })
+}
+
+test "whatever fails, the credits are corrected once and the leftovers are carried once"
+    with scenarios {
+  with_server(() => {
+    first = first_day()
+    first.report_some_left()
+    (signed, opened) = simulate(() => (first.sign_off(), first.open(second_day)))
+
+    // The organizer sends both again.
+    expect first.sign_off().status() == 409 or signed.end is not :status(200)
+    expect first.open(second_day).status() == 409 or opened.end is not :status(201)
+    expect first.credits() == [10, -55, 45, 0]
+      and first.olga.get(first.round).int_at("carried_to") == 2
+    expect first.olga.get("{first.path}/rounds").int_at("rounds.size") == 2
   })
 }
 

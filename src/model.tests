@@ -116,3 +116,35 @@ pub fn expect_no_trade(jobs: [Job], sides: [Side]) {
     }
   }
 }
+
+// Hands the points out one at a time, round and round the working crews, heaviest first. A crew
+// that had the day off has no load.
+pub fn corrections_for(forfeits: [Int], loads: [Int?]) -> List<Int> {
+  var turns = List<(Int, Int)>()
+  for crew, load in loads {
+    if load is some(weight) { turns.push((-weight, crew)) }
+  }
+
+  turns.sort()
+  var corrections = forfeits.map(forfeit => -forfeit)
+  for point in 0..forfeits.sum() { corrections[turns[point % turns.size].1] += 1 }
+  corrections
+}
+
+// A new round's jobs, each with the person-minutes that it inherits. The names have to be ASCII.
+pub fn jobs_with_leftovers(kept: [Job], new_jobs: [Job]) -> List<(Job, Int)> {
+  var jobs = List<(Job, Int)>()
+  for left in kept {
+    if new_jobs.all(job => job.name.lower_ascii() != left.name.lower_ascii()) {
+      jobs.push((left, left.person_minutes))
+    }
+  }
+
+  for job in new_jobs {
+    same = kept.filter(left => left.name.lower_ascii() == job.name.lower_ascii())
+    gain = same.sum(left => Int(left.person_minutes))
+    jobs.push((Job { ..job, person_minutes: job.person_minutes + gain }, gain))
+  }
+
+  jobs
+}
