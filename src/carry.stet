@@ -44,7 +44,13 @@ pub fn combine(leftovers: [Job], drop: [Text], new_jobs: [Job]) -> Combined {
 
   keys = new_jobs.map(job => unicode.name_key(job.name))
   var ahead = List<Job>(), gained: List<Size> = List.filled(new_jobs.size, 0)
-  for job in leftovers {
+  for done, job in leftovers {
+    invariant ahead.sum(it => it.person_minutes) + gained.sum()
+      == leftovers[..done].sum(it => if drop.has(it.name) { 0 } else { it.person_minutes })
+    invariant ahead == leftovers[..done].filter(
+      it => not drop.has(it.name) and not keys.has(unicode.name_key(it.name))
+    )
+
     if drop.has(job.name) { continue }
     if keys.find(unicode.name_key(job.name)) is some(nth) {
       gained[nth] += job.person_minutes
@@ -53,12 +59,29 @@ pub fn combine(leftovers: [Job], drop: [Text], new_jobs: [Job]) -> Combined {
     }
   }
 
+  prove every job in leftovers {
+    keys.has(unicode.name_key(job.name))
+      == new_jobs.any(new => unicode.name_key(new.name) == unicode.name_key(job.name))
+  }
+
+  prove ahead == leftovers.filter(
+    job => not drop.has(job.name)
+      and not new_jobs.any(new => { unicode.name_key(new.name) == unicode.name_key(job.name) })
+  )
+
   grown = List.filled_by(new_jobs.size, nth => {
     total = new_jobs[nth].person_minutes + gained[nth]
     person_minutes = PersonMinutes.of(total) else fail CarryError.too_much_work
     Job { ..new_jobs[nth], person_minutes }
   })
 
+  prove every nth, new in new_jobs {
+    grown[nth].person_minutes == new.person_minutes + gained[nth]
+      and Job { ..grown[nth], person_minutes: new.person_minutes } == new
+  }
+
+  prove grown.sum(job => job.person_minutes)
+    == new_jobs.sum(job => job.person_minutes) + gained.sum()
   inherited: List<Size> = ahead.map(job => job.person_minutes)
   jobs = Jobs.of(ahead + grown) else fail CarryError.wrong_job_count
   Combined { jobs, carried: inherited + gained }

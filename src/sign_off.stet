@@ -56,6 +56,7 @@ pub fn SignOff.new(jobs: [Job], outcome: Outcome, reports: [Report?]) -> SignOff
     }
   })
 
+  prove loads.count(load => load is not none) == crews.count(each => each.crew.minutes > 0)
   shares = equal_shares(forfeits.sum(), loads)
   SignOff { forfeits, corrections: List.filled_by(crews.size, at => shares[at] - forfeits[at]) }
 }
@@ -79,6 +80,19 @@ fn forfeit_for(jobs: [Job], list: JobList, report: Report?) -> Size {
 
 // The uncovered jobs and those with work left, in their old order.
 pub fn leftovers(jobs: [Job], lists: [JobList], reports: [Report?]) -> List<Job> {
+  require reports.size == lists.size
+  claim result.map(job => (job.name, job.min_people, job.training, Int(job.person_minutes)))
+    == range_list(0, jobs.size)
+      .filter(at => minutes_left(jobs, lists, reports, at) > 0)
+      .map(
+        at => (
+          jobs[at].name,
+          jobs[at].min_people,
+          jobs[at].training,
+          minutes_left(jobs, lists, reports, at),
+        )
+      )
+
   var found = List<Job>()
   for at, job in jobs {
     left = minutes_left(jobs, lists, reports, at)
@@ -89,6 +103,20 @@ pub fn leftovers(jobs: [Job], lists: [JobList], reports: [Report?]) -> List<Job>
 }
 
 fn minutes_left(jobs: [Job], lists: [JobList], reports: [Report?], job: Size) -> Int {
+  require reports.size == lists.size
+
+  // All of an uncovered job is left. Of any other, it's what its crew reported, or nothing.
+  claim if lists.any(list => list.jobs.has(job)) {
+    any crew, list in lists {
+      any nth, held in list.jobs {
+        held == job
+          and if reports[crew] is some(sent) { sent.left.get(nth) == result } else { result == 0 }
+      }
+    }
+  } else {
+    result == jobs[job].person_minutes
+  }
+
   for crew, list in lists {
     if list.jobs.find(job) is some(nth) { return left_on(reports[crew], nth) }
   }
