@@ -13,11 +13,17 @@ data Created is Json { id: Text }
 data Crew is Json { name: Text, leader: Text?, people: Int, minutes: Int, training: List<Text> }
 data Job is Json { name: Text, person_minutes: Int, training: List<Text> }
 data NewRound is Json { jobs: List<Job>, closes_at: Moment? }
+data CarryingRound is Json { jobs: List<Job>, carry_from: Int, drop: List<Text> }
+data Report is Json { left: Map<Text, Int> }
 data Ballot is Json { points: Map<Text, Int> }
 
 data Named { name: Text }
 data CrewResult { jobs: List<Named>, minutes: Int, credit_after: Int }
 data Round is Json { status: Text, crews: List<CrewResult> = [], uncovered: List<Named> = [] }
+
+data Corrected { credit_before: Int, credit_after: Int, correction: Int }
+data SignedOff is Json { crews: List<Corrected>, leftovers: List<Job> }
+data Opened is Json { jobs: List<Job> }
 
 const crew_count = 40
 const job_count = 200
@@ -66,6 +72,35 @@ fn check_rules(round: Round) {
   if round.crews.sum(crew => crew.credit_after) != 0 { panic("the credits don't sum to zero") }
 }
 
+// Every crew leaves its whole list, which undoes the closing and makes every job a leftover.
+fn sign_off_undone(api: web.Client, festival: Str, number: Int) {
+  totals = Map.of(hardest_jobs(), job => (job.name, job.person_minutes))
+  for at, crew in api.get_json<Round>("/festivals/{festival}/rounds/{number}").crews {
+    left = Map.of(crew.jobs, job => (job.name, totals.get(job.name) else panic("a job is unknown")))
+    report = web.Request { method: "PUT", body: :json(json.encode(Report { left })) }
+    _ = api.request("/festivals/{festival}/rounds/{number}/crews/{at + 1}/report", report)
+  }
+
+  signed = api.post_json<SignedOff>("/festivals/{festival}/rounds/{number}/sign-off", "\{}")
+  if signed.leftovers != hardest_jobs() { panic("a leftover is lost") }
+  if signed.crews.any(it => it.credit_after + it.correction != it.credit_before) {
+    panic("a crew keeps credit for work that it didn't do")
+  }
+}
+
+// Round 1's leftovers are all absorbed by new jobs. Then that's canceled, and they're all dropped.
+fn carry_twice(api: web.Client, festival: Str) {
+  rounds: Url = "/festivals/{festival}/rounds"
+  jobs = hardest_jobs()
+  form = CarryingRound { jobs, carry_from: 1, drop: [] }
+  doubled = jobs.map(job => Job { ..job, person_minutes: 2 * job.person_minutes })
+  if api.post_json<Opened>(rounds, json.encode(form)).jobs != doubled { panic("work is lost") }
+
+  _ = api.post_json<Round>("/festivals/{festival}/rounds/3/cancel", "\{}")
+  dropping = CarryingRound { ..form, drop: jobs.map(job => job.name) }
+  if api.post_json<Opened>(rounds, json.encode(dropping)).jobs != jobs { panic("work is kept") }
+}
+
 // Starts the server, and waits until it says that it's ready.
 fn start() -> exec.Child {
   program = settings.program("PROGRAM") else panic("PROGRAM isn't set")
@@ -101,6 +136,8 @@ fn main() {
   }
 
   check_rules(api.get_json<Round>("/festivals/{festival}/rounds/2"))
+  for number in [1, 2] { sign_off_undone(api, festival, number) }
+  carry_twice(api, festival)
   _ = api.request("/festivals/{festival}", web.Request { method: "DELETE" })
 
   // On Windows, :term is a kill.
