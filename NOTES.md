@@ -43,7 +43,7 @@ The owner has decided these:
   themselves. The outcome says that a crew voted, but not who led it.
 - **No limit on sign-ups or closings.** One organizer's festivals can take about 300 MB of memory,
   and once that's short, everyone's new data is refused. One who keeps closing hard rounds delays
-  everyone's writes by about 0.3 s.
+  everyone's writes by about 0.3 s. The longest lists of dropped names would add about 40 MB.
 
 And these also hold:
 - Anyone may sign up. An organizer may also lead a crew, and nobody leads two at one festival.

@@ -7,7 +7,8 @@ spreads 1,000 dread points across those jobs. At closing, the service covers as 
 room for, given training and hours, most urgent job first. Then it moves and swaps jobs to lighten
 the load that feels heaviest. If a crew could then fit an uncovered job by giving up less urgent
 ones, it does, and the trading goes on. Each crew gets an ordered list, and what's still uneven is
-carried into the next round as credit.
+carried into the next round as credit. Afterwards the crews report what's left, the organizer signs
+the day off, which corrects the credits, and a later round can take over the unfinished work.
 
 ## Running it
 
@@ -44,12 +45,60 @@ start tomorrow 50 in credit, and the Otters 50 in debt. The last reply ends with
 
 ```json
 "crews": [
-  {"number": 1, "name": "Otters", "voted": true, "jobs": [{"name": "campsite", "minutes": 120}],
+  {"number": 1, "name": "Otters", "voted": true, "reported": false,
+   "jobs": [{"name": "campsite", "minutes": 120, "left": 0}],
    "minutes": 120, "dread": 200, "credit_before": 0, "credit_after": -50},
-  {"number": 2, "name": "Moles", "voted": true, "jobs": [{"name": "drains", "minutes": 120}],
+  {"number": 2, "name": "Moles", "voted": true, "reported": false,
+   "jobs": [{"name": "drains", "minutes": 120, "left": 0}],
    "minutes": 120, "dread": 300, "credit_before": 0, "credit_after": 50}],
-"uncovered": [{"name": "asbestos", "reason": "no_qualified_crew"}]
+"uncovered": [{"name": "asbestos", "reason": "no_qualified_crew"}],
+"signed_off": false
 ```
+
+## A second day
+
+The Moles go home with half of the drains still to do. The Otters don't report, so they count as
+having done their whole list.
+
+```sh
+call $bo PUT $at/rounds/1/crews/2/report '{"left": {"drains": 120}}'
+call $olga POST $at/rounds/1/sign-off '{}'
+call $olga POST $at/rounds '{"carry_from": 1, "drop": ["asbestos"], "jobs": [
+  {"name": "bins", "person_minutes": 90},
+  {"name": "Drains", "person_minutes": 60}]}'
+```
+
+The Moles forfeit half of their 300 points, and the two crews share those 150. So the corrections
+are 75 and -75, and the credits become 25 and -25. The leftovers are the drains and the asbestos.
+Round 2 abandons the asbestos, and its own drains absorb what was left of yesterday's:
+
+```json
+"carry_from": 1, "drop": ["asbestos"],
+"jobs": [
+  {"name": "bins", "person_minutes": 90, "min_people": 1, "training": [], "carried": 0},
+  {"name": "Drains", "person_minutes": 180, "min_people": 1, "training": [], "carried": 120}]
+```
+
+**Reports.** A job that a report leaves out is done, and a later report replaces it. Once the
+organizer has reported for a crew, only the organizer may again.
+
+**Signing off** is optional, and may come after later rounds. It freezes the reports.
+- A crew's `forfeit` is its `dread`, times its person-minutes left, over its list's person-minutes,
+  rounded down.
+- The crews that didn't have that day off share all the forfeits equally. Odd points go to those
+  with the highest `credit_before` plus `dread`, and in a tie to the lowest number.
+- A crew's `correction` is its share less its forfeit, and is added to its present credit. The
+  round's lists, `dread` and `credit_after` stay as they were.
+- The round's `leftovers` are its uncovered jobs and those with work left, in their old order.
+
+Forfeits go by person-minutes to keep ballots secret, so skipping a short, dreaded job costs too
+little.
+
+**Carrying.** The leftovers that aren't dropped come first, and then the new jobs. A new job with a
+leftover's name, ignoring case, gains its person-minutes but keeps its own place, spelling, people
+and training. So if the leftover needed hazmat, say so again. The jobs that result have to keep the
+usual limits. A round's leftovers are carried once, and it then shows `carried_to`. Canceling the
+round that took them frees them all.
 
 ## How your points count
 
@@ -95,11 +144,13 @@ its organizer and its leaders.
 | `GET …` | organizer, leaders | The crews and their credits |
 | `DELETE …` | organizer | Deletes it, with its rounds and ballots |
 | `POST …/crews`, `PUT …/crews/:number` | organizer | `name`, `people`, the `minutes` it can work in a round, [`training`] and [`leader`], a member's name |
-| `POST …/rounds` | organizer | `jobs`, most urgent first, and [`closes_at`] in RFC 3339. A job has `name`, `person_minutes`, [`min_people`] and [`training`] |
+| `POST …/rounds` | organizer | `jobs`, most urgent first, and [`closes_at`] in RFC 3339. A job has `name`, `person_minutes`, [`min_people`] and [`training`]. With [`carry_from`], a signed-off round's number, it also takes [`drop`], and `jobs` is optional |
 | `GET …/rounds`, `GET …/rounds/:number` | organizer, leaders | An open round shows which crews have voted, and a closed one shows the job lists |
 | `PUT …/rounds/:number/ballot`, and `GET` | a leader | Their own `points`, by job name, which add up to 1,000 |
 | `POST …/rounds/:number/close` | organizer | Closes it now. Otherwise it closes at `closes_at`, if it has one |
 | `POST …/rounds/:number/cancel` | organizer | Ends it with no lists and no credits |
+| `PUT …/rounds/:number/crews/:crew/report` | its leader, organizer | The person-minutes `left` on that crew's jobs in a closed round, by job name |
+| `POST …/rounds/:number/sign-off` | organizer | Freezes the reports, corrects the credits and shows the leftovers |
 | `GET /healthz` | anyone | Whether the server is up |
 
 A write that repeats an `Idempotency-Key` header gets the first reply. A member may organize 10
@@ -136,15 +187,36 @@ cover.stet, urgency.stet and balance.stet):
 among the crews as they are then, each with its own credit and the counted points of its present
 leader's ballot.
 
+**Proved of signing off** (src/sign_off.stet):
+- Each forfeit, share and correction is as "A second day" says, down to who gets the odd points.
+- The corrections sum to zero. A crew that did its whole list loses no credit, and no crew loses
+  more than its dread.
+- The leftovers are, in order, the whole of each job that's on no list, and what was reported as
+  left of the others.
+
+**Proved of carrying,** when it's accepted (src/carry.stet): the new round's person-minutes are those
+of its new jobs, plus those of the leftovers that weren't dropped. The leftovers that no new job is
+named for come first, unchanged. The new jobs follow, changed only by what they inherit. Which new
+job gets an absorbed leftover's minutes is only tested.
+
 **Proved of the stored data,** for every route and background job (src/state.stet and
 credits.stet). All but the zero sum and the last two lines are also checked at every change.
 - Only its organizer sets up a festival or runs its rounds, though a leader may leave.
 - Only a crew's leader casts its ballot, and only while the round is open and before its deadline.
 - A round's jobs are fixed, and a round that's over never changes, until its festival is deleted.
+  Its reports and its sign-off are saved beside it.
+- Only the organizer, or a crew's present leader who hasn't been overruled, reports for that crew.
+  A report comes between the closing and the sign-off, and leaves at most the whole of each job.
+- Only the organizer signs off a round, once, and its forfeits and corrections follow from its
+  reports.
 - A festival has at most one open round.
-- A festival's credits sum to zero. They start at zero, and only move when one of its rounds closes.
+- A festival's credits sum to zero. They start at zero, and only move when one of its rounds closes
+  or is signed off.
 - Closing moves the credits just as the round's outcome shows. A working crew gains its dread less
   the working crews' average, rounded up or down. A crew with the day off keeps what it had.
+- A sign-off moves each credit by just that crew's correction. A crew that joined later keeps its own.
+- A round's leftovers go to at most one uncanceled round, and only after its sign-off. What that
+  round's jobs inherit adds up to exactly those leftovers, less the ones that it drops by name.
 - A closed round's saved lists keep the first three promises about dividing, above.
 - No change touches more than one festival, so others can't make your changes too large to save.
 
@@ -168,7 +240,8 @@ at a festival. The routes check those, but for the quota of festivals, which is 
 **Only tested:**
 - That valid requests are accepted and saved as they were sent, and that replies show the saved
   lists and credits, with the right reason for an uncovered job. Drawn festivals of up to 4 crews
-  and 7 jobs are run through the server for five days, and compared with a plain model.
+  and 7 jobs are run through the server for five days, and compared with a plain model. Others run
+  for six, with reports, late sign-offs, carrying and canceling.
 - That the jobs that a crew could do share their points as steps 3 and 4 say, and how each spread is
   rounded. Drawn ballots are compared with the model.
 - That no reply gives a vote away while its round is open, or tells more afterwards than the lists
@@ -179,7 +252,8 @@ at a festival. The routes check those, but for the quota of festivals, which is 
   that could be covered if several crews' lists were rearranged.
 - That the crew that makes room for a job is the one that gives up the least urgent work, and that
   nothing is given up while a qualified crew has room.
-- That the heaviest crew trades first, and that odd points go on the heaviest crews' shares.
+- That the heaviest crew trades first, and that a closing's odd points go on the heaviest crews'
+  shares.
 - That the largest round closes within the server's limit of 1 s, and takes at most 1,000 trades
   even when credits are far apart, or many jobs have to make room for urgent ones. A round that went
   over that second would get 422, and stay open.
