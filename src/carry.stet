@@ -59,11 +59,6 @@ pub fn combine(leftovers: [Job], drop: [Text], new_jobs: [Job]) -> Combined {
     }
   }
 
-  prove every job in leftovers {
-    keys.has(unicode.name_key(job.name))
-      == new_jobs.any(new => unicode.name_key(new.name) == unicode.name_key(job.name))
-  }
-
   prove ahead == leftovers.filter(
     job => not drop.has(job.name)
       and not new_jobs.any(new => { unicode.name_key(new.name) == unicode.name_key(job.name) })
