@@ -1,7 +1,12 @@
 # Notes
 
 ## Open questions
-None.
+- **Should a sign-off be taken back once its leftovers have been carried?** The ticket allows it
+  "after later rounds have opened or closed", and doesn't mention carrying. But new reports would
+  then change leftovers that another round already holds, so work would be lost or doubled, against
+  rule 10. Today it's refused with 409 `already_carried`, even if that round inherited nothing.
+  Canceling that round lifts the refusal. Once it has closed, the sign-off is final, and a typo
+  stays in the credits. To allow more, the owner has to say what becomes of the difference in work.
 
 ## Rules that must always hold
 1. Every job is on the list of exactly one crew that's qualified for it, or is reported as uncovered.
@@ -10,8 +15,8 @@ None.
    giving up only less urgent jobs. A covered job is only given up for a more urgent one.
 4. After the first assignment, a move or a swap is made only if it lightens the heavier of the two
    loads. Making room under rule 3, and placing the jobs that are given up, isn't such a trade.
-5. A festival's credits always sum to zero. They move only when a round closes, or once when it's
-   signed off, as that round shows.
+5. A festival's credits always sum to zero. They move only when a round closes or is signed off, as
+   that round shows, or when a sign-off is taken back.
 6. Every crew has the same number of dread points, and nobody else sees how its leader spread them,
    beyond what the lists and each crew's total tell. Counted points are just as secret.
 7. A round closes once. After that, no ballot gets in and its job lists never change.
@@ -20,8 +25,12 @@ None.
    crew couldn't do counts the same whatever its leader gave it.
 10. Carried work is never lost or doubled: a round's leftovers go to at most one uncanceled round,
     which inherits exactly their person-minutes, except those dropped by name.
-11. Only a crew's present leader or the organizer reports on its list, and only between the closing
-    and the sign-off. Once the organizer has, only the organizer may.
+11. Only a crew's present leader or the organizer reports on its list, and only while the round is
+    closed and not signed off. Once the organizer has, only the organizer may.
+12. Only the organizer takes back a sign-off. That moves each credit by exactly the opposite of its
+    correction, once.
+13. A job that absorbs a leftover needs at least the people and the training that the leftover did.
+    Rounds that were opened before this rule stay as they are.
 
 ## Other rules
 The owner has decided these:
@@ -72,13 +81,17 @@ And these also hold:
 - A crew with an empty list or the day off may report too, with nothing left.
 - A report is refused for the first of these: `not_leader`, an unknown round, `not_closed`,
   `signed_off`, a crew that wasn't in the round, `overruled`, `unknown_job` and `too_much_left`.
-- A crew that joined after a round closed has no part in its sign-off.
+- A crew that joined after a round closed has no part in its sign-off, or in taking that back.
+- Taking back a sign-off is refused for the first of these: `not_organizer`, an unknown round,
+  `not_closed`, `not_signed_off` and `already_carried`. A sign-off that's taken back leaves no record.
 - Any earlier round that's signed off may be carried, even one with no leftovers. `round_open` and
   `too_many_rounds` come before the refusals about carrying.
 - Without `carry_from` there are no leftovers, so any name in `drop` is `unknown_job`. A name that's
   dropped twice is shown once. A new job with a dropped leftover's name inherits nothing.
 - A new job absorbs a leftover whenever the two names couldn't be in one round, so spaces at either
   end are ignored as case is.
+- A training that a new job lists twice stays so, and counts twice toward the 20. One that only the
+  leftover lists twice is added once.
 - Deleting an account deletes its ballots and the festivals that it organizes. A crew that it led
   stays, with no leader, and closed rounds keep their lists. This happens just after the reply, one
   festival at a time.
