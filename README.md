@@ -95,10 +95,11 @@ Forfeits go by person-minutes to keep ballots secret, so skipping a short, dread
 little.
 
 **Carrying.** The leftovers that aren't dropped come first, and then the new jobs. A new job with a
-leftover's name, ignoring case, gains its person-minutes but keeps its own place, spelling, people
-and training. So if the leftover needed hazmat, say so again. The jobs that result have to keep the
-usual limits. A round's leftovers are carried once, and it then shows `carried_to`. Canceling the
-round that took them frees them all.
+leftover's name, ignoring case, gains its person-minutes but keeps its own place and spelling. It
+needs the larger `min_people` of the two, and its `training` is its own, followed by each of the
+leftover's that it doesn't have yet. To ask for less, drop the leftover. The jobs that result have to
+keep the usual limits, such as 20 trainings. A round's leftovers are carried once, and it then shows
+`carried_to`. Canceling the round that took them frees them all.
 
 ## How your points count
 

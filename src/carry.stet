@@ -1,12 +1,12 @@
 // Puts an earlier round's leftovers together with a new round's jobs.
 import unicode
 import ./round { Jobs }
-import ./work { Job, PersonMinutes }
+import ./work { Job, PersonMinutes, Training, Trainings }
 
 // `carried` has the person-minutes that each job inherited.
 pub data Combined { jobs: Jobs, carried: List<Size> }
 
-pub type CarryError = unknown_job | wrong_job_count | too_much_work
+pub type CarryError = unknown_job | wrong_job_count | too_much_work | too_much_training
 
 pub fn combine(leftovers: [Job], drop: [Text], new_jobs: [Job]) -> Combined {
   // No work is lost or doubled.
@@ -31,19 +31,21 @@ pub fn combine(leftovers: [Job], drop: [Text], new_jobs: [Job]) -> Combined {
       }
   }
 
-  // The new jobs follow, changed only by the minutes that they inherit.
+  // The new jobs follow, with their own names and the minutes that they inherit. One that inherits
+  // none is unchanged.
   claim if succeeds {
     every nth, new in new_jobs {
       at = result.jobs.size - new_jobs.size + nth
       result.jobs[at].person_minutes == new.person_minutes + result.carried[at]
-        and Job { ..result.jobs[at], person_minutes: new.person_minutes } == new
+        and result.jobs[at].name == new.name
+        and if result.carried[at] == 0 { result.jobs[at] == new }
     }
   }
 
   if drop.any(name => not leftovers.any(job => job.name == name)) { fail CarryError.unknown_job }
 
   keys = new_jobs.map(job => unicode.name_key(job.name))
-  var ahead = List<Job>(), gained: List<Size> = List.filled(new_jobs.size, 0)
+  var ahead = List<Job>(), grown = copy new_jobs, gained: List<Size> = List.filled(new_jobs.size, 0)
   for done, job in leftovers {
     invariant ahead.sum(it => it.person_minutes) + gained.sum()
       == leftovers[..done].sum(it => if drop.has(it.name) { 0 } else { it.person_minutes })
@@ -53,6 +55,7 @@ pub fn combine(leftovers: [Job], drop: [Text], new_jobs: [Job]) -> Combined {
 
     if drop.has(job.name) { continue }
     if keys.find(unicode.name_key(job.name)) is some(nth) {
+      grown[nth] = absorb(grown[nth], job)
       gained[nth] += job.person_minutes
     } else {
       ahead.push(job)
@@ -64,20 +67,18 @@ pub fn combine(leftovers: [Job], drop: [Text], new_jobs: [Job]) -> Combined {
       and not new_jobs.any(new => { unicode.name_key(new.name) == unicode.name_key(job.name) })
   )
 
-  grown = List.filled_by(new_jobs.size, nth => {
-    total = new_jobs[nth].person_minutes + gained[nth]
-    person_minutes = PersonMinutes.of(total) else fail CarryError.too_much_work
-    Job { ..new_jobs[nth], person_minutes }
-  })
-
-  prove every nth, new in new_jobs {
-    grown[nth].person_minutes == new.person_minutes + gained[nth]
-      and Job { ..grown[nth], person_minutes: new.person_minutes } == new
-  }
-
-  prove grown.sum(job => job.person_minutes)
-    == new_jobs.sum(job => job.person_minutes) + gained.sum()
   inherited: List<Size> = ahead.map(job => job.person_minutes)
   jobs = Jobs.of(ahead + grown) else fail CarryError.wrong_job_count
   Combined { jobs, carried: inherited + gained }
+}
+
+// A new job takes on a leftover's work, and so needs whatever that did.
+fn absorb(job: Job, leftover: Job) -> Job {
+  person_minutes = PersonMinutes.of(job.person_minutes + leftover.person_minutes)
+    else fail CarryError.too_much_work
+
+  var merged: List<Training> = copy job.training
+  for needed in leftover.training { merged.push_unique(needed) }
+  training = Trainings.of(merged) else fail CarryError.too_much_training
+  Job { ..job, person_minutes, min_people: max(job.min_people, leftover.min_people), training }
 }

@@ -1,10 +1,32 @@
 const bins = Job { name: "bins", person_minutes: 120, min_people: 3, training: ["gloves"] }
 const signs = Job { name: "signs", person_minutes: 90 }
 
-test "a new job absorbs a leftover on its own terms" {
+test "a new job absorbs a leftover's work and needs, and keeps its own place and spelling" {
   new = Job { name: each("BINS", " bins "), person_minutes: 10 }
-  expect combine([bins], [], [signs, new])
-    == Combined { jobs: [signs, Job { ..new, person_minutes: 130 }], carried: [0, 120] }
+  grown = Job { name: new.name, person_minutes: 130, min_people: 3, training: ["gloves"] }
+  expect combine([bins], [], [signs, new]) == Combined { jobs: [signs, grown], carried: [0, 120] }
+}
+
+test "it needs the larger number of people" {
+  (own, needed) = each((2, 3), (3, 3), (4, 4))
+  expect combine([bins], [], [Job { ..bins, min_people: own }]).jobs[0].min_people == needed
+}
+
+fn training_after(own: Trainings, left: Trainings) -> Trainings {
+  combine([Job { ..bins, training: left }], [], [Job { ..bins, training: own }]).jobs[0].training
+}
+
+test "its training is its own, and then each of the leftover's that it doesn't have yet" {
+  expect training_after(["c", "a"], ["d", "a", "b"]) == ["c", "a", "d", "b"]
+  expect training_after(["a", "a"], ["b", "a", "b"]) == ["a", "a", "b"]
+}
+
+test "the limit on training counts what the two jobs need together" {
+  twenty: Trainings = List.filled_by(20, at => "kind-{at}")
+  expect training_after(twenty, twenty.reversed()) == twenty
+  expect training_after(copy twenty[..19], ["kind-19", "kind-19"]) == twenty
+  expect training_after(twenty, ["gloves"]) fails :too_much_training
+  expect training_after(["gloves"], twenty) fails :too_much_training
 }
 
 test "a leftover is dropped by its exact name, and then nothing inherits it" {

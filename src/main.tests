@@ -1105,7 +1105,55 @@ test "carrying needs a sign-off and keeps the limits, and a refusal changes noth
     opened = first.open(carrying(1, [new_job("asbestos", 999_940)]))
     expect opened.int_at("number") == 2
     expect opened.json_at("jobs")
-      == `[{"name":"asbestos","person_minutes":1000000,"min_people":1,"training":[],"carried":60}]`
+      == `[{"name":"asbestos","person_minutes":1000000,"min_people":1,"training":["hazmat"],`
+        + `"carried":60}]`
+  })
+}
+
+// The first day once it's signed off, with credits of 10, -55, 45 and 0. The organizer has reported
+// for the Moles.
+fn signed_off_day() -> FirstDay {
+  first = first_day()
+  expect first.report(first.leaders[0], 1, `{"campsite":120}`).status() == 204
+  expect first.report(first.olga, 2, `{"drains":240}`).status() == 204
+  expect column(first.sign_off(), "correction") == [17, -78, 61, 0]
+  first
+}
+
+test "a job that absorbs a leftover doesn't go to a crew that couldn't have done that"
+    with scenarios {
+  with_server(() => {
+    first = signed_off_day()
+    campsite = Job { name: "campsite", person_minutes: 100, training: ["heights"] }
+    expect first.open(carrying(1, [new_job("Asbestos", 30), campsite])).json_at("jobs")
+      == `[{"name":"drains","person_minutes":240,"min_people":1,"training":[],"carried":240},`
+        + `{"name":"Asbestos","person_minutes":90,"min_people":1,"training":["hazmat"],"carried":60},`
+        + `{"name":"campsite","person_minutes":220,"min_people":2,"training":["heights"],"carried":120}]`
+    expect first.olga.post("{first.path}/rounds/2/close", "").json_at("uncovered")
+      == `[{"name":"Asbestos","reason":"no_qualified_crew"},`
+        + `{"name":"campsite","reason":"no_qualified_crew"}]`
+  })
+}
+
+test "an absorbed leftover's training counts toward the 20, and a dropped one's doesn't"
+    with scenarios {
+  with_server(() => {
+    first = signed_off_day()
+    FirstDay { path, olga, .. } = first
+    twenty = Job { ..asbestos(30), training: List.filled_by(20, at => "kind-{at}") }
+    expect refusal(first.open(carrying(1, [twenty]))) == "400 bad_request"
+    expect olga.get("{path}/rounds").int_at("rounds.size") == 1
+
+    heights = Job { ..asbestos(30), training: ["heights"] }
+    second = first.open(carrying(1, [heights]))
+    expect second.int_at("number") == 2
+    expect second.json_at("jobs.2.training") == `["heights","hazmat"]`
+
+    expect olga.post("{path}/rounds/2/cancel", "").status() == 200
+    third = first.open(carrying(1, [heights], ["asbestos"]))
+    expect third.int_at("number") == 3
+    expect third.json_at("jobs.2")
+      == `{"name":"asbestos","person_minutes":30,"min_people":1,"training":["heights"],"carried":0}`
   })
 }
 

@@ -143,7 +143,15 @@ pub fn jobs_with_leftovers(kept: [Job], new_jobs: [Job]) -> List<(Job, Int)> {
   for job in new_jobs {
     same = kept.filter(left => left.name.lower_ascii() == job.name.lower_ascii())
     gain = same.sum(left => Int(left.person_minutes))
-    jobs.push((Job { ..job, person_minutes: job.person_minutes + gain }, gain))
+    var grown = Job { ..job, person_minutes: job.person_minutes + gain }
+    for left in same {
+      if left.min_people > grown.min_people { grown.min_people = left.min_people }
+      for needed in left.training {
+        if not grown.training.has(needed) { grown.training = grown.training + [needed] }
+      }
+    }
+
+    jobs.push((grown, gain))
   }
 
   jobs

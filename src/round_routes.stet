@@ -73,6 +73,8 @@ fn open(caller: SignedIn<Text>, request: Request, id: Str, new: NewRound) -> Res
           fail error.bad_request("a round has 1 to 200 jobs, with those it carries")
         :too_much_work =>
           fail error.bad_request("a job has at most 1000000 person-minutes, with those it carries")
+        :too_much_training =>
+          fail error.bad_request("a job needs at most 20 trainings, with those it carries")
       }
     }
 
