@@ -94,6 +94,12 @@ organizer has reported for a crew, only the organizer may again.
 Forfeits go by person-minutes to keep ballots secret, so skipping a short, dreaded job costs too
 little.
 
+**Taking back a sign-off** subtracts each crew's `correction` from its present credit, and changes no
+later round. The round then reads as it did just before, so its reports may be replaced and it may be
+signed off again. While another round holds its leftovers, this gets 409 `already_carried`, since new
+reports would lose or double that work. So cancel that round first. Once it has closed, the sign-off
+is final.
+
 **Carrying.** The leftovers that aren't dropped come first, and then the new jobs. A new job with a
 leftover's name, ignoring case, gains its person-minutes but keeps its own place and spelling. It
 needs the larger `min_people` of the two, and its `training` is its own, followed by each of the
@@ -152,6 +158,7 @@ its organizer and its leaders.
 | `POST …/rounds/:number/cancel` | organizer | Ends it with no lists and no credits |
 | `PUT …/rounds/:number/crews/:crew/report` | its leader, organizer | The person-minutes `left` on that crew's jobs in a closed round, by job name |
 | `POST …/rounds/:number/sign-off` | organizer | Freezes the reports, corrects the credits and shows the leftovers |
+| `DELETE …/rounds/:number/sign-off` | organizer | Takes the sign-off back, unless another round holds the leftovers |
 | `GET /healthz` | anyone | Whether the server is up |
 
 A write that repeats an `Idempotency-Key` header gets the first reply. A member may organize 10

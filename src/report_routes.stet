@@ -12,6 +12,7 @@ import ./state { database, State }
 
 pub fn add_routes(edit router: http.Router<Text>) {
   router.write("POST /festivals/:id/rounds/:number/sign-off", sign_off_round)
+  router.write("DELETE /festivals/:id/rounds/:number/sign-off", take_back_sign_off)
 
   // This has room for 200 of the longest names.
   router.with(http.Options { max_body: 256 << 10 }, group => {
@@ -67,14 +68,39 @@ fn sign_off_round(caller: SignedIn<Text>, request: Request, id: Str, number: Int
   })
 }
 
-// Fails unless the round is closed, and isn't signed off yet.
+// The reports stay, and may be replaced again.
+fn take_back_sign_off(caller: SignedIn<Text>, request: Request, id: Str, number: Int) -> Response {
+  database.write(request, caller, (state, tx) => {
+    var festival = access.festival_to_run(state, tx.user_id, id)
+    _ = closed_round(state, id, number)
+    signed = state.sign_offs.get((id, number))
+      else fail error.conflict("the round isn't signed off", code: "not_signed_off")
+
+    // New reports would change leftovers that have been handed on, and so lose or double work.
+    if state.carried_to(id, number) is some(holder) {
+      fail error.conflict("round {holder} has taken its leftovers", code: "already_carried")
+    }
+
+    festival.correct(signed.corrections.map(correction => -correction))
+    state.festivals.put(id, festival)
+    state.sign_offs.remove((id, number))
+    http.json_of(200, round_view(state, id, number))
+  })
+}
+
+// Fails unless the round is closed, and isn't signed off.
 fn round_to_sign_off(state: State, id: Str, number: Int) -> (Jobs, Outcome) {
-  round = error.found(state.rounds.get((id, number)))
-  :closed(outcome) =
-    round.status else fail error.conflict("the round isn't closed", code: "not_closed")
+  closed = closed_round(state, id, number)
   if state.sign_offs.has((id, number)) {
     fail error.conflict("the round is signed off", code: "signed_off")
   }
 
+  closed
+}
+
+fn closed_round(state: State, id: Str, number: Int) -> (Jobs, Outcome) {
+  round = error.found(state.rounds.get((id, number)))
+  :closed(outcome) =
+    round.status else fail error.conflict("the round isn't closed", code: "not_closed")
   (round.jobs, outcome)
 }

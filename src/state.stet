@@ -188,11 +188,8 @@ fn closes_a_round(before: State, after: State, festival_id: Str) -> Bool {
   not closes_none
 }
 
-fn signs_off_a_round(before: State, after: State, festival_id: Str) -> Bool {
-  not after.sign_offs.all_changes(
-    before.sign_offs,
-    ((id, _), _, now) => id != festival_id or now is none,
-  )
+fn changes_a_sign_off(before: State, after: State, festival_id: Str) -> Bool {
+  not after.sign_offs.all_changes(before.sign_offs, ((id, _), _, _) => id != festival_id)
 }
 
 // Whether each crew's credit has moved by its correction, and that of any later crew hasn't moved.
@@ -330,13 +327,14 @@ pub State is saved_state.Stored {
 
     reports_frozen = reports.all_changes(before.reports, ((id, number, _), _, _) => {
       not sign_offs.has((id, number))
+        and not (before.sign_offs.has((id, number)) and festivals.has(id))
     })
 
     kept_reports_frozen = tx.keeps_rule("a sign-off freezes the round's reports", reports_frozen)
     proved require kept_reports_frozen
 
     signed_off_once = sign_offs.all_changes(before.sign_offs, ((id, number), was, now) => {
-      signed = now else return not festivals.has(id)
+      signed = now else return true
       was is none
         and festivals.get(id)?.organizer == tx.user_id
         and before.rounds.get((id, number)) is some(round)
@@ -345,22 +343,40 @@ pub State is saved_state.Stored {
     })
 
     kept_signed_off_once = tx.keeps_rule(
-      "only the organizer signs off a closed round, once, and by its reports",
+      "only the organizer signs off a closed round that isn't signed off, and by its reports",
       signed_off_once,
     )
     proved require kept_signed_off_once
 
-    // It's the change's only sign-off or closing, or one movement of the credits could pass for
-    // two.
-    corrected_as_published = sign_offs.all_changes(before.sign_offs, ((id, number), _, now) => {
-      signed = now else return true
-      is_corrected(signed, before.festivals.get(id), festivals.get(id))
+    taken_back_by_right = sign_offs.all_changes(before.sign_offs, ((id, number), _, now) => {
+      if now is not none or not festivals.has(id) { return true }
+      festivals.get(id)?.organizer == tx.user_id and after.carried_to(id, number) is none
+    })
+
+    kept_taken_back_by_right = tx.keeps_rule(
+      "only the organizer takes back a sign-off, and not while a round holds its leftovers",
+      taken_back_by_right,
+    )
+    proved require kept_taken_back_by_right
+
+    // The change closes no round and touches no other sign-off, or one movement of the credits
+    // could pass for two.
+    corrected_as_published = sign_offs.all_changes(before.sign_offs, ((id, number), was, now) => {
+      if now is none and not festivals.has(id) { return true }
+      (from, to) = (before.festivals.get(id), festivals.get(id))
+      is_moved = match (was, now) {
+        (_, some(signed)) => is_corrected(signed, from, to)
+        (some(signed), none) => is_corrected(signed, to, from)  // It's a sign-off in reverse.
+        (none, none) => true
+      }
+
+      is_moved
         and not closes_a_round(before, after, id)
         and sign_offs.all_changes(before.sign_offs, ((_, other), _, _) => other == number)
     })
 
     kept_corrected_as_published = tx.keeps_rule(
-      "a sign-off moves the credits by the corrections that it publishes",
+      "a sign-off moves the credits by its corrections, and taking it back undoes that",
       corrected_as_published,
     )
     proved require kept_corrected_as_published
@@ -368,11 +384,13 @@ pub State is saved_state.Stored {
     credits_are_earned = festivals.all_changes(before.festivals, (id, was, now) => {
       keeps_credits(was, now)
         or closes_a_round(before, after, id)
-        or signs_off_a_round(before, after, id)
+        or changes_a_sign_off(before, after, id)
     })
 
-    kept_credits_are_earned =
-      tx.keeps_rule("credits only move when a round closes or is signed off", credits_are_earned)
+    kept_credits_are_earned = tx.keeps_rule(
+      "credits only move when a round closes, or a sign-off is made or taken back",
+      credits_are_earned,
+    )
     proved require kept_credits_are_earned
 
     settled_as_published = rounds.all_changes(before.rounds, ((id, _), _, now) => {

@@ -111,7 +111,7 @@ test "only a crew's leader casts its ballot, while the round is open" {
   expect not is_allowed("olga", state => state.ballots.remove(("f", 2, 1)))
 }
 
-test "credits only move when a round closes or is signed off" {
+test "credits only move when a round closes, or a sign-off is made or taken back" {
   expect is_allowed("olga", state => close_round(edit state, "f", 2))
   expect not is_allowed("olga", state => edit_festival(edit state, it => it.settle([100, 0])))
 }
@@ -216,7 +216,7 @@ fn sign(edit state: State, signed: SignOff = half_done, moved: Int = 250) {
   edit_festival(edit state, it => it.correct([-moved, moved]))
 }
 
-test "only the organizer signs off a closed round, once, and by its reports" {
+test "only the organizer signs off a closed round that isn't signed off, and by its reports" {
   var before = reported_state()
   nothing_left = SignOff { forfeits: [0, 0], corrections: [0, 0] }
   expect allows(before, "olga", state => sign(edit state))
@@ -227,7 +227,6 @@ test "only the organizer signs off a closed round, once, and by its reports" {
 
   sign(edit before, nothing_left, 0)
   expect not allows(before, "olga", state => sign(edit state))
-  expect not allows(before, "olga", state => state.sign_offs.remove(("f", 2)))
 }
 
 test "a sign-off moves the credits by its corrections, and freezes the reports" {
@@ -269,6 +268,62 @@ test "a round inherits exactly the signed-off leftovers that it doesn't drop" {
   expect not allows(before, "olga", state => state.rounds.put(("f", 3), open_round))
 }
 
+fn signed_state() -> State {
+  var state = reported_state()
+  sign(edit state)
+  state
+}
+
+// Removes round 2's sign-off, and moves this much credit from Bo's crew back to Ann's.
+fn take_back(edit state: State, moved: Int = 250) {
+  state.sign_offs.remove(("f", 2))
+  edit_festival(edit state, it => it.correct([moved, -moved]))
+}
+
+test "only the organizer takes back a sign-off, even one that moved no credit" {
+  var before = closed_state()
+  sign(edit before, SignOff { forfeits: [0, 0], corrections: [0, 0] }, 0)
+  expect allows(before, "olga", state => state.sign_offs.remove(("f", 2)))
+  expect not allows(before, "ann", state => state.sign_offs.remove(("f", 2)))
+}
+
+test "taking back a sign-off undoes its corrections, once, and keeps the reports" {
+  var before = signed_state()
+  expect allows(before, "olga", state => take_back(edit state))
+  expect not allows(before, "olga", state => take_back(edit state, each(-250, 0, 249, 500)))
+  expect not allows(before, "olga", state => {
+    take_back(edit state)
+    report(edit state, 0, [0], by_organizer: true)
+  })
+
+  take_back(edit before)
+  expect not allows(before, "olga", state => take_back(edit state))
+}
+
+test "taking back two sign-offs can't share one movement of the credits" {
+  var before = signed_state()
+  before.sign_offs.put(("f", 1), half_done)
+  expect not allows(before, "olga", state => {
+    take_back(edit state)
+    state.sign_offs.remove(("f", 1))
+  })
+}
+
+test "a sign-off stands while a round holds its leftovers" {
+  var before = signed_state()
+  expect not allows(before, "olga", state => {
+    carry(edit state, [30])
+    take_back(edit state)
+  })
+
+  carry(edit before, [30])
+  expect not allows(before, "olga", state => take_back(edit state))
+  expect allows(before, "olga", state => state.remove_festival("f"))
+
+  expect before.rounds.update(("f", 3), round => round.status = :canceled)
+  expect allows(before, "olga", state => take_back(edit state))
+}
+
 test "a removed leader's ballots are deleted" {
   var state = sample_state()
   cast(edit state, 2, 0, "ann")
@@ -277,8 +332,7 @@ test "a removed leader's ballots are deleted" {
 }
 
 test "a removed organizer's festivals are deleted, and nobody else's are" {
-  var state = reported_state()
-  sign(edit state)
+  var state = signed_state()
   state.festivals.insert("g", Festival("Other", "ann"))
   while state.remove_part_of_member("olga") {}
   expect state.festivals.all().keys() == ["g"]
