@@ -507,6 +507,11 @@ test "once a round is over, nothing tells more of a ballot than the lists and ea
 
     expect olga.post("{by_hand}/sign-off", "").int_at("crews.0.forfeit") == 66
 
+    // Nor does a second sign-off tell more, with the campsite left instead.
+    expect olga.delete("{by_hand}/sign-off").status() == 200
+    expect olga.put("{by_hand}/crews/1/report", `{"left":{"campsite":480}}`).status() == 204
+    expect olga.post("{by_hand}/sign-off", "").int_at("crews.0.forfeit") == 133
+
     at_deadline = festival.vote_in_secret(edit worlds, closing_at(Clock.now() + 1h, five_jobs))
     wait(61m)
     expect olga.get(at_deadline).int_at("crews.0.dread") == 200
@@ -1261,7 +1266,10 @@ test "a sign-off can't be taken back while another round holds its leftovers" wi
 
 // What a test knows of a round that's over. `crews` are as they were at closing.
 data Past { path: Text, jobs: List<Job>, crews: List<Sent>, stage: Stage }
-type Stage = canceled | closed | signed_off(List<Job>) | carried_to(Int)
+type Stage = canceled | closed | signed_off(Signed) | carried_to(Int)
+
+// `shown_before` is how the round read just before its sign-off.
+data Signed { leftovers: List<Job>, corrections: List<Int>, shown_before: Text }
 
 // Opens a round of drawn jobs, which often share a name with these leftovers. Returns its jobs.
 fn Drawn.open_with(self, edit rng: random.Rng, from: Int?, leftovers: [Job]) -> List<Job> {
@@ -1283,14 +1291,15 @@ fn Drawn.open_with(self, edit rng: random.Rng, from: Int?, leftovers: [Job]) -> 
   jobs
 }
 
-// Has most crews report drawn amounts, and signs the round off. Returns its leftovers.
-fn Drawn.report_and_sign_off(edit self, edit rng: random.Rng, past: Past) -> List<Job> {
+// Has most crews report drawn amounts, and signs the round off. A crew that has reported
+// before always does so again.
+fn Drawn.report_and_sign_off(edit self, edit rng: random.Rng, past: Past) -> Signed {
   closed = @olga.get(past.path)
   var left = Map.of(past.jobs, job => ("{job.name}", Int(job.person_minutes)))
   var forfeits = List<Int>(), loads = List<Int?>()
   for at, sent in past.crews {
     var by_name = json.object(), whole = 0, undone = 0
-    reports = rng.below(4) > 0
+    reports = rng.below(4) > 0 or closed.json_at("crews.{at}.reported") == "true"
     for name in job_names(closed, at) {
       total = left.get(name) else panic("a listed job is the round's")
       minutes = if reports { [0, total, rng.below(total)][rng.below(3)] } else { 0 }
@@ -1308,6 +1317,7 @@ fn Drawn.report_and_sign_off(edit self, edit rng: random.Rng, past: Past) -> Lis
     loads.push(if sent.crew.minutes > 0 { sent.credit + dread } else { none })
   }
 
+  shown_before = @olga.get(past.path).body
   (signed, corrections) = (@olga.post("{past.path}/sign-off", ""), corrections_for(forfeits, loads))
   expect column(signed, "forfeit") == forfeits and column(signed, "correction") == corrections
   for at, correction in corrections { @crews[at].credit += correction }
@@ -1321,10 +1331,25 @@ fn Drawn.report_and_sign_off(edit self, edit rng: random.Rng, past: Past) -> Lis
   })
 
   expect json.decode<List<Job>>(signed.json_at("leftovers")) == leftovers
-  leftovers
+  Signed { leftovers, corrections, shown_before }
 }
 
-test "with sign-offs and carrying in any order, the credits and jobs agree with the model" (
+// Asks to take back a round's sign-off, whether or not that should be allowed.
+fn Drawn.take_back(edit self, edit past: Past) {
+  reply = @olga.delete("{past.path}/sign-off")
+  match past.stage {
+    :canceled => expect refusal(reply) == "409 not_closed"
+    :closed => expect refusal(reply) == "409 not_signed_off"
+    :carried_to(_) => expect refusal(reply) == "409 already_carried"
+    :signed_off(signed) => {
+      expect reply.body == signed.shown_before
+      for at, correction in signed.corrections { @crews[at].credit -= correction }
+      past.stage = :closed
+    }
+  }
+}
+
+test "with sign-offs, taking back and carrying in any order, the festival agrees with the model" (
   seed: u64,
 ) with scenarios {
   with_server(() => {
@@ -1335,8 +1360,8 @@ test "with sign-offs and carrying in any order, the credits and jobs agree with 
     for number in 1..=6 {
       var from: Int? = none, leftovers = List<Job>()
       for at, past in days {
-        if past.stage is :signed_off(free) {
-          if rng.below(3) > 0 { (from, leftovers) = (at + 1, free) }
+        if past.stage is :signed_off(signed) {
+          if rng.below(3) > 0 { (from, leftovers) = (at + 1, signed.leftovers) }
         } else {
           code = if past.stage is :carried_to(_) { "already_carried" } else { "not_signed_off" }
           expect refusal(olga.post("{festival.path}/rounds", carrying(at + 1, []))) == "409 {code}"
@@ -1362,6 +1387,7 @@ test "with sign-offs and carrying in any order, the credits and jobs agree with 
           expect olga.get(past.path).int_at("carried_to") == holder
         }
 
+        if rng.below(3) == 0 { festival.take_back(edit past) }
         if past.stage is :closed and rng.below(2) == 0 {
           past.stage = :signed_off(festival.report_and_sign_off(edit rng, past))
         }
@@ -1446,6 +1472,66 @@ test "whatever fails, the credits are corrected once and the leftovers are carri
   })
 }
 
+test "when a sign-off is taken back twice at once, the credits move once" with scenarios {
+  with_server(() => {
+    first = signed_off_day()
+    statuses = simulate(only: [], () => tasks.map_index(4, caller => match caller {
+      0 => first.report(first.olga, 2, `{"drains":240,"bins":120}`).status()
+      2 => first.sign_off().status()
+      else => first.take_back().status()
+    }))
+
+    // Only a sign-off in between lets both succeed.
+    taken_back = [statuses[1], statuses[3]].sorted()
+    expect first.credits() == match (statuses[0], statuses[2], taken_back) {
+      (204 | 409, 409, [200, 409]) | (204 | 409, 200, [200, 200]) => [-7, 23, -16, 0]
+      (409, 200, [200, 409]) => [10, -55, 45, 0]
+      (204, 200, [200, 409]) => [33, -102, 69, 0]
+      else => panic("each sign-off is taken back at most once")
+    }
+  })
+}
+
+test "when taking back a sign-off races carrying its leftovers, just one of them happens"
+    with scenarios {
+  with_server(() => {
+    first = signed_off_day()
+    replies = simulate(only: [], () => tasks.map_index(2, caller => {
+      if caller == 0 { first.take_back() } else { first.open(second_day) }
+    }))
+
+    if replies[0].status() == 200 {
+      expect refusal(replies[1]) == "409 not_signed_off" and first.credits() == [-7, 23, -16, 0]
+    } else {
+      expect refusal(replies[0]) == "409 already_carried" and replies[1].status() == 201
+      expect first.credits() == [10, -55, 45, 0]
+    }
+  })
+}
+
+test "whatever fails, a sign-off is taken back once" with scenarios {
+  with_server(() => {
+    first = signed_off_day()
+    taken = simulate(() => first.take_back())
+
+    // The organizer sends it again.
+    expect first.take_back().status() == 409 or taken.end is not :status(200)
+    expect first.credits() == [-7, 23, -16, 0]
+    expect first.olga.get(first.round).json_at("signed_off") == "false"
+  })
+}
+
+test "a repeated request to take back a sign-off doesn't take back the next one" with scenarios {
+  with_server(() => {
+    first = signed_off_day()
+    retrying = first.olga.with_header("idempotency-key", "oops")
+    taken = retrying.delete("{first.round}/sign-off")
+    expect taken.status() == 200 and first.sign_off().status() == 200
+    expect retrying.delete("{first.round}/sign-off").body == taken.body
+    expect first.credits() == [10, -55, 45, 0]
+  })
+}
+
 test "an old session needs the password to delete the account" with scenarios {
   with_server(() => {
     ann = sign_up("ann")
@@ -1473,6 +1559,8 @@ fn set_up_customer(name: Str) -> Customer {
   expect organizer.post("{path}/rounds/2/close", "").status() == 200
   left = json.object().object("left", json.object().put("campsite", 60).put("bins", 5)).finish()
   expect leader.put("{path}/rounds/2/crews/1/report", left).status() == 204
+  expect organizer.post("{path}/rounds/2/sign-off", "").status() == 200
+  expect organizer.delete("{path}/rounds/2/sign-off").status() == 200
   expect organizer.post("{path}/rounds/2/sign-off", "").status() == 200
   expect organizer.post("{path}/rounds", carrying(2, listed, ["campsite", "bins"])).status() == 201
   expect leader.put("{path}/rounds/3/ballot", ballot).status() == 204
