@@ -23,6 +23,8 @@ data Round is Json { status: Text, crews: List<CrewResult> = [], uncovered: List
 
 data Corrected { credit_before: Int, credit_after: Int, correction: Int }
 data SignedOff is Json { crews: List<Corrected>, leftovers: List<Job> }
+data Standing { credit: Int }
+data Festival is Json { crews: List<Standing> }
 data Opened is Json { jobs: List<Job> }
 
 const crew_count = 40
@@ -88,6 +90,13 @@ fn sign_off_undone(api: web.Client, festival: Str, number: Int) {
   }
 }
 
+// With only round 1's sign-off taken back, the credits are those that it closed with.
+fn take_back_first(api: web.Client, festival: Str, first: Round) {
+  _ = api.request("/festivals/{festival}/rounds/1/sign-off", web.Request { method: "DELETE" })
+  credits = api.get_json<Festival>("/festivals/{festival}").crews.map(crew => crew.credit)
+  if credits != first.crews.map(crew => crew.credit_after) { panic("a correction isn't undone") }
+}
+
 // Round 1's leftovers are all absorbed by new jobs. Then that's canceled, and they're all dropped.
 fn carry_twice(api: web.Client, festival: Str) {
   rounds: Url = "/festivals/{festival}/rounds"
@@ -137,6 +146,8 @@ fn main() {
 
   check_rules(api.get_json<Round>("/festivals/{festival}/rounds/2"))
   for number in [1, 2] { sign_off_undone(api, festival, number) }
+  take_back_first(api, festival, first)
+  sign_off_undone(api, festival, 1)
   carry_twice(api, festival)
   _ = api.request("/festivals/{festival}", web.Request { method: "DELETE" })
 
