@@ -8,7 +8,8 @@ room for, given training and hours, most urgent job first. Then it moves and swa
 the load that feels heaviest. If a crew could then fit an uncovered job by giving up less urgent
 ones, it does, and the trading goes on. Each crew gets an ordered list, and what's still uneven is
 carried into the next round as credit. Afterwards the crews report what's left, the organizer signs
-the day off, which corrects the credits, and a later round can take over the unfinished work.
+the day off, which corrects the credits, and a later round can take over the unfinished work. Until
+one does, a sign-off can be taken back.
 
 ## Running it
 
@@ -204,8 +205,10 @@ leader's ballot.
 
 **Proved of carrying,** when it's accepted (src/carry.stet): the new round's person-minutes are those
 of its new jobs, plus those of the leftovers that weren't dropped. The leftovers that no new job is
-named for come first, unchanged. The new jobs follow, changed only by what they inherit. Which new
-job gets an absorbed leftover's minutes is only tested.
+named for come first, unchanged. The new jobs follow, and one that inherits nothing is unchanged.
+Each leftover that isn't dropped goes to a job of its name, which inherits at least its
+person-minutes, and needs at least its people and its training, as well as its own. That this job
+needs no more than the two did, and the order of its training, are only tested.
 
 **Proved of the stored data,** for every route and background job (src/state.stet and
 credits.stet). All but the zero sum and the last two lines are also checked at every change.
@@ -214,17 +217,23 @@ credits.stet). All but the zero sum and the last two lines are also checked at e
 - A round's jobs are fixed, and a round that's over never changes, until its festival is deleted.
   Its reports and its sign-off are saved beside it.
 - Only the organizer, or a crew's present leader who hasn't been overruled, reports for that crew.
-  A report comes between the closing and the sign-off, and leaves at most the whole of each job.
-- Only the organizer signs off a round, once, and its forfeits and corrections follow from its
-  reports.
+  A report comes while the round is closed and not signed off, and leaves at most the whole of each
+  job.
+- Only the organizer signs off a round, and its forfeits and corrections follow from its reports. A
+  sign-off never changes, and has to be taken back before there's another.
+- Only the organizer takes back a sign-off, and not while an uncanceled round holds its leftovers.
+  The round's reports stay.
 - A festival has at most one open round.
 - A festival's credits sum to zero. They start at zero, and only move when one of its rounds closes
-  or is signed off.
+  or is signed off, or a sign-off is taken back.
 - Closing moves the credits just as the round's outcome shows. A working crew gains its dread less
   the working crews' average, rounded up or down. A crew with the day off keeps what it had.
-- A sign-off moves each credit by just that crew's correction. A crew that joined later keeps its own.
+- A sign-off moves each credit by just that crew's correction, and taking it back moves each by just
+  the opposite, once. A crew that joined later keeps its own.
 - A round's leftovers go to at most one uncanceled round, and only after its sign-off. What that
   round's jobs inherit adds up to exactly those leftovers, less the ones that it drops by name.
+- When a round opens, each leftover that it doesn't drop has a job of that name, which needs at least
+  its people and its training. Rounds that were saved before this rule may not.
 - A closed round's saved lists keep the first three promises about dividing, above.
 - No change touches more than one festival, so others can't make your changes too large to save.
 
@@ -249,7 +258,8 @@ at a festival. The routes check those, but for the quota of festivals, which is 
 - That valid requests are accepted and saved as they were sent, and that replies show the saved
   lists and credits, with the right reason for an uncovered job. Drawn festivals of up to 4 crews
   and 7 jobs are run through the server for five days, and compared with a plain model. Others run
-  for six, with reports, late sign-offs, carrying and canceling.
+  for six, with reports, late sign-offs, taking those back, carrying and canceling.
+- That a round reads as it did before, once its sign-off is taken back.
 - That the jobs that a crew could do share their points as steps 3 and 4 say, and how each spread is
   rounded. Drawn ballots are compared with the model.
 - That no reply gives a vote away while its round is open, or tells more afterwards than the lists

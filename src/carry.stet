@@ -1,7 +1,7 @@
 // Puts an earlier round's leftovers together with a new round's jobs.
 import unicode
 import ./round { Jobs }
-import ./work { Job, PersonMinutes, Training, Trainings }
+import ./work { Crew, Job, PersonMinutes, Training, Trainings }
 
 // `carried` has the person-minutes that each job inherited.
 pub data Combined { jobs: Jobs, carried: List<Size> }
@@ -31,16 +31,27 @@ pub fn combine(leftovers: [Job], drop: [Text], new_jobs: [Job]) -> Combined {
       }
   }
 
-  // The new jobs follow, with their own names and the minutes that they inherit. One that inherits
-  // none is unchanged.
+  // The new jobs follow, with their own names and needs, and the minutes that they inherit. One
+  // that inherits none is unchanged.
   claim if succeeds {
     every nth, new in new_jobs {
       at = result.jobs.size - new_jobs.size + nth
       result.jobs[at].person_minutes == new.person_minutes + result.carried[at]
         and result.jobs[at].name == new.name
+        and result.jobs[at].needs_at_least(new)
         and if result.carried[at] == 0 { result.jobs[at] == new }
     }
   }
+
+  // Each leftover that isn't dropped goes to a job of its name, which needs all that it did.
+  claim if succeeds {
+    every left in leftovers {
+      drop.has(left.name)
+        or any at, job in result.jobs { takes_over(job, result.carried[at], left) }
+    }
+  }
+
+  claim if succeeds { keeps_needs(leftovers, drop, result.jobs) }
 
   if drop.any(name => not leftovers.any(job => job.name == name)) { fail CarryError.unknown_job }
 
@@ -52,6 +63,22 @@ pub fn combine(leftovers: [Job], drop: [Text], new_jobs: [Job]) -> Combined {
     invariant ahead == leftovers[..done].filter(
       it => not drop.has(it.name) and not keys.has(unicode.name_key(it.name))
     )
+
+    invariant grown.size == new_jobs.size and gained.size == new_jobs.size
+    invariant grown.sum(it => it.person_minutes)
+      == new_jobs.sum(it => it.person_minutes) + gained.sum()
+    invariant every nth, new in new_jobs {
+      grown[nth].person_minutes == new.person_minutes + gained[nth]
+        and grown[nth].name == new.name
+        and grown[nth].needs_at_least(new)
+        and if gained[nth] == 0 { grown[nth] == new }
+    }
+
+    invariant every left in leftovers[..done] {
+      drop.has(left.name)
+        or ahead.has(left)
+        or any nth, it in grown { takes_over(it, gained[nth], left) }
+    }
 
     if drop.has(job.name) { continue }
     if keys.find(unicode.name_key(job.name)) is some(nth) {
@@ -72,8 +99,57 @@ pub fn combine(leftovers: [Job], drop: [Text], new_jobs: [Job]) -> Combined {
   Combined { jobs, carried: inherited + gained }
 }
 
+spec fn takes_over(job: Job, carried: Int, left: Job) -> Bool {
+  unicode.name_key(job.name) == unicode.name_key(left.name)
+    and carried >= left.person_minutes
+    and job.needs_at_least(left)
+}
+
+// The stored rules check a new round by this, so `combine` doesn't use it.
+pub fn keeps_needs(leftovers: [Job], drop: [Text], jobs: [Job]) -> Bool {
+  claim result == every left in leftovers {
+    drop.has(left.name) or any job in jobs {
+      unicode.name_key(job.name) == unicode.name_key(left.name) and job.needs_at_least(left)
+    }
+  }
+
+  keys = jobs.map(job => unicode.name_key(job.name))
+  for left in leftovers {
+    if drop.has(left.name) { continue }
+    key = unicode.name_key(left.name)
+    is_kept = any at, job in jobs { keys[at] == key and job.needs_at_least(left) }
+    prove is_kept == any job in jobs {
+      unicode.name_key(job.name) == unicode.name_key(left.name) and job.needs_at_least(left)
+    }
+
+    if not is_kept { return false }
+  }
+
+  true
+}
+
 // A new job takes on a leftover's work, and so needs whatever that did.
 fn absorb(job: Job, leftover: Job) -> Job {
+  claim if succeeds {
+    result.name == job.name
+      and result.person_minutes == job.person_minutes + leftover.person_minutes
+      and result.min_people == max(job.min_people, leftover.min_people)
+  }
+
+  // Its own training comes first, and the rest is just what the leftover adds.
+  claim if succeeds {
+    result.training.first_items(job.training.size) == job.training and every kind: Training {
+      result.training.has(kind) == (job.training.has(kind) or leftover.training.has(kind))
+    }
+  }
+
+  // No crew is qualified for it that wasn't for the leftover.
+  claim if succeeds {
+    every crew: Crew {
+      if crew.is_qualified_for(result) { crew.is_qualified_for(leftover) }
+    }
+  }
+
   person_minutes = PersonMinutes.of(job.person_minutes + leftover.person_minutes)
     else fail CarryError.too_much_work
 

@@ -81,7 +81,7 @@ fn take_back_sign_off(caller: SignedIn<Text>, request: Request, id: Str, number:
       fail error.conflict("round {holder} has taken its leftovers", code: "already_carried")
     }
 
-    festival.correct(signed.corrections.map(correction => -correction))
+    festival.correct(signed.reversal())
     state.festivals.put(id, festival)
     state.sign_offs.remove((id, number))
     http.json_of(200, round_view(state, id, number))

@@ -61,6 +61,15 @@ pub fn SignOff.new(jobs: [Job], outcome: Outcome, reports: [Report?]) -> SignOff
   SignOff { forfeits, corrections: List.filled_by(crews.size, at => shares[at] - forfeits[at]) }
 }
 
+// The corrections that undo this sign-off's.
+pub fn SignOff.reversal(self) -> List<Int> {
+  claim result.size == @corrections.size and result.sum() == 0
+  claim every at, correction in @corrections { result[at] == -correction }
+
+  if @corrections.sum() != 0 { panic("a saved sign-off's corrections sum to zero") }
+  @corrections.map(correction => -correction)
+}
+
 fn forfeit_for(jobs: [Job], list: JobList, report: Report?) -> Size {
   claim result <= list.dread
   claim if report is some(sent) and not list.jobs.is_empty() {

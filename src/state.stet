@@ -3,6 +3,7 @@ import server/private_rows { Private }
 import server/saved_state { Tx }
 import server/store
 import ./ballot { Ballot }
+import ./carry { keeps_needs }
 import ./festival { Festival, LedCrew }
 import ./report { Report }
 import ./round { Outcome, Round }
@@ -237,6 +238,14 @@ fn inherits_exactly(round: Round, before: State, id: Str) -> Bool {
       == left.sum(job => if carry.drop.has(job.name) { 0 } else { job.person_minutes })
 }
 
+// Whether each leftover that a round doesn't drop went to a job of its name, which needs all that
+// it did.
+fn inherits_needs(round: Round, before: State, id: Str) -> Bool {
+  carry = round.carry else return true
+  left = before.leftovers_of(id, carry.from) else return false
+  keeps_needs(left, carry.drop, round.jobs)
+}
+
 pub State is saved_state.Stored {
   keeps_members = true
 
@@ -298,6 +307,17 @@ pub State is saved_state.Stored {
       carried_exactly,
     )
     proved require kept_carried_exactly
+
+    needs_carried = rounds.all_changes(before.rounds, ((id, _), was, now) => match (was, now) {
+      (none, some(opened)) => inherits_needs(opened, before, id)
+      else => true
+    })
+
+    kept_needs_carried = tx.keeps_rule(
+      "a job that takes over a leftover needs at least its people and its training",
+      needs_carried,
+    )
+    proved require kept_needs_carried
 
     cast_in_time = ballots.all_changes(before.ballots, ((id, number, crew), was, now) => match now {
       some(sealed) => sealed.owner == tx.user_id
@@ -420,6 +440,7 @@ pub State is saved_state.Stored {
       proved require if before.has_rounds_in_sequence() { after.has_rounds_in_sequence() }
       proved require if before.has_sound_outcomes() { after.has_sound_outcomes() }
       proved require if before.carries_work_once() { after.carries_work_once() }
+      proved require if before.carries_signed_off_work() { after.carries_signed_off_work() }
       proved require changes_one_festival_at_most(before, after)
     }
   }
@@ -455,7 +476,7 @@ spec fn is_untouched(before: State, after: State, id: Text) -> Bool {
 
 pub proof fn new_state_is_valid() {
   claim State {}.has_rounds_in_sequence() and State {}.has_sound_outcomes()
-  claim State {}.carries_work_once()
+  claim State {}.carries_work_once() and State {}.carries_signed_off_work()
 }
 
 // A festival's rounds are numbered from 1 with no gaps, and all but the latest are over.
@@ -498,6 +519,17 @@ spec fn State.carries_work_once(self) -> Bool {
           and second.carry?.from == carry.from {
         first.status is :canceled or second.status is :canceled
       }
+    }
+  }
+}
+
+// A round whose leftovers another holds is signed off, so its reports can't change under that one.
+spec fn State.carries_signed_off_work(self) -> Bool {
+  every key: (Text, Int) {
+    if @rounds.row(key) is some(round)
+        and round.status is not :canceled
+        and round.carry is some(carry) {
+      @sign_offs.row((key.0, carry.from)) is not none
     }
   }
 }

@@ -324,6 +324,27 @@ test "a sign-off stands while a round holds its leftovers" {
   expect allows(before, "olga", state => take_back(edit state))
 }
 
+// Whether round 3 may have this job, and say that it holds round 2's leftover. That's half of the
+// drains, which needed two people and gloves.
+fn may_take_over(job: Job) -> Bool {
+  var before = signed_state()
+  expect before.rounds.update(("f", 2), round => {
+    round.jobs = [Job { ..round.jobs[0], min_people: 2, training: ["gloves"] }]
+  })
+
+  third = Round { ..open_round, jobs: [job], carry: Carry { from: 2, drop: [], carried: [30] } }
+  allows(before, "olga", state => state.rounds.put(("f", 3), third))
+}
+
+test "a job that takes over a leftover needs at least its people and its training" {
+  same = Job { name: "Drains", person_minutes: 60, min_people: 2, training: ["gloves"] }
+  expect may_take_over(same)
+  expect may_take_over(Job { ..same, min_people: 3, training: ["heights", "gloves"] })
+  expect not may_take_over(Job { ..same, min_people: 1 })
+  expect not may_take_over(Job { ..same, training: ["heights"] })
+  expect not may_take_over(Job { ..same, name: "bins" })
+}
+
 test "a removed leader's ballots are deleted" {
   var state = sample_state()
   cast(edit state, 2, 0, "ann")

@@ -23,6 +23,11 @@ pub data Job is Json {
   training: Trainings = [],
 }
 
+// Only claims and stored rules ask this, so it shares no mistake with the code that they check.
+pub fn Job.needs_at_least(self, other: Job) -> Bool {
+  @min_people >= other.min_people and other.training.all(needed => @training.has(needed))
+}
+
 // `minutes` is how long the crew can work in one round. A crew with none has the day off.
 pub data Crew { name: Name, people: People, minutes: ShiftMinutes, training: Trainings = [] }
 
