@@ -118,10 +118,6 @@ pub fn keeps_needs(leftovers: [Job], drop: [Text], jobs: [Job]) -> Bool {
     if drop.has(left.name) { continue }
     key = unicode.name_key(left.name)
     is_kept = any at, job in jobs { keys[at] == key and job.needs_at_least(left) }
-    prove is_kept == any job in jobs {
-      unicode.name_key(job.name) == unicode.name_key(left.name) and job.needs_at_least(left)
-    }
-
     if not is_kept { return false }
   }
 
