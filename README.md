@@ -167,6 +167,10 @@ festivals, each with 40 crews and 60 rounds of 200 jobs. The slowest closing see
 
 ## What's proved, and what isn't
 
+The proofs are about what the service works out and saves, and they trust sign-in and the store.
+They don't say that a request is accepted, that what's saved is what was sent, or that a reply shows
+what's saved. Nor do they rule out a panic, which fails the request and saves nothing.
+
 **Proved of counting the points,** for any jobs, crews and ballots (src/counting.stet and
 ballot.stet):
 - Every ballot adds up to 1,000. So do every crew's counted points, if some job could be done.
@@ -175,6 +179,8 @@ ballot.stet):
 - Plain points are in proportion to person-minutes, to within a point.
 - The jobs that a crew alone could do count, together, at most twice their plain points.
 
+That the counted points follow the leader's ballot, as steps 3 and 4 say, is only tested.
+
 **Proved of dividing a round,** for any jobs, crews, counted points and credits (src/division.stet,
 cover.stet, urgency.stet and balance.stet):
 - Each job is on exactly one list or is reported as uncovered, and each list is in order of urgency.
@@ -182,15 +188,17 @@ cover.stet, urgency.stet and balance.stet):
 - No uncovered job could be added to any qualified crew's list in the time that it has left.
 - Nor could a qualified crew fit an uncovered job by giving up only less urgent ones. So the most
   urgent job that anyone could do is always covered.
-- When a job's turn comes in the first assignment, it's covered if moving one other job would make
-  room for it. Later turns and trades may open such a chance again, and it isn't taken then.
-- After that, a crew only gives up a job to take a more urgent one that was uncovered, and only if
-  the job no longer fits. It stays uncovered only if no qualified crew has room for it.
+- The first assignment takes the jobs in order, and covers each one if moving one other job would
+  make room for it just then.
+- After that, a covered job is only left out to make room for a more urgent one.
 - Each move or swap in the trading leaves both crews lighter than the heavier of them was, and
   uncovers nothing.
 - In the final lists, no two crews could lighten the heavier of their loads by a move or a swap.
   That needn't be the fairest division possible.
 - The trading ends, and so does the whole division. The proof doesn't say how soon.
+
+A job may still be uncovered, as `no_time`, where handing one or more jobs to another crew would make
+room for it. That can happen even while other crews are nearly idle (REVIEWS.md has an example).
 
 **Proved of closing** (src/closing.stet): the saved lists are the division of that round's jobs
 among the crews as they are then, each with its own credit and the counted points of its present
@@ -203,16 +211,20 @@ leader's ballot.
 - The leftovers are, in order, the whole of each job that's on no list, and what was reported as
   left of the others.
 
-**Proved of carrying,** when it's accepted (src/carry.stet): the new round's person-minutes are those
-of its new jobs, plus those of the leftovers that weren't dropped. The leftovers that no new job is
-named for come first, unchanged. The new jobs follow, and one that inherits nothing is unchanged.
-Each leftover that isn't dropped goes to a job of its name, which inherits at least its
-person-minutes, and needs at least its people and its training, as well as its own. That this job
-needs no more than the two did, and the order of its training, are only tested.
+**Proved of carrying** (src/carry.stet):
+- The new round's person-minutes are those of its new jobs, plus those of the leftovers that weren't
+  dropped.
+- The leftovers that aren't dropped or absorbed come first, unchanged. The new jobs follow, and one
+  that absorbs nothing is unchanged.
+- A job that absorbs a leftover gains its person-minutes, and needs at least the people and the
+  training of both. That it needs no more, and the order of its training, are only tested.
 
-**Proved of the stored data,** for every route and background job (src/state.stet and
-credits.stet). All but the zero sum and the last two lines are also checked at every change.
-- Only its organizer sets up a festival or runs its rounds, though a leader may leave.
+Looking up the earlier round's leftovers, from its saved lists and reports, is only tested. These
+proofs, and those about leftovers below, start from the ones that were found.
+
+**Proved of the stored data,** for every route and background job (src/state.stet and credits.stet):
+- Only its organizer sets up a festival or runs its rounds, though a leader may leave. A round that
+  reaches its deadline is closed in the organizer's name.
 - Only a crew's leader casts its ballot, and only while the round is open and before its deadline.
 - A round's jobs are fixed, and a round that's over never changes, until its festival is deleted.
   Its reports and its sign-off are saved beside it.
@@ -225,7 +237,8 @@ credits.stet). All but the zero sum and the last two lines are also checked at e
   The round's reports stay.
 - A festival has at most one open round.
 - A festival's credits sum to zero. They start at zero, and only move when one of its rounds closes
-  or is signed off, or a sign-off is taken back.
+  or is signed off, or a sign-off is taken back. Taking one back relies on a check, on every call,
+  that its saved corrections sum to zero.
 - Closing moves the credits just as the round's outcome shows. A working crew gains its dread less
   the working crews' average, rounded up or down. A crew with the day off keeps what it had.
 - A sign-off moves each credit by just that crew's correction, and taking it back moves each by just
@@ -233,26 +246,23 @@ credits.stet). All but the zero sum and the last two lines are also checked at e
 - A round's leftovers go to at most one uncanceled round, and only after its sign-off. What that
   round's jobs inherit adds up to exactly those leftovers, less the ones that it drops by name.
 - When a round opens, each leftover that it doesn't drop has a job of that name, which needs at least
-  its people and its training. Rounds that were saved before this rule may not.
-- A closed round's saved lists keep the first three promises about dividing, above.
-- No change touches more than one festival, so others can't make your changes too large to save.
+  its people and its training. Rounds that an older version saved may ask for less.
+- In a closed round, each job is on one qualified crew's list or is uncovered. The lists fit their
+  crews' hours, and no uncovered job fits a qualified crew's spare time.
+- No change touches more than one festival.
 
 **Proved of deleting an account** (src/state.stet): the cleanup doesn't call itself done while that
 member still has a festival, a crew or a ballot. That it gets there is only tested.
 
-These proofs stop at the saved rows, and trust the store. They don't say that a request is accepted,
-that what's saved is what was sent, or that a reply shows what's saved. No proof here rules out a
-panic, which fails the change and saves nothing.
-
 **Proved of secrecy** (src/main.stet): a stored ballot is only read for the member who cast it, or
 by the one function that divides a round. Only closing calls that function. It can't save, log or
-refuse, and returns just the lists, their totals and the uncovered jobs. This trusts sign-in, and
-says nothing of timing, of a panic's message, or of code that compares a sealed ballot with a guess.
-The data folder isn't encrypted. The totals do tell something of the ballots, and in a round of two
-jobs they can tell everything (NOTES.md).
+refuse, and returns just the lists, their totals and the uncovered jobs. This says nothing of a
+ballot on its way to being stored, of timing, of a panic's message, or of code that compares a sealed
+ballot with a guess. The data folder isn't encrypted. The totals do tell something of the ballots,
+and in a round of two jobs they can tell everything (NOTES.md).
 
 **Only checked as the server runs:** the quotas, that names differ, and that nobody leads two crews
-at a festival. The routes check those, but for the quota of festivals, which is a stored rule.
+at a festival.
 
 **Only tested:**
 - That valid requests are accepted and saved as they were sent, and that replies show the saved
@@ -263,11 +273,11 @@ at a festival. The routes check those, but for the quota of festivals, which is 
 - That the jobs that a crew could do share their points as steps 3 and 4 say, and how each spread is
   rounded. Drawn ballots are compared with the model.
 - That no reply gives a vote away while its round is open, or tells more afterwards than the lists
-  and each crew's total. And that festivals are kept apart.
+  and each crew's total.
+- That only its organizer and its leaders can see a festival, and that festivals are kept apart.
 - That urgent jobs do as well as they could. Up to 8 jobs and 4 crews, coverage matches a search of
   every assignment. Up to 40 crews that each have time for one job, urgent jobs that are known to
-  fit are all covered. Otherwise the search for room may be cut short, so a job may be left out
-  that could be covered if several crews' lists were rearranged.
+  fit are all covered. In other rounds, the search for room may be cut short.
 - That the crew that makes room for a job is the one that gives up the least urgent work, and that
   nothing is given up while a qualified crew has room.
 - That the heaviest crew trades first, and that a closing's odd points go on the heaviest crews'
