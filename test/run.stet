@@ -1,14 +1,10 @@
-// Runs the largest festival through the built server, over real sockets and files. It starts in an
-// empty folder, with the program's path in PROGRAM and its address in URL.
+// Runs the largest festival through the built server, over real sockets and files.
 import exec
 import json { Json }
-import settings
 import tasks
-import unix
 import web
+import ./built_server { join, start, stop }
 
-data Login is Json { name: Text, password: Text }
-data Joined is Json { token: Text }
 data Created is Json { id: Text }
 data Crew is Json { name: Text, leader: Text?, people: Int, minutes: Int, training: List<Text> }
 data Job is Json { name: Text, person_minutes: Int, training: List<Text> }
@@ -110,21 +106,9 @@ fn carry_twice(api: web.Client, festival: Str) {
   if api.post_json<Opened>(rounds, json.encode(dropping)).jobs != jobs { panic("work is kept") }
 }
 
-// Starts the server, and waits until it says that it's ready.
-fn start() -> exec.Child {
-  program = settings.program("PROGRAM") else panic("PROGRAM isn't set")
-  options = exec.Start { output: :pipe, error: :inherit, overrides: exec.any_environment() }
-  :started(server) = exec.start(program, options) else panic("the server didn't start")
-  if Exec.stream(server, :output)?.next() is none { panic("the server didn't start") }
-  server
-}
-
 fn main() {
-  url = settings.url("URL") else panic("URL isn't set")
-  var api = web.Client { site: web.site(url) }, server = start()
-  login = Login { name: "olga", password: "a long password" }
-  token = api.post_json<Joined>("/join", json.encode(login)).token
-  api.auth = web.bearer_from_secret(copy token, url)
+  var server = start()
+  api = join("olga")
   festival = api.post_json<Created>("/festivals", `{"name":"Mudstock"}`).id
   add_crews(api, festival)
 
@@ -150,10 +134,5 @@ fn main() {
   sign_off_undone(api, festival, 1)
   carry_twice(api, festival)
   _ = api.request("/festivals/{festival}", web.Request { method: "DELETE" })
-
-  // On Windows, :term is a kill.
-  stopped = exec.stop(server, :term, 10s)
-  if stopped is not :exited(0) and Process.system() is not :windows {
-    panic("the server didn't stop cleanly")
-  }
+  stop(server)
 }
