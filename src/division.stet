@@ -15,6 +15,9 @@ pub data JobList { jobs: List<Size>, minutes: Int, dread: Size }
 // There's a list for each entrant, in the same order.
 pub data Division { lists: List<JobList>, uncovered: List<Size> }
 
+// A closing has a second, and weighing this many possible trades takes about a third of that.
+const max_steps = 60_000_000
+
 pub fn divide(jobs: [Job], entrants: [Entrant]) -> Division {
   require every entrant in entrants { entrant.points.size == jobs.size }
   claim terminates
@@ -130,6 +133,9 @@ fn make_plan(take bidders: List<Bidder>, job_count: Size) -> Plan {
 
   // If a job of the first assignment ends up uncovered, a more urgent one has been gained.
   claim if cover(bidders, job_count) returns covered { shortfall(result) <= shortfall(covered) }
+
+  // However hard the round, only so many possible trades are weighed.
+  claim balance.consider.calls.size <= max_steps
 
   // So the claims of these three cover every change that's made here.
   claim never uses Plan.give except [cover, balance, cover_by_urgency]
