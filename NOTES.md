@@ -31,6 +31,8 @@
     correction, once.
 13. A job that absorbs a leftover needs at least the people and the training that the leftover did.
     Rounds that were opened before this rule stay as they are.
+14. Every valid round closes within 1 s, and the same round always gets the same lists. Only the
+    search for trades may be stopped for that, and ordinary rounds never get that far.
 
 ## Other rules
 The owner has decided these:

@@ -1,5 +1,9 @@
 // Moves and swaps jobs to lighten the heaviest loads.
+import ./budget { Budget, OutOfSteps }
 import ./plan { Plan }
+
+// Sorting the crews and making a trade take about as long as this many steps.
+const steps_per_trade = 2_000
 
 // `job` goes to the crew `to`. In a swap, that crew hands back one of its own.
 data Trade { job: Size, to: Size, in_return: Size? }
@@ -7,12 +11,12 @@ data Trade { job: Size, to: Size, in_return: Size? }
 // `loads` are what the trade leaves its two crews with, the heavier first.
 data Choice { trade: Trade, loads: (Int, Int) }
 
-// Trades until no move or swap would lighten the heavier of any two crews. This ends, because each
-// trade replaces a load with two lighter ones.
-pub fn balance(edit plan: Plan) {
+// Trades until no move or swap would lighten the heavier of any two crews, or the budget runs out.
+pub fn balance(edit plan: Plan, edit budget: Budget) {
   claim terminates
   claim plan.bidders == old plan.bidders and plan.crew_of.size == old plan.crew_of.size
-  claim is_balanced(plan)
+  claim is_balanced(plan) or Budget.spend failed _
+  claim consider.calls.size <= (old budget).steps_left - budget.steps_left
 
   // Nothing is uncovered to make the loads lighter, and the heaviest load never grows.
   claim every job, holder in plan.crew_of { (holder is none) == ((old plan).crew_of[job] is none) }
@@ -24,27 +28,39 @@ pub fn balance(edit plan: Plan) {
   claim never uses Plan.give except [make_trade]
   claim never uses Plan.take_back except [make_trade]
 
-  while next_trade(plan) is some(trade) {
-    decreases strain(plan)
+  loop {
+    decreases budget.steps_left
 
-    spec before = plan
-    make_trade(edit plan, trade)
-    proof strain_falls(before, plan, before.crew_of[trade.job] else 0, trade.to)
+    next = next_trade(plan, edit budget) catch OutOfSteps(_) { none }
+    make_trade(edit plan, next else return)
   }
 }
 
 // The best trade for the heaviest crew that has one.
-fn next_trade(plan: Plan) -> Trade? {
-  claim if result is some(trade) { is_acceptable(plan, trade.job, trade.to, trade.in_return) }
-  claim if result is none { is_balanced(plan) }
+fn next_trade(plan: Plan, edit budget: Budget) -> Trade? {
+  claim if succeeds and result is some(trade) {
+    is_acceptable(plan, trade.job, trade.to, trade.in_return)
+  }
 
+  claim if succeeds and result is none { is_balanced(plan) }
+  claim if succeeds { budget.steps_left < (old budget).steps_left }
+  claim if fails { Budget.spend failed _ }
+  claim consider.calls.size <= (old budget).steps_left - budget.steps_left
+
+  budget.spend(steps_per_trade)
   heaviest_first = plan.crews().sorted_by(crew => -plan.load(crew))
   prove every crew in 0..plan.bidders.size {
     plan.crews()[crew] == crew and heaviest_first.has(crew)
   }
 
-  for crew in heaviest_first {
-    if best_trade(plan, crew) is some(trade) { return trade }
+  for rank, crew in heaviest_first {
+    invariant every done in heaviest_first[..rank] {
+      every job, holder in plan.crew_of {
+        if holder == some(done) { is_settled(plan, job) }
+      }
+    }
+
+    if best_trade(plan, crew, edit budget) is some(trade) { return trade }
   }
 
   prove every job, holder in plan.crew_of {
@@ -56,9 +72,14 @@ fn next_trade(plan: Plan) -> Trade? {
 
 // Of the acceptable trades of one of this crew's jobs, the one whose heavier load ends up lightest.
 // The lighter load breaks a tie, or else a job could be handed down through every crew in turn.
-fn best_trade(plan: Plan, from: Size) -> Trade? {
-  claim if result is some(trade) { is_acceptable(plan, trade.job, trade.to, trade.in_return) }
-  claim if result is none {
+fn best_trade(plan: Plan, from: Size, edit budget: Budget) -> Trade? {
+  claim consider.calls.size <= (old budget).steps_left - budget.steps_left
+  claim if fails { Budget.spend failed _ }
+  claim if succeeds and result is some(trade) {
+    is_acceptable(plan, trade.job, trade.to, trade.in_return)
+  }
+
+  claim if succeeds and result is none {
     every job, holder in plan.crew_of {
       if holder == some(from) { is_settled(plan, job) }
     }
@@ -66,7 +87,9 @@ fn best_trade(plan: Plan, from: Size) -> Trade? {
 
   var best: Choice? = none
   for job, holder in plan.crew_of {
-    if holder == some(from) { consider_job(plan, job, edit best) }
+    if holder != some(from) { continue }
+    budget.spend(plan.bidders.size + plan.crew_of.size)
+    consider_job(plan, job, edit best)
   }
 
   best?.trade
@@ -75,6 +98,7 @@ fn best_trade(plan: Plan, from: Size) -> Trade? {
 fn consider_job(plan: Plan, job: Size, edit best: Choice?) {
   proved require is_sound(plan, best)
   claim is_sound(plan, best)
+  claim consider.calls.size <= plan.bidders.size + plan.crew_of.size
   claim if best is none { old best is none and is_settled(plan, job) }
 
   for to in 0..plan.bidders.size {
@@ -207,40 +231,4 @@ spec fn is_settled(plan: Plan, job: Int) -> Bool {
 
 pub spec fn is_balanced(plan: Plan) -> Bool {
   every job in 0..plan.crew_of.size { is_settled(plan, job) }
-}
-
-// Why the trading ends.
-
-// How far a crew's load is above the lowest that there could be.
-spec fn height_of(plan: Plan, crew: Int) -> Int { load_of(plan, crew) - Int.min_value() }
-
-// This doubles with each point of load, so two lighter crews together never outweigh a heavier one.
-spec fn weight_of(plan: Plan, crew: Int) -> Int { Int(2).power(height_of(plan, crew)) }
-
-spec fn strain(plan: Plan) -> Int {
-  claim result >= 0
-
-  range_list(0, plan.bidders.size).sum(crew => weight_of(plan, crew))
-}
-
-proof fn strain_falls(before: Plan, after: Plan, from: Size, to: Size) {
-  require after.bidders == before.bidders
-  require from != to and from < before.bidders.size and to < before.bidders.size
-  require every crew in 0..after.bidders.size {
-    if crew == from or crew == to {
-      load_of(after, crew) < max(load_of(before, from), load_of(before, to))
-    } else {
-      load_of(after, crew) == load_of(before, crew)
-    }
-  }
-
-  claim strain(after) < strain(before)
-
-  prove after.dread[from] >= 0 and after.dread[to] >= 0
-
-  spec heavier = if load_of(before, from) > load_of(before, to) { from } else { to }
-  power_grows_with_exponent(2, height_of(after, from), height_of(before, heavier))
-  power_grows_with_exponent(2, height_of(after, to), height_of(before, heavier))
-  prove strain(after) - weight_of(after, from) - weight_of(after, to)
-    == strain(before) - weight_of(before, from) - weight_of(before, to)
 }

@@ -1,13 +1,14 @@
 import random
 import ./ballot { Points }
+import ./budget { max_steps }
 import ./cover { cover }
 import ./plan { Bidder }
 import ./samples { bidder, plan_of, random_points }
 import ./urgency { cover_by_urgency }
 
 fn balanced(bidders: List<Bidder>, crew_of: List<Size?>) -> List<Size?> {
-  var plan = plan_of(bidders, crew_of)
-  balance(edit plan)
+  var plan = plan_of(bidders, crew_of), budget = Budget(max_steps)
+  balance(edit plan, edit budget)
   plan.crew_of
 }
 
@@ -50,11 +51,17 @@ test "credit from yesterday passes a job to the other crew" {
   expect balanced([Bidder { ..even, credit: 1 }, Bidder { ..even, credit: -1 }], [0]) == [1]
 }
 
-// Finding a trade can take 48,000 comparisons, so it's their number that decides how long the
-// largest round takes to close. The server's time limit is enough for about 5,000.
+test "when the steps run out, the trades that were made stand" {
+  even = bidder(60, [5, 5, 5, 5], [250, 250, 250, 250])
+  var plan = plan_of([even, even], [0, 0, 0, 0]), budget = Budget(steps_per_trade * 3 / 2)
+  balance(edit plan, edit budget)
+  expect plan.crew_of == [1, 0, 0, 0] and budget.steps_left == 0
+}
+
+// Fails if the trades take more steps than a closing has.
 fn count_trades(edit plan: Plan) -> Int {
-  var count = 0
-  while next_trade(plan) is some(trade) {
+  var count = 0, budget = Budget(max_steps)
+  while next_trade(plan, edit budget) is some(trade) {
     make_trade(edit plan, trade)
     count += 1
   }

@@ -1,6 +1,7 @@
 // Divides a round's jobs among its crews. The claims on `divide` are the service's main promises.
 import ./balance { balance, is_balanced }
 import ./ballot { Points }
+import ./budget { Budget, max_steps }
 import ./cover { cover }
 import ./plan { Bidder, Cost, Plan }
 import ./urgency { cover_by_urgency, minutes_before, respects_urgency, shortfall }
@@ -14,9 +15,6 @@ pub data JobList { jobs: List<Size>, minutes: Int, dread: Size }
 
 // There's a list for each entrant, in the same order.
 pub data Division { lists: List<JobList>, uncovered: List<Size> }
-
-// A closing has a second, and weighing this many possible trades takes about a third of that.
-const max_steps = 60_000_000
 
 pub fn divide(jobs: [Job], entrants: [Entrant]) -> Division {
   require every entrant in entrants { entrant.points.size == jobs.size }
@@ -64,15 +62,20 @@ pub fn divide(jobs: [Job], entrants: [Entrant]) -> Division {
     list.dread == list.jobs.sum(job => entrants[at].points[job])
   }
 
-  // No two crews could lighten the heavier of their loads by a move or a swap.
-  claim every from in 0..entrants.size {
+  // No two crews could lighten the heavier of their loads by a move or a swap, unless the search
+  // for those ran out of steps.
+  claim Budget.spend failed _ or every from in 0..entrants.size {
     every to in 0..entrants.size {
       from == to
         or has_no_trade(jobs, entrants[from], result.lists[from], entrants[to], result.lists[to])
     }
   }
 
-  plan = make_plan(entrants.map(entrant => bidder_for(entrant, jobs)), jobs.size)
+  // However hard the round, only so many possible trades are weighed.
+  claim if succeeds { balance.consider.calls.size <= max_steps }
+
+  var budget = Budget(max_steps)
+  plan = make_plan(entrants.map(entrant => bidder_for(entrant, jobs)), jobs.size, edit budget)
   lists = List.filled_by(entrants.size, crew => job_list(plan, crew))
   uncovered = jobs_held_by(plan, none)
   prove every job in 0..jobs.size {
@@ -97,10 +100,12 @@ pub fn divide(jobs: [Job], entrants: [Entrant]) -> Division {
 
   prove every from in 0..entrants.size {
     every to in 0..entrants.size {
-      from == to or has_no_trade(jobs, entrants[from], lists[from], entrants[to], lists[to])
+      if from != to and is_balanced(plan) {
+        has_no_trade(jobs, entrants[from], lists[from], entrants[to], lists[to])
+      }
     }
   } by {
-    if from != to { no_trade_is_left(jobs, plan, entrants, lists, from, to) }
+    if from != to and is_balanced(plan) { no_trade_is_left(jobs, plan, entrants, lists, from, to) }
   }
 
   Division { lists, uncovered }
@@ -126,16 +131,16 @@ fn bidder_for(entrant: Entrant, jobs: [Job]) -> Bidder {
   Bidder { shift: crew.minutes, credit, costs }
 }
 
-fn make_plan(take bidders: List<Bidder>, job_count: Size) -> Plan {
+fn make_plan(take bidders: List<Bidder>, job_count: Size, edit budget: Budget) -> Plan {
   proved require every bidder in bidders { bidder.costs.size == job_count }
   claim result.bidders == bidders and result.crew_of.size == job_count
-  claim is_balanced(result) and respects_urgency(result)
+  claim respects_urgency(result)
+  claim is_balanced(result) or Budget.spend failed _
 
   // If a job of the first assignment ends up uncovered, a more urgent one has been gained.
   claim if cover(bidders, job_count) returns covered { shortfall(result) <= shortfall(covered) }
 
-  // However hard the round, only so many possible trades are weighed.
-  claim balance.consider.calls.size <= max_steps
+  claim balance.consider.calls.size <= (old budget).steps_left - budget.steps_left
 
   // So the claims of these three cover every change that's made here.
   claim never uses Plan.give except [cover, balance, cover_by_urgency]
@@ -143,7 +148,7 @@ fn make_plan(take bidders: List<Bidder>, job_count: Size) -> Plan {
 
   var plan = cover(bidders, job_count)
   spec first = plan
-  balance(edit plan)
+  balance(edit plan, edit budget)
 
   // Trades may open a gap for a job, or bring less urgent jobs together where it could replace
   // them.
@@ -151,7 +156,7 @@ fn make_plan(take bidders: List<Bidder>, job_count: Size) -> Plan {
     invariant shortfall(plan) <= shortfall(first)
     decreases shortfall(plan)
 
-    balance(edit plan)
+    balance(edit plan, edit budget)
   }
 
   plan

@@ -109,6 +109,21 @@ test "no crew could fit an uncovered job in place of less urgent ones, or make a
   expect_no_trade(jobs, sides)
 }
 
+test "however soon the steps run out, urgent jobs still come first" {
+  var cut_short = 0
+  steps = each(0, 3_000, 6_000)
+  for seed in 0..5 {
+    var rng = random.new(u64(seed)), budget = Budget(steps)
+    jobs = random_jobs(edit rng, 40)
+    entrants = List.filled_by(8, _ => random_entrant(edit rng, jobs, 250))
+    plan = make_plan(entrants.map(it => bidder_for(it, jobs)), jobs.size, edit budget)
+    expect_urgent_first(jobs, sides_of(entrants, plan.crews().map(crew => job_list(plan, crew))))
+    cut_short += Int(budget.steps_left == 0)
+  }
+
+  expect cut_short > 0
+}
+
 test "no two crews could lighten the heavier of their loads by a move or a swap" (seed: u64) {
   var rng = random.new(seed)
   jobs = random_jobs(edit rng, 1 + rng.below(9))
@@ -159,7 +174,8 @@ test "a job that the search gave up on is covered if the trades make room for it
       bidder(50, minutes, minutes)
     })
 
-    (first, last) = (cover(bidders, 40), make_plan(bidders, 40))
+    var budget = Budget(max_steps)
+    (first, last) = (cover(bidders, 40), make_plan(bidders, 40, edit budget))
     for job, holder in last.crew_of {
       if holder is none {
         expect first.crew_of[job] is none
