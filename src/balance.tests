@@ -60,9 +60,9 @@ test "when the steps run out, the trades that were made stand" {
 
 // Fails if the trades take more steps than a closing has.
 fn count_trades(edit plan: Plan) -> Int {
-  var count = 0, budget = Budget(max_steps)
-  while next_trade(plan, edit budget) is some(trade) {
-    make_trade(edit plan, trade)
+  var count = 0, market = Market(plan), budget = Budget(max_steps)
+  while market.next_trade(plan, edit budget) is some(next) {
+    make_trade(edit plan, edit market, next)
     count += 1
   }
 

@@ -3,7 +3,8 @@ import ./balance { balance, is_balanced }
 import ./ballot { Points }
 import ./budget { Budget, max_steps }
 import ./cover { cover }
-import ./plan { Bidder, Cost, Plan }
+import ./plan { Bidder, Cost, Plan, is_in_order }
+import ./trade
 import ./urgency { cover_by_urgency, minutes_before, respects_urgency, shortfall }
 import ./work { Crew, Job }
 
@@ -72,12 +73,12 @@ pub fn divide(jobs: [Job], entrants: [Entrant]) -> Division {
   }
 
   // However hard the round, only so many possible trades are weighed.
-  claim if succeeds { balance.consider.calls.size <= max_steps }
+  claim if succeeds { trade.consider.calls.size <= max_steps }
 
   var budget = Budget(max_steps)
   plan = make_plan(entrants.map(entrant => bidder_for(entrant, jobs)), jobs.size, edit budget)
   lists = List.filled_by(entrants.size, crew => job_list(plan, crew))
-  uncovered = jobs_held_by(plan, none)
+  uncovered = plan.jobs_held_by(none)
   prove every job in 0..jobs.size {
     lists.count(list => list.jobs.has(job)) == if uncovered.has(job) { 0 } else { 1 }
   } by {
@@ -140,7 +141,7 @@ fn make_plan(take bidders: List<Bidder>, job_count: Size, edit budget: Budget) -
   // If a job of the first assignment ends up uncovered, a more urgent one has been gained.
   claim if cover(bidders, job_count) returns covered { shortfall(result) <= shortfall(covered) }
 
-  claim balance.consider.calls.size <= (old budget).steps_left - budget.steps_left
+  claim trade.consider.calls.size <= (old budget).steps_left - budget.steps_left
 
   // So the claims of these three cover every change that's made here.
   claim never uses Plan.give except [cover, balance, cover_by_urgency]
@@ -178,20 +179,7 @@ fn job_list(plan: Plan, crew: Size) -> JobList {
   claim result.minutes == result.jobs.sum(job => plan.bidders[crew].costs[job].minutes)
   claim result.dread == result.jobs.sum(job => plan.bidders[crew].costs[job].dread)
 
-  JobList { jobs: jobs_held_by(plan, crew), minutes: plan.minutes[crew], dread: plan.dread[crew] }
-}
-
-fn jobs_held_by(plan: Plan, crew: Size?) -> List<Size> {
-  claim result == range_list(0, plan.crew_of.size).filter(job => plan.crew_of[job] == crew)
-  claim is_in_order(result, plan.crew_of.size)
-  claim every job, holder in plan.crew_of { result.has(job) == (holder == crew) }
-
-  plan.jobs().filter(job => plan.crew_of[job] == crew)
-}
-
-// Whether these are jobs of the round, in its order and with none twice.
-pub spec fn is_in_order(jobs: [Size], job_count: Int) -> Bool {
-  every at, job in jobs { job < job_count and (at == 0 or jobs[at - 1] < job) }
+  JobList { jobs: plan.jobs_held_by(crew), minutes: plan.minutes[crew], dread: plan.dread[crew] }
 }
 
 // Whether a crew could give up one job of its list and take on another, and end up under `limit`.

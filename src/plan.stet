@@ -11,6 +11,23 @@ pub data Cost { is_qualified: Bool, minutes: PersonMinutes, dread: Points }
 // A crew as the searches see it, with a Cost for each job.
 pub data Bidder { shift: ShiftMinutes, credit: Int, costs: List<Cost> }
 
+pub spec fn Bidder.is_qualified_for(self, jobs: [Size]) -> Bool {
+  every job in jobs { job < @costs.size and @costs[job].is_qualified }
+}
+
+pub spec fn Bidder.minutes_for(self, jobs: [Size]) -> Int {
+  jobs.sum(job => if job < @costs.size { @costs[job].minutes } else { 0 })
+}
+
+pub spec fn Bidder.dread_for(self, jobs: [Size]) -> Int {
+  jobs.sum(job => if job < @costs.size { @costs[job].dread } else { 0 })
+}
+
+// Whether these are jobs of the round, in its order and with none twice.
+pub spec fn is_in_order(jobs: [Size], job_count: Int) -> Bool {
+  every at, job in jobs { job < job_count and (at == 0 or jobs[at - 1] < job) }
+}
+
 // Adds up `amount` for the jobs that `crew` has.
 pub spec fn total_for(crew_of: [Size?], crew: Int, amount: fn(Int) -> Int) -> Int {
   range_list(0, crew_of.size).sum(job => if crew_of[job] == some(crew) { amount(job) } else { 0 })
@@ -50,6 +67,15 @@ pub fn Plan.new(take bidders: List<Bidder>, job_count: Size) -> Plan {
 pub fn Plan.jobs(self) -> List<Size> { List.filled_by(@crew_of.size, job => job) }
 
 pub fn Plan.crews(self) -> List<Size> { List.filled_by(@bidders.size, crew => crew) }
+
+// A crew's list, or with none, the uncovered jobs.
+pub fn Plan.jobs_held_by(self, crew: Size?) -> List<Size> {
+  claim result == range_list(0, @crew_of.size).filter(job => @crew_of[job] == crew)
+  claim is_in_order(result, @crew_of.size)
+  claim every job, holder in @crew_of { result.has(job) == (holder == crew) }
+
+  @jobs().filter(job => @crew_of[job] == crew)
+}
 
 // How heavy the plan feels to a crew, counting what it carried in from earlier rounds.
 pub fn Plan.load(self, crew: Size) -> Int { @bidders[crew].credit + @dread[crew] }
@@ -94,6 +120,40 @@ pub fn Plan.take_back(edit self, job: Size) {
   @crew_of[job] = none
   @minutes[crew] -= cost.minutes
   @dread[crew] -= cost.dread
+}
+
+pub fn Plan.give_all(edit self, jobs: [Size], crew: Size) {
+  proved require crew < @bidders.size and jobs.all_distinct(job => job)
+  proved require every job in jobs { job < @crew_of.size and @crew_of[job] is none }
+  proved require @bidders[crew].is_qualified_for(jobs)
+  proved require @minutes[crew] + @bidders[crew].minutes_for(jobs) <= @bidders[crew].shift
+  claim @bidders == old @bidders and @crew_of.size == (old @crew_of).size
+  claim every job, was in old @crew_of {
+    @crew_of[job] == if jobs.has(job) { some(crew) } else { was }
+  }
+
+  claim @minutes
+    == (old @minutes).with_item_at(crew, (old @minutes)[crew] + @bidders[crew].minutes_for(jobs))
+  claim @dread
+    == (old @dread).with_item_at(crew, (old @dread)[crew] + @bidders[crew].dread_for(jobs))
+
+  for job in jobs { @give(job, crew) }
+}
+
+pub fn Plan.take_back_all(edit self, jobs: [Size], crew: Size) {
+  proved require crew < @bidders.size and jobs.all_distinct(job => job)
+  proved require every job in jobs { job < @crew_of.size and @crew_of[job] == some(crew) }
+  claim @bidders == old @bidders and @crew_of.size == (old @crew_of).size
+  claim every job, was in old @crew_of {
+    @crew_of[job] == if jobs.has(job) { none } else { was }
+  }
+
+  claim @minutes
+    == (old @minutes).with_item_at(crew, (old @minutes)[crew] - @bidders[crew].minutes_for(jobs))
+  claim @dread
+    == (old @dread).with_item_at(crew, (old @dread)[crew] - @bidders[crew].dread_for(jobs))
+
+  for job in jobs { @take_back(job) }
 }
 
 // Whether the crew that has `held` could do the uncovered `job` instead.

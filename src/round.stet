@@ -1,5 +1,6 @@
 // One day's round of jobs.
-import ./division { Division, JobList, is_in_order }
+import ./division { Division, JobList }
+import ./plan { is_in_order }
 import ./work { Crew, Job }
 
 // The most urgent come first.

@@ -1,0 +1,114 @@
+// The search for a trade between two crews. It sees nothing of the others, so its answer stands
+// until one of the two lists changes.
+import ./budget { Budget }
+import ./plan { Bidder, Cost }
+
+// A crew with its list.
+pub data Trader { bidder: Bidder, jobs: List<Size> }
+
+// A crew's load, and the minutes that it has to spare.
+data Standing { load: Int, spare: Int }
+
+// One crew gives some of its jobs to the other, and takes some in return. `loads` are what that
+// leaves them with, the heavier first.
+pub data Terms { gives: List<Size>, takes: List<Size>, loads: (Int, Int) }
+
+// Setting up the search takes about as long as this many steps.
+const steps_per_pair = 10
+
+// Of the trades in which the giver gives up a job, the one whose heavier load ends up lightest. The
+// lighter load breaks a tie, or else a job could be handed down through every crew in turn.
+pub fn best_terms(giver: Trader, taker: Trader, edit budget: Budget) -> Terms? {
+  claim if succeeds and result is some(terms) { is_sound(giver, taker, terms) }
+  claim if succeeds and result is none { has_no_trade(giver, taker) }
+  claim if fails { Budget.spend failed _ }
+  claim consider.calls.size <= (old budget).steps_left - budget.steps_left
+
+  budget.spend(steps_per_pair + (giver.jobs.size + 1) * (taker.jobs.size + 1))
+  (for_giver, for_taker) = (giver.bidder.costs, taker.bidder.costs)
+  now = (giver.standing_with(giver.jobs), taker.standing_with(taker.jobs))
+  limit = max(now.0.load, now.1.load)
+  var best: Terms? = none
+  for job in giver.jobs {
+    if not for_taker[job].is_qualified { continue }
+    moved = (now.0.without(for_giver[job]), now.1.adding(for_taker[job]))
+    consider([job], [], moved, limit, edit best)
+
+    for other in taker.jobs {
+      if not for_giver[other].is_qualified { continue }
+      swapped = (moved.0.adding(for_giver[other]), moved.1.without(for_taker[other]))
+      consider([job], [other], swapped, limit, edit best)
+    }
+  }
+
+  best
+}
+
+// `after` is where the trade would leave the two crews, and `limit` is the heavier load before it.
+inline fn consider(
+  gives: [Size],
+  takes: [Size],
+  after: (Standing, Standing),
+  limit: Int,
+  edit best: Terms?,
+) {
+  (giver, taker) = after
+  if not (giver.is_under(limit) and taker.is_under(limit)) { return }
+
+  loads = (max(giver.load, taker.load), min(giver.load, taker.load))
+  if best is some(terms) and terms.loads <= loads { return }
+  best = Terms { gives: copy gives, takes: copy takes, loads }
+}
+
+fn Trader.standing_with(self, jobs: [Size]) -> Standing {
+  Bidder { shift, credit, costs } = @bidder
+  Standing {
+    load: credit + jobs.sum(job => Int(costs[job].dread)),
+    spare: shift - jobs.sum(job => Int(costs[job].minutes)),
+  }
+}
+
+fn Standing.adding(self, cost: Cost) -> Standing {
+  Standing { load: @load + cost.dread, spare: @spare - cost.minutes }
+}
+
+fn Standing.without(self, cost: Cost) -> Standing {
+  Standing { load: @load - cost.dread, spare: @spare + cost.minutes }
+}
+
+fn Standing.is_under(self, limit: Int) -> Bool { @spare >= 0 and @load < limit }
+
+// What the claims above mean.
+
+spec fn Trader.load(self) -> Int { @bidder.credit + @bidder.dread_for(@jobs) }
+
+// Whether a crew could give up some of its jobs and take on others, and end up under `limit`.
+spec fn could_exchange(trader: Trader, gives: [Size], takes: [Size], limit: Int) -> Bool {
+  Trader { bidder, jobs } = trader
+  bidder.is_qualified_for(takes)
+    and bidder.minutes_for(jobs) - bidder.minutes_for(gives) + bidder.minutes_for(takes)
+      <= bidder.shift
+    and trader.load() - bidder.dread_for(gives) + bidder.dread_for(takes) < limit
+}
+
+pub spec fn is_acceptable(giver: Trader, taker: Trader, gives: [Size], takes: [Size]) -> Bool {
+  heavier = max(giver.load(), taker.load())
+  could_exchange(giver, gives, takes, heavier) and could_exchange(taker, takes, gives, heavier)
+}
+
+pub spec fn is_sound(giver: Trader, taker: Trader, terms: Terms) -> Bool {
+  is_acceptable(giver, taker, terms.gives, terms.takes)
+    and is_part_of(giver.jobs, terms.gives)
+    and is_part_of(taker.jobs, terms.takes)
+}
+
+spec fn is_part_of(list: [Size], part: [Size]) -> Bool {
+  part.all_distinct(job => job) and every job in part { list.has(job) }
+}
+
+pub spec fn has_no_trade(giver: Trader, taker: Trader) -> Bool {
+  every job in giver.jobs {
+    not is_acceptable(giver, taker, [job], [])
+      and every other in taker.jobs { not is_acceptable(giver, taker, [job], [other]) }
+  }
+}
