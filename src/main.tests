@@ -12,7 +12,7 @@ import ./ballot { Points }
 import ./model { corrections_for, jobs_with_leftovers, points_that_count }
 import ./published { Sent, check_closed_round }
 import ./samples { random_crew, random_jobs, random_points }
-import ./work { Crew, Job }
+import ./work { Crew, Job, Training }
 
 fn with_server(scenario: fn()) { scenarios.run(main, scenario) }
 
@@ -789,6 +789,58 @@ fn Mudstock.with_crews(self, crews: [Crew; 2]) -> Mudstock {
   }
 
   Mudstock { ..self, path }
+}
+
+// One person, for eight hours.
+fn lone_crew(name: Str, training: List<Training> = []) -> Crew {
+  Crew { name, people: 1, minutes: 480, training }
+}
+
+fn two_lone_crews() -> Mudstock {
+  mudstock().with_crews([lone_crew("Otters"), lone_crew("Moles")])
+}
+
+test "two full crews trade two jobs for one, and each is spared what it dreads" with scenarios {
+  with_server(() => {
+    jobs = [new_job("gate", 240), new_job("drains", 480), new_job("campsite", 240)]
+    closed = two_lone_crews().run_round(jobs, [10, 0, 990], [20, 980, 0])
+    expect job_names(closed, 0) == ["drains"] and job_names(closed, 1) == ["gate", "campsite"]
+    expect totals(closed) == [(0, -10), (20, 10)]
+  })
+}
+
+test "two full crews trade their whole lists" with scenarios {
+  with_server(() => {
+    jobs = [
+      new_job("gate", 160),
+      new_job("drains", 480),
+      new_job("campsite", 160),
+      new_job("bins", 160),
+    ]
+    closed = two_lone_crews().run_round(jobs, [10, 100, 490, 400], [20, 900, 50, 30])
+    expect job_names(closed, 0) == ["drains"]
+    expect job_names(closed, 1) == ["gate", "campsite", "bins"]
+    expect totals(closed) == [(100, 0), (100, 0)]
+  })
+}
+
+test "crews trade two jobs for one, and keep those that need their training" with scenarios {
+  with_server(() => {
+    crews = [lone_crew("Otters", ["hazmat"]), lone_crew("Moles", ["heights"])]
+    gutters = Job { name: "gutters", person_minutes: 240, training: ["heights"] }
+    jobs = [
+      asbestos(240),
+      gutters,
+      new_job("gate", 120),
+      new_job("drains", 240),
+      new_job("campsite", 120),
+    ]
+    closed =
+      mudstock().with_crews(crews).run_round(jobs, [250, 250, 10, 0, 490], [250, 250, 20, 480, 0])
+    expect job_names(closed, 0) == ["asbestos", "drains"]
+    expect job_names(closed, 1) == ["gutters", "gate", "campsite"]
+    expect totals(closed) == [(250, -10), (270, 10)]
+  })
 }
 
 // This needs no model: it compares a round with the same round plus one impossible job.
