@@ -63,8 +63,8 @@ pub fn divide(jobs: [Job], entrants: [Entrant]) -> Division {
     list.dread == list.jobs.sum(job => entrants[at].points[job])
   }
 
-  // No two crews could lighten the heavier of their loads by a move or a swap, unless the search
-  // for those ran out of steps.
+  // No two crews could lighten the heavier of their loads by a trade, unless the search for those
+  // ran out of steps.
   claim Budget.spend failed _ or every from in 0..entrants.size {
     every to in 0..entrants.size {
       from == to
@@ -182,33 +182,45 @@ fn job_list(plan: Plan, crew: Size) -> JobList {
   JobList { jobs: plan.jobs_held_by(crew), minutes: plan.minutes[crew], dread: plan.dread[crew] }
 }
 
-// Whether a crew could give up one job of its list and take on another, and end up under `limit`.
-spec fn could_end_under(
-  jobs: [Job],
-  entrant: Entrant,
-  list: JobList,
-  gives: Int?,
-  takes: Int?,
-  limit: Int,
-) -> Bool {
-  var load = entrant.credit + list.dread, minutes = list.minutes
-  if gives is some(at) {
-    job = jobs.get(at) else return false
-    load -= entrant.points.get(at) else 0
-    minutes -= entrant.crew.minutes_for(job)
-  }
-
-  if takes is some(at) {
-    job = jobs.get(at) else return false
-    if not entrant.crew.is_qualified_for(job) { return false }
-    load += entrant.points.get(at) else 0
-    minutes += entrant.crew.minutes_for(job)
-  }
-
-  minutes <= entrant.crew.minutes and load < limit
+spec fn minutes_of(jobs: [Job], crew: Crew, some_jobs: [Size]) -> Int {
+  some_jobs.sum(at => if at < jobs.size { crew.minutes_for(jobs[at]) } else { 0 })
 }
 
-// Whether no job of the giver's, moved or swapped, would leave both lighter than the heavier is.
+spec fn dread_of(entrant: Entrant, some_jobs: [Size]) -> Int {
+  some_jobs.sum(at => entrant.points.get(at) else 0)
+}
+
+// Whether a crew could give up some jobs of its list and take on others.
+spec fn could_exchange(
+  jobs: [Job],
+  crew: Crew,
+  list: JobList,
+  gives: [Size],
+  takes: [Size],
+) -> Bool {
+  (every at in takes { at < jobs.size and crew.is_qualified_for(jobs[at]) })
+    and list.minutes - minutes_of(jobs, crew, gives) + minutes_of(jobs, crew, takes) <= crew.minutes
+}
+
+// Whether two crews could make this trade, and it would leave both lighter than the heavier is.
+spec fn is_trade(
+  jobs: [Job],
+  giver: Entrant,
+  own: JobList,
+  taker: Entrant,
+  theirs: JobList,
+  gives: [Size],
+  takes: [Size],
+) -> Bool {
+  (giver_load, taker_load) = (giver.credit + own.dread, taker.credit + theirs.dread)
+  could_exchange(jobs, giver.crew, own, gives, takes)
+    and could_exchange(jobs, taker.crew, theirs, takes, gives)
+    and giver_load - dread_of(giver, gives) + dread_of(giver, takes) < max(giver_load, taker_load)
+    and taker_load - dread_of(taker, takes) + dread_of(taker, gives) < max(giver_load, taker_load)
+}
+
+// Whether the giver can't trade its whole list for the taker's, move a job, swap one, or give two
+// for one.
 spec fn has_no_trade(
   jobs: [Job],
   giver: Entrant,
@@ -216,15 +228,14 @@ spec fn has_no_trade(
   taker: Entrant,
   theirs: JobList,
 ) -> Bool {
-  heavier = max(giver.credit + own.dread, taker.credit + theirs.dread)
-  every job in own.jobs {
-    not (could_end_under(jobs, giver, own, job, none, heavier)
-        and could_end_under(jobs, taker, theirs, none, job, heavier))
-      and every other in theirs.jobs {
-        not (could_end_under(jobs, giver, own, job, other, heavier)
-          and could_end_under(jobs, taker, theirs, other, job, heavier))
+  not is_trade(jobs, giver, own, taker, theirs, own.jobs, theirs.jobs)
+    and every at, job in own.jobs {
+      not is_trade(jobs, giver, own, taker, theirs, [job], []) and every other in theirs.jobs {
+        not is_trade(jobs, giver, own, taker, theirs, [job], [other]) and every earlier in 0..at {
+          not is_trade(jobs, giver, own, taker, theirs, [own.jobs[earlier], job], [other])
+        }
       }
-  }
+    }
 }
 
 // Whether the plan's crew at this position is this entrant, with this list.

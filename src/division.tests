@@ -124,7 +124,7 @@ test "however soon the steps run out, urgent jobs still come first" {
   expect cut_short > 0
 }
 
-test "no two crews could lighten the heavier of their loads by a move or a swap" (seed: u64) {
+test "no two crews could lighten the heavier of their loads by a trade" (seed: u64) {
   var rng = random.new(seed)
   jobs = random_jobs(edit rng, 1 + rng.below(9))
   entrants = List.filled_by(1 + rng.below(3), _ => random_entrant(edit rng, jobs, 200))
@@ -136,6 +136,26 @@ test "no two crews could lighten the heavier of their loads by a move or a swap"
   sides = sides_of(entrants, lists)
   for at, side in sides { expect side.load(jobs) == side.credit + lists[at].dread }
   expect_no_trade(jobs, sides)
+}
+
+// Each crew's shift is nearly filled by its own share of the jobs, so few moves or swaps fit.
+test "nor could they when their shifts are nearly full" (seed: u64) {
+  var rng = random.new(seed), jobs = List<Job>()
+  crew_count = 2 + rng.below(3)
+  for _ in 0..crew_count {
+    parts = List.filled_by(1 + rng.below(4), _ => 1 + rng.below(3))
+    for part in parts {
+      jobs.push(Job { name: "job {jobs.size}", person_minutes: 460 * part / parts.sum() })
+    }
+  }
+
+  rng.shuffle(edit jobs)
+  crew = Crew { name: "crew", people: 1, minutes: 480 }
+  entrants = List.filled_by(
+    crew_count,
+    _ => entrant(crew, random_points(edit rng, jobs.size), rng.below(401) - 200),
+  )
+  expect_no_trade(jobs, sides_of(entrants, divide(jobs, entrants).lists))
 }
 
 // The jobs are cut from the crews' own shifts, so there's a way to cover them all.

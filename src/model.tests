@@ -77,15 +77,26 @@ fn best_in_time(jobs: [Job], crews: [Crew], minutes_left: [Int]) -> List<Bool> {
 pub data Side { crew: Crew, points: List<Points>, credit: Int, list: List<Size> }
 
 pub fn Side.load(self, jobs: [Job]) -> Int {
-  @load_after(jobs, none, none) else panic("a crew can't do its list")
+  @load_after(jobs, [], []) else panic("a crew can't do its list")
 }
 
-// The load after giving up one job and taking on another, or none if the crew couldn't do that.
-fn Side.load_after(self, jobs: [Job], gives: Size?, takes: Size?) -> Int? {
-  var list = @list.filter(job => some(job) != gives), minutes = 0
-  if takes is some(job) { list.push(job) }
+// The load after giving up some jobs and taking on others, or none if the crew couldn't do that.
+fn Side.load_after(self, jobs: [Job], gives: [Size], takes: [Size]) -> Int? {
+  var list = @list.filter(job => not gives.has(job)), minutes = 0
+  list.extend(takes)
   for job in list { minutes += try minutes_needed(@crew, jobs[job]) }
   if minutes <= @crew.minutes { @credit + list.sum(job => Int(@points[job])) } else { none }
+}
+
+// Each job of the list alone, each two of them, and all of them.
+fn Side.parts(self) -> List<List<Size>> {
+  var parts: List<List<Size>> = [@list]
+  for at, job in @list {
+    parts.push([job])
+    for earlier in @list[..at] { parts.push([earlier, job]) }
+  }
+
+  parts
 }
 
 // No crew could fit an uncovered job by giving up only less urgent ones.
@@ -94,22 +105,25 @@ pub fn expect_urgent_first(jobs: [Job], sides: [Side]) {
     if sides.any(side => side.list.has(job)) { continue }
     for side in sides {
       stripped = Side { ..side, list: side.list.filter(held => held < job) }
-      expect stripped.load_after(jobs, none, job) is none
+      expect stripped.load_after(jobs, [], [job]) is none
     }
   }
 }
 
-// No two crews could lighten the heavier of their loads by a move or a swap.
+// No two crews could lighten the heavier of their loads by a move, a swap, two jobs for one, or
+// their whole lists.
 pub fn expect_no_trade(jobs: [Job], sides: [Side]) {
   for a, giver in sides {
     for b, taker in sides {
       if a == b { continue }
-      var returns: List<Size?> = taker.list.map(other => some(other))
-      returns.push(none)
-      for job in giver.list {
-        for other in returns {
-          giver_load = giver.load_after(jobs, job, other) else continue
-          taker_load = taker.load_after(jobs, other, job) else continue
+      var returns = taker.parts()
+      returns.push([])
+      for gives in giver.parts() {
+        for takes in returns {
+          is_whole = gives == giver.list and takes == taker.list
+          if not (is_whole or (gives.size, takes.size) is (1, 0) | (1, 1) | (2, 1)) { continue }
+          giver_load = giver.load_after(jobs, gives, takes) else continue
+          taker_load = taker.load_after(jobs, takes, gives) else continue
           expect max(giver_load, taker_load) >= max(giver.load(jobs), taker.load(jobs))
         }
       }
