@@ -13,8 +13,10 @@
 2. No crew is given more work than fits in its hours.
 3. No job is left uncovered while a qualified crew has time to spare for it, or could fit it by
    giving up only less urgent jobs. A covered job is only given up for a more urgent one.
-4. After the first assignment, a move or a swap is made only if it lightens the heavier of the two
-   loads. Making room under rule 3, and placing the jobs that are given up, isn't such a trade.
+4. After the first assignment, a trade is made only if it lightens the heavier of the two loads, and
+   it uncovers nothing. It's a move, a swap, two jobs for one, or whole lists, and none is left in
+   the final lists, unless the search was stopped under rule 14. Making room under rule 3, and
+   placing the jobs that are given up, isn't a trade.
 5. A festival's credits always sum to zero. They move only when a round closes or is signed off, as
    that round shows, or when a sign-off is taken back.
 6. Every crew has the same number of dread points, and nobody else sees how its leader spread them,
@@ -70,6 +72,8 @@ And these also hold:
 - An uncovered job goes to a crew that has room, or else to the one that would give up the least
   urgent work for it. That crew keeps each job that still fits, most urgent first. A job that's
   given up is placed in the same way, so it may push out others that are less urgent still.
+- Two jobs for one, or whole lists, are only traded once no move or swap is left. Either way, the
+  heaviest crew that has a trade goes first. One of two whole lists may be empty.
 - Of trades that lighten the heavier load equally, the one that leaves the other crew lightest wins.
 - Points that don't divide evenly are added to the shares of the crews with the heaviest loads.
 - A ballot gives no points to a job that it leaves out. A leader may vote again until closing, and

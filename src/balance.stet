@@ -1,20 +1,24 @@
 // Trades jobs between crews to lighten the heaviest loads.
 import ./budget { Budget, OutOfSteps }
 import ./plan { Plan }
-import ./trade { Terms, Trader, best_terms, has_no_trade, is_sound }
+import ./trade { Scale, Terms, Trader, best_terms, has_no_trade, is_sound }
 
 // Sorting the crews and making a trade take about as long as this many steps.
 const steps_per_trade = 2_000
 
 data Trade { from: Size, to: Size, terms: Terms }
 
+// The scales on which one crew is known to have no trade with another.
+data Settled { small: Bool = false, large: Bool = false }
+
 // The crews as they stand, and what's known of each pair. A trade changes only two of them, so most
 // pairs needn't be searched again.
-type Market { traders: List<Trader>, is_settled: List<List<Bool>> }
-  claim @is_settled.size == @traders.size and every row in @is_settled { row.size == @traders.size }
+type Market { traders: List<Trader>, settled: List<List<Settled>> }
+  claim @settled.size == @traders.size and every row in @settled { row.size == @traders.size }
   claim every from, giver in @traders {
     every to, taker in @traders {
-      if @is_settled[from][to] { has_no_trade(giver, taker) }
+      (not @settled[from][to].small or has_no_trade(giver, taker, :small))
+        and (not @settled[from][to].large or has_no_trade(giver, taker, :large))
     }
   }
 
@@ -52,27 +56,34 @@ fn Market.new(plan: Plan) -> Market {
   count = plan.bidders.size
   Market {
     traders: List.filled_by(count, crew => trader_of(plan, crew)),
-    is_settled: List.filled(count, List.filled(count, false)),
+    settled: List.filled(count, List.filled(count, Settled {})),
   }
 }
 
 fn Market.update(edit self, crew: Size, take trader: Trader) {
   @traders[crew] = trader
   for other in 0..@traders.size {
-    @is_settled[crew][other] = false
-    @is_settled[other][crew] = false
+    @settled[crew][other] = Settled {}
+    @settled[other][crew] = Settled {}
   }
 }
 
-// The best trade for the heaviest crew that has one.
+// Large trades take far longer to find, so they're only sought once no small one is left.
 fn Market.next_trade(edit self, plan: Plan, edit budget: Budget) -> Trade? {
   budget.spend(steps_per_trade)
-  for crew in plan.crews().sorted_by(crew => -plan.load(crew)) {
+  heaviest_first = plan.crews().sorted_by(crew => -plan.load(crew))
+  @first_trade(heaviest_first, :small, edit budget)
+    else @first_trade(heaviest_first, :large, edit budget)
+}
+
+// The best trade for the first of these crews that has one.
+fn Market.first_trade(edit self, crews: [Size], scale: Scale, edit budget: Budget) -> Trade? {
+  for crew in crews {
     var best: Trade? = none
     for other in 0..@traders.size {
       if other == crew { continue }
-      @search_pair(crew, other, edit best, edit budget)
-      @search_pair(other, crew, edit best, edit budget)
+      @search(crew, other, scale, edit best, edit budget)
+      @search(other, crew, scale, edit best, edit budget)
     }
 
     if best is not none { return best }
@@ -81,10 +92,22 @@ fn Market.next_trade(edit self, plan: Plan, edit budget: Budget) -> Trade? {
   none
 }
 
-fn Market.search_pair(edit self, from: Size, to: Size, edit best: Trade?, edit budget: Budget) {
-  if @is_settled[from][to] { return }
-  match best_terms(@traders[from], @traders[to], edit budget) {
-    none => @is_settled[from][to] = true
+fn Market.search(
+  edit self,
+  from: Size,
+  to: Size,
+  scale: Scale,
+  edit best: Trade?,
+  edit budget: Budget,
+) {
+  edit is_settled = match scale {
+    :small => @settled[from][to].small
+    :large => @settled[from][to].large
+  }
+
+  if is_settled { return }
+  match best_terms(@traders[from], @traders[to], scale, edit budget) {
+    none => is_settled = true
     some(terms) => if not (best is some(it) and it.terms.loads <= terms.loads) {
       best = Trade { from, to, terms }
     }
@@ -130,7 +153,8 @@ spec fn loads_are_within(plan: Plan, limit: Int) -> Bool {
 pub spec fn is_balanced(plan: Plan) -> Bool {
   every from in 0..plan.bidders.size {
     every to in 0..plan.bidders.size {
-      from == to or has_no_trade(trader_of(plan, from), trader_of(plan, to))
+      (giver, taker) = (trader_of(plan, from), trader_of(plan, to))
+      from == to or (has_no_trade(giver, taker, :small) and has_no_trade(giver, taker, :large))
     }
   }
 }

@@ -39,6 +39,36 @@ test "a swap needs both crews to be qualified, and to have the time" {
   expect balanced([unable, eager], [1, 0]) == [1, 0]
 }
 
+test "either crew may be the one that gives two jobs for one" {
+  (first, second) = each(([400, 400, 0], [0, 0, 500]), ([200, 200, 0], [0, 0, 500]))
+  bidders: List<Bidder> = [
+    bidder(90, [30, 30, 60, 30, 0], first + [0, 0]),
+    bidder(90, [30, 30, 60, 0, 30], second + [0, 0]),
+  ]
+
+  expect balanced(bidders, [0, 0, 1, 0, 1]) == [1, 1, 0, 0, 1]
+}
+
+test "a large trade needs both crews to be qualified, and to have the time" {
+  eager = bidder(60, [20, 20, 20, 60], [300, 300, 300, 0])
+  able = bidder(60, [20, 20, 20, 60], [0, 0, 0, 900])
+  expect balanced([eager, able], [0, 0, 0, 1]) == [1, 1, 1, 0]
+
+  unable = bidder(60, [20, each(0, 21), 20, 60], [0, 0, 0, 900])
+  expect balanced([eager, unable], [0, 0, 0, 1]) == [0, 0, 0, 1]
+  expect balanced([unable, eager], [1, 1, 1, 0]) == [1, 1, 1, 0]
+}
+
+test "a pair that had no trade is searched again once one of its lists changes" {
+  bidders: List<Bidder> = [
+    bidder(60, [60, 0], [900, 0]),
+    bidder(60, [60, 60], [0, 500]),
+    bidder(60, [0, 60], [0, 0]),
+  ]
+
+  expect balanced(bidders, [0, 1]) == [1, 2]
+}
+
 test "the heaviest crew gets the first chance of a spare hour" {
   heavy = bidder(120, [60, 60, 0, 0], [300, 300, 0, 0])
   heavier = bidder(120, [0, 0, 60, 60], [0, 0, 400, 400])
@@ -112,6 +142,17 @@ test "whatever the credits, the largest round takes at most five trades a job" {
   var plan = Plan(largest_bidders(edit rng, each(1_400, 100, 0, -1_400), each(1, 5, 30)), 200)
   fill_first_crews(edit plan, plan.jobs())
   expect count_trades(edit plan) <= 1_000
+}
+
+// Long lists have the most trades of two jobs for one, and full shifts need the most of them.
+test "a few full crews with 200 jobs take under half of a closing's steps" {
+  var rng = random.new(each(1, 2)), budget = Budget(max_steps)
+  crew_count = each(2, 3, 6)
+  bidders = largest_bidders(edit rng, each(0, 1_400), crew_count)
+  var plan = Plan(copy bidders[..crew_count], 200)
+  fill_first_crews(edit plan, plan.jobs())
+  balance(edit plan, edit budget)
+  expect budget.steps_left > max_steps / 2
 }
 
 // Each pass that makes room sets off more trades. This starts with the least urgent jobs covered,

@@ -13,18 +13,28 @@ data Standing { load: Int, spare: Int }
 // leaves them with, the heavier first.
 pub data Terms { gives: List<Size>, takes: List<Size>, loads: (Int, Int) }
 
+// A small trade is a move or a swap. A large one is of two jobs for one, or of whole lists.
+pub type Scale = small | large
+
 // Setting up the search takes about as long as this many steps.
 const steps_per_pair = 10
 
-// Of the trades in which the giver gives up a job, the one whose heavier load ends up lightest. The
-// lighter load breaks a tie, or else a job could be handed down through every crew in turn.
-pub fn best_terms(giver: Trader, taker: Trader, edit budget: Budget) -> Terms? {
+// Of the trades on this scale, the one whose heavier load ends up lightest. The lighter load breaks
+// a tie, or else a job could be handed down through every crew in turn.
+pub fn best_terms(giver: Trader, taker: Trader, scale: Scale, edit budget: Budget) -> Terms? {
   claim if succeeds and result is some(terms) { is_sound(giver, taker, terms) }
-  claim if succeeds and result is none { has_no_trade(giver, taker) }
+  claim if succeeds and result is none { has_no_trade(giver, taker, scale) }
   claim if fails { Budget.spend failed _ }
   claim consider.calls.size <= (old budget).steps_left - budget.steps_left
 
   budget.spend(steps_per_pair + (giver.jobs.size + 1) * (taker.jobs.size + 1))
+  match scale {
+    :small => best_small(giver, taker)
+    :large => best_large(giver, taker, edit budget)
+  }
+}
+
+fn best_small(giver: Trader, taker: Trader) -> Terms? {
   (for_giver, for_taker) = (giver.bidder.costs, taker.bidder.costs)
   now = (giver.standing_with(giver.jobs), taker.standing_with(taker.jobs))
   limit = max(now.0.load, now.1.load)
@@ -39,6 +49,39 @@ pub fn best_terms(giver: Trader, taker: Trader, edit budget: Budget) -> Terms? {
       swapped = (moved.0.adding(for_giver[other]), moved.1.without(for_taker[other]))
       consider([job], [other], swapped, limit, edit best)
     }
+  }
+
+  best
+}
+
+fn best_large(giver: Trader, taker: Trader, edit budget: Budget) -> Terms? {
+  (for_giver, for_taker) = (giver.bidder.costs, taker.bidder.costs)
+  now = (giver.standing_with(giver.jobs), taker.standing_with(taker.jobs))
+  limit = max(now.0.load, now.1.load)
+  var best: Terms? = none
+  for at, job in giver.jobs {
+    if not for_taker[job].is_qualified { continue }
+    moved = (now.0.without(for_giver[job]), now.1.adding(for_taker[job]))
+
+    for other in taker.jobs {
+      if not for_giver[other].is_qualified { continue }
+      swapped = (moved.0.adding(for_giver[other]), moved.1.without(for_taker[other]))
+
+      // Another job could only leave the taker worse off.
+      if not swapped.1.is_under(limit) { continue }
+      budget.spend(at)
+      for earlier in giver.jobs[..at] {
+        if not for_taker[earlier].is_qualified { continue }
+        after = (swapped.0.without(for_giver[earlier]), swapped.1.adding(for_taker[earlier]))
+        consider([earlier, job], [other], after, limit, edit best)
+      }
+    }
+  }
+
+  if giver.jobs.all(job => for_taker[job].is_qualified)
+      and taker.jobs.all(job => for_giver[job].is_qualified) {
+    exchanged = (giver.standing_with(taker.jobs), taker.standing_with(giver.jobs))
+    consider(giver.jobs, taker.jobs, exchanged, limit, edit best)
   }
 
   best
@@ -106,9 +149,19 @@ spec fn is_part_of(list: [Size], part: [Size]) -> Bool {
   part.all_distinct(job => job) and every job in part { list.has(job) }
 }
 
-pub spec fn has_no_trade(giver: Trader, taker: Trader) -> Bool {
-  every job in giver.jobs {
-    not is_acceptable(giver, taker, [job], [])
-      and every other in taker.jobs { not is_acceptable(giver, taker, [job], [other]) }
+pub spec fn has_no_trade(giver: Trader, taker: Trader, scale: Scale) -> Bool {
+  match scale {
+    :small => every job in giver.jobs {
+      not is_acceptable(giver, taker, [job], [])
+        and every other in taker.jobs { not is_acceptable(giver, taker, [job], [other]) }
+    }
+    :large => not is_acceptable(giver, taker, giver.jobs, taker.jobs)
+      and every at in 0..giver.jobs.size {
+        every other in taker.jobs {
+          every earlier in 0..at {
+            not is_acceptable(giver, taker, [giver.jobs[earlier], giver.jobs[at]], [other])
+          }
+        }
+      }
   }
 }
