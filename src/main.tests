@@ -297,9 +297,11 @@ fn Mudstock.run_round(self, jobs: [Job], otters: [Int] = [], moles: [Int] = []) 
 
 fn new_job(name: Str, person_minutes: Int) -> Job { Job { name, person_minutes } }
 
-fn asbestos(person_minutes: Int) -> Job {
-  Job { name: "asbestos", person_minutes, training: ["hazmat"] }
+fn needing(training: Training, name: Str, person_minutes: Int) -> Job {
+  Job { name, person_minutes, training: [training] }
 }
+
+fn asbestos(person_minutes: Int) -> Job { needing("hazmat", "asbestos", person_minutes) }
 
 fn job_names(closed: Reply, crew: Int) -> List<Text> {
   count = closed.int_at("crews.{crew}.jobs.size")
@@ -827,7 +829,7 @@ test "two full crews trade their whole lists" with scenarios {
 test "crews trade two jobs for one, and keep those that need their training" with scenarios {
   with_server(() => {
     crews = [lone_crew("Otters", ["hazmat"]), lone_crew("Moles", ["heights"])]
-    gutters = Job { name: "gutters", person_minutes: 240, training: ["heights"] }
+    gutters = needing("heights", "gutters", 240)
     jobs = [
       asbestos(240),
       gutters,
@@ -840,6 +842,37 @@ test "crews trade two jobs for one, and keep those that need their training" wit
     expect job_names(closed, 0) == ["asbestos", "drains"]
     expect job_names(closed, 1) == ["gutters", "gate", "campsite"]
     expect totals(closed) == [(250, -10), (270, 10)]
+  })
+}
+
+// The fields can be shared out in so many ways that the first assignment gives up on the asbestos.
+test "a crew hands its drains to an idle one, so that the asbestos is covered" with scenarios {
+  with_server(() => {
+    olga = sign_up("olga")
+    path = new_festival(olga)
+    crews = [
+      Crew { name: "Otters", people: 1, minutes: 120, training: ["drains", "hazmat"] },
+      Crew { name: "Stoats", people: 1, minutes: 120, training: ["heights", "hazmat"] },
+      Crew { name: "Weasels", people: 1, minutes: 120, training: ["power", "hazmat"] },
+      Crew { name: "Moles", people: 10, minutes: 480, training: ["drains", "litter"] },
+      Crew { name: "Voles", people: 10, minutes: 480, training: ["litter"] },
+    ]
+
+    for crew in crews {
+      expect olga.post("{path}/crews", form_of(crew).finish()).status() == 201
+    }
+
+    count = each(2, 3)
+    drains = List.filled_by(count, at => needing("drains", "drain {at}", 120 / count))
+    jobs = [needing("heights", "gutters", 120), needing("power", "cables", 120)]
+      + List.filled_by(16, at => needing("litter", "field {at}", 50))
+      + drains
+      + [asbestos(90)]
+    expect olga.post("{path}/rounds", json.object().put("jobs", jobs).finish()).status() == 201
+
+    closed = olga.post("{path}/rounds/1/close", "")
+    expect closed.json_at("uncovered") == "[]" and job_names(closed, 0) == ["asbestos"]
+    expect drains.all(drain => job_names(closed, 3).has(drain.name))
   })
 }
 
