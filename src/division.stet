@@ -58,6 +58,16 @@ pub fn divide(jobs: [Job], entrants: [Entrant]) -> Division {
     }
   }
 
+  // Nor could it by handing one job, two jobs or its whole list to another crew.
+  claim every job in result.uncovered {
+    every from, own in result.lists {
+      every to, theirs in result.lists {
+        from == to
+          or has_no_hand_over(jobs, job, entrants[from].crew, own, entrants[to].crew, theirs)
+      }
+    }
+  }
+
   // A crew's dread is measured by its own counted points.
   claim every at, list in result.lists {
     list.dread == list.jobs.sum(job => entrants[at].points[job])
@@ -200,6 +210,34 @@ spec fn could_exchange(
 ) -> Bool {
   (every at in takes { at < jobs.size and crew.is_qualified_for(jobs[at]) })
     and list.minutes - minutes_of(jobs, crew, gives) + minutes_of(jobs, crew, takes) <= crew.minutes
+}
+
+// Whether the taker could do this part of the giver's list, and the giver could then do `job`.
+spec fn makes_room(
+  jobs: [Job],
+  job: Size,
+  giver: Crew,
+  own: JobList,
+  taker: Crew,
+  theirs: JobList,
+  part: [Size],
+) -> Bool {
+  could_exchange(jobs, giver, own, part, [job]) and could_exchange(jobs, taker, theirs, [], part)
+}
+
+spec fn has_no_hand_over(
+  jobs: [Job],
+  job: Size,
+  giver: Crew,
+  own: JobList,
+  taker: Crew,
+  theirs: JobList,
+) -> Bool {
+  not makes_room(jobs, job, giver, own, taker, theirs, own.jobs) and every at, held in own.jobs {
+    not makes_room(jobs, job, giver, own, taker, theirs, [held]) and every earlier in 0..at {
+      not makes_room(jobs, job, giver, own, taker, theirs, [own.jobs[earlier], held])
+    }
+  }
 }
 
 // Whether two crews could make this trade, and it would leave both lighter than the heavier is.

@@ -1,7 +1,10 @@
 import random
 import ./ballot { Points }
-import ./model { Side, best_coverage, expect_no_trade, expect_urgent_first, points_that_count }
+import ./model {
+  Side, best_coverage, expect_no_hand_over, expect_no_trade, expect_urgent_first, points_that_count,
+}
 import ./samples { bidder, random_crew, random_jobs, random_points, random_training }
+import ./work { Training }
 
 fn entrant(crew: Crew, points: List<Points>, credit: Int = 0) -> Entrant {
   Entrant { crew, points, credit }
@@ -105,6 +108,41 @@ test "no crew could fit an uncovered job in place of less urgent ones, or make a
   jobs = random_jobs(edit rng, 30 + rng.below(20))
   entrants = List.filled_by(6 + rng.below(6), _ => random_entrant(edit rng, jobs, 250))
   sides = sides_of(entrants, divide(jobs, entrants).lists)
+  expect_urgent_first(jobs, sides)
+  expect_no_hand_over(jobs, sides)
+  expect_no_trade(jobs, sides)
+}
+
+fn needing(training: Training, person_minutes: Int) -> Job {
+  Job { name: training, person_minutes, training: [training] }
+}
+
+// Small crews are filled with their own kinds of work before the asbestos comes, and large crews
+// are trained for some of those kinds. The fields use up the first assignment's search.
+fn crowded_round(edit rng: random.Rng) -> (List<Job>, List<Crew>) {
+  kinds: List<Training> = List.filled_by(3 + rng.below(3), at => "kind-{at}")
+  var jobs = List.filled(16, needing("litter", 50)), crews = List<Crew>()
+  for kind in kinds {
+    crews.push(Crew { name: "small", people: 1, minutes: 120, training: [kind, "hazmat"] })
+    count = 1 + rng.below(5)
+    for _ in 0..count { jobs.push(needing(kind, 120 / count - rng.below(5))) }
+  }
+
+  for _ in 0..2 {
+    training = kinds.filter(_ => rng.below(3) == 0) + ["litter"]
+    crews.push(Crew { name: "large", people: 10, minutes: 50 + rng.below(400), training })
+  }
+
+  for _ in 0..1 + rng.below(4) { jobs.push(needing("hazmat", 20 + rng.below(101))) }
+  (jobs, crews)
+}
+
+test "no job is left out where a hand-over would make room for it" {
+  var rng = random.new(u64(each(0..30)))
+  (jobs, crews) = crowded_round(edit rng)
+  entrants = without_votes(jobs, crews)
+  sides = sides_of(entrants, divide(jobs, entrants).lists)
+  expect_no_hand_over(jobs, sides)
   expect_urgent_first(jobs, sides)
   expect_no_trade(jobs, sides)
 }

@@ -110,6 +110,19 @@ pub fn expect_urgent_first(jobs: [Job], sides: [Side]) {
   }
 }
 
+// No crew could fit an uncovered job by handing one job, two jobs or its whole list to another.
+pub fn expect_no_hand_over(jobs: [Job], sides: [Side]) {
+  for job in 0..jobs.size {
+    if sides.any(side => side.list.has(job)) { continue }
+    for a, giver in sides {
+      for part in giver.parts() {
+        if giver.load_after(jobs, part, [job]) is none { continue }
+        for b, taker in sides { expect a == b or taker.load_after(jobs, [], part) is none }
+      }
+    }
+  }
+}
+
 // No two crews could lighten the heavier of their loads by a move, a swap, two jobs for one, or
 // their whole lists.
 pub fn expect_no_trade(jobs: [Job], sides: [Side]) {
