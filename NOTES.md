@@ -12,7 +12,9 @@
 1. Every job is on the list of exactly one crew that's qualified for it, or is reported as uncovered.
 2. No crew is given more work than fits in its hours.
 3. No job is left uncovered while a qualified crew has time to spare for it, or could fit it by
-   giving up only less urgent jobs. A covered job is only given up for a more urgent one.
+   giving up only less urgent jobs, or by a hand-over: passing one job, two jobs or its whole list
+   to one other crew that's qualified and has the time. A hand-over uncovers nothing, and a covered
+   job is only given up for a more urgent one.
 4. After the first assignment, a trade is made only if it lightens the heavier of the two loads, and
    it uncovers nothing. It's a move, a swap, two jobs for one, or whole lists, and none is left in
    the final lists, unless the search was stopped under rule 14. Making room under rule 3, and
@@ -72,6 +74,9 @@ And these also hold:
 - An uncovered job goes to a crew that has room, or else to the one that would give up the least
   urgent work for it. That crew keeps each job that still fits, most urgent first. A job that's
   given up is placed in the same way, so it may push out others that are less urgent still.
+- A hand-over is only sought for jobs that are still uncovered after that, most urgent first. It's
+  made by the lowest-numbered crew that can, and pays no heed to dread, which the trades then even
+  out. The crew hands over one job if that's enough, or else two, or else its whole list.
 - Two jobs for one, or whole lists, are only traded once no move or swap is left. Either way, the
   heaviest crew that has a trade goes first. One of two whole lists may be empty.
 - Of trades that lighten the heavier load equally, the one that leaves the other crew lightest wins.

@@ -1,12 +1,16 @@
 // Divides a round's jobs among its crews. The claims on `divide` are the service's main promises.
 import ./balance { balance, is_balanced }
 import ./ballot { Points }
-import ./budget { Budget, max_steps }
+import ./budget { Budget, OutOfSteps, max_steps }
 import ./cover { cover }
+import ./hand_over { cover_by_hand_over, needs_no_hand_over }
 import ./plan { Bidder, Cost, Plan, is_in_order }
 import ./trade
 import ./urgency { cover_by_urgency, minutes_before, respects_urgency, shortfall }
 import ./work { Crew, Job }
+
+// Whenever the trading starts again, room has to be looked for again too, which can take this long.
+const steps_per_restart = 500_000
 
 // A crew as it enters a round, with what each job counts for it.
 pub data Entrant { crew: Crew, points: List<Points>, credit: Int }
@@ -145,7 +149,7 @@ fn bidder_for(entrant: Entrant, jobs: [Job]) -> Bidder {
 fn make_plan(take bidders: List<Bidder>, job_count: Size, edit budget: Budget) -> Plan {
   proved require every bidder in bidders { bidder.costs.size == job_count }
   claim result.bidders == bidders and result.crew_of.size == job_count
-  claim respects_urgency(result)
+  claim respects_urgency(result) and needs_no_hand_over(result)
   claim is_balanced(result) or Budget.spend failed _
 
   // If a job of the first assignment ends up uncovered, a more urgent one has been gained.
@@ -154,8 +158,8 @@ fn make_plan(take bidders: List<Bidder>, job_count: Size, edit budget: Budget) -
   claim trade.consider.calls.size <= (old budget).steps_left - budget.steps_left
 
   // So the claims of these three cover every change that's made here.
-  claim never uses Plan.give except [cover, balance, cover_by_urgency]
-  claim never uses Plan.take_back except [cover, balance, cover_by_urgency]
+  claim never uses Plan.give except [cover, balance, make_room]
+  claim never uses Plan.take_back except [cover, balance, make_room]
 
   var plan = cover(bidders, job_count)
   spec first = plan
@@ -163,14 +167,37 @@ fn make_plan(take bidders: List<Bidder>, job_count: Size, edit budget: Budget) -
 
   // Trades may open a gap for a job, or bring less urgent jobs together where it could replace
   // them.
-  while cover_by_urgency(edit plan) {
+  while make_room(edit plan) {
     invariant shortfall(plan) <= shortfall(first)
     decreases shortfall(plan)
 
+    budget.spend(steps_per_restart) catch OutOfSteps(_) {}
     balance(edit plan, edit budget)
   }
 
   plan
+}
+
+// Covers each job that it can, and isn't held to the budget. Returns false if there's none.
+fn make_room(edit plan: Plan) -> Bool {
+  claim plan.bidders == old plan.bidders and plan.crew_of.size == old plan.crew_of.size
+  claim respects_urgency(plan) and needs_no_hand_over(plan)
+  claim if result { shortfall(plan) < shortfall(old plan) } else { identical(plan, old plan) }
+
+  // So the claims of these two cover every change that's made here.
+  claim never uses Plan.give except [cover_by_urgency, cover_by_hand_over]
+  claim never uses Plan.take_back except [cover_by_urgency, cover_by_hand_over]
+
+  // A hand-over may leave a crew with room for another job, or with less urgent work to give up.
+  var has_changed = cover_by_urgency(edit plan)
+  while cover_by_hand_over(edit plan) {
+    decreases shortfall(plan)
+
+    _ = cover_by_urgency(edit plan)
+    has_changed = true
+  }
+
+  has_changed
 }
 
 fn job_list(plan: Plan, crew: Size) -> JobList {

@@ -3,7 +3,7 @@ import ./ballot { Points }
 import ./model {
   Side, best_coverage, expect_no_hand_over, expect_no_trade, expect_urgent_first, points_that_count,
 }
-import ./samples { bidder, random_crew, random_jobs, random_points, random_training }
+import ./samples { bidder, plan_of, random_crew, random_jobs, random_points, random_training }
 import ./work { Training }
 
 fn entrant(crew: Crew, points: List<Points>, credit: Int = 0) -> Entrant {
@@ -145,9 +145,24 @@ test "no job is left out where a hand-over would make room for it" {
   expect_no_hand_over(jobs, sides)
   expect_urgent_first(jobs, sides)
   expect_no_trade(jobs, sides)
+
+  // Nor is one if there are no steps for trading.
+  var budget = Budget(0)
+  plan = make_plan(entrants.map(it => bidder_for(it, jobs)), jobs.size, edit budget)
+  expect_no_hand_over(jobs, sides_of(entrants, plan.crews().map(crew => job_list(plan, crew))))
 }
 
-test "however soon the steps run out, urgent jobs still come first" {
+// The hand-over is for the last job, and leaves the first crew with only less urgent work.
+test "after a hand-over, an urgent job may still take the place of less urgent ones" {
+  even = [1, 1, 1, 1]
+  var plan = plan_of(
+    [bidder(60, [30, 50, 30, 30], even), bidder(60, [30, 0, 0, 0], even)],
+    [0, none, 0, none],
+  )
+  expect make_room(edit plan) and plan.crew_of == [1, 0, none, none]
+}
+
+test "however soon the steps run out, room is still made for all that it can be" {
   var cut_short = 0
   steps = each(0, 3_000, 6_000)
   for seed in 0..5 {
@@ -155,7 +170,9 @@ test "however soon the steps run out, urgent jobs still come first" {
     jobs = random_jobs(edit rng, 40)
     entrants = List.filled_by(8, _ => random_entrant(edit rng, jobs, 250))
     plan = make_plan(entrants.map(it => bidder_for(it, jobs)), jobs.size, edit budget)
-    expect_urgent_first(jobs, sides_of(entrants, plan.crews().map(crew => job_list(plan, crew))))
+    sides = sides_of(entrants, plan.crews().map(crew => job_list(plan, crew)))
+    expect_urgent_first(jobs, sides)
+    expect_no_hand_over(jobs, sides)
     cut_short += Int(budget.steps_left == 0)
   }
 

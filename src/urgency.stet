@@ -176,7 +176,7 @@ pub spec fn respects_urgency(plan: Plan) -> Bool {
 // The uncovered jobs as a binary number, in which each outweighs all of the less urgent together.
 pub spec fn shortfall(plan: Plan) -> Int { shortfall_in_first(plan, plan.crew_of.size) }
 
-spec fn shortfall_in_first(plan: Plan, count: Int) -> Int {
+pub spec fn shortfall_in_first(plan: Plan, count: Int) -> Int {
   claim result >= 0
 
   if count <= 0 { return 0 }
@@ -184,9 +184,12 @@ spec fn shortfall_in_first(plan: Plan, count: Int) -> Int {
     + if plan.crew_of.get(count - 1) is some(none) { 1 } else { 0 }
 }
 
-proof fn shortfall_falls(before: Plan, after: Plan, job: Size, count: Size) {
+pub proof fn shortfall_falls(before: Plan, after: Plan, job: Size, count: Size) {
   require job < before.crew_of.size and after.crew_of.size == before.crew_of.size
-  require every earlier in 0..job { after.crew_of[earlier] == before.crew_of[earlier] }
+  require every earlier in 0..job {
+    (after.crew_of[earlier] is none) == (before.crew_of[earlier] is none)
+  }
+
   require before.crew_of[job] is none and after.crew_of[job] is not none
   claim if count <= job {
     shortfall_in_first(after, count) == shortfall_in_first(before, count)
