@@ -1248,6 +1248,69 @@ test "an absorbed leftover's training counts toward the 20, and a dropped one's 
   })
 }
 
+// Two lone crews, whose first round is signed off with 100 of its bins' 400 person-minutes left.
+fn with_bins_left(name: Str = "bins") -> Mudstock {
+  festival = two_lone_crews()
+  Mudstock { path, olga, .. } = festival
+  expect job_names(festival.run_round([new_job(name, 400)]), 0) == [name]
+  report = json.object().object("left", json.object().put(name, 100)).finish()
+  expect olga.put("{path}/rounds/1/crews/1/report", report).status() == 204
+  expect olga.post("{path}/rounds/1/sign-off", "").status() == 200
+  festival
+}
+
+test "a job isn't allowed to outgrow every crew by absorbing a leftover" with scenarios {
+  with_server(() => {
+    Mudstock { path, olga, .. } = with_bins_left()
+    for job in [new_job("bins", 400), new_job("Bins", 381), new_job("bins", 480)] {
+      refused = olga.post("{path}/rounds", carrying(1, [new_job("signs", 500), job]))
+      expect refusal(refused) == "409 too_long"
+      expect [job.name[..], "rename", "drop"].all(word => refused.text_at("message").contains(word))
+    }
+
+    expect olga.get("{path}/rounds").int_at("rounds.size") == 1
+    expect not olga.get("{path}/rounds/1").contains("carried_to")
+
+    bins = json.object().put("jobs", [new_job("bins", 400)]).put("carry_from", 1).finish()
+    expect refusal(olga.post("{path}/rounds", closing_at(Clock.now() - 1s, bins)))
+      == "400 past_deadline"
+
+    opened = olga.post("{path}/rounds", carrying(1, [new_job("bins", 380)]))
+    expect opened.int_at("number") == 2
+    expect opened.int_at("jobs.0.person_minutes") == 480 and opened.int_at("jobs.0.carried") == 100
+  })
+}
+
+test "the refusal has the job's whole name, whatever is in it" with scenarios {
+  with_server(() => {
+    name = each("🧹".repeat(80), "\"a\" \{b}\n\\c")
+    Mudstock { path, olga, .. } = with_bins_left(name)
+    refused = olga.post("{path}/rounds", carrying(1, [new_job(name, 400)]))
+    expect refusal(refused) == "409 too_long" and refused.text_at("message").contains(name)
+  })
+}
+
+// Opens and cancels a round that carries the first one's leftovers. Returns its jobs' sizes.
+fn Mudstock.sizes_when_carrying(self, job: Job, drop: [Text] = []) -> List<Int> {
+  canceled = @olga.post("{@open_round(carrying(1, [job], drop))}/cancel", "")
+  json.decode<List<Job>>(canceled.json_at("jobs")).map(it => Int(it.person_minutes))
+}
+
+test "a job that's renamed, or was out of reach anyway, or that a crew can fit, isn't refused"
+    with scenarios {
+  with_server(() => {
+    festival = with_bins_left()
+    expect festival.sizes_when_carrying(new_job("more bins", 400)) == [100, 400]
+    expect festival.sizes_when_carrying(new_job("bins", 400), ["bins"]) == [400]
+    expect festival.sizes_when_carrying(new_job("bins", 481)) == [581]
+    expect festival.sizes_when_carrying(needing("hazmat", "bins", 400)) == [500]
+
+    moles = form_of(Crew { name: "Moles", people: 2, minutes: 480 }).finish()
+    expect festival.olga.put("{festival.path}/crews/2", moles).status() == 200
+    expect festival.sizes_when_carrying(new_job("bins", 400)) == [500]
+  })
+}
+
 fn FirstDay.take_back(self) -> Reply { @olga.delete("{@round}/sign-off") }
 
 test "taking back a sign-off undoes it once, and the round may be signed off again" with scenarios {
