@@ -9,7 +9,7 @@ import server/scenarios {
 }
 import server/two_worlds
 import ./ballot { Points }
-import ./model { corrections_for, jobs_with_leftovers, points_that_count }
+import ./model { corrections_for, first_outgrown, jobs_with_leftovers, points_that_count }
 import ./published { Sent, check_closed_round }
 import ./samples { random_crew, random_jobs, random_points }
 import ./work { Crew, Job, Training }
@@ -1421,11 +1421,22 @@ data Signed { leftovers: List<Job>, corrections: List<Int>, shown_before: Text }
 
 // Opens a round of drawn jobs, which often share a name with these leftovers. Returns its jobs.
 fn Drawn.open_with(self, edit rng: random.Rng, from: Int?, leftovers: [Job]) -> List<Job> {
-  drop = leftovers.filter(_ => rng.below(4) == 0).map(job => "{job.name}")
-  kept = leftovers.filter(job => not drop.has(job.name))
+  var drop = leftovers.filter(_ => rng.below(4) == 0).map(job => "{job.name}")
+  var kept = leftovers.filter(job => not drop.has(job.name))
   var new_jobs = random_jobs(edit rng, rng.below(6) + Int(kept.is_empty()))
   for edit job in new_jobs {
     if rng.below(2) == 0 { job.name = job.name.upper_ascii() }
+  }
+
+  // The organizer drops each leftover that would make a job too long.
+  crews = @crews.map(sent => sent.crew)
+  while from is some(number)
+      and first_outgrown(jobs_with_leftovers(kept, new_jobs), crews) is some(name) {
+    refused = @olga.post("{@path}/rounds", carrying(number, new_jobs, drop))
+    expect refusal(refused) == "409 too_long" and refused.text_at("message").contains(name)
+    at = kept.find_where(job => job.name.lower_ascii() == name.lower_ascii())
+      else panic("a leftover was absorbed")
+    drop.push(kept.remove(at).name)
   }
 
   plain = json.object().put("jobs", new_jobs).finish()

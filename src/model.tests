@@ -183,3 +183,16 @@ pub fn jobs_with_leftovers(kept: [Job], new_jobs: [Job]) -> List<(Job, Int)> {
 
   jobs
 }
+
+// The name of the first job that some crew could do if it hadn't absorbed a leftover's minutes, and
+// that none can now.
+pub fn first_outgrown(jobs: [(Job, Int)], crews: [Crew]) -> Text? {
+  for (job, carried) in jobs {
+    if carried == 0 or carried == job.person_minutes { continue }
+    smaller = Job { ..job, person_minutes: job.person_minutes - carried }
+    was_doable = crews.any(crew => is_within_reach(crew, smaller))
+    if was_doable and not crews.any(crew => is_within_reach(crew, job)) { return job.name }
+  }
+
+  none
+}

@@ -246,6 +246,26 @@ fn inherits_needs(round: Round, before: State, id: Str) -> Bool {
   keeps_needs(left, carry.drop, round.jobs)
 }
 
+// Whether each job that some crew would have the time for, but for the person-minutes that it
+// inherits, is still one that some crew has the time for.
+fn stays_within_reach(round: Round, before: State, id: Str) -> Bool {
+  carry = round.carry else return true
+  festival = before.festivals.get(id) else return false
+  carry.carried.size == round.jobs.size and every at, job in round.jobs {
+    own = job.person_minutes - carry.carried[at]
+    own <= 0
+      or has_time_for(festival, job, job.person_minutes)
+      or not has_time_for(festival, job, own)
+  }
+}
+
+// Whether some crew that's qualified for the job could do this much of it.
+fn has_time_for(festival: Festival, job: Job, person_minutes: Int) -> Bool {
+  festival.crews.any(led => {
+    led.crew.is_qualified_for(job) and person_minutes <= led.crew.people * led.crew.minutes
+  })
+}
+
 pub State is saved_state.Stored {
   keeps_members = true
 
@@ -318,6 +338,15 @@ pub State is saved_state.Stored {
       needs_carried,
     )
     proved require kept_needs_carried
+
+    within_reach = rounds.all_changes(before.rounds, ((id, _), was, now) => match (was, now) {
+      (none, some(opened)) => stays_within_reach(opened, before, id)
+      else => true
+    })
+
+    kept_within_reach =
+      tx.keeps_rule("absorbing a leftover doesn't make a job too long for every crew", within_reach)
+    proved require kept_within_reach
 
     cast_in_time = ballots.all_changes(before.ballots, ((id, number, crew), was, now) => match now {
       some(sealed) => sealed.owner == tx.user_id

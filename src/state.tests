@@ -5,7 +5,7 @@ import ./samples { ballot_of }
 import ./closing { close_round }
 import ./festival { Leader, LedCrew }
 import ./report { MinutesLeft }
-import ./round { Carry }
+import ./round { Carry, Jobs }
 import ./work { Crew, Job }
 
 fn crew_of(leader: Str) -> LedCrew {
@@ -343,6 +343,15 @@ test "a job that takes over a leftover needs at least its people and its trainin
   expect not may_take_over(Job { ..same, min_people: 1 })
   expect not may_take_over(Job { ..same, training: ["heights"] })
   expect not may_take_over(Job { ..same, name: "bins" })
+}
+
+// Each crew has time for 120 person-minutes, and the job inherits 30.
+test "absorbing a leftover doesn't make a job too long for every crew" {
+  before = signed_state()
+  (person_minutes, expected) = each((120, true), (121, false), (150, false), (151, true))
+  jobs: Jobs = [Job { name: "drains", person_minutes }]
+  third = Round { ..open_round, jobs, carry: Carry { from: 2, drop: [], carried: [30] } }
+  expect allows(before, "olga", state => state.rounds.put(("f", 3), third)) == expected
 }
 
 test "a removed leader's ballots are deleted" {
