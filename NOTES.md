@@ -37,6 +37,8 @@
     Rounds that were opened before this rule stay as they are.
 14. Every valid round closes within 1 s, and the same round always gets the same lists. Only the
     search for trades may be stopped for that, and ordinary rounds never get that far.
+15. No round opens with a job that no crew could do, where some crew could but for the
+    person-minutes that it absorbs. The crews count as they are at opening.
 
 ## Other rules
 The owner has decided these:
@@ -101,6 +103,9 @@ And these also hold:
   dropped twice is shown once. A new job with a dropped leftover's name inherits nothing.
 - A new job absorbs a leftover whenever the two names couldn't be in one round, so spaces at either
   end are ignored as case is.
+- For `too_long`, a crew has to meet the needs of both the new job and its leftover. So a job that
+  no crew is qualified for after absorbing isn't refused, and nor is a leftover that stands alone.
+  The reply's `field` is the new job's name, which also starts the `message`.
 - A training that a new job lists twice stays so, and counts twice toward the 20. One that only the
   leftover lists twice is added once.
 - Deleting an account deletes its ballots and the festivals that it organizes. A crew that it led

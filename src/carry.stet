@@ -99,6 +99,14 @@ pub fn combine(leftovers: [Job], drop: [Text], new_jobs: [Job]) -> Combined {
   Combined { jobs, carried: inherited + gained }
 }
 
+// Whether a job's own person-minutes would fit some crew, but with those that it inherits it fits
+// none. It would then stay uncovered, and grow again each day that it's carried.
+pub fn outgrows_everyone(job: Job, carried: Size, crews: [Crew]) -> Bool {
+  own = PersonMinutes.of(job.person_minutes - carried) else return false  // It's just a leftover.
+  alone = Job { ..job, person_minutes: own }
+  crews.any(crew => crew.could_do(alone)) and not crews.any(crew => crew.could_do(job))
+}
+
 spec fn takes_over(job: Job, carried: Int, left: Job) -> Bool {
   unicode.name_key(job.name) == unicode.name_key(left.name)
     and carried >= left.person_minutes

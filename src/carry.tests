@@ -43,3 +43,15 @@ test "the limit on jobs counts what's left after dropping and absorbing" {
   expect combine(many, [], [signs]) fails :wrong_job_count
   expect combine([], [], []) fails :wrong_job_count
 }
+
+test "whether a job outgrows everyone goes by the crews that meet all of its needs" {
+  grown = Job { ..bins, person_minutes: 301 }
+  crew = Crew { name: "Otters", people: 3, minutes: 100, training: ["gloves"] }
+  untrained = Crew { name: "Moles", people: 9, minutes: 480 }
+  expect outgrows_everyone(grown, 1, [crew, untrained])
+  expect not outgrows_everyone(grown, 1, [untrained]) and not outgrows_everyone(grown, 1, [])
+  expect not outgrows_everyone(grown, 1, [crew, Crew { ..crew, minutes: 101 }])
+
+  // Neither a new job nor a leftover that stands alone has absorbed anything.
+  expect not outgrows_everyone(grown, each(0, 301), [crew])
+}

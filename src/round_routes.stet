@@ -5,7 +5,7 @@ import unicode
 import server/http { Created, Reply, Request, Response, SignedIn }
 import server/verbs { Verbs }
 import ./access
-import ./carry { Combined, combine }
+import ./carry { Combined, combine, outgrows_everyone }
 import ./closing { close_round }
 import ./round { Carry, Jobs, Round }
 import ./round_view { RoundView, round_view, status_name }
@@ -24,7 +24,7 @@ pub fn add_routes(edit router: http.Router<Text>) {
     group.write("POST /festivals/:id/rounds", open)
   })
 
-  // The hardest rounds take about a tenth of this to divide.
+  // The budget for trades in budget.stet is chosen to fit this.
   router.with(http.Options { cpu: 1s }, group => {
     group.write("POST /festivals/:id/rounds/:number/close", close)
   })
@@ -50,7 +50,7 @@ fn open(caller: SignedIn<Text>, request: Request, id: Str, new: NewRound) -> Res
 
   drop = Set.of(new.drop).keys()
   database.write(request, caller, (state, tx) => {
-    _ = access.festival_to_run(state, tx.user_id, id)
+    festival = access.festival_to_run(state, tx.user_id, id)
     latest = state.rounds.count_under(id)
     if latest >= max_rounds {
       fail error.conflict("a festival has at most {max_rounds} rounds", code: "too_many_rounds")
@@ -81,9 +81,24 @@ fn open(caller: SignedIn<Text>, request: Request, id: Str, new: NewRound) -> Res
     carry = new.carry_from.map(from => Carry { from, drop, carried })
     round = Round { jobs, status: :open, closes_at: new.closes_at, carry }
     error.check(round.takes_ballots(tx.now), "closes_at has already passed", code: "past_deadline")
+
+    crews = festival.crews.map(led => led.crew)
+    for at, job in jobs {
+      if outgrows_everyone(job, carried[at], crews) { fail too_long(job) }
+    }
+
     state.rounds.insert((id, latest + 1), round)
     Created(round_view(state, id, latest + 1)).respond()
   })
+}
+
+// As a field, the job's name starts the message and stays out of the log.
+fn too_long(job: Job) -> error.Error {
+  refusal = error.conflict(
+    "with its leftover it's too long for any crew, so rename it or drop the leftover",
+    code: "too_long",
+  )
+  error.with_field(refusal, job.name)
 }
 
 // Fails unless the round is signed off, and no other holds its leftovers.
