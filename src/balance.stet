@@ -1,7 +1,7 @@
 // Trades jobs between crews to lighten the heaviest loads.
 import ./budget { Budget, OutOfSteps }
 import ./plan { Plan }
-import ./trade { Scale, Terms, Trader, best_terms, has_no_trade, is_sound }
+import ./trade { Scale, Terms, Trader, are_in_one_round, best_terms, has_no_trade, is_sound }
 
 // Sorting the crews and making a trade take about as long as this many steps.
 const steps_per_trade = 2_000
@@ -41,6 +41,7 @@ pub fn balance(edit plan: Plan, edit budget: Budget) {
 
   var market = Market(plan)
   loop {
+    invariant market.stands_for(plan)
     decreases budget.steps_left
 
     next = market.next_trade(plan, edit budget) catch OutOfSteps(_) { none }
@@ -48,11 +49,16 @@ pub fn balance(edit plan: Plan, edit budget: Budget) {
   }
 }
 
-fn trader_of(plan: Plan, crew: Size) -> Trader {
+pub fn trader_of(plan: Plan, crew: Size) -> Trader {
+  proved require crew < plan.bidders.size
+  claim never panics
+
   Trader { bidder: plan.bidders[crew], jobs: plan.jobs_held_by(crew) }
 }
 
 fn Market.new(plan: Plan) -> Market {
+  claim result.stands_for(plan)
+
   count = plan.bidders.size
   Market {
     traders: List.filled_by(count, crew => trader_of(plan, crew)),
@@ -61,26 +67,76 @@ fn Market.new(plan: Plan) -> Market {
 }
 
 fn Market.update(edit self, crew: Size, take trader: Trader) {
-  @traders[crew] = trader
+  proved require crew < @traders.size
+  claim @traders == (old @traders).with_item_at(crew, trader)
+
   for other in 0..@traders.size {
+    invariant every done in 0..other {
+      @settled[crew][done] == Settled {} and @settled[done][crew] == Settled {}
+    }
+
     @settled[crew][other] = Settled {}
     @settled[other][crew] = Settled {}
   }
+
+  @traders[crew] = trader
 }
 
 // Large trades take far longer to find, so they're only sought once no small one is left.
 fn Market.next_trade(edit self, plan: Plan, edit budget: Budget) -> Trade? {
+  proved require @stands_for(plan)
+  claim @traders == old @traders
+  claim if fails { Budget.spend failed _ }
+  claim trade.consider.calls.size <= (old budget).steps_left - budget.steps_left
+  claim if succeeds { budget.steps_left < (old budget).steps_left }
+  claim if succeeds {
+    if result is some(next) { is_open(@traders, next) } else { is_balanced(plan) }
+  }
+
   budget.spend(steps_per_trade)
   heaviest_first = plan.crews().sorted_by(crew => -plan.load(crew))
+  prove every crew in 0..plan.bidders.size {
+    plan.crews()[crew] == crew and heaviest_first.has(crew)
+  }
+
+  prove every giver in @traders {
+    every taker in @traders { are_in_one_round(giver, taker) }
+  }
+
   @first_trade(heaviest_first, :small, edit budget)
     else @first_trade(heaviest_first, :large, edit budget)
 }
 
 // The best trade for the first of these crews that has one.
 fn Market.first_trade(edit self, crews: [Size], scale: Scale, edit budget: Budget) -> Trade? {
-  for crew in crews {
+  proved require every crew in crews { crew < @traders.size }
+  proved require every giver in @traders {
+    every taker in @traders { are_in_one_round(giver, taker) }
+  }
+
+  claim @traders == old @traders
+  claim if fails { Budget.spend failed _ }
+  claim trade.consider.calls.size <= (old budget).steps_left - budget.steps_left
+  claim if succeeds and result is some(next) { is_open(@traders, next) }
+  claim if succeeds and result is none {
+    every crew in crews { has_none_with_first(@traders, crew, @traders.size, scale) }
+  }
+
+  for rank, crew in crews {
+    invariant trade.consider.calls.size <= (old budget).steps_left - budget.steps_left
+    invariant every done in 0..rank {
+      has_none_with_first(@traders, crews[done], @traders.size, scale)
+    }
+
     var best: Trade? = none
     for other in 0..@traders.size {
+      invariant trade.consider.calls.size <= (old budget).steps_left - budget.steps_left
+      invariant if best is some(next) {
+        is_open(@traders, next)
+      } else {
+        has_none_with_first(@traders, crew, other, scale)
+      }
+
       if other == crew { continue }
       @search(crew, other, scale, edit best, edit budget)
       @search(other, crew, scale, edit best, edit budget)
@@ -100,6 +156,17 @@ fn Market.search(
   edit best: Trade?,
   edit budget: Budget,
 ) {
+  proved require from != to and from < @traders.size and to < @traders.size
+  proved require are_in_one_round(@traders[from], @traders[to])
+  proved require if best is some(next) { is_open(@traders, next) }
+  claim @traders == old @traders
+  claim if fails { Budget.spend failed _ }
+  claim trade.consider.calls.size <= (old budget).steps_left - budget.steps_left
+  claim if best is some(next) { is_open(@traders, next) }
+  claim if succeeds and best is none {
+    old best is none and has_no_trade(@traders[from], @traders[to], scale)
+  }
+
   edit is_settled = match scale {
     :small => @settled[from][to].small
     :large => @settled[from][to].large
@@ -115,10 +182,8 @@ fn Market.search(
 }
 
 fn make_trade(edit plan: Plan, edit market: Market, next: Trade) {
-  proved require next.from != next.to
-    and next.from < plan.bidders.size
-    and next.to < plan.bidders.size
-  proved require is_sound(trader_of(plan, next.from), trader_of(plan, next.to), next.terms)
+  proved require market.stands_for(plan) and is_open(market.traders, next)
+  claim market.stands_for(plan)
   claim plan.bidders == old plan.bidders and plan.crew_of.size == old plan.crew_of.size
   claim every job, holder in plan.crew_of { (holder is none) == ((old plan).crew_of[job] is none) }
 
@@ -132,15 +197,37 @@ fn make_trade(edit plan: Plan, edit market: Market, next: Trade) {
   }
 
   Trade { from, to, terms } = next
-  plan.take_back_all(terms.gives, from)
-  plan.take_back_all(terms.takes, to)
-  plan.give_all(terms.gives, to)
-  plan.give_all(terms.takes, from)
+  plan.exchange(from, terms.gives, to, terms.takes)
+  prove every crew in 0..plan.bidders.size {
+    crew == from or crew == to or plan.jobs_held_by(crew) == (old plan).jobs_held_by(crew)
+  } by {
+    if crew != from and crew != to { list_is_kept(old plan, plan, crew) }
+  }
+
   market.update(from, trader_of(plan, from))
   market.update(to, trader_of(plan, to))
 }
 
 // What the claims above mean.
+
+spec fn Market.stands_for(self, plan: Plan) -> Bool {
+  @traders.size == plan.bidders.size
+    and every crew, trader in @traders { trader == trader_of(plan, crew) }
+}
+
+// Whether two of these crews could make the trade.
+spec fn is_open(traders: [Trader], next: Trade) -> Bool {
+  (some(giver), some(taker)) = (traders.get(next.from), traders.get(next.to)) else return false
+  next.from != next.to and is_sound(giver, taker, next.terms)
+}
+
+// Whether the crew has no trade to offer any of the first `count`.
+spec fn has_none_with_first(traders: [Trader], crew: Int, count: Int, scale: Scale) -> Bool {
+  giver = traders.get(crew) else return false
+  every other, taker in traders {
+    other >= count or other == crew or has_no_trade(giver, taker, scale)
+  }
+}
 
 spec fn load_of(plan: Plan, crew: Int) -> Int {
   if 0 <= crew < plan.bidders.size { plan.bidders[crew].credit + plan.dread[crew] } else { 0 }
@@ -157,4 +244,19 @@ pub spec fn is_balanced(plan: Plan) -> Bool {
       from == to or (has_no_trade(giver, taker, :small) and has_no_trade(giver, taker, :large))
     }
   }
+}
+
+proof fn list_is_kept(before: Plan, after: Plan, crew: Size) {
+  require after.crew_of.size == before.crew_of.size
+  require every job, was in before.crew_of {
+    (after.crew_of[job] == some(crew)) == (was == some(crew))
+  }
+
+  claim after.jobs_held_by(crew) == before.jobs_held_by(crew)
+
+  filter_same(
+    range_list(0, after.crew_of.size),
+    job => after.crew_of[job] == some(crew),
+    job => before.crew_of[job] == some(crew),
+  )
 }

@@ -1,9 +1,11 @@
 // Divides a round's jobs among its crews. The claims on `divide` are the service's main promises.
-import ./balance { balance, is_balanced }
+part division_proofs
+
+import ./balance { balance, is_balanced, trader_of }
 import ./ballot { Points }
 import ./budget { Budget, OutOfSteps, max_steps }
 import ./cover { cover }
-import ./hand_over { cover_by_hand_over, needs_no_hand_over }
+import ./hand_over { cannot_make_room, cover_by_hand_over, needs_no_hand_over }
 import ./plan { Bidder, Cost, Plan, is_in_order }
 import ./trade
 import ./urgency { cover_by_urgency, minutes_before, respects_urgency, shortfall }
@@ -93,6 +95,7 @@ pub fn divide(jobs: [Job], entrants: [Entrant]) -> Division {
   plan = make_plan(entrants.map(entrant => bidder_for(entrant, jobs)), jobs.size, edit budget)
   lists = List.filled_by(entrants.size, crew => job_list(plan, crew))
   uncovered = plan.jobs_held_by(none)
+  prove every crew, list in lists { stands_for(plan, crew, jobs, entrants[crew], list) }
   prove every job in 0..jobs.size {
     lists.count(list => list.jobs.has(job)) == if uncovered.has(job) { 0 } else { 1 }
   } by {
@@ -121,6 +124,26 @@ pub fn divide(jobs: [Job], entrants: [Entrant]) -> Division {
     }
   } by {
     if from != to and is_balanced(plan) { no_trade_is_left(jobs, plan, entrants, lists, from, to) }
+  }
+
+  prove every job in uncovered {
+    every from in 0..lists.size {
+      every to in 0..lists.size {
+        from == to
+          or has_no_hand_over(
+            jobs,
+            job,
+            entrants[from].crew,
+            lists[from],
+            entrants[to].crew,
+            lists[to],
+          )
+      }
+    }
+  } by {
+    if from != to {
+      no_hand_over_is_left(jobs, job, plan, entrants, lists, from, to)
+    }
   }
 
   Division { lists, uncovered }
@@ -202,7 +225,7 @@ fn make_room(edit plan: Plan) -> Bool {
 
 fn job_list(plan: Plan, crew: Size) -> JobList {
   require crew < plan.bidders.size
-  claim is_in_order(result.jobs, plan.crew_of.size)
+  claim result.jobs == plan.jobs_held_by(crew) and is_in_order(result.jobs, plan.crew_of.size)
   claim every job in 0..plan.crew_of.size {
     minutes_before(plan, crew, job) == result.jobs.sum(held => if held < job {
       plan.bidders[crew].costs[held].minutes
@@ -301,42 +324,4 @@ spec fn has_no_trade(
         }
       }
     }
-}
-
-// Whether the plan's crew at this position is this entrant, with this list.
-spec fn stands_for(plan: Plan, crew: Int, jobs: [Job], entrant: Entrant, list: JobList) -> Bool {
-  bidder = plan.bidders.get(crew) else return false
-  jobs.size == plan.crew_of.size
-    and entrant.points.size == jobs.size
-    and bidder.shift == entrant.crew.minutes
-    and bidder.credit == entrant.credit
-    and list.minutes == plan.minutes[crew]
-    and list.dread == plan.dread[crew]
-    and (every job in list.jobs { job < jobs.size and plan.crew_of[job] == some(crew) })
-    and every job, cost in bidder.costs {
-      cost.is_qualified == entrant.crew.is_qualified_for(jobs[job])
-        and cost.minutes == entrant.crew.minutes_for(jobs[job])
-        and cost.dread == entrant.points[job]
-    }
-}
-
-proof fn no_trade_is_left(
-  jobs: [Job],
-  plan: Plan,
-  entrants: [Entrant],
-  lists: [JobList],
-  from: Size,
-  to: Size,
-) {
-  require from != to and from < entrants.size and to < entrants.size and lists.size == entrants.size
-  require stands_for(plan, from, jobs, entrants[from], lists[from])
-  require stands_for(plan, to, jobs, entrants[to], lists[to])
-  require is_balanced(plan)
-  claim has_no_trade(jobs, entrants[from], lists[from], entrants[to], lists[to])
-}
-
-proof fn is_only_on_its_list(lists: [JobList], job: Size, holder: Size?) {
-  require if holder is some(crew) { crew < lists.size }
-  require every crew, list in lists { list.jobs.has(job) == (holder == some(crew)) }
-  claim lists.count(list => list.jobs.has(job)) == if holder is none { 0 } else { 1 }
 }

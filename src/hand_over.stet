@@ -19,14 +19,24 @@ pub fn cover_by_hand_over(edit plan: Plan) -> Bool {
 
   // What a crew could hand over doesn't depend on the job, so it's only worked out once.
   by_crew = plan.crews().map(crew => hand_overs_of(plan, crew))
-  for job in uncovered {
+  for nth, job in uncovered {
+    invariant every done in 0..nth {
+      every from in 0..plan.bidders.size { cannot_make_room(plan, uncovered[done], from) }
+    }
+
     for crew, hand_overs in by_crew {
+      invariant every from in 0..crew { cannot_make_room(plan, job, from) }
+
       cost = plan.cost(job, crew)
       if not cost.is_qualified { continue }
       needed = plan.minutes[crew] + cost.minutes - plan.bidders[crew].shift
       enough = hand_overs.first_where(it => it.freed >= needed) else continue
 
-      carry_out(edit plan, crew, enough, job)
+      spec before = plan
+      plan.exchange(crew, enough.jobs, enough.to, [])
+      plan.give(job, crew)
+      proof shortfall_falls(before, plan, job, plan.crew_of.size)
+
       return true
     }
   }
@@ -37,11 +47,39 @@ pub fn cover_by_hand_over(edit plan: Plan) -> Bool {
 // Goes through each of the crew's jobs, each two of them and its whole list, and keeps those that
 // free more time than any before. So the first that frees enough moves as few jobs as can be.
 fn hand_overs_of(plan: Plan, from: Size) -> List<HandOver> {
+  proved require from < plan.bidders.size
+  claim every it in result { is_sound(plan, from, it) }
+  claim all_free_at_most(plan, from, plan.jobs_held_by(from), most_freed(result))
+
   list = plan.jobs_held_by(from)
   var found = List<HandOver>()
-  for held in list { consider(plan, from, [held], edit found) }
   for at, held in list {
-    for earlier in list[..at] { consider(plan, from, [earlier, held], edit found) }
+    invariant every it in found { is_sound(plan, from, it) }
+    invariant every done in 0..at { frees_at_most(plan, from, [list[done]], most_freed(found)) }
+
+    consider(plan, from, [held], edit found)
+  }
+
+  spec after_singles = most_freed(found)
+  for at, held in list {
+    invariant every it in found { is_sound(plan, from, it) }
+    invariant most_freed(found) >= after_singles
+    invariant every done in 0..at {
+      every earlier in 0..done {
+        frees_at_most(plan, from, [list[earlier], list[done]], most_freed(found))
+      }
+    }
+
+    spec so_far = most_freed(found)
+    for place, earlier in list[..at] {
+      invariant every it in found { is_sound(plan, from, it) }
+      invariant most_freed(found) >= so_far
+      invariant every done in 0..place {
+        frees_at_most(plan, from, [list[done], held], most_freed(found))
+      }
+
+      consider(plan, from, [earlier, held], edit found)
+    }
   }
 
   consider(plan, from, list, edit found)
@@ -49,10 +87,18 @@ fn hand_overs_of(plan: Plan, from: Size) -> List<HandOver> {
 }
 
 inline fn consider(plan: Plan, from: Size, jobs: [Size], edit found: List<HandOver>) {
+  proved require from < plan.bidders.size and plan.holds(from, jobs)
+  proved require every it in found { is_sound(plan, from, it) }
+  claim every it in found { is_sound(plan, from, it) }
+  claim most_freed(found) >= most_freed(old found)
+    and frees_at_most(plan, from, jobs, most_freed(found))
+
   freed = minutes_over(plan, jobs, from)
   if found.last() is some(best) and best.freed >= freed { return }
 
   for to, bidder in plan.bidders {
+    invariant every done in 0..to { done == from or not plan.can_exchange(done, [], jobs) }
+
     if to == from or not jobs.all(job => bidder.costs[job].is_qualified) { continue }
     if plan.minutes[to] + minutes_over(plan, jobs, to) > bidder.shift { continue }
 
@@ -62,47 +108,59 @@ inline fn consider(plan: Plan, from: Size, jobs: [Size], edit found: List<HandOv
 }
 
 fn minutes_over(plan: Plan, jobs: [Size], crew: Size) -> Int {
-  jobs.sum(job => Int(plan.cost(job, crew).minutes))
-}
+  proved require crew < plan.bidders.size and every job in jobs { job < plan.crew_of.size }
+  claim result == plan.bidders[crew].minutes_for(jobs)
 
-fn carry_out(edit plan: Plan, from: Size, hand_over: HandOver, job: Size) {
-  plan.take_back_all(hand_over.jobs, from)
-  plan.give_all(hand_over.jobs, hand_over.to)
-  plan.give(job, from)
+  jobs.sum(job => Int(plan.cost(job, crew).minutes))
 }
 
 // What the claims above mean.
 
-// Whether another crew is qualified for these jobs, and has the time for them.
-spec fn could_take(plan: Plan, from: Int, to: Int, jobs: [Size]) -> Bool {
-  taker = plan.bidders.get(to) else return false
-  from != to
-    and taker.is_qualified_for(jobs)
-    and plan.minutes[to] + taker.minutes_for(jobs) <= taker.shift
-}
-
-// Whether one crew could do `job` if it handed these to the other.
-pub spec fn makes_room(plan: Plan, job: Size, from: Int, to: Int, jobs: [Size]) -> Bool {
+spec fn is_sound(plan: Plan, from: Size, hand_over: HandOver) -> Bool {
+  HandOver { to, jobs, freed } = hand_over
   giver = plan.bidders.get(from) else return false
-  could_take(plan, from, to, jobs)
-    and giver.is_qualified_for([job])
-    and plan.minutes[from] - giver.minutes_for(jobs) + giver.minutes_for([job]) <= giver.shift
+  from != to
+    and plan.holds(from, jobs)
+    and plan.can_exchange(to, [], jobs)
+    and freed == giver.minutes_for(jobs)
 }
 
-// Whether no job on the list, no two of them, and not all of them, would make room.
-pub spec fn has_no_hand_over(plan: Plan, job: Size, from: Int, to: Int, list: [Size]) -> Bool {
-  not makes_room(plan, job, from, to, list) and every at, held in list {
-    not makes_room(plan, job, from, to, [held])
-      and every earlier in 0..at { not makes_room(plan, job, from, to, [list[earlier], held]) }
+spec fn most_freed(found: [HandOver]) -> Int { found.last()?.freed else -1 }
+
+// Whether these jobs free no more than `most`, or else no other crew could take them.
+spec fn frees_at_most(plan: Plan, from: Size, jobs: [Size], most: Int) -> Bool {
+  giver = plan.bidders.get(from) else return false
+  giver.minutes_for(jobs) <= most
+    or every to in 0..plan.bidders.size { to == from or not plan.can_exchange(to, [], jobs) }
+}
+
+// Whether no hand-over of one job on the list, two of them or all of them frees more than `most`.
+spec fn all_free_at_most(plan: Plan, from: Size, list: [Size], most: Int) -> Bool {
+  frees_at_most(plan, from, list, most) and every at, held in list {
+    frees_at_most(plan, from, [held], most)
+      and every earlier in 0..at { frees_at_most(plan, from, [list[earlier], held], most) }
+  }
+}
+
+// Whether the crew couldn't do the job even without this part of its list, or else no other crew
+// could take that.
+pub spec fn is_not_enough(plan: Plan, job: Size, from: Size, part: [Size]) -> Bool {
+  giver = plan.bidders.get(from) else return false
+  cost = giver.costs.get(job) else return false
+  needed = plan.minutes[from] + cost.minutes - giver.shift
+  not cost.is_qualified or frees_at_most(plan, from, part, needed - 1)
+}
+
+pub spec fn cannot_make_room(plan: Plan, job: Size, from: Size) -> Bool {
+  list = plan.jobs_held_by(from)
+  is_not_enough(plan, job, from, list) and every at, held in list {
+    is_not_enough(plan, job, from, [held])
+      and every earlier in 0..at { is_not_enough(plan, job, from, [list[earlier], held]) }
   }
 }
 
 pub spec fn needs_no_hand_over(plan: Plan) -> Bool {
   every job in plan.jobs_held_by(none) {
-    every from in 0..plan.bidders.size {
-      every to in 0..plan.bidders.size {
-        has_no_hand_over(plan, job, from, to, plan.jobs_held_by(from))
-      }
-    }
+    every from in 0..plan.bidders.size { cannot_make_room(plan, job, from) }
   }
 }

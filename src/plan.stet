@@ -73,6 +73,11 @@ pub fn Plan.jobs_held_by(self, crew: Size?) -> List<Size> {
   claim result == range_list(0, @crew_of.size).filter(job => @crew_of[job] == crew)
   claim is_in_order(result, @crew_of.size)
   claim every job, holder in @crew_of { result.has(job) == (holder == crew) }
+  claim result.all_distinct(job => job)
+  claim if crew is some(at) and at < @bidders.size {
+    @minutes[at] == @bidders[at].minutes_for(result)
+      and @dread[at] == @bidders[at].dread_for(result)
+  }
 
   @jobs().filter(job => @crew_of[job] == crew)
 }
@@ -122,7 +127,44 @@ pub fn Plan.take_back(edit self, job: Size) {
   @dread[crew] -= cost.dread
 }
 
-pub fn Plan.give_all(edit self, jobs: [Size], crew: Size) {
+// Whether these are some of the crew's jobs, with none twice.
+pub spec fn Plan.holds(self, crew: Size, jobs: [Size]) -> Bool {
+  jobs.all_distinct(job => job)
+    and every job in jobs { job < @crew_of.size and @crew_of[job] == some(crew) }
+}
+
+// Whether the crew could give up some of its jobs and take on others.
+pub spec fn Plan.can_exchange(self, crew: Size, gives: [Size], takes: [Size]) -> Bool {
+  bidder = @bidders.get(crew) else return false
+  bidder.is_qualified_for(takes)
+    and @minutes[crew] - bidder.minutes_for(gives) + bidder.minutes_for(takes) <= bidder.shift
+}
+
+// The crew `from` gives some of its jobs to the crew `to`, and takes some in return.
+pub fn Plan.exchange(edit self, from: Size, gives: [Size], to: Size, takes: [Size]) {
+  proved require from != to and @holds(from, gives) and @holds(to, takes)
+  proved require @can_exchange(from, gives, takes) and @can_exchange(to, takes, gives)
+  claim @bidders == old @bidders and @crew_of.size == (old @crew_of).size
+  claim every job, was in old @crew_of {
+    @crew_of[job]
+      == if gives.has(job) { some(to) } else if takes.has(job) { some(from) } else { was }
+  }
+
+  claim @minutes[from]
+    == (old @minutes)[from] - @bidders[from].minutes_for(gives) + @bidders[from].minutes_for(takes)
+  claim every crew, bidder in @bidders {
+    change = bidder.dread_for(takes) - bidder.dread_for(gives)
+    @dread[crew] - (old @dread)[crew]
+      == if crew == from { change } else if crew == to { -change } else { 0 }
+  }
+
+  @take_back_all(gives, from)
+  @take_back_all(takes, to)
+  @give_all(gives, to)
+  @give_all(takes, from)
+}
+
+fn Plan.give_all(edit self, jobs: [Size], crew: Size) {
   proved require crew < @bidders.size and jobs.all_distinct(job => job)
   proved require every job in jobs { job < @crew_of.size and @crew_of[job] is none }
   proved require @bidders[crew].is_qualified_for(jobs)
@@ -137,12 +179,25 @@ pub fn Plan.give_all(edit self, jobs: [Size], crew: Size) {
   claim @dread
     == (old @dread).with_item_at(crew, (old @dread)[crew] + @bidders[crew].dread_for(jobs))
 
-  for job in jobs { @give(job, crew) }
+  for at, job in jobs {
+    invariant @crew_of.size == (old @crew_of).size
+    invariant every other, was in old @crew_of {
+      @crew_of[other] == if jobs[..at].has(other) { some(crew) } else { was }
+    }
+
+    invariant @minutes == (old @minutes).with_item_at(
+      crew,
+      (old @minutes)[crew] + @bidders[crew].minutes_for(jobs[..at]),
+    )
+    invariant @dread
+      == (old @dread).with_item_at(crew, (old @dread)[crew] + @bidders[crew].dread_for(jobs[..at]))
+
+    @give(job, crew)
+  }
 }
 
-pub fn Plan.take_back_all(edit self, jobs: [Size], crew: Size) {
-  proved require crew < @bidders.size and jobs.all_distinct(job => job)
-  proved require every job in jobs { job < @crew_of.size and @crew_of[job] == some(crew) }
+fn Plan.take_back_all(edit self, jobs: [Size], crew: Size) {
+  proved require crew < @bidders.size and @holds(crew, jobs)
   claim @bidders == old @bidders and @crew_of.size == (old @crew_of).size
   claim every job, was in old @crew_of {
     @crew_of[job] == if jobs.has(job) { none } else { was }
@@ -153,7 +208,21 @@ pub fn Plan.take_back_all(edit self, jobs: [Size], crew: Size) {
   claim @dread
     == (old @dread).with_item_at(crew, (old @dread)[crew] - @bidders[crew].dread_for(jobs))
 
-  for job in jobs { @take_back(job) }
+  for at, job in jobs {
+    invariant @crew_of.size == (old @crew_of).size
+    invariant every other, was in old @crew_of {
+      @crew_of[other] == if jobs[..at].has(other) { none } else { was }
+    }
+
+    invariant @minutes == (old @minutes).with_item_at(
+      crew,
+      (old @minutes)[crew] - @bidders[crew].minutes_for(jobs[..at]),
+    )
+    invariant @dread
+      == (old @dread).with_item_at(crew, (old @dread)[crew] - @bidders[crew].dread_for(jobs[..at]))
+
+    @take_back(job)
+  }
 }
 
 // Whether the crew that has `held` could do the uncovered `job` instead.

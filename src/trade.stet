@@ -22,6 +22,7 @@ const steps_per_pair = 10
 // Of the trades on this scale, the one whose heavier load ends up lightest. The lighter load breaks
 // a tie, or else a job could be handed down through every crew in turn.
 pub fn best_terms(giver: Trader, taker: Trader, scale: Scale, edit budget: Budget) -> Terms? {
+  proved require are_in_one_round(giver, taker)
   claim if succeeds and result is some(terms) { is_sound(giver, taker, terms) }
   claim if succeeds and result is none { has_no_trade(giver, taker, scale) }
   claim if fails { Budget.spend failed _ }
@@ -35,16 +36,41 @@ pub fn best_terms(giver: Trader, taker: Trader, scale: Scale, edit budget: Budge
 }
 
 fn best_small(giver: Trader, taker: Trader) -> Terms? {
+  proved require are_in_one_round(giver, taker)
+  claim if result is some(terms) {
+    is_sound(giver, taker, terms)
+  } else {
+    has_no_trade(giver, taker, :small)
+  }
+
+  claim consider.calls.size <= giver.jobs.size * (taker.jobs.size + 1)
+
   (for_giver, for_taker) = (giver.bidder.costs, taker.bidder.costs)
   now = (giver.standing_with(giver.jobs), taker.standing_with(taker.jobs))
   limit = max(now.0.load, now.1.load)
   var best: Terms? = none
-  for job in giver.jobs {
+  for at, job in giver.jobs {
+    invariant consider.calls.size <= at * (taker.jobs.size + 1)
+    invariant if best is some(terms) { is_sound(giver, taker, terms) }
+    invariant if best is none {
+      every done in 0..at {
+        has_no_small_trade(giver, taker, giver.jobs[done], taker.jobs.size)
+      }
+    }
+
     if not for_taker[job].is_qualified { continue }
     moved = (now.0.without(for_giver[job]), now.1.adding(for_taker[job]))
     consider([job], [], moved, limit, edit best)
 
-    for other in taker.jobs {
+    for nth, other in taker.jobs {
+      invariant consider.calls.size <= at * (taker.jobs.size + 1) + 1 + nth
+      invariant if best is some(terms) { is_sound(giver, taker, terms) }
+      invariant if best is none {
+        has_no_small_trade(giver, taker, job, nth) and every done in 0..at {
+          has_no_small_trade(giver, taker, giver.jobs[done], taker.jobs.size)
+        }
+      }
+
       if not for_giver[other].is_qualified { continue }
       swapped = (moved.0.adding(for_giver[other]), moved.1.without(for_taker[other]))
       consider([job], [other], swapped, limit, edit best)
@@ -55,22 +81,50 @@ fn best_small(giver: Trader, taker: Trader) -> Terms? {
 }
 
 fn best_large(giver: Trader, taker: Trader, edit budget: Budget) -> Terms? {
+  proved require are_in_one_round(giver, taker)
+  claim if succeeds and result is some(terms) { is_sound(giver, taker, terms) }
+  claim if succeeds and result is none { has_no_trade(giver, taker, :large) }
+  claim if fails { Budget.spend failed _ }
+  claim consider.calls.size <= 1 + (old budget).steps_left - budget.steps_left
+
   (for_giver, for_taker) = (giver.bidder.costs, taker.bidder.costs)
   now = (giver.standing_with(giver.jobs), taker.standing_with(taker.jobs))
   limit = max(now.0.load, now.1.load)
   var best: Terms? = none
   for at, job in giver.jobs {
+    invariant consider.calls.size <= (old budget).steps_left - budget.steps_left
+    invariant if best is some(terms) { is_sound(giver, taker, terms) }
+    invariant if best is none {
+      every done in 0..at { has_no_two_for_one(giver, taker, done, taker.jobs.size) }
+    }
+
     if not for_taker[job].is_qualified { continue }
     moved = (now.0.without(for_giver[job]), now.1.adding(for_taker[job]))
 
-    for other in taker.jobs {
+    for nth, other in taker.jobs {
+      invariant consider.calls.size <= (old budget).steps_left - budget.steps_left
+      invariant if best is some(terms) { is_sound(giver, taker, terms) }
+      invariant if best is none {
+        has_no_two_for_one(giver, taker, at, nth)
+          and every done in 0..at { has_no_two_for_one(giver, taker, done, taker.jobs.size) }
+      }
+
       if not for_giver[other].is_qualified { continue }
       swapped = (moved.0.adding(for_giver[other]), moved.1.without(for_taker[other]))
 
       // Another job could only leave the taker worse off.
       if not swapped.1.is_under(limit) { continue }
       budget.spend(at)
-      for earlier in giver.jobs[..at] {
+      spec was_none = best is none
+      for place, earlier in giver.jobs[..at] {
+        invariant consider.calls.size <= (old budget).steps_left - budget.steps_left - at + place
+        invariant if best is some(terms) { is_sound(giver, taker, terms) }
+        invariant if best is none {
+          was_none and every done in 0..place {
+            not is_acceptable(giver, taker, [giver.jobs[done], job], [other])
+          }
+        }
+
         if not for_taker[earlier].is_qualified { continue }
         after = (swapped.0.without(for_giver[earlier]), swapped.1.adding(for_taker[earlier]))
         consider([earlier, job], [other], after, limit, edit best)
@@ -104,6 +158,10 @@ inline fn consider(
 }
 
 fn Trader.standing_with(self, jobs: [Size]) -> Standing {
+  proved require every job in jobs { job < @bidder.costs.size }
+  claim result.load == @bidder.credit + @bidder.dread_for(jobs)
+  claim result.spare == @bidder.shift - @bidder.minutes_for(jobs)
+
   Bidder { shift, credit, costs } = @bidder
   Standing {
     load: credit + jobs.sum(job => Int(costs[job].dread)),
@@ -149,19 +207,37 @@ spec fn is_part_of(list: [Size], part: [Size]) -> Bool {
   part.all_distinct(job => job) and every job in part { list.has(job) }
 }
 
+// Whether `job` can't be moved, or swapped for any of the taker's first `count`.
+spec fn has_no_small_trade(giver: Trader, taker: Trader, job: Size, count: Int) -> Bool {
+  not is_acceptable(giver, taker, [job], []) and every nth, other in taker.jobs {
+    nth >= count or not is_acceptable(giver, taker, [job], [other])
+  }
+}
+
+// Whether the giver's job at this place, with an earlier one, can't be traded for any of the
+// taker's first `count`.
+spec fn has_no_two_for_one(giver: Trader, taker: Trader, at: Int, count: Int) -> Bool {
+  job = giver.jobs.get(at) else return true
+  every nth, other in taker.jobs {
+    nth >= count or every earlier in 0..at {
+      not is_acceptable(giver, taker, [giver.jobs[earlier], job], [other])
+    }
+  }
+}
+
 pub spec fn has_no_trade(giver: Trader, taker: Trader, scale: Scale) -> Bool {
   match scale {
-    :small => every job in giver.jobs {
-      not is_acceptable(giver, taker, [job], [])
-        and every other in taker.jobs { not is_acceptable(giver, taker, [job], [other]) }
-    }
+    :small => every job in giver.jobs { has_no_small_trade(giver, taker, job, taker.jobs.size) }
     :large => not is_acceptable(giver, taker, giver.jobs, taker.jobs)
-      and every at in 0..giver.jobs.size {
-        every other in taker.jobs {
-          every earlier in 0..at {
-            not is_acceptable(giver, taker, [giver.jobs[earlier], giver.jobs[at]], [other])
-          }
-        }
-      }
+      and every at in 0..giver.jobs.size { has_no_two_for_one(giver, taker, at, taker.jobs.size) }
   }
+}
+
+pub spec fn are_in_one_round(giver: Trader, taker: Trader) -> Bool {
+  job_count = giver.bidder.costs.size
+  taker.bidder.costs.size == job_count
+    and giver.jobs.all_distinct(job => job)
+    and taker.jobs.all_distinct(job => job)
+    and (every job in giver.jobs { job < job_count })
+    and every job in taker.jobs { job < job_count }
 }
