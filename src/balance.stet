@@ -41,7 +41,6 @@ pub fn balance(edit plan: Plan, edit budget: Budget) {
 
   var market = Market(plan)
   loop {
-    invariant market.stands_for(plan)
     decreases budget.steps_left
 
     next = market.next_trade(plan, edit budget) catch OutOfSteps(_) { none }
@@ -79,6 +78,15 @@ fn Market.update(edit self, crew: Size, take trader: Trader) {
     @settled[other][crew] = Settled {}
   }
 
+  // Nothing is now known of this crew, so it may change.
+  prove every from, giver in @traders {
+    every to, taker in @traders {
+      if @settled[from][to].large {
+        from != crew and to != crew and has_no_trade(giver, taker, :large)
+      }
+    }
+  }
+
   @traders[crew] = trader
 }
 
@@ -95,12 +103,10 @@ fn Market.next_trade(edit self, plan: Plan, edit budget: Budget) -> Trade? {
 
   budget.spend(steps_per_trade)
   heaviest_first = plan.crews().sorted_by(crew => -plan.load(crew))
+
+  // Sorting loses no crew, so every pair is searched.
   prove every crew in 0..plan.bidders.size {
     plan.crews()[crew] == crew and heaviest_first.has(crew)
-  }
-
-  prove every giver in @traders {
-    every taker in @traders { are_in_one_round(giver, taker) }
   }
 
   @first_trade(heaviest_first, :small, edit budget)
@@ -122,15 +128,11 @@ fn Market.first_trade(edit self, crews: [Size], scale: Scale, edit budget: Budge
     every crew in crews { has_none_with_first(@traders, crew, @traders.size, scale) }
   }
 
-  for rank, crew in crews {
+  for crew in crews {
     invariant trade.consider.calls.size <= (old budget).steps_left - budget.steps_left
-    invariant every done in 0..rank {
-      has_none_with_first(@traders, crews[done], @traders.size, scale)
-    }
 
     var best: Trade? = none
     for other in 0..@traders.size {
-      invariant trade.consider.calls.size <= (old budget).steps_left - budget.steps_left
       invariant if best is some(next) {
         is_open(@traders, next)
       } else {

@@ -137,7 +137,6 @@ proof fn makes_no_room(
     part,
   )
 
-  costs_the_same(jobs, plan, from, entrants[from], lists[from], [job])
   costs_the_same(jobs, plan, from, entrants[from], lists[from], part)
   costs_the_same(jobs, plan, to, entrants[to], lists[to], part)
 }

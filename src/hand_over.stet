@@ -97,8 +97,6 @@ inline fn consider(plan: Plan, from: Size, jobs: [Size], edit found: List<HandOv
   if found.last() is some(best) and best.freed >= freed { return }
 
   for to, bidder in plan.bidders {
-    invariant every done in 0..to { done == from or not plan.can_exchange(done, [], jobs) }
-
     if to == from or not jobs.all(job => bidder.costs[job].is_qualified) { continue }
     if plan.minutes[to] + minutes_over(plan, jobs, to) > bidder.shift { continue }
 

@@ -180,7 +180,6 @@ fn Plan.give_all(edit self, jobs: [Size], crew: Size) {
     == (old @dread).with_item_at(crew, (old @dread)[crew] + @bidders[crew].dread_for(jobs))
 
   for at, job in jobs {
-    invariant @crew_of.size == (old @crew_of).size
     invariant every other, was in old @crew_of {
       @crew_of[other] == if jobs[..at].has(other) { some(crew) } else { was }
     }
@@ -209,7 +208,6 @@ fn Plan.take_back_all(edit self, jobs: [Size], crew: Size) {
     == (old @dread).with_item_at(crew, (old @dread)[crew] - @bidders[crew].dread_for(jobs))
 
   for at, job in jobs {
-    invariant @crew_of.size == (old @crew_of).size
     invariant every other, was in old @crew_of {
       @crew_of[other] == if jobs[..at].has(other) { none } else { was }
     }

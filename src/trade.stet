@@ -51,7 +51,6 @@ fn best_small(giver: Trader, taker: Trader) -> Terms? {
   var best: Terms? = none
   for at, job in giver.jobs {
     invariant consider.calls.size <= at * (taker.jobs.size + 1)
-    invariant if best is some(terms) { is_sound(giver, taker, terms) }
     invariant if best is none {
       every done in 0..at {
         has_no_small_trade(giver, taker, giver.jobs[done], taker.jobs.size)
@@ -93,7 +92,6 @@ fn best_large(giver: Trader, taker: Trader, edit budget: Budget) -> Terms? {
   var best: Terms? = none
   for at, job in giver.jobs {
     invariant consider.calls.size <= (old budget).steps_left - budget.steps_left
-    invariant if best is some(terms) { is_sound(giver, taker, terms) }
     invariant if best is none {
       every done in 0..at { has_no_two_for_one(giver, taker, done, taker.jobs.size) }
     }
@@ -102,7 +100,6 @@ fn best_large(giver: Trader, taker: Trader, edit budget: Budget) -> Terms? {
     moved = (now.0.without(for_giver[job]), now.1.adding(for_taker[job]))
 
     for nth, other in taker.jobs {
-      invariant consider.calls.size <= (old budget).steps_left - budget.steps_left
       invariant if best is some(terms) { is_sound(giver, taker, terms) }
       invariant if best is none {
         has_no_two_for_one(giver, taker, at, nth)
