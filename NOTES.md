@@ -1,12 +1,11 @@
 # Notes
 
 ## Open questions
-- **Should a sign-off be taken back once its leftovers have been carried?** The ticket allows it
-  "after later rounds have opened or closed", and doesn't mention carrying. But new reports would
-  then change leftovers that another round already holds, so work would be lost or doubled, against
-  rule 10. Today it's refused with 409 `already_carried`, even if that round inherited nothing.
-  Canceling that round lifts the refusal. Once it has closed, the sign-off is final, and a typo
-  stays in the credits. To allow more, the owner has to say what becomes of the difference in work.
+- **May making room ever be stopped, to keep a closing within 1 s?** The ticket only lets the search
+  for trades stop, so making room always goes on to its end. A hand-over can let an urgent job push
+  out less urgent ones, which may then need hand-overs of their own, so no small limit on their
+  number is known. Each takes at most about 2 ms, and a search for the worst rounds never found more
+  hand-overs than jobs. If one were found, rules 3 and 14 would clash, and today rule 3 wins.
 
 ## Rules that must always hold
 1. Every job is on the list of exactly one crew that's qualified for it, or is reported as uncovered.
@@ -60,7 +59,12 @@ The owner has decided these:
   themselves. The outcome says that a crew voted, but not who led it.
 - **No limit on sign-ups or closings.** One organizer's festivals can take about 300 MB of memory,
   and once that's short, everyone's new data is refused. One who keeps closing hard rounds delays
-  everyone's writes by about 0.3 s. The longest lists of dropped names would add about 40 MB.
+  everyone's writes by up to about 0.5 s. The longest lists of dropped names would add about 40 MB.
+  The replies kept for `Idempotency-Key` come on top of the 300 MB too: 500 keyed writes on one
+  large round took about 180 MB.
+- **Carrying makes a sign-off final.** Taking it back gets `already_carried` while a round holds its
+  leftovers, even if that round inherited nothing. Once that round has closed, a typo stays in the
+  credits.
 
 And these also hold:
 - Anyone may sign up. An organizer may also lead a crew, and nobody leads two at one festival.

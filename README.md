@@ -4,12 +4,12 @@ An HTTP service that shares a festival's cleanup among crews, so that their load
 
 An organizer sets up the crews, and opens a round of jobs each day. Each crew's leader privately
 spreads 1,000 dread points across those jobs. At closing, the service covers as much as it can find
-room for, given training and hours, most urgent job first. Then it moves and swaps jobs to lighten
-the load that feels heaviest. If a crew could then fit an uncovered job by giving up less urgent
-ones, it does, and the trading goes on. Each crew gets an ordered list, and what's still uneven is
-carried into the next round as credit. Afterwards the crews report what's left, the organizer signs
-the day off, which corrects the credits, and a later round can take over the unfinished work. Until
-one does, a sign-off can be taken back.
+room for, given training and hours, most urgent job first. Then it trades jobs between crews to
+lighten the load that feels heaviest. If a crew could then fit an uncovered job by giving up less
+urgent ones, or by handing some to another crew, it does, and the trading goes on. Each crew gets an
+ordered list, and what's still uneven is carried into the next round as credit. Afterwards the crews
+report what's left, the organizer signs the day off, which corrects the credits, and a later round
+can take over the unfinished work. Until one does, a sign-off can be taken back.
 
 ## Running it
 
@@ -108,6 +108,28 @@ leftover's that it doesn't have yet. To ask for less, drop the leftover. The job
 keep the usual limits, such as 20 trainings. A round's leftovers are carried once, and it then shows
 `carried_to`. Canceling the round that took them frees them all.
 
+Opening gets 409 `too_long` if a new job absorbs a leftover and no crew could do the result, though
+some crew could if it had only the new job's own person-minutes. The crews count as they are at
+opening. The message names the first such job, so rename that or drop its leftover. This comes after
+every other refusal, opens no round and leaves the leftovers free.
+
+## Trades and hand-overs
+
+In a **trade**, two crews move a job, swap two, exchange two jobs for one, or exchange their whole
+lists. Both have to be qualified and within their hours, and it has to lighten the heavier of their
+loads. None is left in the final lists, unless the search reaches its limit.
+
+That **limit** is 60 million steps for a round, where a step is the work of weighing one possible
+trade. It's counted and not timed, so the same round always gets the same lists. The trades made by
+then stand, and every other promise still holds. Of 10,000 drawn rounds of 200 jobs, with the few
+crews and full shifts that take the most, half took under a million steps and none took 20 million.
+
+In a **hand-over**, a crew makes room for an uncovered job by passing one job, two jobs or its whole
+list to one other crew that's qualified and has the time. It may make a load heavier, and it
+uncovers nothing. No job is left out where one would make room, even once the limit is reached.
+Longer rearrangements may still be missed, such as passing jobs to two different crews, so a job can
+be `no_time` although there's a way to fit it.
+
 ## How your points count
 
 You may spread your points as you like, and your ballot reads back as you cast it. But your opinion
@@ -163,7 +185,8 @@ its organizer and its leaders.
 | `GET /healthz` | anyone | Whether the server is up |
 
 A write that repeats an `Idempotency-Key` header gets the first reply. A member may organize 10
-festivals, each with 40 crews and 60 rounds of 200 jobs. The slowest closing seen took 0.14 s.
+festivals, each with 40 crews and 60 rounds of 200 jobs. The slowest closing seen took 0.2 s, and
+one that used all of its steps would take up to about 0.5 s.
 
 ## What's proved, and what isn't
 
@@ -182,23 +205,23 @@ ballot.stet):
 That the counted points follow the leader's ballot, as steps 3 and 4 say, is only tested.
 
 **Proved of dividing a round,** for any jobs, crews, counted points and credits (src/division.stet,
-cover.stet, urgency.stet and balance.stet):
+cover.stet, urgency.stet, hand_over.stet, balance.stet and trade.stet):
 - Each job is on exactly one list or is reported as uncovered, and each list is in order of urgency.
 - A crew has the people and the training for every job on its list, and the list fits its hours.
 - No uncovered job could be added to any qualified crew's list in the time that it has left.
 - Nor could a qualified crew fit an uncovered job by giving up only less urgent ones. So the most
   urgent job that anyone could do is always covered.
+- Nor could it by a hand-over of one job, two jobs or its whole list. A hand-over uncovers nothing.
 - The first assignment takes the jobs in order, and covers each one if moving one other job would
   make room for it just then.
 - After that, a covered job is only left out to make room for a more urgent one.
-- Each move or swap in the trading leaves both crews lighter than the heavier of them was, and
-  uncovers nothing.
-- In the final lists, no two crews could lighten the heavier of their loads by a move or a swap.
-  That needn't be the fairest division possible.
-- The trading ends, and so does the whole division. The proof doesn't say how soon.
+- Each trade leaves both crews lighter than the heavier of them was, and uncovers nothing.
+- Unless the steps ran out, no two crews could lighten the heavier of their final loads by a move, a
+  swap, two jobs for one or their whole lists. That needn't be the fairest division possible.
+- At most 60 million possible trades are weighed, and the whole division ends.
 
-A job may still be uncovered, as `no_time`, where handing one or more jobs to another crew would make
-room for it. That can happen even while other crews are nearly idle (REVIEWS.md has an example).
+That ordinary rounds don't run out of steps is only tested, and so is how long a closing takes. The
+proof puts no useful limit on how often room is made (NOTES.md).
 
 **Proved of closing** (src/closing.stet): the saved lists are the division of that round's jobs
 among the crews as they are then, each with its own credit and the counted points of its present
@@ -247,6 +270,8 @@ proofs, and those about leftovers below, start from the ones that were found.
   round's jobs inherit adds up to exactly those leftovers, less the ones that it drops by name.
 - When a round opens, each leftover that it doesn't drop has a job of that name, which needs at least
   its people and its training. Rounds that an older version saved may ask for less.
+- No round opens with a job that's too long for every crew only because of the person-minutes that
+  it absorbed. Rounds that an older version saved may have one.
 - In a closed round, each job is on one qualified crew's list or is uncovered. The lists fit their
   crews' hours, and no uncovered job fits a qualified crew's spare time.
 - No change touches more than one festival.
@@ -269,6 +294,7 @@ at a festival.
   lists and credits, with the right reason for an uncovered job. Drawn festivals of up to 4 crews
   and 7 jobs are run through the server for five days, and compared with a plain model. Others run
   for six, with reports, late sign-offs, taking those back, carrying and canceling.
+- That `too_long` refuses no other round, comes last, and names the first such job.
 - That a round reads as it did before, once its sign-off is taken back.
 - That the jobs that a crew could do share their points as steps 3 and 4 say, and how each spread is
   rounded. Drawn ballots are compared with the model.
@@ -279,10 +305,13 @@ at a festival.
   every assignment. Up to 40 crews that each have time for one job, urgent jobs that are known to
   fit are all covered. In other rounds, the search for room may be cut short.
 - That the crew that makes room for a job is the one that gives up the least urgent work, and that
-  nothing is given up while a qualified crew has room.
+  nothing is given up while a qualified crew has room. That a hand-over is for the most urgent job
+  that it can be, and is of one job or two where that's enough.
 - That the heaviest crew trades first, and that a closing's odd points go on the heaviest crews'
   shares.
-- That the largest round closes within the server's limit of 1 s, and takes at most 1,000 trades
-  even when credits are far apart, or many jobs have to make room for urgent ones. A round that went
-  over that second would get 422, and stay open.
+- That the largest round closes within the server's limit of 1 s, and so does one that was built to
+  need thousands of trades, which gets the same lists at its deadline. A round that went over that
+  second would get 422, and stay open.
+- That drawn rounds of 200 jobs finish their trading within the steps, with 2 to 40 crews, even when
+  credits are far apart, or many jobs have to make room for urgent ones.
 - That a round closes itself at its deadline, and what happens in races, crashes and full disks.
