@@ -122,7 +122,8 @@ loads. None is left in the final lists, unless the search reaches its limit.
 That **limit** is 60 million steps for a round, where a step is the work of weighing one possible
 trade. It's counted and not timed, so the same round always gets the same lists. The trades made by
 then stand, and every other promise still holds. Of 10,000 drawn rounds of 200 jobs, with the few
-crews and full shifts that take the most, half took under a million steps and none took 20 million.
+crews and full shifts that take the most, half took under a million steps. No drawn round has taken
+25 million.
 
 In a **hand-over**, a crew makes room for an uncovered job by passing one job, two jobs or its whole
 list to one other crew that's qualified and has the time. It may make a load heavier, and it
