@@ -1,82 +1,81 @@
 # Notes
 
-## Open questions
-- **May making room ever be stopped, to keep a closing within 1 s?** The ticket only lets the search
-  for trades stop, so making room always goes on to its end. A hand-over can let an urgent job push
-  out less urgent ones, which may then need hand-overs of their own, so no small limit on their
-  number is known. Each takes at most about 2 ms, and a search for the worst rounds never found more
-  hand-overs than jobs. If one were found, rules 3 and 14 would clash, and today rule 3 wins.
-
 ## Rules that must always hold
 1. Every job is on the list of exactly one crew that's qualified for it, or is reported as uncovered.
-2. No crew is given more work than fits in its hours.
-3. No job is left uncovered while a qualified crew has time to spare for it, or could fit it by
+   No crew is given more work than fits in its hours.
+2. No job is left uncovered while a qualified crew has time to spare for it, or could fit it by
    giving up only less urgent jobs, or by a hand-over: passing one job, two jobs or its whole list
    to one other crew that's qualified and has the time. A hand-over uncovers nothing, and a covered
    job is only given up for a more urgent one.
-4. After the first assignment, a trade is made only if it lightens the heavier of the two loads, and
+3. After the first assignment, a trade is made only if it lightens the heavier of the two loads, and
    it uncovers nothing. It's a move, a swap, two jobs for one, or whole lists, and none is left in
-   the final lists, unless the search was stopped under rule 14. Making room under rule 3, and
+   the final lists, unless the search was stopped under rule 4. Making room under rule 2, and
    placing the jobs that are given up, isn't a trade.
-5. A festival's credits always sum to zero. They move only when a round closes or is signed off, as
-   that round shows, or when a sign-off is taken back.
-6. Every crew has the same number of dread points, and nobody else sees how its leader spread them,
-   beyond what the lists and each crew's total tell. Counted points are just as secret.
-7. A round closes once. After that, no ballot gets in and its job lists never change.
-8. A festival has one open round at a time.
-9. Every crew's counted points add up to 1,000 whenever some job could be done, and a job that a
-   crew couldn't do counts the same whatever its leader gave it.
+4. Every valid round closes within 1 s, and the same round always gets the same lists. Only the
+   search for trades may be stopped for that, and ordinary rounds never get that far. Making room
+   always runs to its end, so rule 2 outranks the 1 s.
+5. Every crew has 1,000 dread points, and its counted points add up to that whenever some job could
+   be done. A job that a crew couldn't do counts the same whatever its leader gave it.
+6. Nobody else sees how a leader spread their points, or how those were counted, beyond what the
+   lists and each crew's total tell.
+7. A festival has one open round at a time, and a round closes once. After that, no ballot gets in
+   and its job lists never change.
+8. A festival's credits always sum to zero. They move only when a round closes or is signed off, as
+   that round shows, or when the organizer takes back a sign-off. Nobody else may do that, and it
+   moves each credit by exactly the opposite of its correction, once.
+9. Only a crew's present leader or the organizer reports on its list, and only while the round is
+   closed and not signed off. Once the organizer has, only the organizer may.
 10. Carried work is never lost or doubled: a round's leftovers go to at most one uncanceled round,
-    which inherits exactly their person-minutes, except those dropped by name.
-11. Only a crew's present leader or the organizer reports on its list, and only while the round is
-    closed and not signed off. Once the organizer has, only the organizer may.
-12. Only the organizer takes back a sign-off. That moves each credit by exactly the opposite of its
-    correction, once.
-13. A job that absorbs a leftover needs at least the people and the training that the leftover did.
-    Rounds that were opened before this rule stay as they are.
-14. Every valid round closes within 1 s, and the same round always gets the same lists. Only the
-    search for trades may be stopped for that, and ordinary rounds never get that far.
-15. No round opens with a job that no crew could do, where some crew could but for the
-    person-minutes that it absorbs. The crews count as they are at opening.
+    which inherits exactly their person-minutes, except those dropped by name. A job that absorbs a
+    leftover needs at least the people and the training that the leftover did. No round opens with a
+    job that no crew could do, where some crew could but for the person-minutes that it absorbs. For
+    that, the crews count as they are at opening.
 
 ## Other rules
-The owner has decided these:
-- **Crew size.** A job needs a least number of people, and its work is given in person-minutes, so a
-  larger crew finishes it sooner. Size doesn't change a crew's fair share of dread.
-- **Loads.** A load is the credit that a crew brought in, plus its counted points for its jobs. So a
-  crew that is in debt may be given the most dread of the day.
-- **The order of a list.** It's the organizer's order, most urgent first. Ordering by dread would
-  show everyone a sealed opinion.
-- **Published totals.** Ballots stay sealed after closing, but each crew's total dread is published,
-  since it explains the credits. For a crew with one job, that's its counted points for that job. An
-  organizer can arrange that by editing the crews just before closing, and in a round of two jobs it
-  can give away the whole ballot.
-- **No cap on credit.** A crew that works short days, or can do few of the jobs, may build up a debt
-  that it has no way to work off.
-- **Naming leaders.** An organizer may name any member, who doesn't have to agree. The festival then
-  shows in that member's list.
-- **Replacing leaders.** An organizer can overrule a ballot by naming another leader, even
-  themselves. The outcome says that a crew voted, but not who led it.
-- **No limit on sign-ups or closings.** One organizer's festivals can take about 300 MB of memory,
-  and once that's short, everyone's new data is refused. One who keeps closing hard rounds delays
-  everyone's writes by up to about 0.5 s. The longest lists of dropped names would add about 40 MB.
-  The replies kept for `Idempotency-Key` come on top of the 300 MB too: 500 keyed writes on one
-  large round took about 180 MB.
-- **Carrying makes a sign-off final.** Taking it back gets `already_carried` while a round holds its
-  leftovers, even if that round inherited nothing. Once that round has closed, a typo stays in the
-  credits.
 
-And these also hold:
-- Anyone may sign up. An organizer may also lead a crew, and nobody leads two at one festival.
-- A round's jobs and deadline are fixed, so to correct them, cancel it and open another. A canceled
-  round keeps its number and counts toward the 60.
-- The organizer may close a round before its deadline, whoever has voted.
-- A job's time is its person-minutes divided by the crew's people, rounded up to a whole minute. A
-  job is never split between crews.
+### Accounts and festivals
+- Anyone may sign up, and nothing limits sign-ups or closings. One organizer's festivals can take
+  about 300 MB of memory, and once that's short, everyone's new data is refused. The longest lists
+  of dropped names would add about 40 MB. One who keeps closing hard rounds delays everyone's writes
+  by up to about 0.5 s.
+- For a day, a repeated `Idempotency-Key` gets its first reply, even once the festival is deleted.
+  Those replies come on top of the 300 MB: 500 keyed writes on one large round took about 180 MB.
+- Deleting an account deletes its ballots and the festivals that it organizes. A crew that it led
+  stays, with no leader, and closed rounds keep their lists. This happens just after the reply, one
+  festival at a time.
+- Names have up to 80 characters. A festival's crews, and a round's jobs, need names that differ by
+  more than case. Any character is allowed, even an invisible one.
+
+### Crews
+- An organizer may name any member as a leader, even themselves, and the member doesn't have to
+  agree. The festival then shows in that member's list. Nobody leads two crews at one festival.
 - Crews may be added and edited while a round is open, and count as they are at closing. A PUT
   replaces the whole crew, so one without `leader` leaves it with none.
 - A crew can't be deleted. With `minutes` of 0 it has the day off: it gets no jobs, doesn't count in
   the average, and keeps its credit. A new crew starts with no credit.
+- A crew has up to 1,000 people and 1,440 minutes, and a job up to 1,000,000 person-minutes.
+- A training is up to 40 lower-case letters, digits and hyphens, and a crew or a job lists up to 20.
+
+### Rounds and ballots
+- A round's jobs and deadline are fixed, so to correct them, cancel it and open another. A canceled
+  round keeps its number and counts toward the 60.
+- The organizer may close a round before its deadline, whoever has voted.
+- A ballot has to spell a job's name exactly, and gives no points to a job that it leaves out. A
+  leader may vote again until closing, and the last ballot counts.
+- A ballot counts, and can be read back, only while the member who cast it leads that crew. It's
+  gone for good once another leader of that crew votes in the same round. So an organizer can
+  overrule a ballot by naming another leader. The outcome says that a crew voted, but not who led it.
+- Ballots stay sealed after closing, but each crew's total dread is published, since it explains the
+  credits. For a crew with one job, that's its counted points for that job. An organizer can arrange
+  that by editing the crews just before closing, and in a round of two jobs it can give away the
+  whole ballot.
+
+### Dividing a round
+- A job's time is its person-minutes divided by the crew's people, rounded up to a whole minute. A
+  job is never split between crews. Size doesn't change a crew's fair share of dread.
+- A load is the credit that a crew brought in, plus its counted points for its jobs. So a crew that
+  is in debt may be given the most dread of the day.
+- A list is in the organizer's order, since ordering by dread would show everyone a sealed opinion.
 - An uncovered job goes to a crew that has room, or else to the one that would give up the least
   urgent work for it. That crew keeps each job that still fits, most urgent first. A job that's
   given up is placed in the same way, so it may push out others that are less urgent still.
@@ -86,13 +85,13 @@ And these also hold:
 - Two jobs for one, or whole lists, are only traded once no move or swap is left. Either way, the
   heaviest crew that has a trade goes first. One of two whole lists may be empty.
 - Of trades that lighten the heavier load equally, the one that leaves the other crew lightest wins.
-- Points that don't divide evenly are added to the shares of the crews with the heaviest loads.
-- A ballot gives no points to a job that it leaves out. A leader may vote again until closing, and
-  the last ballot counts.
-- A ballot counts, and can be read back, only while the member who cast it leads that crew. It's
-  gone for good once another leader of that crew votes in the same round.
 - An uncovered job's reason is `no_qualified_crew` if no working crew has the people and training
   for it, and otherwise `no_time`. It's only carried into a round that asks for its leftovers.
+- Points that don't divide evenly are added to the shares of the crews with the heaviest loads.
+- Credit has no cap. A crew that works short days, or can do few of the jobs, may build up a debt
+  that it has no way to work off.
+
+### Reports and sign-offs
 - A report stands when its crew's leader is replaced or deletes their account. An organizer who also
   leads the crew reports as the organizer, which overrules any later leader for that round.
 - A crew with an empty list or the day off may report too, with nothing left.
@@ -100,24 +99,18 @@ And these also hold:
   `signed_off`, a crew that wasn't in the round, `overruled`, `unknown_job` and `too_much_left`.
 - A crew that joined after a round closed has no part in its sign-off, or in taking that back.
 - Taking back a sign-off is refused for the first of these: `not_organizer`, an unknown round,
-  `not_closed`, `not_signed_off` and `already_carried`. A sign-off that's taken back leaves no record.
+  `not_closed`, `not_signed_off` and `already_carried`. That last comes even if the round that holds
+  the leftovers inherited nothing. A sign-off that's taken back leaves no record.
+
+### Carrying
 - Any earlier round that's signed off may be carried, even one with no leftovers. `round_open` and
   `too_many_rounds` come before the refusals about carrying.
 - Without `carry_from` there are no leftovers, so any name in `drop` is `unknown_job`. A name that's
   dropped twice is shown once. A new job with a dropped leftover's name inherits nothing.
 - A new job absorbs a leftover whenever the two names couldn't be in one round, so spaces at either
   end are ignored as case is.
+- A training that a new job lists twice stays so, and counts twice toward the 20. One that only the
+  leftover lists twice is added once.
 - For `too_long`, a crew has to meet the needs of both the new job and its leftover. So a job that
   no crew is qualified for after absorbing isn't refused, and nor is a leftover that stands alone.
   The reply's `field` is the new job's name, which also starts the `message`.
-- A training that a new job lists twice stays so, and counts twice toward the 20. One that only the
-  leftover lists twice is added once.
-- Deleting an account deletes its ballots and the festivals that it organizes. A crew that it led
-  stays, with no leader, and closed rounds keep their lists. This happens just after the reply, one
-  festival at a time.
-- For a day, a repeated `Idempotency-Key` gets its first reply, even once the festival is deleted.
-- Names have up to 80 characters. A festival's crews, and a round's jobs, need names that differ by
-  more than case. Any character is allowed, even an invisible one. A ballot has to spell a job's
-  name exactly.
-- A training is up to 40 lower-case letters, digits and hyphens, and a crew or a job lists up to 20.
-- A crew has up to 1,000 people and 1,440 minutes, and a job up to 1,000,000 person-minutes.

@@ -222,7 +222,7 @@ cover.stet, urgency.stet, hand_over.stet, balance.stet and trade.stet):
 - At most 60 million possible trades are weighed, and the whole division ends.
 
 That ordinary rounds don't run out of steps is only tested, and so is how long a closing takes. The
-proof puts no useful limit on how often room is made (NOTES.md).
+proof puts no useful limit on how often room is made.
 
 **Proved of closing** (src/closing.stet): the saved lists are the division of that round's jobs
 among the crews as they are then, each with its own credit and the counted points of its present
