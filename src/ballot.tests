@@ -1,6 +1,4 @@
-fn jobs_of(sizes: [Int]) -> List<Job> {
-  List.filled_by(sizes.size, at => Job { name: "job {at}", person_minutes: sizes[at] })
-}
+import ./samples { jobs_of }
 
 fn filled(pairs: List<(Text, Points)>) -> List<Points> {
   fill_in(jobs_of([5, 5, 5]), Map.of_pairs(pairs)).points

@@ -1,13 +1,9 @@
 import random
 import ./model { points_that_count }
-import ./samples { ballot_of, random_crew, random_jobs, random_points }
+import ./samples { ballot_of, jobs_of, random_crew, random_jobs, random_points }
 
 const otters = Crew { name: "Otters", people: 4, minutes: 480, training: ["hazmat"] }
 const moles = Crew { name: "Moles", people: 4, minutes: 480 }
-
-fn jobs_of(sizes: [Int]) -> List<Job> {
-  List.filled_by(sizes.size, at => Job { name: "job {at}", person_minutes: sizes[at] })
-}
 
 // The first `hazmat_count` jobs need hazmat.
 fn hazmat_jobs(hazmat_count: Size, sizes: [Int]) -> List<Job> {

@@ -3,7 +3,9 @@ import ./ballot { Points }
 import ./model {
   Side, best_coverage, expect_no_hand_over, expect_no_trade, expect_urgent_first, points_that_count,
 }
-import ./samples { bidder, plan_of, random_crew, random_jobs, random_points, random_training }
+import ./samples {
+  bidder, needing, plan_of, random_crew, random_jobs, random_points, random_training,
+}
 import ./work { Training }
 
 fn entrant(crew: Crew, points: List<Points>, credit: Int = 0) -> Entrant {
@@ -113,19 +115,17 @@ test "no crew could fit an uncovered job in place of less urgent ones, or make a
   expect_no_trade(jobs, sides)
 }
 
-fn needing(training: Training, person_minutes: Int) -> Job {
-  Job { name: training, person_minutes, training: [training] }
-}
-
 // Small crews are filled with their own kinds of work before the asbestos comes, and large crews
 // are trained for some of those kinds. The fields use up the first assignment's search.
 fn crowded_round(edit rng: random.Rng) -> (List<Job>, List<Crew>) {
   kinds: List<Training> = List.filled_by(3 + rng.below(3), at => "kind-{at}")
-  var jobs = List.filled(16, needing("litter", 50)), crews = List<Crew>()
+  var jobs = List.filled(16, needing("litter", "field", 50)), crews = List<Crew>()
   for kind in kinds {
     crews.push(Crew { name: "small", people: 1, minutes: 120, training: [kind, "hazmat"] })
     count = 1 + rng.below(5)
-    for _ in 0..count { jobs.push(needing(kind, 120 / count - rng.below(5))) }
+    for _ in 0..count {
+      jobs.push(needing(kind, "own work", 120 / count - rng.below(5)))
+    }
   }
 
   for _ in 0..2 {
@@ -133,7 +133,10 @@ fn crowded_round(edit rng: random.Rng) -> (List<Job>, List<Crew>) {
     crews.push(Crew { name: "large", people: 10, minutes: 50 + rng.below(400), training })
   }
 
-  for _ in 0..1 + rng.below(4) { jobs.push(needing("hazmat", 20 + rng.below(101))) }
+  for _ in 0..1 + rng.below(4) {
+    jobs.push(needing("hazmat", "asbestos", 20 + rng.below(101)))
+  }
+
   (jobs, crews)
 }
 

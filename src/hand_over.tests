@@ -1,14 +1,11 @@
 import ./plan { Bidder }
-import ./samples { bidder, plan_of }
+import ./samples { hour, plan_of }
 
 fn after_one(bidders: List<Bidder>, crew_of: List<Size?>) -> List<Size?> {
   var plan = plan_of(bidders, crew_of)
   expect cover_by_hand_over(edit plan) == (plan.crew_of != crew_of)
   plan.crew_of
 }
-
-// A crew with an hour, to which every job is as bad as the next.
-fn hour(minutes: [Int]) -> Bidder { bidder(60, minutes, minutes.map(_ => 1)) }
 
 test "a crew hands over one job if that's enough, or else two, or else its whole list" {
   (idle, full): (Bidder, List<Size?>) = (hour([15, 15, 15, 15, 0]), [0, 0, 0, 0, none])

@@ -11,7 +11,7 @@ import server/two_worlds
 import ./ballot { Points }
 import ./model { corrections_for, first_outgrown, jobs_with_leftovers, points_that_count }
 import ./published { Sent, check_closed_round }
-import ./samples { random_crew, random_jobs, random_points }
+import ./samples { asbestos, needing, new_job, random_crew, random_jobs, random_points }
 import ./work { Crew, Job, Training }
 
 fn with_server(scenario: fn()) { scenarios.run(main, scenario) }
@@ -294,14 +294,6 @@ fn Mudstock.run_round(self, jobs: [Job], otters: [Int] = [], moles: [Int] = []) 
 
   @olga.post("{round}/close", "")
 }
-
-fn new_job(name: Str, person_minutes: Int) -> Job { Job { name, person_minutes } }
-
-fn needing(training: Training, name: Str, person_minutes: Int) -> Job {
-  Job { name, person_minutes, training: [training] }
-}
-
-fn asbestos(person_minutes: Int) -> Job { needing("hazmat", "asbestos", person_minutes) }
 
 fn job_names(closed: Reply, crew: Int) -> List<Text> {
   count = closed.int_at("crews.{crew}.jobs.size")

@@ -14,6 +14,9 @@ pub fn bidder(shift: Int, minutes: [Int], dread: [Int]) -> Bidder {
   Bidder { shift, credit: 0, costs }
 }
 
+// A crew with an hour, to which every job is as bad as the next.
+pub fn hour(minutes: [Int]) -> Bidder { bidder(60, minutes, minutes.map(_ => 1)) }
+
 // A plan that gives each job to the crew that's listed for it.
 pub fn plan_of(bidders: List<Bidder>, crew_of: List<Size?>) -> Plan {
   var plan = Plan(bidders, crew_of.size)
@@ -34,6 +37,18 @@ pub fn random_bidders(edit rng: random.Rng, crew_count: Size, job_count: Size) -
     dread = List.filled_by(job_count, _ => rng.below(10))
     Bidder { ..bidder(rng.below(13), minutes, dread), credit: rng.below(11) - 5 }
   })
+}
+
+pub fn new_job(name: Str, person_minutes: Int) -> Job { Job { name, person_minutes } }
+
+pub fn needing(training: Training, name: Str, person_minutes: Int) -> Job {
+  Job { name, person_minutes, training: [training] }
+}
+
+pub fn asbestos(person_minutes: Int) -> Job { needing("hazmat", "asbestos", person_minutes) }
+
+pub fn jobs_of(sizes: [Int]) -> List<Job> {
+  List.filled_by(sizes.size, at => Job { name: "job {at}", person_minutes: sizes[at] })
 }
 
 pub fn ballot_of(jobs: [Job], points: [Int]) -> Ballot {

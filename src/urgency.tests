@@ -1,14 +1,11 @@
 import ./plan { Bidder }
-import ./samples { bidder, plan_of }
+import ./samples { bidder, hour, plan_of }
 
 fn after_a_pass(bidders: List<Bidder>, crew_of: List<Size?>) -> List<Size?> {
   var plan = plan_of(bidders, crew_of)
   expect cover_by_urgency(edit plan) == (plan.crew_of != crew_of)
   plan.crew_of
 }
-
-// A crew with an hour, to which every job is as bad as the next.
-fn hour(minutes: [Int]) -> Bidder { bidder(60, minutes, minutes.map(_ => 1)) }
 
 test "a job takes the place of a less urgent one, and never of a more urgent one" {
   expect after_a_pass([hour([60, 60])], [none, 0]) == [0, none]
