@@ -14,7 +14,15 @@ import ./published { Sent, check_closed_round }
 import ./samples { asbestos, needing, new_job, random_crew, random_jobs, random_points }
 import ./work { Crew, Job, Training }
 
-fn with_server(scenario: fn()) { scenarios.run(main, scenario) }
+pub fn with_server(scene: fn()) { scenarios.run(main, scene) }
+
+// Under the real limit of 64 MiB, it takes about 1,500 festivals to fill one change.
+fn serve_with_small_changes() -> u8 {
+  serve(saved_state.Options { max_change_bytes: 8 << 10 }) catch _ { return 1 }
+  0
+}
+
+pub fn with_small_changes(scene: fn()) { scenarios.run(serve_with_small_changes, scene) }
 
 fn sign_up(name: Str) -> TestClient {
   as_user(name).with_login(anonymous().post("/join", "name={name}&password={name}+password", :form))
@@ -41,20 +49,6 @@ fn new_festival(organizer: TestClient) -> Text {
   "/festivals/{id}"
 }
 
-test "a festival is listed, shown and deleted, but not by a stranger" with scenarios {
-  with_server(() => {
-    (olga, stranger) = (sign_up("olga"), sign_up("stranger"))
-    (festival, _) = (new_festival(olga), new_festival(olga))
-    expect olga.get(festival).text_at("name") == "Mudstock"
-    next = olga.get("/festivals?limit=1").text_at("next")
-    expect olga.get("/festivals?from={next}").int_at("festivals.size") == 1
-
-    expect stranger.get("/festivals").int_at("festivals.size") == 0
-    expect stranger.get(festival).status() == 404 and stranger.delete(festival).status() == 404
-    expect olga.delete(festival).status() == 204 and olga.get(festival).status() == 404
-  })
-}
-
 // Four people, with eight hours unless it says otherwise.
 fn crew_form(name: Str, leader: Str, minutes: Int = 480) -> Text {
   json.object()
@@ -74,73 +68,6 @@ fn mudstock() -> Mudstock {
   expect olga.post("{path}/crews", crew_form("Otters", "ann")).int_at("number") == 1
   expect olga.post("{path}/crews", crew_form("Moles", "bo")).int_at("number") == 2
   Mudstock { path, olga, ann, bo }
-}
-
-test "a leader sees the festival, but only the organizer changes it" with scenarios {
-  with_server(() => {
-    Mudstock { path, olga, ann, .. } = mudstock()
-    expect ann.get("/festivals").int_at("festivals.size") == 1
-    expect ann.get(path).json_at("crews.1")
-      == `{"number":2,"name":"Moles","leader":"bo","people":4,"minutes":480,"training":[],"credit":0}`
-    expect ann.post("{path}/crews", crew_form("Voles", "olga")).status() == 403
-    expect ann.put("{path}/crews/1", crew_form("Otters", "ann", 0)).status() == 403
-    expect ann.delete(path).status() == 403
-
-    // The organizer may lead a crew too, and the leader that she replaces is shut out.
-    expect olga.put("{path}/crews/1", crew_form("Otters", "olga")).status() == 200
-    expect olga.get("/festivals").int_at("festivals.size") == 1
-    expect ann.get(path).status() == 404 and ann.get("/festivals").int_at("festivals.size") == 0
-  })
-}
-
-test "a crew needs a name and a leader of its own, and there are at most 40" with scenarios {
-  with_server(() => {
-    Mudstock { path, olga, .. } = mudstock()
-    expect olga.post("{path}/crews", crew_form("OTTERS", "olga")).contains("name_taken")
-    expect olga.post("{path}/crews", crew_form("Voles", "Ann")).contains("already_leading")
-    expect olga.post("{path}/crews", crew_form("Voles", "nobody")).status() == 400
-    expect olga.post("{path}/crews", crew_form("Voles", "olga", 1_441)).status() == 400
-    for number in [0, 3] {
-      expect olga.put("{path}/crews/{number}", crew_form("Voles", "olga")).status() == 404
-    }
-
-    for number in 3..=41 {
-      form = json.object().put("name", "{number}").put("people", 1).put("minutes", 1).finish()
-      expect olga.post("{path}/crews", form).status() == if number <= 40 { 201 } else { 409 }
-    }
-  })
-}
-
-test "a crew outlasts its leader's account, but not its organizer's" with scenarios {
-  with_server(() => {
-    Mudstock { path, olga, ann, bo } = mudstock()
-    expect ann.delete("/me").status() == 204
-    expect becomes_true(1m, () => bo.get(path).json_at("crews.0.leader") == "null")
-    expect olga.delete("/me").status() == 204
-    expect becomes_true(1m, () => bo.get(path).status() == 404)
-  })
-}
-
-// Under the real limit of 64 MiB, it takes about 1,500 festivals to fill one change.
-fn serve_with_small_changes() -> u8 {
-  serve(saved_state.Options { max_change_bytes: 8 << 10 }) catch _ { return 1 }
-  0
-}
-
-test "an account's data is deleted, however many festivals have named it as a leader"
-    with scenarios {
-  scenarios.run(serve_with_small_changes, () => {
-    Mudstock { path, olga, ann, bo } = mudstock()
-    training = List.filled_by(20, number => number.zero_pad(40))
-    crew = json.object().put("name", "Voles").put("people", 1).put("minutes", 1)
-    form = crew.put("training", training).put("leader", "olga").finish()
-    others = List.filled_by(10, _ => new_festival(bo))
-    for other in others { expect bo.post("{other}/crews", form).status() == 201 }
-
-    expect olga.delete("/me").status() == 204
-    expect becomes_true(1m, () => ann.get(path).status() == 404)
-    expect becomes_true(1m, () => others.all(it => bo.get(it).json_at("crews.0.leader") == "null"))
-  })
 }
 
 const two_jobs =
@@ -1680,15 +1607,6 @@ test "a repeated request to take back a sign-off doesn't take back the next one"
     expect taken.status() == 200 and first.sign_off().status() == 200
     expect retrying.delete("{first.round}/sign-off").body == taken.body
     expect first.credits() == [10, -55, 45, 0]
-  })
-}
-
-test "an old session needs the password to delete the account" with scenarios {
-  with_server(() => {
-    ann = sign_up("ann")
-    wait(day)
-    expect ann.delete("/me").status() == 403
-    expect ann.call("DELETE", "/me", `{"password":"ann password"}`).status() == 204
   })
 }
 
