@@ -73,40 +73,6 @@ fn mudstock() -> Mudstock {
 const two_jobs =
   `{"jobs":[{"name":"drains","person_minutes":240},{"name":"campsite","person_minutes":480}]}`
 
-test "the organizer opens one round at a time, and may cancel it" with scenarios {
-  with_server(() => {
-    Mudstock { path, olga, ann, .. } = mudstock()
-    expect ann.post("{path}/rounds", two_jobs).status() == 403
-    expect olga.post("{path}/rounds", two_jobs).int_at("number") == 1
-    expect olga.post("{path}/rounds", two_jobs).contains("round_open")
-    expect ann.get("{path}/rounds/1").text_at("jobs.1.name") == "campsite"
-    expect ann.get("{path}/rounds/2").status() == 404
-
-    expect ann.post("{path}/rounds/1/cancel", "").status() == 403
-    expect olga.post("{path}/rounds/1/cancel", "").status() == 200
-    expect olga.post("{path}/rounds/1/cancel", "").contains("round_over")
-    expect olga.post("{path}/rounds", two_jobs).int_at("number") == 2
-    expect ann.get("{path}/rounds").json_at("rounds")
-      == `[{"number":1,"status":"canceled"},{"number":2,"status":"open"}]`
-  })
-}
-
-test "a round needs jobs with different names, and there are at most 60 rounds" with scenarios {
-  with_server(() => {
-    Mudstock { path, olga, .. } = mudstock()
-    expect olga.post("{path}/rounds", `{"jobs":[]}`).status() == 400
-    expect olga.post("{path}/rounds", two_jobs.replace("240", "0")).status() == 400
-    expect olga.post("{path}/rounds", two_jobs.replace("campsite", "Drains")).status() == 400
-
-    for number in 1..=60 {
-      expect olga.post("{path}/rounds", two_jobs).status() == 201
-      expect olga.post("{path}/rounds/{number}/cancel", "").status() == 200
-    }
-
-    expect olga.post("{path}/rounds", two_jobs).contains("too_many_rounds")
-  })
-}
-
 // Puts these points on the drains, and the rest on the campsite.
 fn vote(leader: TestClient, round: Str, drains: Int) -> Reply {
   points = json.object().put("drains", drains).put("campsite", 1_000 - drains)
@@ -117,26 +83,6 @@ fn vote(leader: TestClient, round: Str, drains: Int) -> Reply {
 fn Mudstock.open_round(self, body: Str = two_jobs) -> Text {
   number = @olga.post("{@path}/rounds", body).int_at("number")
   "{@path}/rounds/{number}"
-}
-
-test "a leader spends exactly 1,000 points, and may think again" with scenarios {
-  with_server(() => {
-    festival = mudstock()
-    (round, ann) = (festival.open_round(), festival.ann)
-    expect ann.put("{round}/ballot", `{"points":{"drains":999}}`).contains("wrong_total")
-    expect ann.put("{round}/ballot", `{"points":{"Drains":1000}}`).contains("unknown_job")
-    expect vote(ann, round, -1).status() == 400
-    expect ann.get("{round}/ballot").status() == 404
-
-    expect vote(ann, round, 800).status() == 204
-    expect ann.put("{round}/ballot", `{"points":{"campsite":1000}}`).status() == 204
-    expect ann.get("{round}/ballot").json_at("points") == `{"drains":0,"campsite":1000}`
-    expect festival.olga.get(round).json_at("voted") == "[1]"
-    expect vote(festival.olga, round, 800).status() == 403
-
-    expect festival.olga.post("{round}/cancel", "").status() == 200
-    expect vote(ann, round, 800).contains("round_over")
-  })
 }
 
 test "an organizer who takes over a crew can't read its ballot" with scenarios {
@@ -310,22 +256,6 @@ fn closing_at(deadline: Moment, jobs: Str = two_jobs) -> Text {
   jobs.replace(`{"jobs"`, "\{\"closes_at\":\"{deadline}\",\"jobs\"")
 }
 
-test "a round closes itself at its deadline" with scenarios {
-  with_server(() => {
-    festival = mudstock()
-    late = festival.olga.post("{festival.path}/rounds", closing_at(Clock.now() - 1s))
-    expect late.contains("past_deadline")
-
-    round = festival.open_round(closing_at(Clock.now() + 1h))
-    wait(59m)
-    expect vote(festival.ann, round, 800).status() == 204
-    wait(61s)
-    expect vote(festival.bo, round, 300).contains("round_over")
-    closed = festival.bo.get(round)
-    expect closed.json_at("crews.0.voted") == "true" and closed.json_at("crews.1.voted") == "false"
-  })
-}
-
 test "a deadline that passes while the server is down is kept, unless the round was canceled"
     with scenarios {
   with_server(() => {
@@ -339,15 +269,6 @@ test "a deadline that passes while the server is down is kept, unless the round 
     expect vote(festival.ann, round, 800).contains("round_over")
     expect becomes_true(5s, () => festival.ann.get(round).text_at("status") == "closed")
     expect festival.ann.get(canceled).text_at("status") == "canceled"
-  })
-}
-
-test "a deadline may be centuries away, and the organizer may still close early" with scenarios {
-  with_server(() => {
-    festival = mudstock()
-    round = festival.open_round(closing_at(Clock.now() + day * 365 * 7_000))
-    wait(1m)
-    expect festival.olga.post("{round}/close", "").status() == 200
   })
 }
 

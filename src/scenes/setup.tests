@@ -1,8 +1,9 @@
 // What the scenes in this folder share: one way to set up a festival, and to send each request.
 // A scene runs the real server on a simulated network, disk and clock.
-import json
+import json { Json }
 import server/scenarios { Reply, TestClient, anonymous, as_user }
-import ../work { Crew }
+import ../samples { new_job }
+import ../work { Crew, Job }
 
 pub fn sign_up(name: Str) -> TestClient {
   as_user(name).with_login(anonymous().post("/join", "name={name}&password={name}+password", :form))
@@ -61,3 +62,55 @@ pub fn TestFestival.add_crew(self, crew: Crew, leader: Str? = none) -> Reply {
 pub fn TestFestival.replace_crew(self, number: Int, crew: Crew, leader: Str? = none) -> Reply {
   @organizer.put("{@path}/crews/{number}", crew_form(crew, leader))
 }
+
+pub const two_jobs: List<Job> = [new_job("drains", 240), new_job("campsite", 480)]
+
+data RoundForm is Json { jobs: List<Job>, closes_at: Moment?, carry_from: Int?, drop: List<Text> }
+
+pub fn round_form(
+  jobs: List<Job> = two_jobs,
+  closes_at: Moment? = none,
+  carry_from: Int? = none,
+  drop: List<Text> = [],
+) -> Text {
+  json.encode(RoundForm { jobs, closes_at, carry_from, drop })
+}
+
+// Asks for a round, which may be refused.
+pub fn TestFestival.open(self, form: Str = round_form()) -> Reply {
+  @organizer.post("{@path}/rounds", form)
+}
+
+pub fn TestFestival.round_count(self) -> Int {
+  @organizer.get("{@path}/rounds").int_at("rounds.size")
+}
+
+// `jobs` are only needed to vote.
+pub data TestRound { path: Text, organizer: TestClient, jobs: List<Job> }
+
+// The round with this number, which needn't exist.
+pub fn TestFestival.round(self, number: Int, jobs: List<Job> = []) -> TestRound {
+  TestRound { path: "{@path}/rounds/{number}", organizer: @organizer, jobs }
+}
+
+pub fn TestFestival.open_round(self, form: Str = round_form()) -> TestRound {
+  opened = @open(form)
+  expect opened.status() == 201
+  @round(opened.int_at("number"), json.decode<List<Job>>(opened.json_at("jobs")))
+}
+
+pub fn TestRound.show(self) -> Reply { @organizer.get(@path) }
+
+// `points` are in the round's order, and any later jobs are left out. They're sent last first,
+// since the server has to go by their names.
+pub fn TestRound.vote(self, leader: TestClient, points: [Int]) -> Reply {
+  var by_name = json.object()
+  for at, amount in reverse points { by_name = by_name.put(@jobs[at].name, amount) }
+  leader.put("{@path}/ballot", json.object().object("points", by_name).finish())
+}
+
+pub fn TestRound.ballot_of(self, leader: TestClient) -> Reply { leader.get("{@path}/ballot") }
+
+pub fn TestRound.close(self) -> Reply { @organizer.post("{@path}/close", "") }
+
+pub fn TestRound.cancel(self) -> Reply { @organizer.post("{@path}/cancel", "") }
