@@ -97,63 +97,6 @@ test "an organizer who takes over a crew can't read its ballot" with scenarios {
   })
 }
 
-test "each crew is spared the job that it dreads, and the difference becomes credit"
-    with scenarios {
-  with_server(() => {
-    festival = mudstock()
-    (round, Mudstock { path, olga, ann, bo }) = (festival.open_round(), festival)
-    expect vote(ann, round, 800).status() == 204 and vote(bo, round, 300).status() == 204
-    expect ann.post("{round}/close", "").status() == 403
-    expect olga.post("{round}/close", "").text_at("status") == "closed"
-
-    closed = ann.get(round)
-    expect closed.json_at("crews.0")
-      == `{"number":1,"name":"Otters","voted":true,"reported":false,`
-        + `"jobs":[{"name":"campsite","minutes":120,"left":0}],`
-        + `"minutes":120,"dread":200,"credit_before":0,"credit_after":-50}`
-    expect closed.json_at("crews.1.jobs") == `[{"name":"drains","minutes":60,"left":0}]`
-    expect closed.json_at("uncovered") == "[]" and bo.get(path).int_at("crews.1.credit") == 50
-
-    expect vote(ann, round, 0).status() == 409
-    expect olga.post("{round}/close", "").status() == 409
-    expect olga.post("{round}/cancel", "").status() == 409
-    expect olga.put("{path}/crews/1", crew_form("Voles", "ann", 5)).int_at("credit") == -50
-    expect ann.get(round).body == closed.body
-  })
-}
-
-test "crews that dread the same job take turns at it" with scenarios {
-  with_server(() => {
-    festival = mudstock()
-    for (crew, credit) in [(0, 400), (1, 0), (0, 400), (1, 0)] {
-      round = festival.open_round()
-      for leader in [festival.ann, festival.bo] { expect vote(leader, round, 900).status() == 204 }
-      closed = festival.olga.post("{round}/close", "")
-      expect closed.json_at("crews.{crew}.jobs") == `[{"name":"drains","minutes":60,"left":0}]`
-      expect closed.int_at("crews.0.credit_after") == credit
-    }
-  })
-}
-
-test "an uncovered job says why, and a crew with the day off owes nothing" with scenarios {
-  with_server(() => {
-    festival = mudstock()
-    off = `{"name":"Voles","people":9,"minutes":0,"training":["hazmat"]}`
-    expect festival.olga.post("{festival.path}/crews", off).status() == 201
-    round = festival.open_round("""
-      \{"jobs":[\{"name":"asbestos","person_minutes":79,"training":["hazmat"]},
-      \{"name":"beach","person_minutes":1921},\{"name":"bins","person_minutes":500}]}
-      """)
-
-    // Nobody voted, and the bins are the only job that could be done, so they have all the points.
-    closed = festival.olga.post("{round}/close", "")
-    expect closed.json_at("uncovered")
-      == `[{"name":"asbestos","reason":"no_qualified_crew"},{"name":"beach","reason":"no_time"}]`
-    expect closed.json_at("crews.0.voted") == "false" and closed.int_at("crews.0.dread") == 1_000
-    expect [0, 1, 2].map(at => closed.int_at("crews.{at}.credit_after")) == [500, -500, 0]
-  })
-}
-
 // Opens and closes a round of these jobs. A leader with no points here doesn't vote.
 fn Mudstock.run_round(self, jobs: [Job], otters: [Int] = [], moles: [Int] = []) -> Reply {
   round = @open_round(json.object().put("jobs", jobs).finish())
@@ -519,23 +462,6 @@ test "day after day, the lists and credits follow from the ballots and the hours
   })
 }
 
-test "a job that needs five people goes to the crew that has them, or to nobody" with scenarios {
-  with_server(() => {
-    festival = mudstock()
-    stage = `{"jobs":[{"name":"stage","person_minutes":101,"min_people":5}]}`
-    first = festival.olga.post("{festival.open_round(stage)}/close", "")
-    expect first.json_at("uncovered") == `[{"name":"stage","reason":"no_qualified_crew"}]`
-
-    // The Moles find a fifth person while the round is open.
-    round = festival.open_round(stage)
-    moles = `{"name":"Moles","people":5,"minutes":21}`
-    expect festival.olga.put("{festival.path}/crews/2", moles).status() == 200
-    second = festival.olga.post("{round}/close", "")
-    expect second.json_at("crews.1.jobs") == `[{"name":"stage","minutes":21,"left":0}]`
-    expect festival.olga.get("{festival.path}/rounds/1").body == first.body
-  })
-}
-
 fn form_of(crew: Crew) -> json.Writer {
   json.object()
     .put("name", crew.name)
@@ -640,80 +566,6 @@ fn lone_crew(name: Str, training: List<Training> = []) -> Crew {
 
 fn two_lone_crews() -> Mudstock {
   mudstock().with_crews([lone_crew("Otters"), lone_crew("Moles")])
-}
-
-test "two full crews trade two jobs for one, and each is spared what it dreads" with scenarios {
-  with_server(() => {
-    jobs = [new_job("gate", 240), new_job("drains", 480), new_job("campsite", 240)]
-    closed = two_lone_crews().run_round(jobs, [10, 0, 990], [20, 980, 0])
-    expect job_names(closed, 0) == ["drains"] and job_names(closed, 1) == ["gate", "campsite"]
-    expect totals(closed) == [(0, -10), (20, 10)]
-  })
-}
-
-test "two full crews trade their whole lists" with scenarios {
-  with_server(() => {
-    jobs = [
-      new_job("gate", 160),
-      new_job("drains", 480),
-      new_job("campsite", 160),
-      new_job("bins", 160),
-    ]
-    closed = two_lone_crews().run_round(jobs, [10, 100, 490, 400], [20, 900, 50, 30])
-    expect job_names(closed, 0) == ["drains"]
-    expect job_names(closed, 1) == ["gate", "campsite", "bins"]
-    expect totals(closed) == [(100, 0), (100, 0)]
-  })
-}
-
-test "crews trade two jobs for one, and keep those that need their training" with scenarios {
-  with_server(() => {
-    crews = [lone_crew("Otters", ["hazmat"]), lone_crew("Moles", ["heights"])]
-    gutters = needing("heights", "gutters", 240)
-    jobs = [
-      asbestos(240),
-      gutters,
-      new_job("gate", 120),
-      new_job("drains", 240),
-      new_job("campsite", 120),
-    ]
-    closed =
-      mudstock().with_crews(crews).run_round(jobs, [250, 250, 10, 0, 490], [250, 250, 20, 480, 0])
-    expect job_names(closed, 0) == ["asbestos", "drains"]
-    expect job_names(closed, 1) == ["gutters", "gate", "campsite"]
-    expect totals(closed) == [(250, -10), (270, 10)]
-  })
-}
-
-// The fields can be shared out in so many ways that the first assignment gives up on the asbestos.
-test "a crew hands its drains to an idle one, so that the asbestos is covered" with scenarios {
-  with_server(() => {
-    olga = sign_up("olga")
-    path = new_festival(olga)
-    crews = [
-      Crew { name: "Otters", people: 1, minutes: 120, training: ["drains", "hazmat"] },
-      Crew { name: "Stoats", people: 1, minutes: 120, training: ["heights", "hazmat"] },
-      Crew { name: "Weasels", people: 1, minutes: 120, training: ["power", "hazmat"] },
-      Crew { name: "Moles", people: 10, minutes: 480, training: ["drains", "litter"] },
-      Crew { name: "Voles", people: 10, minutes: 480, training: ["litter"] },
-    ]
-
-    for crew in crews {
-      expect olga.post("{path}/crews", form_of(crew).finish()).status() == 201
-    }
-
-    count = each(2, 3)
-    drains = List.filled_by(count, at => needing("drains", "drain {at}", 120 / count))
-    jobs = [needing("heights", "gutters", 120), needing("power", "cables", 120)]
-      + List.filled_by(16, at => needing("litter", "field {at}", 50))
-      + drains
-      + [asbestos(90)]
-    expect olga.post("{path}/rounds", json.object().put("jobs", jobs).finish()).status() == 201
-
-    closed = olga.post("{path}/rounds/1/close", "")
-    expect closed.json_at("uncovered") == "[]" and job_names(closed, 0) == ["asbestos"]
-    expect drains.all(drain => job_names(closed, 3).has(drain.name))
-  })
 }
 
 // This needs no model: it compares a round with the same round plus one impossible job.

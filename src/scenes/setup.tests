@@ -3,7 +3,7 @@
 import json { Json }
 import server/scenarios { Reply, TestClient, anonymous, as_user }
 import ../samples { new_job }
-import ../work { Crew, Job }
+import ../work { Crew, Job, Trainings }
 
 pub fn sign_up(name: Str) -> TestClient {
   as_user(name).with_login(anonymous().post("/join", "name={name}&password={name}+password", :form))
@@ -12,6 +12,13 @@ pub fn sign_up(name: Str) -> TestClient {
 pub const otters = Crew { name: "Otters", people: 4, minutes: 480 }
 pub const moles = Crew { ..otters, name: "Moles" }
 pub const voles = Crew { ..otters, name: "Voles" }
+
+// One person, for eight hours.
+pub fn lone_crew(name: Str, training: Trainings = []) -> Crew {
+  Crew { name, people: 1, minutes: 480, training }
+}
+
+pub const two_lone_crews = [lone_crew("Otters"), lone_crew("Moles")]
 
 pub fn crew_form(crew: Crew, leader: Str? = none) -> Text {
   var form =
@@ -114,3 +121,19 @@ pub fn TestRound.ballot_of(self, leader: TestClient) -> Reply { leader.get("{@pa
 pub fn TestRound.close(self) -> Reply { @organizer.post("{@path}/close", "") }
 
 pub fn TestRound.cancel(self) -> Reply { @organizer.post("{@path}/cancel", "") }
+
+// Opens a round of these jobs, and has each leader cast the ballot at their position. An empty one
+// isn't cast.
+pub fn TestFestival.open_and_vote(self, jobs: List<Job>, ballots: [List<Int>]) -> TestRound {
+  round = @open_round(round_form(jobs))
+  for at, points in ballots {
+    if not points.is_empty() { expect round.vote(@leaders[at], points).status() == 204 }
+  }
+
+  round
+}
+
+// Does that and closes the round.
+pub fn TestFestival.run_round(self, jobs: List<Job>, ballots: [List<Int>] = []) -> Reply {
+  @open_and_vote(jobs, ballots).close()
+}
