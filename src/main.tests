@@ -549,144 +549,6 @@ fn FirstDay.report_some_left(self) {
   expect @report(@leaders[1], 2, `{"drains":240,"bins":0}`).status() == 204
 }
 
-test "a report replaces the one before it, and moves no credit" with scenarios {
-  with_server(() => {
-    first = first_day()
-    (olga, bo) = (first.olga, first.leaders[1])
-    expect first.report(bo, 2, `{"drains":240,"bins":7}`).status() == 204
-    expect first.report(bo, 2, `{"bins":120}`).status() == 204
-
-    shown = olga.get(first.round)
-    expect shown.json_at("crews.1.jobs")
-      == `[{"name":"drains","minutes":120,"left":0},{"name":"bins","minutes":60,"left":120}]`
-    expect [0, 1, 2, 3].filter(at => shown.json_at("crews.{at}.reported") == "true") == [1]
-    expect first.credits() == [-7, 23, -16, 0]
-  })
-}
-
-test "a leader reports only on their own list, until the organizer overrules them" with scenarios {
-  with_server(() => {
-    first = first_day()
-    (olga, bo) = (first.olga, first.leaders[1])
-    expect first.report(bo, 2, `{}`).status() == 204
-    expect bo.get(first.round).json_at("crews.1.reported") == "true"
-    expect refusal(first.report(bo, 1, `{}`)) == "403 not_leader"
-    expect refusal(first.report(bo, 2, `{"campsite":1}`)) == "400 unknown_job"
-    expect refusal(first.report(bo, 2, `{"Drains":0}`)) == "400 unknown_job"
-    expect refusal(first.report(bo, 2, `{"drains":241}`)) == "400 too_much_left"
-    expect refusal(first.report(bo, 2, `{"drains":9223372036854775807}`)) == "400 too_much_left"
-    expect first.report(bo, 2, `{"drains":-1}`).status() == 400
-    for crew in [Int.min_value(), 0, 5] { expect first.report(olga, crew, `{}`).status() == 404 }
-
-    expect first.report(olga, 2, `{"drains":240,"bins":1}`).status() == 204
-    expect refusal(first.report(bo, 2, `{}`)) == "409 overruled"
-    expect first.report(olga, 2, `{"drains":240,"bins":120}`).status() == 204
-    expect first.report(first.leaders[3], 4, `{}`).status() == 204
-
-    expect refusal(bo.post("{first.round}/sign-off", "")) == "403 not_organizer"
-    expect column(first.sign_off(), "correction") == [70, -140, 70, 0]
-  })
-}
-
-test "a crew's present leader reports, if the crew was in the round" with scenarios {
-  with_server(() => {
-    first = first_day()
-    (FirstDay { path, olga, .. }, ann, eve) = (first, first.leaders[0], sign_up("eve"))
-    expect first.report(ann, 1, `{"campsite":9}`).status() == 204
-    expect olga.put("{path}/crews/1", crew_form("Otters", "eve")).status() == 200
-    expect olga.post("{path}/crews", crew_form("Voles", "ann")).int_at("number") == 5
-    expect refusal(first.report(ann, 1, `{}`)) == "403 not_leader"
-    expect first.report(ann, 5, `{}`).status() == 404
-    expect olga.get(first.round).int_at("crews.0.jobs.0.left") == 9
-
-    expect first.report(eve, 1, `{"campsite":8}`).status() == 204
-    expect eve.delete("/me").status() == 204
-    expect becomes_true(1m, () => olga.get(path).json_at("crews.0.leader") == "null")
-    expect olga.get(first.round).int_at("crews.0.jobs.0.left") == 8
-  })
-}
-
-test "with no reports, a sign-off moves no credit and leaves only the uncovered job"
-    with scenarios {
-  with_server(() => {
-    first = first_day()
-    closed = first.olga.get(first.round)
-    expect closed.body.count(`"carried":0`) == 5 and not closed.contains("carry_from")
-    expect closed.json_at("signed_off") == "false"
-    expect not ["forfeit", "correction", "leftovers"].any(field => closed.contains(field))
-
-    signed = first.sign_off()
-    expect signed.json_at("signed_off") == "true" and signed.text_at("status") == "closed"
-    expect signed.body.count(`"reported":false`) == 4 and signed.body.count(`"left":0`) == 4
-    expect column(signed, "forfeit") == [0, 0, 0, 0]
-      and column(signed, "correction") == [0, 0, 0, 0]
-    expect first.credits() == [-7, 23, -16, 0]
-    expect signed.json_at("leftovers")
-      == `[{"name":"asbestos","person_minutes":60,"min_people":1,"training":["hazmat"]}]`
-
-    expect refusal(first.sign_off()) == "409 signed_off"
-    expect refusal(first.report(first.olga, 1, `{}`)) == "409 signed_off"
-    expect refusal(first.report(first.leaders[0], 1, `{}`)) == "409 signed_off"
-  })
-}
-
-test "a sign-off shares out the credit for work that wasn't done" with scenarios {
-  with_server(() => {
-    first = first_day()
-    first.report_some_left()
-    expect first.credits() == [-7, 23, -16, 0]
-
-    signed = first.sign_off()
-    expect column(signed, "forfeit") == [45, 140, 0, 0]
-    expect column(signed, "correction") == [17, -78, 61, 0] and first.credits() == [10, -55, 45, 0]
-    expect column(signed, "credit_after") == [-7, 23, -16, 0]
-    expect json.decode<List<Job>>(signed.json_at("leftovers")) == [
-      new_job("drains", 240),
-      asbestos(60),
-      Job { name: "campsite", person_minutes: 120, min_people: 2 },
-    ]
-    expect first.leaders[3].get(first.round).body == signed.body
-  })
-}
-
-test "a late sign-off goes by the crews as they were, and corrects the credits as they are"
-    with scenarios {
-  with_server(() => {
-    first = first_day()
-    FirstDay { path, olga, .. } = first
-    for at, left in [`{"campsite":480}`, `{"drains":240,"bins":120}`, `{"stage":300}`, `{}`] {
-      expect first.report(olga, at + 1, left).status() == 204
-    }
-
-    expect olga.post("{path}/crews", crew_form("Voles", "olga")).status() == 201
-    expect olga.put("{path}/crews/3", crew_form("Hares", "cy", 0)).status() == 200
-    expect olga.put("{path}/crews/4", crew_form("Owls", "di")).status() == 200
-    signs = `{"jobs":[{"name":"signs","person_minutes":90}]}`
-    expect olga.post("{path}/rounds", signs).status() == 201
-    expect refusal(olga.put("{path}/rounds/2/crews/1/report", `{"left":{}}`)) == "409 not_closed"
-    expect refusal(olga.post("{path}/rounds/2/sign-off", "")) == "409 not_closed"
-    expect olga.post("{path}/rounds/3/sign-off", "").status() == 404
-
-    expect column(first.sign_off(), "correction") == [7, -23, 16, 0]
-    expect first.credits() == [0, 0, 0, 0, 0]
-    expect column(olga.post("{path}/rounds/2/close", ""), "credit_before") == [0, 0, 0, 0, 0]
-  })
-}
-
-test "a round that had no crews, or none working, may be signed off" with scenarios {
-  with_server(() => {
-    olga = sign_up("olga")
-    path = new_festival(olga)
-    if each(false, true) {
-      expect olga.post("{path}/crews", crew_form("Owls", "olga", 0)).status() == 201
-    }
-
-    expect olga.post("{path}/rounds", two_jobs).status() == 201
-    expect olga.post("{path}/rounds/1/close", "").status() == 200
-    expect olga.post("{path}/rounds/1/sign-off", "").int_at("leftovers.size") == 2
-  })
-}
-
 fn FirstDay.open(self, body: Str) -> Reply { @olga.post("{@path}/rounds", body) }
 
 const second_day = `{"carry_from":1,"jobs":[{"name":"signs","person_minutes":90},`

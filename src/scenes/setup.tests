@@ -4,6 +4,7 @@ import json { Json }
 import server/scenarios { Reply, TestClient, anonymous, as_user }
 import ../samples { new_job }
 import ../work { Crew, Job, Trainings }
+import ./replies { column }
 
 pub fn sign_up(name: Str) -> TestClient {
   as_user(name).with_login(anonymous().post("/join", "name={name}&password={name}+password", :form))
@@ -61,6 +62,8 @@ pub fn TestFestival.leader(self, name: Str) -> TestClient {
 // A method that takes no sender acts as the organizer.
 
 pub fn TestFestival.show(self) -> Reply { @organizer.get(@path) }
+
+pub fn TestFestival.credits(self) -> List<Int> { column(@show(), "credit") }
 
 pub fn TestFestival.add_crew(self, crew: Crew, leader: Str? = none) -> Reply {
   @organizer.post("{@path}/crews", crew_form(crew, leader))
@@ -121,6 +124,13 @@ pub fn TestRound.ballot_of(self, leader: TestClient) -> Reply { leader.get("{@pa
 pub fn TestRound.close(self) -> Reply { @organizer.post("{@path}/close", "") }
 
 pub fn TestRound.cancel(self) -> Reply { @organizer.post("{@path}/cancel", "") }
+
+// `left` is a JSON object.
+pub fn TestRound.report(self, sender: TestClient, crew: Int, left: Str) -> Reply {
+  sender.put("{@path}/crews/{crew}/report", json.object().raw("left", left).finish())
+}
+
+pub fn TestRound.sign_off(self) -> Reply { @organizer.post("{@path}/sign-off", "") }
 
 // Opens a round of these jobs, and has each leader cast the ballot at their position. An empty one
 // isn't cast.
