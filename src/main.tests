@@ -97,20 +97,6 @@ test "an organizer who takes over a crew can't read its ballot" with scenarios {
   })
 }
 
-// Opens and closes a round of these jobs. A leader with no points here doesn't vote.
-fn Mudstock.run_round(self, jobs: [Job], otters: [Int] = [], moles: [Int] = []) -> Reply {
-  round = @open_round(json.object().put("jobs", jobs).finish())
-  for (leader, points) in [(@ann, otters), (@bo, moles)] {
-    if points.is_empty() { continue }
-    var by_name = json.object()
-    for at, job in jobs { by_name = by_name.put(job.name, points[at]) }
-    ballot = json.object().object("points", by_name).finish()
-    expect leader.put("{round}/ballot", ballot).status() == 204
-  }
-
-  @olga.post("{round}/close", "")
-}
-
 fn job_names(closed: Reply, crew: Int) -> List<Text> {
   count = closed.int_at("crews.{crew}.jobs.size")
   List.filled_by(count, at => closed.text_at("crews.{crew}.jobs.{at}.name"))
@@ -469,26 +455,6 @@ test "with any crews and jobs, each day's lists and credits agree with the model
   })
 }
 
-// Another festival of the same people, in which Ann and Bo lead these crews.
-fn Mudstock.with_crews(self, crews: [Crew; 2]) -> Mudstock {
-  path = new_festival(@olga)
-  for at, leader in ["ann", "bo"] {
-    expect @olga.post("{path}/crews", form_of(crews[at]).put("leader", leader).finish()).status()
-      == 201
-  }
-
-  Mudstock { ..self, path }
-}
-
-// One person, for eight hours.
-fn lone_crew(name: Str, training: List<Training> = []) -> Crew {
-  Crew { name, people: 1, minutes: 480, training }
-}
-
-fn two_lone_crews() -> Mudstock {
-  mudstock().with_crews([lone_crew("Otters"), lone_crew("Moles")])
-}
-
 // A festival of four crews, each with its own leader, whose first round has closed.
 data FirstDay { path: Text, round: Text, olga: TestClient, leaders: List<TestClient> }
 
@@ -554,94 +520,8 @@ fn FirstDay.open(self, body: Str) -> Reply { @olga.post("{@path}/rounds", body) 
 const second_day = `{"carry_from":1,"jobs":[{"name":"signs","person_minutes":90},`
   + `{"name":"Drains","person_minutes":200,"min_people":2}]}`
 
-test "leftovers come first in the round that carries them, unless a new job absorbs them"
-    with scenarios {
-  with_server(() => {
-    first = first_day()
-    FirstDay { path, olga, .. } = first
-    first.report_some_left()
-    expect column(first.sign_off(), "correction") == [17, -78, 61, 0]
-
-    opened = first.open(second_day)
-    expect opened.int_at("carry_from") == 1 and opened.json_at("drop") == "[]"
-    expect opened.json_at("jobs")
-      == `[{"name":"asbestos","person_minutes":60,"min_people":1,"training":["hazmat"],"carried":60},`
-        + `{"name":"campsite","person_minutes":120,"min_people":2,"training":[],"carried":120},`
-        + `{"name":"signs","person_minutes":90,"min_people":1,"training":[],"carried":0},`
-        + `{"name":"Drains","person_minutes":440,"min_people":2,"training":[],"carried":240}]`
-    expect olga.get(first.round).int_at("carried_to") == 2
-
-    ballot = `{"points":{"campsite":400,"Drains":600}}`
-    expect first.leaders[0].put("{path}/rounds/2/ballot", ballot).status() == 204
-    closed = olga.post("{path}/rounds/2/close", "")
-    expect closed.json_at("jobs") == opened.json_at("jobs") and closed.int_at("carry_from") == 1
-    expect refusal(first.open(`{"carry_from":1}`)) == "409 already_carried"
-  })
-}
-
-test "canceling a round frees the leftovers that it took" with scenarios {
-  with_server(() => {
-    first = first_day()
-    FirstDay { path, olga, .. } = first
-    first.report_some_left()
-    signed = first.sign_off()
-    expect first.open(second_day).status() == 201
-    expect olga.post("{path}/rounds/2/cancel", "").int_at("carry_from") == 1
-    expect olga.get(first.round).body == signed.body and not signed.contains("carried_to")
-    expect refusal(olga.put("{path}/rounds/2/crews/1/report", `{"left":{}}`)) == "409 not_closed"
-    expect refusal(olga.post("{path}/rounds/2/sign-off", "")) == "409 not_closed"
-    expect refusal(first.open(`{"carry_from":2}`)) == "409 not_signed_off"
-
-    third = first.open(
-      each(
-        `{"carry_from":1,"drop":["asbestos"]}`,
-        `{"carry_from":1,"drop":["asbestos","asbestos"],"jobs":[]}`,
-      )
-    )
-    expect third.json_at("drop") == `["asbestos"]`
-    expect third.json_at("jobs")
-      == `[{"name":"drains","person_minutes":240,"min_people":1,"training":[],"carried":240},`
-        + `{"name":"campsite","person_minutes":120,"min_people":2,"training":[],"carried":120}]`
-    expect olga.get(first.round).int_at("carried_to") == 3
-
-    shown = [1, 2, 3].map(number => olga.get("{path}/rounds/{number}").body)
-    kill()
-    start([])
-    expect [1, 2, 3].map(number => olga.get("{path}/rounds/{number}").body) == shown
-  })
-}
-
 fn carrying(from: Int, jobs: [Job], drop: [Text] = []) -> Text {
   json.object().put("carry_from", from).put("jobs", jobs).put("drop", drop).finish()
-}
-
-test "carrying needs a sign-off and keeps the limits, and a refusal changes nothing"
-    with scenarios {
-  with_server(() => {
-    first = first_day()
-    expect refusal(first.open(`{"carry_from":1}`)) == "409 not_signed_off"
-    for from in [9, 0, -1] { expect first.open(carrying(from, [])).status() == 404 }
-
-    signed = first.sign_off()
-    expect refusal(first.open(carrying(1, [], ["bins"]))) == "400 unknown_job"
-    expect first.open(carrying(1, [], ["asbestos"])).status() == 400
-    expect first.open(carrying(1, List.filled_by(200, at => new_job("job {at}", 1)))).status()
-      == 400
-    expect first.open(carrying(1, [new_job("asbestos", 999_941)])).status() == 400
-    expect refusal(first.open(second_day.replace("signs", "drains"))) == "400 repeated_job"
-    expect refusal(first.open(two_jobs.replace(`{"jobs"`, `{"drop":["asbestos"],"jobs"`)))
-      == "400 unknown_job"
-    expect first.open(`{}`).status() == 400
-    expect first.open(second_day.replace(`:90`, `:90,"carried":90`)).status() == 400
-    expect first.olga.get("{first.path}/rounds").int_at("rounds.size") == 1
-    expect first.olga.get(first.round).body == signed.body
-
-    opened = first.open(carrying(1, [new_job("asbestos", 999_940)]))
-    expect opened.int_at("number") == 2
-    expect opened.json_at("jobs")
-      == `[{"name":"asbestos","person_minutes":1000000,"min_people":1,"training":["hazmat"],`
-        + `"carried":60}]`
-  })
 }
 
 // The first day once it's signed off, with credits of 10, -55, 45 and 0. The organizer has reported
@@ -652,106 +532,6 @@ fn signed_off_day() -> FirstDay {
   expect first.report(first.olga, 2, `{"drains":240}`).status() == 204
   expect column(first.sign_off(), "correction") == [17, -78, 61, 0]
   first
-}
-
-test "a job that absorbs a leftover doesn't go to a crew that couldn't have done that"
-    with scenarios {
-  with_server(() => {
-    first = signed_off_day()
-    campsite = Job { name: "campsite", person_minutes: 100, training: ["heights"] }
-    expect first.open(carrying(1, [new_job("Asbestos", 30), campsite])).json_at("jobs")
-      == `[{"name":"drains","person_minutes":240,"min_people":1,"training":[],"carried":240},`
-        + `{"name":"Asbestos","person_minutes":90,"min_people":1,"training":["hazmat"],"carried":60},`
-        + `{"name":"campsite","person_minutes":220,"min_people":2,"training":["heights"],"carried":120}]`
-    expect first.olga.post("{first.path}/rounds/2/close", "").json_at("uncovered")
-      == `[{"name":"Asbestos","reason":"no_qualified_crew"},`
-        + `{"name":"campsite","reason":"no_qualified_crew"}]`
-  })
-}
-
-test "an absorbed leftover's training counts toward the 20, and a dropped one's doesn't"
-    with scenarios {
-  with_server(() => {
-    first = signed_off_day()
-    FirstDay { path, olga, .. } = first
-    twenty = Job { ..asbestos(30), training: List.filled_by(20, at => "kind-{at}") }
-    expect refusal(first.open(carrying(1, [twenty]))) == "400 bad_request"
-    expect olga.get("{path}/rounds").int_at("rounds.size") == 1
-
-    heights = Job { ..asbestos(30), training: ["heights"] }
-    second = first.open(carrying(1, [heights]))
-    expect second.int_at("number") == 2
-    expect second.json_at("jobs.2.training") == `["heights","hazmat"]`
-
-    expect olga.post("{path}/rounds/2/cancel", "").status() == 200
-    third = first.open(carrying(1, [heights], ["asbestos"]))
-    expect third.int_at("number") == 3
-    expect third.json_at("jobs.2")
-      == `{"name":"asbestos","person_minutes":30,"min_people":1,"training":["heights"],"carried":0}`
-  })
-}
-
-// Two lone crews, whose first round is signed off with 100 of its bins' 400 person-minutes left.
-fn with_bins_left(name: Str = "bins") -> Mudstock {
-  festival = two_lone_crews()
-  Mudstock { path, olga, .. } = festival
-  expect job_names(festival.run_round([new_job(name, 400)]), 0) == [name]
-  report = json.object().object("left", json.object().put(name, 100)).finish()
-  expect olga.put("{path}/rounds/1/crews/1/report", report).status() == 204
-  expect olga.post("{path}/rounds/1/sign-off", "").status() == 200
-  festival
-}
-
-test "a job isn't allowed to outgrow every crew by absorbing a leftover" with scenarios {
-  with_server(() => {
-    Mudstock { path, olga, .. } = with_bins_left()
-    for job in [new_job("bins", 400), new_job("Bins", 381), new_job("bins", 480)] {
-      refused = olga.post("{path}/rounds", carrying(1, [new_job("signs", 500), job]))
-      expect refusal(refused) == "409 too_long"
-      expect [job.name[..], "rename", "drop"].all(word => refused.text_at("message").contains(word))
-    }
-
-    expect olga.get("{path}/rounds").int_at("rounds.size") == 1
-    expect not olga.get("{path}/rounds/1").contains("carried_to")
-
-    bins = json.object().put("jobs", [new_job("bins", 400)]).put("carry_from", 1).finish()
-    expect refusal(olga.post("{path}/rounds", closing_at(Clock.now() - 1s, bins)))
-      == "400 past_deadline"
-
-    opened = olga.post("{path}/rounds", carrying(1, [new_job("bins", 380)]))
-    expect opened.int_at("number") == 2
-    expect opened.int_at("jobs.0.person_minutes") == 480 and opened.int_at("jobs.0.carried") == 100
-  })
-}
-
-test "the refusal has the job's whole name, whatever is in it" with scenarios {
-  with_server(() => {
-    name = each("🧹".repeat(80), "\"a\" \{b}\n\\c")
-    Mudstock { path, olga, .. } = with_bins_left(name)
-    refused = olga.post("{path}/rounds", carrying(1, [new_job(name, 400)]))
-    expect refusal(refused) == "409 too_long" and refused.text_at("message").contains(name)
-  })
-}
-
-// Opens and cancels a round that carries the first one's leftovers. Returns its jobs' sizes.
-fn Mudstock.sizes_when_carrying(self, job: Job, drop: [Text] = []) -> List<Int> {
-  canceled = @olga.post("{@open_round(carrying(1, [job], drop))}/cancel", "")
-  json.decode<List<Job>>(canceled.json_at("jobs")).map(it => Int(it.person_minutes))
-}
-
-test "a job that's renamed, or was out of reach anyway, or that a crew can fit, isn't refused"
-    with scenarios {
-  with_server(() => {
-    festival = with_bins_left()
-    expect festival.sizes_when_carrying(new_job("more bins", 400)) == [100, 400]
-    expect festival.sizes_when_carrying(new_job("bins", 400), ["bins"]) == [400]
-    expect festival.sizes_when_carrying(new_job("bins", 481)) == [581]
-    expect festival.sizes_when_carrying(needing("hazmat", "bins", 400)) == [500]
-
-    moles = form_of(Crew { name: "Moles", people: 2, minutes: 480 }).finish()
-    expect festival.olga.put("{festival.path}/crews/2", moles).status() == 200
-    expect festival.sizes_when_carrying(new_job("bins", 400)) == [500]
-  })
 }
 
 fn FirstDay.take_back(self) -> Reply { @olga.delete("{@round}/sign-off") }

@@ -34,3 +34,17 @@ pub fn reported_day() -> (TestFestival, TestRound) {
   expect round.report(festival.leader("bo"), 2, `{"drains":240,"bins":0}`).status() == 204
   (festival, round)
 }
+
+// The same work is left, but the organizer has reported for the Moles and signed the round off. The
+// credits are 10, -55, 45 and 0.
+pub fn signed_off_day() -> (TestFestival, TestRound) {
+  (festival, round) = first_day()
+  expect round.report(festival.leader("ann"), 1, `{"campsite":120}`).status() == 204
+  expect round.report(festival.organizer, 2, `{"drains":240}`).status() == 204
+  expect column(round.sign_off(), "correction") == [17, -78, 61, 0]
+  (festival, round)
+}
+
+// The form of a round that carries the first day's leftovers, and absorbs any drains among them.
+pub const second_day = `{"carry_from":1,"jobs":[{"name":"signs","person_minutes":90},`
+  + `{"name":"Drains","person_minutes":200,"min_people":2}]}`
