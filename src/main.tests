@@ -536,105 +536,6 @@ fn signed_off_day() -> FirstDay {
 
 fn FirstDay.take_back(self) -> Reply { @olga.delete("{@round}/sign-off") }
 
-test "taking back a sign-off undoes it once, and the round may be signed off again" with scenarios {
-  with_server(() => {
-    first = first_day()
-    FirstDay { path, round, olga, .. } = first
-    expect first.report(first.leaders[0], 1, `{"campsite":120}`).status() == 204
-    expect first.report(olga, 2, `{"drains":240}`).status() == 204
-    (reported, signed) = (olga.get(round), first.sign_off())
-    expect first.credits() == [10, -55, 45, 0]
-
-    taken = first.take_back()
-    expect taken.status() == 200 and taken.body == reported.body
-    expect first.credits() == [-7, 23, -16, 0] and taken.json_at("signed_off") == "false"
-    expect not ["forfeit", "correction", "leftovers"].any(field => taken.contains(field))
-    expect [0, 1].map(at => taken.int_at("crews.{at}.jobs.0.left")) == [120, 240]
-
-    standing = olga.get(path)
-    expect refusal(first.take_back()) == "409 not_signed_off"
-    expect refusal(first.open(`{"carry_from":1}`)) == "409 not_signed_off"
-    kill()
-    start([])
-    expect olga.get(path).body == standing.body and olga.get(round).body == taken.body
-    expect first.sign_off().body == signed.body and first.credits() == [10, -55, 45, 0]
-  })
-}
-
-test "once a sign-off is taken back, its reports may be replaced as before" with scenarios {
-  with_server(() => {
-    first = signed_off_day()
-    expect first.take_back().status() == 200
-    expect first.report(first.leaders[2], 3, `{"stage":200}`).status() == 204
-    expect refusal(first.report(first.leaders[1], 2, `{"drains":60}`)) == "409 overruled"
-    expect first.report(first.olga, 2, `{"drains":60}`).status() == 204
-
-    signed = first.sign_off()
-    expect column(signed, "forfeit") == [45, 35, 113, 0]
-    expect column(signed, "correction") == [19, 30, -49, 0] and first.credits() == [12, 53, -65, 0]
-    expect first.take_back().status() == 200 and first.credits() == [-7, 23, -16, 0]
-  })
-}
-
-const signs_alone = `{"jobs":[{"name":"signs","person_minutes":120}]}`
-
-test "taking back a sign-off leaves later rounds and later crews as they are" with scenarios {
-  with_server(() => {
-    first = signed_off_day()
-    FirstDay { path, olga, .. } = first
-    expect olga.post("{path}/crews", crew_form("Voles", "olga")).int_at("number") == 5
-    expect first.open(signs_alone).status() == 201
-    second = olga.post("{path}/rounds/2/close", "")
-    expect first.credits() == [-240, 695, -205, 0, -250]
-
-    expect first.take_back().status() == 200 and first.credits() == [-257, 773, -266, 0, -250]
-    expect olga.get("{path}/rounds/2").body == second.body
-  })
-}
-
-test "only the organizer takes back a sign-off, and a refusal changes nothing" with scenarios {
-  with_server(() => {
-    first = signed_off_day()
-    FirstDay { path, round, olga, .. } = first
-    signed = olga.get(round)
-    expect refusal(first.leaders[0].delete("{round}/sign-off")) == "403 not_organizer"
-    expect sign_up("stranger").delete("{round}/sign-off").status() == 404
-    expect olga.delete("{path}/rounds/9/sign-off").status() == 404
-
-    expect first.open(signs_alone).status() == 201
-    expect refusal(olga.delete("{path}/rounds/2/sign-off")) == "409 not_closed"
-    expect olga.post("{path}/rounds/2/cancel", "").status() == 200
-    expect refusal(olga.delete("{path}/rounds/2/sign-off")) == "409 not_closed"
-    expect first.credits() == [10, -55, 45, 0] and olga.get(round).body == signed.body
-  })
-}
-
-test "a sign-off can't be taken back while another round holds its leftovers" with scenarios {
-  with_server(() => {
-    first = signed_off_day()
-    FirstDay { path, olga, .. } = first
-    dropping_all = carrying(1, [new_job("signs", 90)], ["drains", "asbestos", "campsite"])
-    expect first.open(each(second_day, dropping_all)).status() == 201
-    expect refusal(first.take_back()) == "409 already_carried"
-    expect first.credits() == [10, -55, 45, 0]
-
-    // Canceling that round lets the organizer mend a report, and carry what's really left.
-    expect olga.post("{path}/rounds/2/cancel", "").status() == 200
-    expect first.take_back().status() == 200
-    expect first.report(olga, 2, `{"drains":24}`).status() == 204
-    expect first.sign_off().status() == 200
-    expect first.open(`{"carry_from":1}`).int_at("jobs.0.carried") == 24
-
-    expect olga.post("{path}/rounds/3/close", "").status() == 200
-    expect refusal(first.take_back()) == "409 already_carried"
-
-    // The round that carried them may still have its own sign-off taken back.
-    expect olga.post("{path}/rounds/3/sign-off", "").status() == 200
-    expect olga.delete("{path}/rounds/3/sign-off").status() == 200
-    expect refusal(first.take_back()) == "409 already_carried"
-  })
-}
-
 // What a test knows of a round that's over. `crews` are as they were at closing.
 data Past { path: Text, jobs: List<Job>, crews: List<Sent>, stage: Stage }
 type Stage = canceled | closed | signed_off(Signed) | carried_to(Int)
@@ -900,17 +801,6 @@ test "whatever fails, a sign-off is taken back once" with scenarios {
     expect first.take_back().status() == 409 or taken.end is not :status(200)
     expect first.credits() == [-7, 23, -16, 0]
     expect first.olga.get(first.round).json_at("signed_off") == "false"
-  })
-}
-
-test "a repeated request to take back a sign-off doesn't take back the next one" with scenarios {
-  with_server(() => {
-    first = signed_off_day()
-    retrying = first.olga.with_header("idempotency-key", "oops")
-    taken = retrying.delete("{first.round}/sign-off")
-    expect taken.status() == 200 and first.sign_off().status() == 200
-    expect retrying.delete("{first.round}/sign-off").body == taken.body
-    expect first.credits() == [10, -55, 45, 0]
   })
 }
 

@@ -132,6 +132,8 @@ pub fn TestRound.report(self, sender: TestClient, crew: Int, left: Str) -> Reply
 
 pub fn TestRound.sign_off(self) -> Reply { @organizer.post("{@path}/sign-off", "") }
 
+pub fn TestRound.take_back(self) -> Reply { @organizer.delete("{@path}/sign-off") }
+
 // Opens a round of these jobs, and has each leader cast the ballot at their position. An empty one
 // isn't cast.
 pub fn TestFestival.open_and_vote(self, jobs: List<Job>, ballots: [List<Int>]) -> TestRound {
