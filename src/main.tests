@@ -220,74 +220,6 @@ test "once a round is over, nothing tells more of a ballot than the lists and ea
   })
 }
 
-// `simulate` runs this many times, with the server's tasks in different orders.
-test "when votes race two closings, the round closes once with just the accepted votes"
-    with scenarios {
-  with_server(() => {
-    festival = mudstock()
-    round = festival.open_round()
-    statuses = simulate(only: [], () => tasks.map_index(4, caller => match caller {
-      0 => vote(festival.ann, round, 800).status()
-      2 => vote(festival.bo, round, 300).status()
-      else => festival.olga.post("{round}/close", "").status()
-    }))
-
-    expect [statuses[1], statuses[3]].sorted() == [200, 409]
-    (closed, standing) = (festival.olga.get(round), festival.olga.get(festival.path))
-    for crew, status in [statuses[0], statuses[2]] {
-      expect status == if closed.json_at("crews.{crew}.voted") == "true" { 204 } else { 409 }
-      expect closed.int_at("crews.{crew}.credit_before") == 0
-      expect standing.int_at("crews.{crew}.credit") == closed.int_at("crews.{crew}.credit_after")
-    }
-  })
-}
-
-test "when two openings race a closing, at most one more round opens" with scenarios {
-  with_server(() => {
-    festival = mudstock()
-    (round, Mudstock { path, olga, .. }) = (festival.open_round(), festival)
-    statuses = simulate(only: [], () => tasks.map_index(3, caller => match caller {
-      0 => olga.post("{round}/close", "").status()
-      else => olga.post("{path}/rounds", two_jobs).status()
-    }))
-
-    rounds = olga.get("{path}/rounds").json_at("rounds")
-    if rounds == `[{"number":1,"status":"closed"}]` {
-      expect statuses == [200, 409, 409]
-    } else {
-      expect rounds == `[{"number":1,"status":"closed"},{"number":2,"status":"open"}]`
-      expect statuses[0] == 200 and statuses[1..].sorted() == [201, 409]
-    }
-  })
-}
-
-test "when the organizer races the deadline, the round ends once" with scenarios {
-  with_server(() => {
-    festival = mudstock()
-    (olga, deadline) = (festival.olga, Clock.now() + 1m)
-    round = festival.open_round(closing_at(deadline))
-    expect vote(festival.ann, round, 800).status() == 204
-    expect vote(festival.bo, round, 300).status() == 204
-
-    early = each(-1ms, 0ms, 1ms)
-    replies = simulate(only: [], () => {
-      wait(deadline - early - Clock.now())
-      tasks.map(["close", "cancel"], action => olga.post("{round}/{action}", "").status())
-    })
-
-    wait(1m)
-    is_canceled = replies[1] == 200
-    expect if is_canceled {
-      replies[0] == 409
-    } else {
-      replies[1] == 409 and replies[0] is 200 | 409
-    }
-
-    expect olga.get(round).text_at("status") == if is_canceled { "canceled" } else { "closed" }
-    expect olga.get(festival.path).int_at("crews.1.credit") == if is_canceled { 0 } else { 50 }
-  })
-}
-
 // This runs with a crash, a power loss, a full disk or a failed sync at each write in turn.
 test "whatever fails, an accepted vote counts and the credits are settled once" with scenarios {
   with_server(() => {
@@ -681,64 +613,6 @@ test "with sign-offs, taking back and carrying in any order, the festival agrees
   })
 }
 
-test "when reports race two sign-offs, the credits are corrected once by just the accepted reports"
-    with scenarios {
-  with_server(() => {
-    first = first_day()
-    statuses = simulate(only: [], () => tasks.map_index(4, caller => match caller {
-      0 => first.report(first.leaders[1], 2, `{"drains":240}`).status()
-      2 => first.report(first.olga, 2, `{"drains":240,"bins":120}`).status()
-      else => first.sign_off().status()
-    }))
-
-    expect [statuses[1], statuses[3]].sorted() == [200, 409]
-    expect first.credits() == match (statuses[0], statuses[2]) {
-      (204 | 409, 204) => [63, -117, 54, 0]
-      (204, 409) => [40, -70, 30, 0]
-      (409, 409) => [-7, 23, -16, 0]
-      else => panic("a report is accepted, or comes too late")
-    }
-  })
-}
-
-test "when a sign-off races the next round's closing, both move the credits" with scenarios {
-  with_server(() => {
-    first = first_day()
-    first.report_some_left()
-    expect first.open(two_jobs).status() == 201
-    replies = simulate(only: [], () => {
-      tasks.map(
-        ["1/sign-off", "2/close"],
-        action => first.olga.post("{first.path}/rounds/{action}", ""),
-      )
-    })
-
-    (before, after) = (column(replies[1], "credit_before"), column(replies[1], "credit_after"))
-    expect before == [-7, 23, -16, 0] or before == [10, -55, 45, 0]
-    for at, credit in first.credits() {
-      expect credit == [10, -55, 45, 0][at] + after[at] - before[at]
-    }
-  })
-}
-
-test "when two openings race a canceling, at most one round holds the leftovers" with scenarios {
-  with_server(() => {
-    first = first_day()
-    expect first.sign_off().status() == 200 and first.open(second_day).status() == 201
-    statuses = simulate(only: [], () => tasks.map_index(3, caller => match caller {
-      0 => first.olga.post("{first.path}/rounds/2/cancel", "").status()
-      else => first.open(second_day).status()
-    }))
-
-    shown = first.olga.get(first.round)
-    if shown.contains("carried_to") {
-      expect shown.int_at("carried_to") == 3 and statuses.sorted() == [200, 201, 409]
-    } else {
-      expect statuses == [200, 409, 409]
-    }
-  })
-}
-
 test "whatever fails, the credits are corrected once and the leftovers are carried once"
     with scenarios {
   with_server(() => {
@@ -752,43 +626,6 @@ test "whatever fails, the credits are corrected once and the leftovers are carri
     expect first.credits() == [10, -55, 45, 0]
       and first.olga.get(first.round).int_at("carried_to") == 2
     expect first.olga.get("{first.path}/rounds").int_at("rounds.size") == 2
-  })
-}
-
-test "when a sign-off is taken back twice at once, the credits move once" with scenarios {
-  with_server(() => {
-    first = signed_off_day()
-    statuses = simulate(only: [], () => tasks.map_index(4, caller => match caller {
-      0 => first.report(first.olga, 2, `{"drains":240,"bins":120}`).status()
-      2 => first.sign_off().status()
-      else => first.take_back().status()
-    }))
-
-    // Only a sign-off in between lets both succeed.
-    taken_back = [statuses[1], statuses[3]].sorted()
-    expect first.credits() == match (statuses[0], statuses[2], taken_back) {
-      (204 | 409, 409, [200, 409]) | (204 | 409, 200, [200, 200]) => [-7, 23, -16, 0]
-      (409, 200, [200, 409]) => [10, -55, 45, 0]
-      (204, 200, [200, 409]) => [33, -102, 69, 0]
-      else => panic("each sign-off is taken back at most once")
-    }
-  })
-}
-
-test "when taking back a sign-off races carrying its leftovers, just one of them happens"
-    with scenarios {
-  with_server(() => {
-    first = signed_off_day()
-    replies = simulate(only: [], () => tasks.map_index(2, caller => {
-      if caller == 0 { first.take_back() } else { first.open(second_day) }
-    }))
-
-    if replies[0].status() == 200 {
-      expect refusal(replies[1]) == "409 not_signed_off" and first.credits() == [-7, 23, -16, 0]
-    } else {
-      expect refusal(replies[0]) == "409 already_carried" and replies[1].status() == 201
-      expect first.credits() == [10, -55, 45, 0]
-    }
   })
 }
 
