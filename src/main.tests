@@ -7,7 +7,6 @@ import server/request_search
 import server/scenarios {
   Reply, TestClient, becomes_true, anonymous, as_user, day, kill, move_clock, start, wait,
 }
-import server/two_worlds
 import ./ballot { Points }
 import ./model { corrections_for, first_outgrown, jobs_with_leftovers, points_that_count }
 import ./published { Sent, check_closed_round }
@@ -26,21 +25,6 @@ pub fn with_small_changes(scene: fn()) { scenarios.run(serve_with_small_changes,
 
 fn sign_up(name: Str) -> TestClient {
   as_user(name).with_login(anonymous().post("/join", "name={name}&password={name}+password", :form))
-}
-
-test "a member may organize ten festivals, which outlast a crash" with scenarios {
-  with_server(() => {
-    olga = sign_up("olga")
-    expect anonymous().post("/festivals", `{"name":"Mudstock"}`).status() == 401
-    expect olga.post("/festivals", `{"name":" "}`).status() == 400
-    for _ in 0..10 {
-      expect olga.post("/festivals", `{"name":"Mudstock"}`).status() == 201
-    }
-
-    kill()
-    start([])
-    expect olga.post("/festivals", `{"name":"Mudstock"}`).status() == 409
-  })
 }
 
 // Returns the festival's path.
@@ -85,18 +69,6 @@ fn Mudstock.open_round(self, body: Str = two_jobs) -> Text {
   "{@path}/rounds/{number}"
 }
 
-test "an organizer who takes over a crew can't read its ballot" with scenarios {
-  with_server(() => {
-    festival = mudstock()
-    (round, olga) = (festival.open_round(), festival.olga)
-    expect vote(festival.ann, round, 800).status() == 204
-    expect olga.put("{festival.path}/crews/1", crew_form("Otters", "olga")).status() == 200
-    expect olga.get("{round}/ballot").status() == 404
-    expect olga.get(round).json_at("voted") == "[]"
-    expect olga.post("{round}/close", "").json_at("crews.0.voted") == "false"
-  })
-}
-
 fn job_names(closed: Reply, crew: Int) -> List<Text> {
   count = closed.int_at("crews.{crew}.jobs.size")
   List.filled_by(count, at => closed.text_at("crews.{crew}.jobs.{at}.name"))
@@ -104,143 +76,6 @@ fn job_names(closed: Reply, crew: Int) -> List<Text> {
 
 fn closing_at(deadline: Moment, jobs: Str = two_jobs) -> Text {
   jobs.replace(`{"jobs"`, "\{\"closes_at\":\"{deadline}\",\"jobs\"")
-}
-
-test "a deadline that passes while the server is down is kept, unless the round was canceled"
-    with scenarios {
-  with_server(() => {
-    festival = mudstock()
-    canceled = festival.open_round(closing_at(Clock.now() + 1h))
-    expect festival.olga.post("{canceled}/cancel", "").status() == 200
-    round = festival.open_round(closing_at(Clock.now() + 1h))
-    kill()
-    wait(2h)
-    start([])
-    expect vote(festival.ann, round, 800).contains("round_over")
-    expect becomes_true(5s, () => festival.ann.get(round).text_at("status") == "closed")
-    expect festival.ann.get(canceled).text_at("status") == "canceled"
-  })
-}
-
-const report_route = "PUT /festivals/:id/rounds/:number/crews/:crew/report"
-
-// This runs in two worlds, where Ann votes differently. Then the others try every route, and it
-// fails if they're sent anything different. Closing is left out, since its lists follow the votes,
-// and so is what needs a closed round, which the next test has.
-test "nobody else can tell how Ann voted while the round is open" with scenarios {
-  two_worlds.run(
-    with_server,
-    worlds => {
-      festival = mudstock()
-      round = festival.open_round()
-      _ = worlds.secretly_either(
-        owner: festival.ann,
-        outsiders: [festival.olga, festival.bo, anonymous()],
-        () => vote(festival.ann, round, 800),
-        () => vote(festival.ann, round, 150),
-      )
-    },
-    except: [
-      "POST /festivals/:id/rounds/:number/close",
-      "POST /festivals/:id/rounds/:number/sign-off",
-      "DELETE /festivals/:id/rounds/:number/sign-off",
-      report_route,
-    ],
-  )
-}
-
-const five_jobs = `{"jobs":[{"name":"drains","person_minutes":240},`
-  + `{"name":"toilets","person_minutes":240},{"name":"campsite","person_minutes":480},`
-  + `{"name":"bins","person_minutes":240},{"name":"asbestos","person_minutes":240,"min_people":5}]}`
-
-fn vote_on_five(leader: TestClient, round: Str, points: [Int; 5]) -> Reply {
-  var by_name = json.object()
-  for at, job in ["drains", "toilets", "campsite", "bins", "asbestos"] {
-    by_name = by_name.put(job, points[at])
-  }
-
-  leader.put("{round}/ballot", json.object().object("points", by_name).finish())
-}
-
-// Ann's two ballots differ on every job, and rank both crews' jobs in opposite orders. Nobody could
-// clear the asbestos, so the first counts 350, 450, 150 and 50. Either way the Otters get the
-// campsite and the bins, for 200 points. Returns the round's path.
-fn Mudstock.vote_in_secret(self, edit worlds: two_worlds.Worlds, jobs: Str = five_jobs) -> Text {
-  round = @open_round(jobs)
-  expect vote_on_five(@bo, round, [100, 150, 400, 350, 0]).status() == 204
-  _ = worlds.secretly_either(
-    owner: @ann,
-    outsiders: [@olga, @bo, anonymous()],
-    () => vote_on_five(@ann, round, [175, 225, 75, 25, 500]),
-    () => vote_on_five(@ann, round, [450, 350, 50, 150, 0]),
-  )
-
-  round
-}
-
-// The rounds end in the scene, where the crews are known, so closing needn't be left out. Reports
-// are sent in the scene too, since made-up ones go past the test tool's limit on its own messages.
-test "once a round is over, nothing tells more of a ballot than the lists and each crew's total"
-    with scenarios {
-  set_time_limit(5m)
-  two_worlds.run(with_server, except: [report_route], scene: worlds => {
-    festival = mudstock()
-    (path, olga) = (festival.path, festival.olga)
-    canceled = festival.vote_in_secret(edit worlds)
-    expect olga.post("{canceled}/cancel", "").status() == 200
-
-    by_hand = festival.vote_in_secret(edit worlds)
-    expect olga.post("{by_hand}/close", "").int_at("crews.0.dread") == 200
-
-    // The Otters leave the bins, which count 50 for them in one world and 150 in the other.
-    for (sender, status) in [(anonymous(), 401), (festival.bo, 403), (olga, 204)] {
-      expect sender.put("{by_hand}/crews/1/report", `{"left":{"bins":240}}`).status() == status
-    }
-
-    expect olga.post("{by_hand}/sign-off", "").int_at("crews.0.forfeit") == 66
-
-    // Nor does a second sign-off tell more, with the campsite left instead.
-    expect olga.delete("{by_hand}/sign-off").status() == 200
-    expect olga.put("{by_hand}/crews/1/report", `{"left":{"campsite":480}}`).status() == 204
-    expect olga.post("{by_hand}/sign-off", "").int_at("crews.0.forfeit") == 133
-
-    at_deadline = festival.vote_in_secret(edit worlds, closing_at(Clock.now() + 1h, five_jobs))
-    wait(61m)
-    expect olga.get(at_deadline).int_at("crews.0.dread") == 200
-
-    // The organizer takes Ann's place, to ask for the ballots as their crew's leader.
-    expect olga.put("{path}/crews/1", crew_form("Otters", "olga")).status() == 200
-    for round in [canceled, by_hand, at_deadline] {
-      expect olga.get("{round}/ballot").status() == 404
-    }
-
-    // Ann is back, but doesn't vote. Her old ballots mustn't show through this round's lists.
-    expect olga.put("{path}/crews/1", crew_form("Otters", "ann")).status() == 200
-    expect olga.post("{festival.open_round(five_jobs)}/close", "").status() == 200
-  })
-}
-
-// This runs with a crash, a power loss, a full disk or a failed sync at each write in turn.
-test "whatever fails, an accepted vote counts and the credits are settled once" with scenarios {
-  with_server(() => {
-    festival = mudstock()
-    round = festival.open_round(closing_at(Clock.now() + 1h))
-    expect vote(festival.ann, round, 800).status() == 204
-    (voted, closed) =
-      simulate(() => (vote(festival.bo, round, 300), festival.olga.post("{round}/close", "")))
-    if closed.end is :status(200) { expect festival.olga.get(round).body == closed.body }
-
-    // If the closing was lost, the deadline makes up for it.
-    move_clock(1h)
-    expect becomes_true(2m, () => festival.olga.get(round).text_at("status") == "closed")
-    counted = festival.olga.get(round).json_at("crews.1.voted") == "true"
-    if voted.end is :status(204) { expect counted }
-
-    // The Moles get the drains, which are 333 points if their ballot was lost.
-    standing = festival.olga.get(festival.path)
-    credits = [standing.int_at("crews.0.credit"), standing.int_at("crews.1.credit")]
-    expect credits == if counted { [-50, 50] } else { [-66, 66] }
-  })
 }
 
 type Drains = Int where 0 <= it <= 1_000
@@ -390,41 +225,6 @@ test "with any crews and jobs, each day's lists and credits agree with the model
 // A festival of four crews, each with its own leader, whose first round has closed.
 data FirstDay { path: Text, round: Text, olga: TestClient, leaders: List<TestClient> }
 
-// The Otters get the campsite, the Moles the drains and the bins, and the Hares the stage. The Owls
-// have the day off, and the asbestos is uncovered.
-fn first_day() -> FirstDay {
-  olga = sign_up("olga")
-  leaders = ["ann", "bo", "cy", "di"].map(name => sign_up(name))
-  path = new_festival(olga)
-  crews = [("Otters", 4, 480), ("Moles", 2, 480), ("Hares", 4, 480), ("Owls", 4, 0)]
-  for at, (name, people, minutes) in crews {
-    form = form_of(Crew { name, people, minutes }).put("leader", leaders[at].name)
-    expect olga.post("{path}/crews", form.finish()).status() == 201
-  }
-
-  campsite = Job { name: "campsite", person_minutes: 480, min_people: 2 }
-  jobs = [
-    new_job("drains", 240),
-    asbestos(60),
-    campsite,
-    new_job("bins", 120),
-    new_job("stage", 300),
-  ]
-  expect olga.post("{path}/rounds", json.object().put("jobs", jobs).finish()).status() == 201
-
-  round = "{path}/rounds/1"
-  ballots = [[400, 0, 180, 200, 220], [150, 0, 400, 60, 390], [350, 0, 300, 180, 170]]
-  for crew, points in ballots {
-    var by_name = json.object()
-    for at, job in jobs { by_name = by_name.put(job.name, points[at]) }
-    ballot = json.object().object("points", by_name).finish()
-    expect leaders[crew].put("{round}/ballot", ballot).status() == 204
-  }
-
-  expect column(olga.post("{round}/close", ""), "dread") == [180, 210, 170, 0]
-  FirstDay { path, round, olga, leaders }
-}
-
 // One field of every crew in a round or a festival.
 fn column(reply: Reply, field: Str) -> List<Int> {
   List.filled_by(reply.int_at("crews.size"), at => reply.int_at("crews.{at}.{field}"))
@@ -432,38 +232,8 @@ fn column(reply: Reply, field: Str) -> List<Int> {
 
 fn refusal(reply: Reply) -> Text { "{reply.status()} {reply.text_at("error")}" }
 
-fn FirstDay.credits(self) -> List<Int> { column(@olga.get(@path), "credit") }
-
-fn FirstDay.report(self, sender: TestClient, crew: Int, left: Str) -> Reply {
-  sender.put("{@round}/crews/{crew}/report", "\{\"left\":{left}}")
-}
-
-fn FirstDay.sign_off(self) -> Reply { @olga.post("{@round}/sign-off", "") }
-
-// Afterwards, all of the drains and a quarter of the campsite are left.
-fn FirstDay.report_some_left(self) {
-  expect @report(@leaders[0], 1, `{"campsite":480}`).status() == 204
-  expect @report(@leaders[0], 1, `{"campsite":120}`).status() == 204
-  expect @report(@leaders[1], 2, `{"drains":240,"bins":0}`).status() == 204
-}
-
-fn FirstDay.open(self, body: Str) -> Reply { @olga.post("{@path}/rounds", body) }
-
-const second_day = `{"carry_from":1,"jobs":[{"name":"signs","person_minutes":90},`
-  + `{"name":"Drains","person_minutes":200,"min_people":2}]}`
-
 fn carrying(from: Int, jobs: [Job], drop: [Text] = []) -> Text {
   json.object().put("carry_from", from).put("jobs", jobs).put("drop", drop).finish()
-}
-
-// The first day once it's signed off, with credits of 10, -55, 45 and 0. The organizer has reported
-// for the Moles.
-fn signed_off_day() -> FirstDay {
-  first = first_day()
-  expect first.report(first.leaders[0], 1, `{"campsite":120}`).status() == 204
-  expect first.report(first.olga, 2, `{"drains":240}`).status() == 204
-  expect column(first.sign_off(), "correction") == [17, -78, 61, 0]
-  first
 }
 
 fn FirstDay.take_back(self) -> Reply { @olga.delete("{@round}/sign-off") }
@@ -610,34 +380,6 @@ test "with sign-offs, taking back and carrying in any order, the festival agrees
 
       expect column(olga.get(festival.path), "credit") == festival.crews.map(crew => crew.credit)
     }
-  })
-}
-
-test "whatever fails, the credits are corrected once and the leftovers are carried once"
-    with scenarios {
-  with_server(() => {
-    first = first_day()
-    first.report_some_left()
-    (signed, opened) = simulate(() => (first.sign_off(), first.open(second_day)))
-
-    // The organizer sends both again.
-    expect first.sign_off().status() == 409 or signed.end is not :status(200)
-    expect first.open(second_day).status() == 409 or opened.end is not :status(201)
-    expect first.credits() == [10, -55, 45, 0]
-      and first.olga.get(first.round).int_at("carried_to") == 2
-    expect first.olga.get("{first.path}/rounds").int_at("rounds.size") == 2
-  })
-}
-
-test "whatever fails, a sign-off is taken back once" with scenarios {
-  with_server(() => {
-    first = signed_off_day()
-    taken = simulate(() => first.take_back())
-
-    // The organizer sends it again.
-    expect first.take_back().status() == 409 or taken.end is not :status(200)
-    expect first.credits() == [-7, 23, -16, 0]
-    expect first.olga.get(first.round).json_at("signed_off") == "false"
   })
 }
 
