@@ -1,13 +1,11 @@
-// These tests run the real server on a simulated network, disk and clock.
-import json
-import tasks
+// How a test starts the server, and the tests that find each of its routes by themselves. The
+// scenes of each subject are in src/scenes.
 import server/access_test { Customer }
 import server/request_search
-import server/scenarios {
-  Reply, TestClient, becomes_true, anonymous, as_user, day, kill, move_clock, start, wait,
-}
-import ./samples { asbestos, needing, new_job, random_crew, random_jobs, random_points }
-import ./work { Crew, Job, Training }
+import server/scenarios
+import ./samples { new_job }
+import ./scenes/setup { crew_form, new_festival, otters, round_form, sign_up }
+import ./work { Crew }
 
 pub fn with_server(scene: fn()) { scenarios.run(main, scene) }
 
@@ -19,55 +17,26 @@ fn serve_with_small_changes() -> u8 {
 
 pub fn with_small_changes(scene: fn()) { scenarios.run(serve_with_small_changes, scene) }
 
-fn sign_up(name: Str) -> TestClient {
-  as_user(name).with_login(anonymous().post("/join", "name={name}&password={name}+password", :form))
-}
-
-// Returns the festival's path.
-fn new_festival(organizer: TestClient) -> Text {
-  id = organizer.post("/festivals", `{"name":"Mudstock"}`).text_at("id")
-  "/festivals/{id}"
-}
-
-// Four people, with eight hours unless it says otherwise.
-fn crew_form(name: Str, leader: Str, minutes: Int = 480) -> Text {
-  json.object()
-    .put("name", name)
-    .put("leader", leader)
-    .put("people", 4)
-    .put("minutes", minutes)
-    .finish()
-}
-
-fn carrying(from: Int, jobs: [Job], drop: [Text] = []) -> Text {
-  json.object().put("carry_from", from).put("jobs", jobs).put("drop", drop).finish()
-}
-
-// Creates one festival's people. The next two tests find each route by themselves.
+// Creates one festival's people, and takes it through everything that a festival can do.
 fn set_up_customer(name: Str) -> Customer {
   (organizer, leader, spare) = (sign_up(name), sign_up("{name}_lead"), sign_up("{name}_spare"))
-  path = new_festival(organizer)
-  expect organizer.post("{path}/crews", crew_form("{name} crew", "{name}_lead")).status() == 201
-  expect organizer.post("{path}/crews", crew_form("{name} extra", "{name}_spare")).status() == 201
+  crews = [Crew { ..otters, name: "{name} crew" }, Crew { ..otters, name: "{name} extra" }]
+  festival = new_festival(organizer, [leader, spare], crews)
 
-  listed = [new_job("{name} drains", 240), new_job("campsite", 480), new_job("bins", 10)]
-  jobs = json.object().put("jobs", listed).finish()
-  expect organizer.post("{path}/rounds", jobs).status() == 201
-  expect organizer.post("{path}/rounds/1/cancel", "").status() == 200
-  expect organizer.post("{path}/rounds", jobs).status() == 201
-  points = json.object().put("{name} drains", 700).put("campsite", 300)
-  ballot = json.object().object("points", points).finish()
-  expect leader.put("{path}/rounds/2/ballot", ballot).status() == 204
-  expect organizer.post("{path}/rounds/2/close", "").status() == 200
-  left = json.object().object("left", json.object().put("campsite", 60).put("bins", 5)).finish()
-  expect leader.put("{path}/rounds/2/crews/1/report", left).status() == 204
-  expect organizer.post("{path}/rounds/2/sign-off", "").status() == 200
-  expect organizer.delete("{path}/rounds/2/sign-off").status() == 200
-  expect organizer.post("{path}/rounds/2/sign-off", "").status() == 200
-  expect organizer.post("{path}/rounds", carrying(2, listed, ["campsite", "bins"])).status() == 201
-  expect leader.put("{path}/rounds/3/ballot", ballot).status() == 204
+  jobs = [new_job("{name} drains", 240), new_job("campsite", 480), new_job("bins", 10)]
+  expect festival.open_round(round_form(jobs)).cancel().status() == 200
 
-  dismissal = organizer.new_request("PUT", "{path}/crews/2", crew_form("{name} extra", name))
+  second = festival.open_and_vote(jobs, [[700, 300]])
+  expect second.close().status() == 200
+  expect second.report(leader, 1, `{"campsite":60,"bins":5}`).status() == 204
+  expect second.sign_off().status() == 200
+  expect second.take_back().status() == 200
+  expect second.sign_off().status() == 200
+
+  third = festival.open_round(round_form(jobs, carry_from: 2, drop: ["campsite", "bins"]))
+  expect third.vote(leader, [700, 300]).status() == 204
+
+  dismissal = organizer.new_request("PUT", "{festival.path}/crews/2", crew_form(crews[1], name))
   Customer { people: [organizer, leader], leavers: [(spare, dismissal)] }
 }
 

@@ -106,7 +106,8 @@ pub fn TestFestival.round(self, number: Int, jobs: List<Job> = []) -> TestRound 
 pub fn TestFestival.open_round(self, form: Str = round_form()) -> TestRound {
   opened = @open(form)
   expect opened.status() == 201
-  @round(opened.int_at("number"), json.decode<List<Job>>(opened.json_at("jobs")))
+  jobs = json.try_decode<List<Job>>(opened.json_at("jobs")) else panic("a round shows its jobs")
+  @round(opened.int_at("number"), jobs)
 }
 
 pub fn TestRound.show(self) -> Reply { @organizer.get(@path) }
