@@ -1,10 +1,23 @@
 // Sessions, and deleting an account.
-import server/scenarios { becomes_true, day, wait }
+import server/scenarios { anonymous, as_user, becomes_true, day, wait }
 import ../main { with_server, with_small_changes }
 import ../work { Crew, Trainings }
 import ./setup { mudstock, new_festival, sign_up }
 
 with scenarios
+
+test "logging out ends a session, and only the right password starts another" {
+  with_server(() => {
+    festival = mudstock()
+    ann = festival.leader("ann")
+    expect ann.post("/logout", "").status() == 204
+    expect ann.get(festival.path).status() == 401
+
+    expect anonymous().post("/login", `{"name":"ann","password":"a wrong one"}`).status() == 401
+    login = anonymous().post("/login", `{"name":"ann","password":"ann password"}`)
+    expect as_user("ann").with_login(login).get(festival.path).text_at("name") == "Mudstock"
+  })
+}
 
 test "an old session needs the password to delete the account" {
   with_server(() => {

@@ -6,7 +6,7 @@ import ../samples { asbestos, needing, new_job }
 import ../work { Crew, Job }
 import ./first_day { first_day, reported_day, second_day, signed_off_day }
 import ./replies { column, job_names, refusal }
-import ./setup { TestFestival, moles, mudstock, round_form, two_lone_crews }
+import ./setup { TestFestival, moles, mudstock, round_form, two_lone_crews, usual_round }
 
 with scenarios
 
@@ -64,6 +64,22 @@ test "canceling a round frees the leftovers that it took" {
     kill()
     start([])
     expect [1, 2, 3].map(number => festival.round(number).show().body) == shown
+  })
+}
+
+test "a round with no leftovers may be carried, and an open round is the first refusal" {
+  with_server(() => {
+    (festival, first) = usual_round()
+    expect first.close().status() == 200 and first.sign_off().json_at("leftovers") == "[]"
+
+    bins = [new_job("bins", 60)]
+    second = festival.open(carrying(bins))
+    expect second.int_at("number") == 2 and second.int_at("jobs.0.carried") == 0
+    for from in [1, 9] {
+      expect refusal(festival.open(round_form(bins, carry_from: from))) == "409 round_open"
+    }
+
+    expect refusal(first.take_back()) == "409 already_carried"
   })
 }
 
@@ -160,6 +176,28 @@ test "a job isn't allowed to outgrow every crew by absorbing a leftover" {
     opened = festival.open(carrying([new_job("bins", 380)]))
     expect opened.int_at("number") == 2
     expect opened.int_at("jobs.0.person_minutes") == 480 and opened.int_at("jobs.0.carried") == 100
+  })
+}
+
+test "the refusal names the first job that's too long, by the crews' hours at opening" {
+  with_server(() => {
+    (festival, first) = usual_round()
+    expect first.close().status() == 200
+    expect first.report(festival.leader("ann"), 1, `{"campsite":100}`).status() == 204
+    expect first.report(festival.leader("bo"), 2, `{"drains":100}`).status() == 204
+    expect first.sign_off().status() == 200
+
+    voles = Crew { name: "Voles", people: 2, minutes: 0 }
+    expect festival.add_crew(voles).status() == 201
+    form = carrying([new_job("Campsite", 400), new_job("drains", 400)])
+    refused = festival.open(form)
+    expect refusal(refused) == "409 too_long" and refused.text_at("field") == "Campsite"
+    expect refused.text_at("message").starts_with("Campsite")
+
+    expect festival.replace_crew(3, Crew { ..voles, minutes: 250 }).status() == 200
+    opened = festival.open(form)
+    expect opened.int_at("number") == 2
+    expect [0, 1].map(at => opened.int_at("jobs.{at}.person_minutes")) == [500, 500]
   })
 }
 

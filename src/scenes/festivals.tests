@@ -20,6 +20,19 @@ test "a festival is listed, shown and deleted, but not by a stranger" {
   })
 }
 
+test "a repeated key gets the first reply, even once its festival is deleted" {
+  with_server(() => {
+    cy = sign_up("cy")
+    retrying = cy.with_header("idempotency-key", "once")
+    id = retrying.post("/festivals", `{"name":"Mudstock"}`).text_at("id")
+    expect cy.delete("/festivals/{id}").status() == 204
+
+    repeated = retrying.post("/festivals", `{"name":"Mudstock"}`)
+    expect repeated.status() == 201 and repeated.text_at("id") == id
+    expect cy.get("/festivals/{id}").status() == 404
+  })
+}
+
 test "a leader sees the festival, but only the organizer changes it" {
   with_server(() => {
     festival = mudstock()

@@ -3,7 +3,7 @@ import server/scenarios { becomes_true }
 import ../main { with_server }
 import ./first_day { first_day }
 import ./replies { column, refusal }
-import ./setup { otters, sign_up, voles }
+import ./setup { lone_crew, otters, sign_up, usual_round, voles }
 
 with scenarios
 
@@ -61,5 +61,36 @@ test "a crew's present leader reports, if the crew was in the round" {
     expect eve.delete("/me").status() == 204
     expect becomes_true(1m, () => festival.show().json_at("crews.0.leader") == "null")
     expect round.show().int_at("crews.0.jobs.0.left") == 8
+  })
+}
+
+test "an organizer who leads a crew reports as the organizer, and overrules its next leader" {
+  with_server(() => {
+    (festival, round) = usual_round()
+    expect round.close().status() == 200
+    expect festival.replace_crew(1, lone_crew("Otters"), "olga").status() == 200
+    expect round.report(festival.organizer, 1, `{"campsite":120}`).status() == 204
+    expect festival.replace_crew(1, lone_crew("Otters"), "ann").status() == 200
+    expect refusal(round.report(festival.leader("ann"), 1, `{}`)) == "409 overruled"
+
+    signed = round.sign_off()
+    expect column(signed, "forfeit") == [50, 0] and column(signed, "correction") == [-25, 25]
+  })
+}
+
+test "a report with two faults is refused for the one that comes first" {
+  with_server(() => {
+    (festival, round) = usual_round()
+    (olga, ann, bo) = (festival.organizer, festival.leader("ann"), festival.leader("bo"))
+    expect round.close().status() == 200
+    expect refusal(festival.round(9).report(ann, 2, `{}`)) == "403 not_leader"
+    expect refusal(round.report(bo, 2, `{"drains":241,"gate":1}`)) == "400 unknown_job"
+
+    expect round.report(olga, 2, `{}`).status() == 204
+    expect refusal(round.report(bo, 2, `{"gate":1}`)) == "409 overruled"
+
+    expect round.sign_off().status() == 200
+    expect refusal(round.report(bo, 2, `{}`)) == "409 signed_off"
+    expect refusal(round.report(olga, 9, `{}`)) == "409 signed_off"
   })
 }

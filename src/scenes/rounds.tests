@@ -2,7 +2,8 @@
 import server/scenarios { day, wait }
 import ../main { with_server }
 import ../samples { new_job }
-import ./setup { mudstock, round_form }
+import ./replies { job_names, totals }
+import ./setup { lone_crew, mudstock, round_form, sign_up, usual_round }
 
 with scenarios
 
@@ -59,6 +60,27 @@ test "a leader spends exactly 1,000 points, and may think again" {
 
     expect round.cancel().status() == 200
     expect round.vote(ann, [800, 200]).contains("round_over")
+  })
+}
+
+test "a ballot comes back with its leader, unless another has voted for the crew" {
+  with_server(() => {
+    (festival, round) = usual_round()
+    (ann, cy, otters) = (festival.leader("ann"), sign_up("cy"), lone_crew("Otters"))
+    expect festival.replace_crew(1, otters, "cy").status() == 200
+    expect round.show().json_at("voted") == "[2]"
+    expect festival.replace_crew(1, otters, "ann").status() == 200
+    expect round.show().json_at("voted") == "[1,2]"
+    expect round.ballot_of(ann).json_at("points") == `{"drains":800,"campsite":200}`
+
+    expect festival.replace_crew(1, otters, "cy").status() == 200
+    expect round.vote(cy, [100, 900]).status() == 204
+    expect festival.replace_crew(1, otters, "ann").status() == 200
+    expect round.show().json_at("voted") == "[2]" and round.ballot_of(ann).status() == 404
+
+    closed = round.close()
+    expect job_names(closed, 0) == ["campsite"] and job_names(closed, 1) == ["drains"]
+    expect totals(closed) == [(667, 183), (300, -183)]
   })
 }
 

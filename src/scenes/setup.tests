@@ -150,3 +150,10 @@ pub fn TestFestival.open_and_vote(self, jobs: List<Job>, ballots: [List<Int>]) -
 pub fn TestFestival.run_round(self, jobs: List<Job>, ballots: [List<Int>] = []) -> Reply {
   @open_and_vote(jobs, ballots).close()
 }
+
+// Two lone crews, and an open round in which both have voted. At closing, the Otters get the
+// campsite for 200 points, and the Moles the drains for 300.
+pub fn usual_round() -> (TestFestival, TestRound) {
+  festival = mudstock(two_lone_crews)
+  (festival, festival.open_and_vote(two_jobs, [[800, 200], [300, 700]]))
+}
