@@ -1,6 +1,7 @@
 // Puts an earlier round's leftovers together with a new round's jobs.
 import unicode
 import ./round { Jobs }
+import ./state { keeps_needs }
 import ./work { Crew, Job, PersonMinutes, Training, Trainings }
 
 // `carried` has the person-minutes that each job inherited.
@@ -51,6 +52,7 @@ pub fn combine(leftovers: [Job], drop: [Text], new_jobs: [Job]) -> Combined {
     }
   }
 
+  // So the jobs pass the stored rule about that.
   claim if succeeds { keeps_needs(leftovers, drop, result.jobs) }
 
   if drop.any(name => not leftovers.any(job => job.name == name)) { fail CarryError.unknown_job }
@@ -111,25 +113,6 @@ spec fn takes_over(job: Job, carried: Int, left: Job) -> Bool {
   unicode.name_key(job.name) == unicode.name_key(left.name)
     and carried >= left.person_minutes
     and job.needs_at_least(left)
-}
-
-// The stored rules check a new round by this, so `combine` doesn't use it.
-pub fn keeps_needs(leftovers: [Job], drop: [Text], jobs: [Job]) -> Bool {
-  claim result == every left in leftovers {
-    drop.has(left.name) or any job in jobs {
-      unicode.name_key(job.name) == unicode.name_key(left.name) and job.needs_at_least(left)
-    }
-  }
-
-  keys = jobs.map(job => unicode.name_key(job.name))
-  for left in leftovers {
-    if drop.has(left.name) { continue }
-    key = unicode.name_key(left.name)
-    is_kept = any at, job in jobs { keys[at] == key and job.needs_at_least(left) }
-    if not is_kept { return false }
-  }
-
-  true
 }
 
 // A new job takes on a leftover's work, and so needs whatever that did.

@@ -2,14 +2,14 @@
 // change has to pass.
 part state_cleanup, state_proofs, state_rules
 
+import unicode
 import server/private_rows { Private }
 import server/saved_state { Tx }
 import server/store
 import ./ballot { Ballot }
-import ./carry { keeps_needs }
 import ./festival { Festival, LedCrew }
 import ./report { Report }
-import ./round { Outcome, Round }
+import ./round { Carry, Outcome, Round }
 import ./sign_off { SignOff, leftovers }
 import ./work { Job }
 

@@ -5,7 +5,7 @@ import ./samples { ballot_of }
 import ./closing { close_round }
 import ./festival { Leader, LedCrew }
 import ./report { MinutesLeft }
-import ./round { Carry, Jobs }
+import ./round { Jobs }
 import ./work { Crew, Job }
 
 fn crew_of(leader: Str) -> LedCrew {
