@@ -1,4 +1,5 @@
 // Opening and canceling a round, voting in it, and its deadline.
+import json
 import server/scenarios { day, wait }
 import ../main { with_server }
 import ../samples { new_job }
@@ -40,6 +41,21 @@ test "a round needs jobs with different names, and there are at most 60 rounds" 
     }
 
     expect festival.open().contains("too_many_rounds")
+  })
+}
+
+test "too many jobs are refused as the form is read, and too few only afterwards" {
+  with_server(() => {
+    festival = mudstock()
+    too_many = List.filled_by(201, at => new_job("job {at}", 1))
+    for form in [`{}`, round_form([]), round_form(too_many), round_form(too_many, carry_from: 1)] {
+      expect festival.open(form).text_at("message") == "jobs: must have 1 to 200 items"
+    }
+
+    for (jobs, field) in [(too_many, "jobs"), ([], "closes_at")] {
+      form = json.object().put("jobs", jobs).put("closes_at", "teatime").finish()
+      expect festival.open(form).text_at("field") == field
+    }
   })
 }
 
