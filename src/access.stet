@@ -31,12 +31,14 @@ pub fn crew_to_vote_for(state: State, member: Str, id: Str) -> Size {
     else fail error.forbidden("only a crew's leader has a ballot", code: "not_leader")
 }
 
+pub type Reporter = organizer | leader
+
 // Fails unless the member may report for the crew with this number. An organizer who leads it too
 // reports as the organizer.
-pub fn reports_as_organizer(state: State, member: Str, id: Str, crew: Int) -> Bool {
+pub fn admit_reporter(state: State, member: Str, id: Str, crew: Int) -> Reporter {
   festival = festival_to_see(state, member, id)
-  if festival.organizer == member { return true }
-  if festival.crew_led_by(member) is some(at) and at + 1 == crew { return false }
+  if festival.organizer == member { return :organizer }
+  if festival.crew_led_by(member) is some(at) and at + 1 == crew { return :leader }
   fail error.forbidden("only its leader or the organizer reports for a crew", code: "not_leader")
 }
 

@@ -18,6 +18,7 @@ import ./crew_routes
 import ./festival_routes
 import ./report_routes
 import ./round_routes
+import ./sign_off_routes
 import ./state { database }
 
 // A stored ballot can only be read for the signed-in member who cast it, or to divide its round.
@@ -37,6 +38,7 @@ fn add_routes(edit router: http.Router<Text>) {
   round_routes.add_routes(edit router)
   ballot_routes.add_routes(edit router)
   report_routes.add_routes(edit router)
+  sign_off_routes.add_routes(edit router)
   closing.close_rounds_when_due(edit router)
   router.health("/healthz", () => true)
 }

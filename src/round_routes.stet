@@ -1,14 +1,14 @@
 // The routes for a festival's rounds, which are numbered from 1.
-import error
 import json { Json }
 import server/http { Created, Reply, Request, Response, SignedIn }
 import server/verbs { Verbs }
 import ./access
 import ./closing { close_round }
+import ./find_round
 import ./opening { RoundForm, check_form, open_round }
 import ./round { Round }
 import ./round_view { RoundView, round_view, status_name }
-import ./state { database, State }
+import ./state { database }
 
 pub fn add_routes(edit router: http.Router<Text>) {
   router.read("GET /festivals/:id/rounds", list)
@@ -60,7 +60,7 @@ fn show(caller: SignedIn<Text>, request: Request, id: Str, number: Int) -> Round
 fn close(caller: SignedIn<Text>, request: Request, id: Str, number: Int) -> Response {
   database.write(request, caller, (state, tx) => {
     _ = access.festival_to_run(state, tx.user_id, id)
-    _ = round_still_open(state, id, number)
+    _ = find_round.still_open(state, id, number)
     close_round(edit state, id, number)
     http.json_of(200, round_view(state, id, number))
   })
@@ -71,14 +71,8 @@ fn close(caller: SignedIn<Text>, request: Request, id: Str, number: Int) -> Resp
 fn cancel(caller: SignedIn<Text>, request: Request, id: Str, number: Int) -> Response {
   database.write(request, caller, (state, tx) => {
     _ = access.festival_to_run(state, tx.user_id, id)
-    round = Round { ..round_still_open(state, id, number), status: :canceled }
+    round = Round { ..find_round.still_open(state, id, number), status: :canceled }
     state.rounds.put((id, number), round)
     http.json_of(200, round_view(state, id, number))
   })
-}
-
-fn round_still_open(state: State, id: Str, number: Int) -> Round {
-  round = error.found(state.rounds.get((id, number)))
-  if round.status is not :open { fail error.conflict("the round is over", code: "round_over") }
-  round
 }
