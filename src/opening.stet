@@ -6,7 +6,7 @@ import ./carry { CarryError, Combined, combine, outgrows_everyone }
 import ./festival { Festival }
 import ./round { Carry, Jobs, Round }
 import ./state { State }
-import ./work { Job }
+import ./work { Crew, Job }
 
 const max_rounds = 60
 
@@ -57,7 +57,7 @@ pub fn open_round(
   carry = new.carry_from.map(from => Carry { from, drop: new.drop, carried })
   round = Round { jobs, status: :open, closes_at: new.closes_at, carry }
   error.check(round.takes_ballots(now), "closes_at has already passed", code: "past_deadline")
-  check_none_too_long(jobs, carried, festival)
+  check_none_too_long(jobs, carried, festival.crews.map(led => led.crew))
 
   state.rounds.insert((id, number), round)
   number
@@ -105,8 +105,11 @@ fn refusal_for(problem: CarryError) -> error.Error {
 }
 
 // Fails for the first job that absorbing a leftover has made too long for every crew.
-fn check_none_too_long(jobs: [Job], carried: [Size], festival: Festival) {
-  crews = festival.crews.map(led => led.crew)
+fn check_none_too_long(jobs: [Job], carried: [Size], crews: [Crew]) {
+  claim if succeeds {
+    every at, job in jobs { not outgrows_everyone(job, carried[at], crews) }
+  }
+
   for at, job in jobs {
     if outgrows_everyone(job, carried[at], crews) { fail too_long(job) }
   }
