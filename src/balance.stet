@@ -1,7 +1,7 @@
 // Trades jobs between crews to lighten the heaviest loads.
 import ./budget { Budget, OutOfSteps }
 import ./plan { Plan }
-import ./trade { Scale, Terms, Trader, are_in_one_round, best_terms, has_no_trade, is_sound }
+import ./trade { Scale, Terms, Trader, are_in_one_round, best_terms, has_no_trade, are_valid_terms }
 
 // Sorting the crews and making a trade take about as long as this many steps.
 const steps_per_trade = 2_000
@@ -27,7 +27,7 @@ pub fn balance(edit plan: Plan, edit budget: Budget) {
   claim terminates
   claim plan.bidders == old plan.bidders and plan.crew_of.size == old plan.crew_of.size
   claim is_balanced(plan) or Budget.spend failed _
-  claim trade.consider.calls.size <= (old budget).steps_left - budget.steps_left
+  claim trade.weigh.calls.size <= (old budget).steps_left - budget.steps_left
 
   // Nothing is uncovered to make the loads lighter, and the heaviest load never grows.
   claim every job, holder in plan.crew_of { (holder is none) == ((old plan).crew_of[job] is none) }
@@ -95,10 +95,10 @@ fn Market.next_trade(edit self, plan: Plan, edit budget: Budget) -> Trade? {
   proved require @stands_for(plan)
   claim @traders == old @traders
   claim if fails { Budget.spend failed _ }
-  claim trade.consider.calls.size <= (old budget).steps_left - budget.steps_left
+  claim trade.weigh.calls.size <= (old budget).steps_left - budget.steps_left
   claim if succeeds { budget.steps_left < (old budget).steps_left }
   claim if succeeds {
-    if result is some(next) { is_open(@traders, next) } else { is_balanced(plan) }
+    if result is some(next) { is_valid_trade(@traders, next) } else { is_balanced(plan) }
   }
 
   budget.spend(steps_per_trade)
@@ -122,19 +122,19 @@ fn Market.first_trade(edit self, crews: [Size], scale: Scale, edit budget: Budge
 
   claim @traders == old @traders
   claim if fails { Budget.spend failed _ }
-  claim trade.consider.calls.size <= (old budget).steps_left - budget.steps_left
-  claim if succeeds and result is some(next) { is_open(@traders, next) }
+  claim trade.weigh.calls.size <= (old budget).steps_left - budget.steps_left
+  claim if succeeds and result is some(next) { is_valid_trade(@traders, next) }
   claim if succeeds and result is none {
     every crew in crews { has_none_with_first(@traders, crew, @traders.size, scale) }
   }
 
   for crew in crews {
-    invariant trade.consider.calls.size <= (old budget).steps_left - budget.steps_left
+    invariant trade.weigh.calls.size <= (old budget).steps_left - budget.steps_left
 
     var best: Trade? = none
     for other in 0..@traders.size {
       invariant if best is some(next) {
-        is_open(@traders, next)
+        is_valid_trade(@traders, next)
       } else {
         has_none_with_first(@traders, crew, other, scale)
       }
@@ -160,11 +160,11 @@ fn Market.search(
 ) {
   proved require from != to and from < @traders.size and to < @traders.size
   proved require are_in_one_round(@traders[from], @traders[to])
-  proved require if best is some(next) { is_open(@traders, next) }
+  proved require if best is some(next) { is_valid_trade(@traders, next) }
   claim @traders == old @traders
   claim if fails { Budget.spend failed _ }
-  claim trade.consider.calls.size <= (old budget).steps_left - budget.steps_left
-  claim if best is some(next) { is_open(@traders, next) }
+  claim trade.weigh.calls.size <= (old budget).steps_left - budget.steps_left
+  claim if best is some(next) { is_valid_trade(@traders, next) }
   claim if succeeds and best is none {
     old best is none and has_no_trade(@traders[from], @traders[to], scale)
   }
@@ -184,7 +184,7 @@ fn Market.search(
 }
 
 fn make_trade(edit plan: Plan, edit market: Market, next: Trade) {
-  proved require market.stands_for(plan) and is_open(market.traders, next)
+  proved require market.stands_for(plan) and is_valid_trade(market.traders, next)
   claim market.stands_for(plan)
   claim plan.bidders == old plan.bidders and plan.crew_of.size == old plan.crew_of.size
   claim every job, holder in plan.crew_of { (holder is none) == ((old plan).crew_of[job] is none) }
@@ -218,9 +218,9 @@ spec fn Market.stands_for(self, plan: Plan) -> Bool {
 }
 
 // Whether two of these crews could make the trade.
-spec fn is_open(traders: [Trader], next: Trade) -> Bool {
+spec fn is_valid_trade(traders: [Trader], next: Trade) -> Bool {
   (some(giver), some(taker)) = (traders.get(next.from), traders.get(next.to)) else return false
-  next.from != next.to and is_sound(giver, taker, next.terms)
+  next.from != next.to and are_valid_terms(giver, taker, next.terms)
 }
 
 // Whether the crew has no trade to offer any of the first `count`.

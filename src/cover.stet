@@ -19,7 +19,7 @@ pub fn cover(take bidders: List<Bidder>, job_count: Size) -> Plan {
     invariant every later in job..job_count { plan.crew_of[later] is none }
 
     spec before = plan
-    make_room_for(edit plan, job, empty)
+    try_to_cover(edit plan, job, empty)
     prove every done in 0..job { has_had_its_turn(plan, done) } by {
       turn_is_kept(before, plan, done)
     }
@@ -36,7 +36,7 @@ pub fn cover(take bidders: List<Bidder>, job_count: Size) -> Plan {
 }
 
 // Covers this job too if it can, and never at the cost of another.
-fn make_room_for(edit plan: Plan, job: Size, empty: Plan) {
+fn try_to_cover(edit plan: Plan, job: Size, empty: Plan) {
   proved require job < plan.crew_of.size and plan.crew_of[job] is none
   proved require empty.bidders == plan.bidders and empty.crew_of.size == plan.crew_of.size
   proved require every holder in empty.crew_of { holder is none }

@@ -89,7 +89,7 @@ pub fn divide(jobs: [Job], entrants: [Entrant]) -> Division {
   }
 
   // However hard the round, only so many possible trades are weighed.
-  claim if succeeds { trade.consider.calls.size <= max_steps }
+  claim if succeeds { trade.weigh.calls.size <= max_steps }
 
   var budget = Budget(max_steps)
   plan = make_plan(entrants.map(entrant => bidder_for(entrant, jobs)), jobs.size, edit budget)
@@ -178,7 +178,7 @@ fn make_plan(take bidders: List<Bidder>, job_count: Size, edit budget: Budget) -
   // If a job of the first assignment ends up uncovered, a more urgent one has been gained.
   claim if cover(bidders, job_count) returns covered { shortfall(result) <= shortfall(covered) }
 
-  claim trade.consider.calls.size <= (old budget).steps_left - budget.steps_left
+  claim trade.weigh.calls.size <= (old budget).steps_left - budget.steps_left
 
   // So the claims of these three cover every change that's made here.
   claim never uses Plan.give except [cover, balance, make_room]

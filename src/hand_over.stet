@@ -48,21 +48,21 @@ pub fn cover_by_hand_over(edit plan: Plan) -> Bool {
 // free more time than any before. So the first that frees enough moves as few jobs as can be.
 fn hand_overs_of(plan: Plan, from: Size) -> List<HandOver> {
   proved require from < plan.bidders.size
-  claim every it in result { is_sound(plan, from, it) }
+  claim every it in result { is_valid_hand_over(plan, from, it) }
   claim all_free_at_most(plan, from, plan.jobs_held_by(from), most_freed(result))
 
   list = plan.jobs_held_by(from)
   var found = List<HandOver>()
   for at, held in list {
-    invariant every it in found { is_sound(plan, from, it) }
+    invariant every it in found { is_valid_hand_over(plan, from, it) }
     invariant every done in 0..at { frees_at_most(plan, from, [list[done]], most_freed(found)) }
 
-    consider(plan, from, [held], edit found)
+    keep_if_it_frees_more(plan, from, [held], edit found)
   }
 
   spec after_singles = most_freed(found)
   for at, held in list {
-    invariant every it in found { is_sound(plan, from, it) }
+    invariant every it in found { is_valid_hand_over(plan, from, it) }
     invariant most_freed(found) >= after_singles
     invariant every done in 0..at {
       every earlier in 0..done {
@@ -72,24 +72,25 @@ fn hand_overs_of(plan: Plan, from: Size) -> List<HandOver> {
 
     spec so_far = most_freed(found)
     for place, earlier in list[..at] {
-      invariant every it in found { is_sound(plan, from, it) }
+      invariant every it in found { is_valid_hand_over(plan, from, it) }
       invariant most_freed(found) >= so_far
       invariant every done in 0..place {
         frees_at_most(plan, from, [list[done], held], most_freed(found))
       }
 
-      consider(plan, from, [earlier, held], edit found)
+      keep_if_it_frees_more(plan, from, [earlier, held], edit found)
     }
   }
 
-  consider(plan, from, list, edit found)
+  keep_if_it_frees_more(plan, from, list, edit found)
   found
 }
 
-inline fn consider(plan: Plan, from: Size, jobs: [Size], edit found: List<HandOver>) {
+// Adds a hand-over of these jobs to the first crew that could take them, if there is one.
+inline fn keep_if_it_frees_more(plan: Plan, from: Size, jobs: [Size], edit found: List<HandOver>) {
   proved require from < plan.bidders.size and plan.holds(from, jobs)
-  proved require every it in found { is_sound(plan, from, it) }
-  claim every it in found { is_sound(plan, from, it) }
+  proved require every it in found { is_valid_hand_over(plan, from, it) }
+  claim every it in found { is_valid_hand_over(plan, from, it) }
   claim most_freed(found) >= most_freed(old found)
     and frees_at_most(plan, from, jobs, most_freed(found))
 
@@ -114,7 +115,8 @@ fn minutes_over(plan: Plan, jobs: [Size], crew: Size) -> Int {
 
 // What the claims above mean.
 
-spec fn is_sound(plan: Plan, from: Size, hand_over: HandOver) -> Bool {
+// Whether the other crew could take these jobs from this one, and `freed` is what that would save.
+spec fn is_valid_hand_over(plan: Plan, from: Size, hand_over: HandOver) -> Bool {
   HandOver { to, jobs, freed } = hand_over
   giver = plan.bidders.get(from) else return false
   from != to

@@ -23,10 +23,10 @@ const steps_per_pair = 10
 // a tie, or else a job could be handed down through every crew in turn.
 pub fn best_terms(giver: Trader, taker: Trader, scale: Scale, edit budget: Budget) -> Terms? {
   proved require are_in_one_round(giver, taker)
-  claim if succeeds and result is some(terms) { is_sound(giver, taker, terms) }
+  claim if succeeds and result is some(terms) { are_valid_terms(giver, taker, terms) }
   claim if succeeds and result is none { has_no_trade(giver, taker, scale) }
   claim if fails { Budget.spend failed _ }
-  claim consider.calls.size <= (old budget).steps_left - budget.steps_left
+  claim weigh.calls.size <= (old budget).steps_left - budget.steps_left
 
   budget.spend(steps_per_pair + (giver.jobs.size + 1) * (taker.jobs.size + 1))
   match scale {
@@ -38,19 +38,19 @@ pub fn best_terms(giver: Trader, taker: Trader, scale: Scale, edit budget: Budge
 fn best_small(giver: Trader, taker: Trader) -> Terms? {
   proved require are_in_one_round(giver, taker)
   claim if result is some(terms) {
-    is_sound(giver, taker, terms)
+    are_valid_terms(giver, taker, terms)
   } else {
     has_no_trade(giver, taker, :small)
   }
 
-  claim consider.calls.size <= giver.jobs.size * (taker.jobs.size + 1)
+  claim weigh.calls.size <= giver.jobs.size * (taker.jobs.size + 1)
 
   (for_giver, for_taker) = (giver.bidder.costs, taker.bidder.costs)
   now = (giver.standing_with(giver.jobs), taker.standing_with(taker.jobs))
   limit = max(now.0.load, now.1.load)
   var best: Terms? = none
   for at, job in giver.jobs {
-    invariant consider.calls.size <= at * (taker.jobs.size + 1)
+    invariant weigh.calls.size <= at * (taker.jobs.size + 1)
     invariant if best is none {
       every done in 0..at {
         has_no_small_trade(giver, taker, giver.jobs[done], taker.jobs.size)
@@ -59,11 +59,11 @@ fn best_small(giver: Trader, taker: Trader) -> Terms? {
 
     if not for_taker[job].is_qualified { continue }
     moved = (now.0.without(for_giver[job]), now.1.adding(for_taker[job]))
-    consider([job], [], moved, limit, edit best)
+    weigh([job], [], moved, limit, edit best)
 
     for nth, other in taker.jobs {
-      invariant consider.calls.size <= at * (taker.jobs.size + 1) + 1 + nth
-      invariant if best is some(terms) { is_sound(giver, taker, terms) }
+      invariant weigh.calls.size <= at * (taker.jobs.size + 1) + 1 + nth
+      invariant if best is some(terms) { are_valid_terms(giver, taker, terms) }
       invariant if best is none {
         has_no_small_trade(giver, taker, job, nth) and every done in 0..at {
           has_no_small_trade(giver, taker, giver.jobs[done], taker.jobs.size)
@@ -72,7 +72,7 @@ fn best_small(giver: Trader, taker: Trader) -> Terms? {
 
       if not for_giver[other].is_qualified { continue }
       swapped = (moved.0.adding(for_giver[other]), moved.1.without(for_taker[other]))
-      consider([job], [other], swapped, limit, edit best)
+      weigh([job], [other], swapped, limit, edit best)
     }
   }
 
@@ -81,17 +81,17 @@ fn best_small(giver: Trader, taker: Trader) -> Terms? {
 
 fn best_large(giver: Trader, taker: Trader, edit budget: Budget) -> Terms? {
   proved require are_in_one_round(giver, taker)
-  claim if succeeds and result is some(terms) { is_sound(giver, taker, terms) }
+  claim if succeeds and result is some(terms) { are_valid_terms(giver, taker, terms) }
   claim if succeeds and result is none { has_no_trade(giver, taker, :large) }
   claim if fails { Budget.spend failed _ }
-  claim consider.calls.size <= 1 + (old budget).steps_left - budget.steps_left
+  claim weigh.calls.size <= 1 + (old budget).steps_left - budget.steps_left
 
   (for_giver, for_taker) = (giver.bidder.costs, taker.bidder.costs)
   now = (giver.standing_with(giver.jobs), taker.standing_with(taker.jobs))
   limit = max(now.0.load, now.1.load)
   var best: Terms? = none
   for at, job in giver.jobs {
-    invariant consider.calls.size <= (old budget).steps_left - budget.steps_left
+    invariant weigh.calls.size <= (old budget).steps_left - budget.steps_left
     invariant if best is none {
       every done in 0..at { has_no_two_for_one(giver, taker, done, taker.jobs.size) }
     }
@@ -100,7 +100,7 @@ fn best_large(giver: Trader, taker: Trader, edit budget: Budget) -> Terms? {
     moved = (now.0.without(for_giver[job]), now.1.adding(for_taker[job]))
 
     for nth, other in taker.jobs {
-      invariant if best is some(terms) { is_sound(giver, taker, terms) }
+      invariant if best is some(terms) { are_valid_terms(giver, taker, terms) }
       invariant if best is none {
         has_no_two_for_one(giver, taker, at, nth)
           and every done in 0..at { has_no_two_for_one(giver, taker, done, taker.jobs.size) }
@@ -114,8 +114,8 @@ fn best_large(giver: Trader, taker: Trader, edit budget: Budget) -> Terms? {
       budget.spend(at)
       spec was_none = best is none
       for place, earlier in giver.jobs[..at] {
-        invariant consider.calls.size <= (old budget).steps_left - budget.steps_left - at + place
-        invariant if best is some(terms) { is_sound(giver, taker, terms) }
+        invariant weigh.calls.size <= (old budget).steps_left - budget.steps_left - at + place
+        invariant if best is some(terms) { are_valid_terms(giver, taker, terms) }
         invariant if best is none {
           was_none and every done in 0..place {
             not is_acceptable(giver, taker, [giver.jobs[done], job], [other])
@@ -124,7 +124,7 @@ fn best_large(giver: Trader, taker: Trader, edit budget: Budget) -> Terms? {
 
         if not for_taker[earlier].is_qualified { continue }
         after = (swapped.0.without(for_giver[earlier]), swapped.1.adding(for_taker[earlier]))
-        consider([earlier, job], [other], after, limit, edit best)
+        weigh([earlier, job], [other], after, limit, edit best)
       }
     }
   }
@@ -132,14 +132,14 @@ fn best_large(giver: Trader, taker: Trader, edit budget: Budget) -> Terms? {
   if giver.jobs.all(job => for_taker[job].is_qualified)
       and taker.jobs.all(job => for_giver[job].is_qualified) {
     exchanged = (giver.standing_with(taker.jobs), taker.standing_with(giver.jobs))
-    consider(giver.jobs, taker.jobs, exchanged, limit, edit best)
+    weigh(giver.jobs, taker.jobs, exchanged, limit, edit best)
   }
 
   best
 }
 
 // `after` is where the trade would leave the two crews, and `limit` is the heavier load before it.
-inline fn consider(
+inline fn weigh(
   gives: [Size],
   takes: [Size],
   after: (Standing, Standing),
@@ -194,7 +194,8 @@ pub spec fn is_acceptable(giver: Trader, taker: Trader, gives: [Size], takes: [S
   could_exchange(giver, gives, takes, heavier) and could_exchange(taker, takes, gives, heavier)
 }
 
-pub spec fn is_sound(giver: Trader, taker: Trader, terms: Terms) -> Bool {
+// Whether the trade is acceptable, and each crew has the jobs that it would give.
+pub spec fn are_valid_terms(giver: Trader, taker: Trader, terms: Terms) -> Bool {
   is_acceptable(giver, taker, terms.gives, terms.takes)
     and is_part_of(giver.jobs, terms.gives)
     and is_part_of(taker.jobs, terms.takes)

@@ -40,7 +40,7 @@ pub fn cover_by_urgency(edit plan: Plan) -> Bool {
 fn best_offer(plan: Plan, job: Size) -> Offer? {
   proved require job < plan.crew_of.size and plan.crew_of[job] is none
   claim if result is some(offer) {
-    is_sound(plan, job, offer)
+    is_valid_offer(plan, job, offer)
   } else {
     is_covered_or_crowded_out(plan, job)
   }
@@ -57,7 +57,7 @@ fn best_offer(plan: Plan, job: Size) -> Offer? {
 fn offer_of(plan: Plan, job: Size, crew: Size) -> Offer? {
   proved require job < plan.crew_of.size and plan.crew_of[job] is none and crew < plan.bidders.size
   claim if result is some(offer) {
-    is_sound(plan, job, offer)
+    is_valid_offer(plan, job, offer)
   } else {
     is_crowded_out(plan, job, crew)
   }
@@ -98,7 +98,7 @@ fn offer_of(plan: Plan, job: Size, crew: Size) -> Offer? {
 fn accept(edit plan: Plan, job: Size, offer: Offer) {
   proved require job < plan.crew_of.size
     and plan.crew_of[job] is none
-    and is_sound(plan, job, offer)
+    and is_valid_offer(plan, job, offer)
   claim terminates
   claim plan.bidders == old plan.bidders and plan.crew_of.size == old plan.crew_of.size
   claim plan.crew_of[job] == some(offer.crew)
@@ -131,7 +131,7 @@ fn accept(edit plan: Plan, job: Size, offer: Offer) {
 
 // Whether the crew could do the job without these less urgent ones, and would have time for none of
 // them afterwards.
-spec fn is_sound(plan: Plan, job: Int, offer: Offer) -> Bool {
+spec fn is_valid_offer(plan: Plan, job: Int, offer: Offer) -> Bool {
   Offer { crew, given_up } = offer
   bidder = plan.bidders.get(crew) else return false
   cost = bidder.costs.get(job) else return false
