@@ -1,10 +1,7 @@
 // Trades jobs between crews to lighten the heaviest loads.
-import ./budget { Budget, OutOfSteps }
+import ./budget { Budget, OutOfSteps, steps_per_trade }
 import ./plan { Plan }
 import ./trade { Scale, Terms, Trader, are_in_one_round, best_terms, has_no_trade, are_valid_terms }
-
-// Sorting the crews and making a trade take about as long as this many steps.
-const steps_per_trade = 2_000
 
 data Trade { from: Size, to: Size, terms: Terms }
 

@@ -3,16 +3,13 @@ part division_proofs
 
 import ./balance { balance, is_balanced, trader_of }
 import ./ballot { Points }
-import ./budget { Budget, OutOfSteps, max_steps }
+import ./budget { Budget, OutOfSteps, max_steps, steps_per_restart }
 import ./cover { cover }
 import ./hand_over { cannot_make_room, cover_by_hand_over, needs_no_hand_over }
 import ./plan { Bidder, Cost, Plan, is_in_order }
 import ./trade
 import ./urgency { cover_by_urgency, minutes_before, respects_urgency, shortfall }
 import ./work { Crew, Job }
-
-// Whenever the trading starts again, room has to be looked for again too, which can take this long.
-const steps_per_restart = 500_000
 
 // A crew as it enters a round, with what each job counts for it.
 pub data Entrant { crew: Crew, points: List<Points>, credit: Int }
@@ -194,6 +191,8 @@ fn make_plan(take bidders: List<Bidder>, job_count: Size, edit budget: Budget) -
     invariant shortfall(plan) <= shortfall(first)
     decreases shortfall(plan)
 
+    // Running out of steps may stop the trades, but never the making of room. It leaves the budget
+    // empty, so `balance` returns at once and this loop goes on.
     budget.spend(steps_per_restart) catch OutOfSteps(_) {}
     balance(edit plan, edit budget)
   }

@@ -1,6 +1,6 @@
 // The search for a trade between two crews. It sees nothing of the others, so its answer stands
 // until one of the two lists changes.
-import ./budget { Budget }
+import ./budget { Budget, steps_per_pair }
 import ./plan { Bidder, Cost }
 
 // A crew with its list.
@@ -15,9 +15,6 @@ pub data Terms { gives: List<Size>, takes: List<Size>, loads: (Int, Int) }
 
 // A small trade is a move or a swap. A large one is of two jobs for one, or of whole lists.
 pub type Scale = small | large
-
-// Setting up the search takes about as long as this many steps.
-const steps_per_pair = 10
 
 // Of the trades on this scale, the one whose heavier load ends up lightest. The lighter load breaks
 // a tie, or else a job could be handed down through every crew in turn.
