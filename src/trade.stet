@@ -25,114 +25,97 @@ pub fn best_terms(giver: Trader, taker: Trader, scale: Scale, edit budget: Budge
   claim if fails { Budget.spend failed _ }
   claim weigh.calls.size <= (old budget).steps_left - budget.steps_left
 
+  // This pays for every move and swap, and for the whole lists. Two for one is paid for below.
   budget.spend(steps_per_pair + (giver.jobs.size + 1) * (taker.jobs.size + 1))
-  match scale {
-    :small => best_small(giver, taker)
-    :large => best_large(giver, taker, edit budget)
-  }
-}
-
-fn best_small(giver: Trader, taker: Trader) -> Terms? {
-  proved require are_in_one_round(giver, taker)
-  claim if result is some(terms) {
-    are_valid_terms(giver, taker, terms)
-  } else {
-    has_no_trade(giver, taker, :small)
-  }
-
-  claim weigh.calls.size <= giver.jobs.size * (taker.jobs.size + 1)
+  spec paid = budget.steps_left
 
   (for_giver, for_taker) = (giver.bidder.costs, taker.bidder.costs)
   now = (giver.standing_with(giver.jobs), taker.standing_with(taker.jobs))
   limit = max(now.0.load, now.1.load)
   var best: Terms? = none
+
+  // A swap is a move with a job in return, and two for one is a swap with another job added.
   for at, job in giver.jobs {
-    invariant weigh.calls.size <= at * (taker.jobs.size + 1)
+    invariant weigh.calls.size <= at * (taker.jobs.size + 1) + paid - budget.steps_left
     invariant if best is none {
-      every done in 0..at {
-        has_no_small_trade(giver, taker, giver.jobs[done], taker.jobs.size)
-      }
+      every done in 0..at { has_no_trade_of(giver, taker, scale, done, taker.jobs.size) }
     }
 
     if not for_taker[job].is_qualified { continue }
     moved = (now.0.without(for_giver[job]), now.1.adding(for_taker[job]))
-    weigh([job], [], moved, limit, edit best)
+    if scale is :small { weigh([job], [], moved, limit, edit best) }
 
     for nth, other in taker.jobs {
-      invariant weigh.calls.size <= at * (taker.jobs.size + 1) + 1 + nth
+      invariant weigh.calls.size <= at * (taker.jobs.size + 1) + 1 + nth + paid - budget.steps_left
       invariant if best is some(terms) { are_valid_terms(giver, taker, terms) }
       invariant if best is none {
-        has_no_small_trade(giver, taker, job, nth) and every done in 0..at {
-          has_no_small_trade(giver, taker, giver.jobs[done], taker.jobs.size)
-        }
+        has_no_trade_of(giver, taker, scale, at, nth)
+          and every done in 0..at { has_no_trade_of(giver, taker, scale, done, taker.jobs.size) }
       }
 
       if not for_giver[other].is_qualified { continue }
       swapped = (moved.0.adding(for_giver[other]), moved.1.without(for_taker[other]))
-      weigh([job], [other], swapped, limit, edit best)
-    }
-  }
-
-  best
-}
-
-fn best_large(giver: Trader, taker: Trader, edit budget: Budget) -> Terms? {
-  proved require are_in_one_round(giver, taker)
-  claim if succeeds and result is some(terms) { are_valid_terms(giver, taker, terms) }
-  claim if succeeds and result is none { has_no_trade(giver, taker, :large) }
-  claim if fails { Budget.spend failed _ }
-  claim weigh.calls.size <= 1 + (old budget).steps_left - budget.steps_left
-
-  (for_giver, for_taker) = (giver.bidder.costs, taker.bidder.costs)
-  now = (giver.standing_with(giver.jobs), taker.standing_with(taker.jobs))
-  limit = max(now.0.load, now.1.load)
-  var best: Terms? = none
-  for at, job in giver.jobs {
-    invariant weigh.calls.size <= (old budget).steps_left - budget.steps_left
-    invariant if best is none {
-      every done in 0..at { has_no_two_for_one(giver, taker, done, taker.jobs.size) }
-    }
-
-    if not for_taker[job].is_qualified { continue }
-    moved = (now.0.without(for_giver[job]), now.1.adding(for_taker[job]))
-
-    for nth, other in taker.jobs {
-      invariant if best is some(terms) { are_valid_terms(giver, taker, terms) }
-      invariant if best is none {
-        has_no_two_for_one(giver, taker, at, nth)
-          and every done in 0..at { has_no_two_for_one(giver, taker, done, taker.jobs.size) }
-      }
-
-      if not for_giver[other].is_qualified { continue }
-      swapped = (moved.0.adding(for_giver[other]), moved.1.without(for_taker[other]))
-
-      // Another job could only leave the taker worse off.
-      if not swapped.1.is_under(limit) { continue }
-      budget.spend(at)
-      spec was_none = best is none
-      for place, earlier in giver.jobs[..at] {
-        invariant weigh.calls.size <= (old budget).steps_left - budget.steps_left - at + place
-        invariant if best is some(terms) { are_valid_terms(giver, taker, terms) }
-        invariant if best is none {
-          was_none and every done in 0..place {
-            not is_acceptable(giver, taker, [giver.jobs[done], job], [other])
-          }
-        }
-
-        if not for_taker[earlier].is_qualified { continue }
-        after = (swapped.0.without(for_giver[earlier]), swapped.1.adding(for_taker[earlier]))
-        weigh([earlier, job], [other], after, limit, edit best)
+      match scale {
+        :small => weigh([job], [other], swapped, limit, edit best)
+        :large => weigh_two_for_one(giver, taker, at, other, swapped, limit, edit best, edit budget)
       }
     }
   }
 
-  if giver.jobs.all(job => for_taker[job].is_qualified)
+  if scale is :large
+      and giver.jobs.all(job => for_taker[job].is_qualified)
       and taker.jobs.all(job => for_giver[job].is_qualified) {
     exchanged = (giver.standing_with(taker.jobs), taker.standing_with(giver.jobs))
     weigh(giver.jobs, taker.jobs, exchanged, limit, edit best)
   }
 
   best
+}
+
+// Starts from the swap of the giver's job at `at` for `other`, and adds each earlier job in turn.
+inline fn weigh_two_for_one(
+  giver: Trader,
+  taker: Trader,
+  at: Size,
+  other: Size,
+  swapped: (Standing, Standing),
+  limit: Int,
+  edit best: Terms?,
+  edit budget: Budget,
+) {
+  proved require are_in_one_round(giver, taker) and at < giver.jobs.size and taker.jobs.has(other)
+  proved require limit == max(giver.load(), taker.load())
+  proved require giver.would_have(swapped.0, [giver.jobs[at]], [other])
+  proved require taker.would_have(swapped.1, [other], [giver.jobs[at]])
+  proved require if best is some(terms) { are_valid_terms(giver, taker, terms) }
+  claim if best is some(terms) { are_valid_terms(giver, taker, terms) }
+  claim if succeeds and best is none {
+    old best is none and every earlier in 0..at {
+      not is_acceptable(giver, taker, [giver.jobs[earlier], giver.jobs[at]], [other])
+    }
+  }
+
+  claim if fails { Budget.spend failed _ }
+  claim weigh.calls.size <= (old budget).steps_left - budget.steps_left
+
+  // Another job could only leave the taker worse off.
+  if not swapped.1.is_under(limit) { return }
+
+  budget.spend(at)
+  (job, for_giver, for_taker) = (giver.jobs[at], giver.bidder.costs, taker.bidder.costs)
+  for place, earlier in giver.jobs[..at] {
+    invariant weigh.calls.size <= place
+    invariant if best is some(terms) { are_valid_terms(giver, taker, terms) }
+    invariant if best is none {
+      old best is none and every done in 0..place {
+        not is_acceptable(giver, taker, [giver.jobs[done], job], [other])
+      }
+    }
+
+    if not for_taker[earlier].is_qualified { continue }
+    after = (swapped.0.without(for_giver[earlier]), swapped.1.adding(for_taker[earlier]))
+    weigh([earlier, job], [other], after, limit, edit best)
+  }
 }
 
 // `after` is where the trade would leave the two crews, and `limit` is the heavier load before it.
@@ -177,6 +160,14 @@ fn Standing.is_under(self, limit: Int) -> Bool { @spare >= 0 and @load < limit }
 
 spec fn Trader.load(self) -> Int { @bidder.credit + @bidder.dread_for(@jobs) }
 
+// Whether a crew is qualified for what it takes, and this is where the exchange would leave it.
+spec fn Trader.would_have(self, standing: Standing, gives: [Size], takes: [Size]) -> Bool {
+  minutes = @bidder.minutes_for(@jobs) - @bidder.minutes_for(gives) + @bidder.minutes_for(takes)
+  @bidder.is_qualified_for(takes)
+    and standing.spare == @bidder.shift - minutes
+    and standing.load == @load() - @bidder.dread_for(gives) + @bidder.dread_for(takes)
+}
+
 // Whether a crew could give up some of its jobs and take on others, and end up under `limit`.
 spec fn could_exchange(trader: Trader, gives: [Size], takes: [Size], limit: Int) -> Bool {
   Trader { bidder, jobs } = trader
@@ -217,6 +208,15 @@ spec fn has_no_two_for_one(giver: Trader, taker: Trader, at: Int, count: Int) ->
     nth >= count or every earlier in 0..at {
       not is_acceptable(giver, taker, [giver.jobs[earlier], job], [other])
     }
+  }
+}
+
+// Whichever of those two is on this scale.
+spec fn has_no_trade_of(giver: Trader, taker: Trader, scale: Scale, at: Int, count: Int) -> Bool {
+  job = giver.jobs.get(at) else return true
+  match scale {
+    :small => has_no_small_trade(giver, taker, job, count)
+    :large => has_no_two_for_one(giver, taker, at, count)
   }
 }
 
