@@ -92,56 +92,7 @@ pub fn divide(jobs: [Job], entrants: [Entrant]) -> Division {
   plan = make_plan(entrants.map(entrant => bidder_for(entrant, jobs)), jobs.size, edit budget)
   lists = List.filled_by(entrants.size, crew => job_list(plan, crew))
   uncovered = plan.jobs_held_by(none)
-  prove every crew, list in lists { stands_for(plan, crew, jobs, entrants[crew], list) }
-  prove every job in 0..jobs.size {
-    lists.count(list => list.jobs.has(job)) == if uncovered.has(job) { 0 } else { 1 }
-  } by {
-    is_only_on_its_list(lists, job, plan.crew_of[job])
-  }
-
-  prove every job in uncovered {
-    every at, list in lists {
-      minutes_before(plan, at, job) == list.jobs.sum(held => if held < job {
-        entrants[at].crew.minutes_for(jobs[held])
-      } else {
-        0
-      })
-    }
-  }
-
-  prove every job in uncovered {
-    every at in 0..lists.size { minutes_before(plan, at, job) <= plan.minutes[at] }
-  }
-
-  prove every from in 0..entrants.size {
-    every to in 0..entrants.size {
-      if from != to and is_balanced(plan) {
-        has_no_trade(jobs, entrants[from], lists[from], entrants[to], lists[to])
-      }
-    }
-  } by {
-    if from != to and is_balanced(plan) { no_trade_is_left(jobs, plan, entrants, lists, from, to) }
-  }
-
-  prove every job in uncovered {
-    every from in 0..lists.size {
-      every to in 0..lists.size {
-        from == to
-          or has_no_hand_over(
-            jobs,
-            job,
-            entrants[from].crew,
-            lists[from],
-            entrants[to].crew,
-            lists[to],
-          )
-      }
-    }
-  } by {
-    if from != to {
-      no_hand_over_is_left(jobs, job, plan, entrants, lists, from, to)
-    }
-  }
+  proof lists_follow_the_plan(jobs, entrants, plan, lists, uncovered)
 
   Division { lists, uncovered }
 }
@@ -240,6 +191,8 @@ fn job_list(plan: Plan, crew: Size) -> JobList {
 
   JobList { jobs: plan.jobs_held_by(crew), minutes: plan.minutes[crew], dread: plan.dread[crew] }
 }
+
+// What the claims above mean.
 
 spec fn minutes_of(jobs: [Job], crew: Crew, some_jobs: [Size]) -> Int {
   some_jobs.sum(at => if at < jobs.size { crew.minutes_for(jobs[at]) } else { 0 })

@@ -1,6 +1,65 @@
 // Carries what's proved of the Plan over to the jobs, crews and lists that `divide` speaks of.
 part of division
 
+// What `divide` needs for its claims, beyond those of `make_plan` and `job_list`.
+proof fn lists_follow_the_plan(
+  jobs: [Job],
+  entrants: [Entrant],
+  plan: Plan,
+  lists: [JobList],
+  uncovered: [Size],
+) {
+  require every entrant in entrants { entrant.points.size == jobs.size }
+  require plan.crew_of.size == jobs.size and plan.bidders.size == entrants.size
+  require every crew, entrant in entrants { plan.bidders[crew] == bidder_for(entrant, jobs) }
+  require lists.size == entrants.size and every crew, list in lists { list == job_list(plan, crew) }
+  require uncovered == plan.jobs_held_by(none) and needs_no_hand_over(plan)
+  claim every crew, list in lists { stands_for(plan, crew, jobs, entrants[crew], list) }
+
+  claim every job in 0..jobs.size {
+    lists.count(list => list.jobs.has(job)) == if uncovered.has(job) { 0 } else { 1 }
+  } by {
+    is_only_on_its_list(lists, job, plan.crew_of[job])
+  }
+
+  claim every job in uncovered {
+    every at, list in lists {
+      minutes_before(plan, at, job) == list.jobs.sum(held => if held < job {
+        entrants[at].crew.minutes_for(jobs[held])
+      } else {
+        0
+      })
+    }
+  }
+
+  claim every job in uncovered {
+    every at in 0..lists.size { minutes_before(plan, at, job) <= plan.minutes[at] }
+  }
+
+  claim every from in 0..entrants.size {
+    every to in 0..entrants.size {
+      if from != to and is_balanced(plan) {
+        has_no_trade(jobs, entrants[from], lists[from], entrants[to], lists[to])
+      }
+    }
+  } by {
+    if from != to and is_balanced(plan) { no_trade_is_left(jobs, plan, entrants, lists, from, to) }
+  }
+
+  claim every job in uncovered {
+    every from, own in lists {
+      every to, theirs in lists {
+        from == to
+          or has_no_hand_over(jobs, job, entrants[from].crew, own, entrants[to].crew, theirs)
+      }
+    }
+  } by {
+    if from != to {
+      no_hand_over_is_left(jobs, job, plan, entrants, lists, from, to)
+    }
+  }
+}
+
 // Whether the plan's crew at this position is this entrant, with this list.
 spec fn stands_for(plan: Plan, crew: Size, jobs: [Job], entrant: Entrant, list: JobList) -> Bool {
   bidder = plan.bidders.get(crew) else return false
