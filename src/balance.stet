@@ -106,8 +106,13 @@ fn Market.next_trade(edit self, plan: Plan, edit budget: Budget) -> Trade? {
     plan.crews()[crew] == crew and heaviest_first.has(crew)
   }
 
-  @first_trade(heaviest_first, :small, edit budget)
+  next = @first_trade(heaviest_first, :small, edit budget)
     else @first_trade(heaviest_first, :large, edit budget)
+  if next is none {
+    proof no_pair_is_missed(self, plan, heaviest_first)
+  }
+
+  next
 }
 
 // The best trade for the first of these crews that has one.
@@ -120,6 +125,7 @@ fn Market.first_trade(edit self, crews: [Size], scale: Scale, edit budget: Budge
   claim @traders == old @traders
   claim if fails { Budget.spend failed _ }
   claim trade.weigh.calls.size <= (old budget).steps_left - budget.steps_left
+  claim budget.steps_left <= (old budget).steps_left
   claim if succeeds and result is some(next) { is_valid_trade(@traders, next) }
   claim if succeeds and result is none {
     every crew in crews { has_none_with_first(@traders, crew, @traders.size, scale) }
@@ -161,6 +167,7 @@ fn Market.search(
   claim @traders == old @traders
   claim if fails { Budget.spend failed _ }
   claim trade.weigh.calls.size <= (old budget).steps_left - budget.steps_left
+  claim budget.steps_left <= (old budget).steps_left
   claim if best is some(next) { is_valid_trade(@traders, next) }
   claim if succeeds and best is none {
     old best is none and has_no_trade(@traders[from], @traders[to], scale)
@@ -243,6 +250,16 @@ pub spec fn is_balanced(plan: Plan) -> Bool {
       from == to or (has_no_trade(giver, taker, :small) and has_no_trade(giver, taker, :large))
     }
   }
+}
+
+proof fn no_pair_is_missed(market: Market, plan: Plan, crews: [Size]) {
+  require market.stands_for(plan) and every crew in 0..plan.bidders.size { crews.has(crew) }
+  require every crew in crews {
+    has_none_with_first(market.traders, crew, market.traders.size, :small)
+      and has_none_with_first(market.traders, crew, market.traders.size, :large)
+  }
+
+  claim is_balanced(plan)
 }
 
 proof fn list_is_kept(before: Plan, after: Plan, crew: Size) {

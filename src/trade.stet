@@ -24,6 +24,7 @@ pub fn best_terms(giver: Trader, taker: Trader, scale: Scale, edit budget: Budge
   claim if succeeds and result is none { has_no_trade(giver, taker, scale) }
   claim if fails { Budget.spend failed _ }
   claim weigh.calls.size <= (old budget).steps_left - budget.steps_left
+  claim budget.steps_left <= (old budget).steps_left
 
   // This pays for every move and swap, and for the whole lists. Two for one is paid for below.
   budget.spend(steps_per_pair + (giver.jobs.size + 1) * (taker.jobs.size + 1))
@@ -97,6 +98,7 @@ inline fn weigh_two_for_one(
 
   claim if fails { Budget.spend failed _ }
   claim weigh.calls.size <= (old budget).steps_left - budget.steps_left
+  claim budget.steps_left <= (old budget).steps_left
 
   // Another job could only leave the taker worse off.
   if not swapped.1.is_under(limit) { return }
