@@ -1,5 +1,5 @@
-// What the scripts share. Each starts in an empty folder, with the built program's path in PROGRAM
-// and its address in URL.
+// Runs the built server for a script. Each starts in an empty folder, with the built program's path
+// in PROGRAM and its address in URL.
 import exec
 import json { Json }
 import settings

@@ -1,19 +1,11 @@
-// Closes the round from the second review in REVIEWS.md, by hand and at its deadline. A search
-// chose its trainings and ballots so that each trade opens the way for another.
-import json { Json }
-import tasks
+// Closes a valid round that's built to need thousands of trades, by hand and at its deadline.
+// Without a limit on the trades' steps, such a round could take more than a closing's second, and
+// then it could never be closed by hand. Its crews' credits are far apart, and a search chose their
+// trainings and ballots so that each trade opens the way for another.
+import json
 import web
 import ./built_server { join, start, stop }
-
-data Created is Json { id: Text }
-data Crew is Json { name: Text, leader: Text?, people: Int, minutes: Int, training: List<Text> }
-data Job is Json { name: Text, person_minutes: Int, training: List<Text> }
-data NewRound is Json { jobs: List<Job>, closes_at: Moment? = none }
-data Ballot is Json { points: Map<Text, Int> }
-
-data Named is Json { name: Text }
-data CrewResult { jobs: List<Named>, credit_after: Int }
-data Round is Json { status: Text, crews: List<CrewResult> = [], uncovered: List<Named> = [] }
+import ./requests { Ballot, Crew, Job, Named, NewRound, Round }
 
 const crew_count = 39
 const shift = 15
@@ -70,16 +62,12 @@ fn ballot_of(crew: Size) -> Ballot {
   Ballot { points: Map.of_pairs(List.filled_by(jobs.size, at => (jobs[at].name, points[at]))) }
 }
 
-fn put(api: web.Client, path: Url, body: json.Whole) {
-  _ = api.request(path, web.Request { method: "PUT", body: :json(body) })
-}
-
 // A festival whose 59 rounds have set its crews' credits about 80 apart.
 fn prepared_festival(olga: web.Client) -> Text {
-  id = olga.post_json<Created>("/festivals", `{"name":"Mudstock"}`).id
+  id = requests.new_festival(olga)
   for at in 0..crew_count {
     crew = Crew { name: "c{at}", leader: none, people: 1, minutes: 480, training: [kind(at)] }
-    _ = olga.post_json<Named>("/festivals/{id}/crews", json.encode(crew))
+    requests.add_crew(olga, id, crew)
   }
 
   jobs = List.filled_by(crew_count - 1, at => {
@@ -88,8 +76,8 @@ fn prepared_festival(olga: web.Client) -> Text {
 
   form = NewRound { jobs }
   for number in 1..60 {
-    _ = olga.post_json<Round>("/festivals/{id}/rounds", json.encode(form))
-    _ = olga.post_json<Round>("/festivals/{id}/rounds/{number}/close", "\{}")
+    _ = requests.open(olga, id, form)
+    _ = requests.close(olga, id, number)
   }
 
   for at in 0..crew_count {
@@ -101,26 +89,20 @@ fn prepared_festival(olga: web.Client) -> Text {
       training: training_of(at),
     }
 
-    put(olga, "/festivals/{id}/crews/{at + 1}", json.encode(crew))
+    requests.put(olga, "/festivals/{id}/crews/{at + 1}", json.encode(crew))
   }
 
   id
 }
 
 fn open_and_vote(olga: web.Client, leaders: [web.Client], id: Str, closes_at: Moment?) {
-  form = NewRound { jobs: hard_jobs(), closes_at }
-  _ = olga.post_json<Round>("/festivals/{id}/rounds", json.encode(form))
-  for at, leader in leaders {
-    put(leader, "/festivals/{id}/rounds/60/ballot", json.encode(ballot_of(at)))
-  }
+  _ = requests.open(olga, id, NewRound { jobs: hard_jobs(), closes_at })
+  for at, leader in leaders { requests.vote(leader, id, 60, ballot_of(at)) }
 }
 
 fn check_rules(round: Round) {
   jobs = hard_jobs()
-  names = (round.crews.flat_map(crew => crew.jobs) + round.uncovered).map(job => job.name)
-  if names.sorted() != jobs.map(job => job.name).sorted() { panic("a job is lost or repeated") }
-  if round.crews.sum(crew => crew.credit_after) != 0 { panic("the credits don't sum to zero") }
-
+  requests.check_closed(round, jobs)
   for at, crew in round.crews {
     list = jobs.filter(job => crew.jobs.has(Named { name: job.name }))
     if list.sum(job => job.person_minutes) > shift { panic("a crew is over its hours") }
@@ -139,16 +121,11 @@ fn main() {
 
   // The server refuses a closing that takes over a second.
   began = Clock.monotonic()
-  closed = olga.post_json<Round>("/festivals/{by_hand}/rounds/60/close", "\{}")
+  closed = requests.close(olga, by_hand, 60)
   Console.print("closed the hard round in {Clock.monotonic() - began}")
   check_rules(closed)
 
-  twin: Url = "/festivals/{by_deadline}/rounds/60"
-  for _ in 0..120 {
-    if olga.get_json<Round>(twin).status != "open" { break }
-    _ = tasks.sleep(500ms)
-  }
-
-  if olga.get_json<Round>(twin) != closed { panic("the same round got other lists") }
+  twin = requests.wait_for_deadline(olga, by_deadline, 60)
+  if twin != closed { panic("the same round got other lists") }
   stop(server)
 }
