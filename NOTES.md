@@ -1,8 +1,8 @@
 # Notes
 
 ## Rules that must always hold
-1. Every job is on the list of exactly one crew that's qualified for it, or is reported as uncovered.
-   No crew is given more work than fits in its hours.
+1. Every job is on the list of exactly one crew that's qualified for it, or is reported as
+   uncovered. No crew is given more work than fits in its hours.
 2. No job is left uncovered while a qualified crew has time to spare for it, or could fit it by
    giving up only less urgent jobs, or by a hand-over: passing one job, two jobs or its whole list
    to one other crew that's qualified and has the time. A hand-over uncovers nothing, and a covered
@@ -64,17 +64,21 @@
   leader may vote again until closing, and the last ballot counts.
 - A ballot counts, and can be read back, only while the member who cast it leads that crew. It's
   gone for good once another leader of that crew votes in the same round. So an organizer can
-  overrule a ballot by naming another leader. The outcome says that a crew voted, but not who led it.
-- Ballots stay sealed after closing, but each crew's total dread is published, since it explains the
-  credits. For a crew with one job, that's its counted points for that job. An organizer can arrange
-  that by editing the crews just before closing, and in a round of two jobs it can give away the
-  whole ballot.
+  overrule a ballot by naming another leader. The outcome says that a crew voted, but not who led
+  it.
+- A ballot reads back as it was cast, and not as it's counted. It stays sealed after closing, but
+  the `dread` of a crew with one job is its counted points for that job. An organizer can arrange
+  that by editing the crews just before closing.
+- When a crew's points are capped, the jobs that it alone could do share exactly twice their plain
+  points, and its other jobs share what's left, each in proportion to the ballot.
+- Where a ballot gives nothing to the jobs that are sharing some points, they share by
+  person-minutes. Each spread goes through its jobs in order and rounds its running total down, so
+  it adds up exactly.
 
 ### Dividing a round
 - A job's time is its person-minutes divided by the crew's people, rounded up to a whole minute. A
   job is never split between crews. Size doesn't change a crew's fair share of dread.
-- A load is the credit that a crew brought in, plus its counted points for its jobs. So a crew that
-  is in debt may be given the most dread of the day.
+- A crew that's in debt may be given the most dread of the day.
 - A list is in the organizer's order, since ordering by dread would show everyone a sealed opinion.
 - An uncovered job goes to a crew that has room, or else to the one that would give up the least
   urgent work for it. That crew keeps each job that still fits, most urgent first. A job that's
@@ -92,25 +96,35 @@
   that it has no way to work off.
 
 ### Reports and sign-offs
+- A job that a report leaves out is done, and a report leaves at most the whole of each job. A later
+  report replaces it.
 - A report stands when its crew's leader is replaced or deletes their account. An organizer who also
   leads the crew reports as the organizer, which overrules any later leader for that round.
 - A crew with an empty list or the day off may report too, with nothing left.
 - A report is refused for the first of these: `not_leader`, an unknown round, `not_closed`,
   `signed_off`, a crew that wasn't in the round, `overruled`, `unknown_job` and `too_much_left`.
-- A crew that joined after a round closed has no part in its sign-off, or in taking that back.
+- A sign-off may come after later rounds. It corrects the present credits, and the round's lists,
+  `dread` and `credit_after` stay as they were. A crew that joined after the round closed has no
+  part in it, or in taking it back.
+- A forfeit is rounded down. The odd points of the forfeits go to the crews with the highest
+  `credit_before` plus `dread`, and in a tie to the lowest number.
+- Taking back a sign-off changes no later round, and leaves no record. The round then reads as it
+  did just before, so its reports may be replaced and it may be signed off again.
 - Taking back a sign-off is refused for the first of these: `not_organizer`, an unknown round,
   `not_closed`, `not_signed_off` and `already_carried`. That last comes even if the round that holds
-  the leftovers inherited nothing. A sign-off that's taken back leaves no record.
+  the leftovers inherited nothing.
 
 ### Carrying
-- Any earlier round that's signed off may be carried, even one with no leftovers. `round_open` and
-  `too_many_rounds` come before the refusals about carrying.
+- Any earlier round that's signed off may be carried, even one with no leftovers. It then shows
+  `carried_to`, until the round that took them is canceled. Leftovers keep their old order.
+- `round_open` and `too_many_rounds` come before the refusals about carrying, and `too_long` comes
+  after every other.
 - Without `carry_from` there are no leftovers, so any name in `drop` is `unknown_job`. A name that's
   dropped twice is shown once. A new job with a dropped leftover's name inherits nothing.
-- A new job absorbs a leftover whenever the two names couldn't be in one round, so spaces at either
-  end are ignored as case is.
-- A training that a new job lists twice stays so, and counts twice toward the 20. One that only the
-  leftover lists twice is added once.
+- A new job absorbs a leftover whenever the two names couldn't be in one round, so case and spaces
+  at either end are ignored. It keeps its own place and spelling, and needs the larger `min_people`.
+- Its `training` is its own, followed by each of the leftover's that it doesn't have yet. One that
+  the new job lists twice stays so, and counts twice toward the 20.
 - For `too_long`, a crew has to meet the needs of both the new job and its leftover. So a job that
   no crew is qualified for after absorbing isn't refused, and nor is a leftover that stands alone.
-  The reply's `field` is the new job's name, which also starts the `message`.
+  The reply's `field` is the first such job's name, which also starts the `message`.

@@ -1,15 +1,16 @@
 # Dividing the Dirty Work
 
-An HTTP service that shares a festival's cleanup among crews, so that their loads feel fair.
+This is an HTTP service that shares a festival's cleanup among crews, so that their loads feel fair.
+One crew would rather clear the campsite than touch the drains, and another feels the opposite.
 
-An organizer sets up the crews, and opens a round of jobs each day. Each crew's leader privately
-spreads 1,000 dread points across those jobs. At closing, the service covers as much as it can find
-room for, given training and hours, most urgent job first. Then it trades jobs between crews to
-lighten the load that feels heaviest. If a crew could then fit an uncovered job by giving up less
-urgent ones, or by handing some to another crew, it does, and the trading goes on. Each crew gets an
-ordered list, and what's still uneven is carried into the next round as credit. Afterwards the crews
-report what's left, the organizer signs the day off, which corrects the credits, and a later round
-can take over the unfinished work. Until one does, a sign-off can be taken back.
+Each day, an organizer opens a *round* of jobs, most urgent first. Each crew's leader privately
+spreads 1,000 *dread points* across those jobs, with the most on the worst. When the round closes,
+each crew gets a list of jobs that it has the people, the training and the hours for.
+
+A crew's *load* is its own points for the jobs on its list, plus the *credit* that it brought from
+earlier rounds. The service trades jobs between crews to lighten the heaviest load. A crew that
+still bears more dread than the average gains the difference as credit, so it's likely to get an
+easier day next time. A crew that bears less goes into debt. The credits always sum to zero.
 
 ## Running it
 
@@ -20,6 +21,9 @@ It listens on `HOST` and `PORT` (127.0.0.1 and 8080), and keeps its data in the 
 (data/). If it's reached by a domain name, list that in `HOSTS`.
 
 ## A first round
+
+With a new server running, paste this into another terminal. It needs curl and Python. Olga sets up
+two crews and three jobs, Ann and Bo vote, and Olga closes the round.
 
 ```sh
 api=127.0.0.1:8080
@@ -41,8 +45,9 @@ call $bo PUT $at/rounds/1/ballot '{"points": {"drains": 300, "campsite": 700}}'
 call $olga POST $at/rounds/1/close '{}'
 ```
 
-The Otters get the campsite and the Moles get the drains. The Moles bore 100 points more, so they
-start tomorrow 50 in credit, and the Otters 50 in debt. The last reply ends with:
+The Otters get the campsite and the Moles get the drains. Nobody is trained for the asbestos, so
+it's *uncovered*. The Moles bore 100 points more, so they start tomorrow 50 in credit, and the
+Otters 50 in debt. The last reply ends with this, laid out here for reading:
 
 ```json
 "crews": [
@@ -56,10 +61,49 @@ start tomorrow 50 in credit, and the Otters 50 in debt. The last reply ends with
 "signed_off": false
 ```
 
+## How your points count
+
+A leader may spread the points in any way, but your opinion only counts where your crew could work.
+A crew *could do* a job if, at closing, it has the people and the training, and that job alone fits
+its minutes. *Plain points* are 1,000 spread by person-minutes over the jobs that some crew could
+do. If you don't vote, those are what count. If you do, four rules apply:
+
+1. A job that no crew could do counts 0.
+2. A job that only other crews could do counts its plain points.
+3. The rest of your 1,000 goes to the jobs that you could do, in proportion to your ballot.
+4. The jobs that you alone could do share at most twice their plain points. If rule 3 gave them
+   more, your other jobs share the excess.
+
+Say that the asbestos, the drains and the campsite take 200, 400 and 400 person-minutes, and only
+the Otters have hazmat. If the Moles vote 800, 150 and 50, that counts as 200, 600 and 200. If the
+Otters put all 1,000 on the asbestos, that counts as 400, 300 and 300.
+
+Loads and credits use these counted points, which are as secret as your ballot. Only their total for
+your list is published, as your `dread`. The counting has two limits. Points still count on a job
+that's left out because the shifts are full, so they make your other jobs seem lighter. And rule 4
+can't tell gaming from real dread: a leader can still claim twice the plain points for a job that
+they don't mind, and one who truly dreads it more gets no more.
+
+## How the jobs are divided
+
+The service first covers as many jobs as it can find room for, most urgent first. Then it makes
+*trades*, in which two crews move a job, swap two, or exchange two jobs for one or their whole
+lists. A trade has to lighten the heavier of their two loads.
+
+If a crew could then fit an uncovered job, the service *makes room*, and the trading goes on. The
+crew either gives up less urgent jobs, or makes a *hand-over* of one job, two jobs or its whole list
+to one other crew. That may make a load heavier. Longer rearrangements can be missed, such as
+passing jobs to two different crews, so a job can be `no_time` although there's a way to fit it.
+
+The search for trades stops after 60 million *steps*, each the work of weighing one possible trade.
+They're counted and not timed, so the same round always gets the same lists. The trades made by then
+stand, and making room always runs to its end. No round drawn at random has taken 25 million steps.
+
 ## A second day
 
-The Moles go home with half of the drains still to do. The Otters don't report, so they count as
-having done their whole list.
+The Moles go home with half of the drains still to do, and Bo reports that. The Otters don't report,
+so they count as having done their whole list. Olga signs the day off, and opens a round that
+carries its *leftovers*, which are the uncovered jobs and the work that's left.
 
 ```sh
 call $bo PUT $at/rounds/1/crews/2/report '{"left": {"drains": 120}}'
@@ -69,9 +113,15 @@ call $olga POST $at/rounds '{"carry_from": 1, "drop": ["asbestos"], "jobs": [
   {"name": "Drains", "person_minutes": 60}]}'
 ```
 
-The Moles forfeit half of their 300 points, and the two crews share those 150. So the corrections
-are 75 and -75, and the credits become 25 and -25. The leftovers are the drains and the asbestos.
-Round 2 abandons the asbestos, and its own drains absorb what was left of yesterday's:
+Signing off is optional, and it freezes the reports and corrects the credits. A crew forfeits the
+same part of its dread as it left of its list's person-minutes, and that day's working crews share
+the forfeits equally. Here the Moles forfeit 150 points, so the Otters' `correction` is 75 and the
+Moles' is -75, and their credits become 25 and -25. Forfeits go by person-minutes to keep ballots
+secret, so skipping a short, dreaded job costs too little.
+
+Leftovers come first in the round that carries them, unless they're dropped, or a new job of the
+same name *absorbs* one and takes on its work and its needs. Round 2 drops the asbestos, and its own
+drains absorb what was left of yesterday's:
 
 ```json
 "carry_from": 1, "drop": ["asbestos"],
@@ -80,86 +130,12 @@ Round 2 abandons the asbestos, and its own drains absorb what was left of yester
   {"name": "Drains", "person_minutes": 180, "min_people": 1, "training": [], "carried": 120}]
 ```
 
-**Reports.** A job that a report leaves out is done, and a later report replaces it. Once the
-organizer has reported for a crew, only the organizer may again.
+The resulting jobs have to keep the usual limits, such as 20 trainings. If absorbing would make a
+job too long for every crew, opening gets 409 `too_long`, so rename that job or drop its leftover.
 
-**Signing off** is optional, and may come after later rounds. It freezes the reports.
-- A crew's `forfeit` is its `dread`, times its person-minutes left, over its list's person-minutes,
-  rounded down.
-- The crews that didn't have that day off share all the forfeits equally. Odd points go to those
-  with the highest `credit_before` plus `dread`, and in a tie to the lowest number.
-- A crew's `correction` is its share less its forfeit, and is added to its present credit. The
-  round's lists, `dread` and `credit_after` stay as they were.
-- The round's `leftovers` are its uncovered jobs and those with work left, in their old order.
-
-Forfeits go by person-minutes to keep ballots secret, so skipping a short, dreaded job costs too
-little.
-
-**Taking back a sign-off** subtracts each crew's `correction` from its present credit, and changes no
-later round. The round then reads as it did just before, so its reports may be replaced and it may be
-signed off again. While another round holds its leftovers, this gets 409 `already_carried`, since new
-reports would lose or double that work. So cancel that round first. Once it has closed, the sign-off
-is final.
-
-**Carrying.** The leftovers that aren't dropped come first, and then the new jobs. A new job with a
-leftover's name, ignoring case, gains its person-minutes but keeps its own place and spelling. It
-needs the larger `min_people` of the two, and its `training` is its own, followed by each of the
-leftover's that it doesn't have yet. To ask for less, drop the leftover. The jobs that result have to
-keep the usual limits, such as 20 trainings. A round's leftovers are carried once, and it then shows
-`carried_to`. Canceling the round that took them frees them all.
-
-Opening gets 409 `too_long` if a new job absorbs a leftover and no crew could do the result, though
-some crew could if it had only the new job's own person-minutes. The crews count as they are at
-opening. The message names the first such job, so rename that or drop its leftover. This comes after
-every other refusal, opens no round and leaves the leftovers free.
-
-## Trades and hand-overs
-
-In a **trade**, two crews move a job, swap two, exchange two jobs for one, or exchange their whole
-lists. Both have to be qualified and within their hours, and it has to lighten the heavier of their
-loads. None is left in the final lists, unless the search reaches its limit.
-
-That **limit** is 60 million steps for a round, where a step is the work of weighing one possible
-trade. It's counted and not timed, so the same round always gets the same lists. The trades made by
-then stand, and every other promise still holds. Of 10,000 drawn rounds of 200 jobs, with the few
-crews and full shifts that take the most, half took under a million steps. No drawn round has taken
-25 million.
-
-In a **hand-over**, a crew makes room for an uncovered job by passing one job, two jobs or its whole
-list to one other crew that's qualified and has the time. It may make a load heavier, and it
-uncovers nothing. No job is left out where one would make room, even once the limit is reached.
-Longer rearrangements may still be missed, such as passing jobs to two different crews, so a job can
-be `no_time` although there's a way to fit it.
-
-## How your points count
-
-You may spread your points as you like, and your ballot reads back as you cast it. But your opinion
-only counts where your crew could work. A crew *could do* a job if, at closing, it has the people
-and the training, and that job alone fits its minutes. *Plain points* are 1,000 spread by
-person-minutes over the jobs that some crew could do. If you don't vote, those are what count.
-Otherwise:
-
-1. A job that no crew could do counts 0.
-2. A job that only other crews could do counts its plain points.
-3. The rest of your 1,000 goes to the jobs that you could do, in proportion to your ballot.
-4. The jobs that you alone could do share at most twice their plain points. If step 3 gave them
-   more, they share exactly twice, and your other jobs share what's left, each in proportion to
-   your ballot.
-
-Where you gave nothing to the jobs that are sharing some points, they share by person-minutes. Each
-spread goes through its jobs in order and rounds its running total down, so it adds up exactly. If
-no crew could do any job, everything counts 0.
-
-Say that the asbestos, the drains and the campsite take 200, 400 and 400 person-minutes, and only
-the Otters have hazmat. If the Moles vote 800, 150 and 50, that counts as 200, 600 and 200. If the
-Otters put all 1,000 on the asbestos, that counts as 400, 300 and 300.
-
-Loads, trades, each crew's published `dread` and the credits all use these counted points, which
-are as secret as your ballot. The counting has two limits:
-- Points still count on a job that's left out because the shifts are full, so they make your other
-  jobs seem lighter.
-- Step 4 can't tell gaming from real dread. A leader can still claim twice the plain points for a
-  job that they don't mind, and one who truly dreads it more gets no more.
+To mend a report, the organizer can take the sign-off back, which undoes its corrections. That gets
+409 `already_carried` while another round holds the leftovers, so cancel that round first. Once it
+has closed, the sign-off is final. NOTES.md has the finer points of all these rules.
 
 ## Routes
 
@@ -187,132 +163,70 @@ its organizer and its leaders.
 
 A write that repeats an `Idempotency-Key` header gets the first reply. A member may organize 10
 festivals, each with 40 crews and 60 rounds of 200 jobs. The slowest closing seen took 0.2 s, and
-one that used all of its steps would take up to about 0.5 s.
+one that used all of its steps would take up to about 0.5 s. A closing that took more than the
+server's limit of 1 s would get 422, and the round would stay open.
 
-## What's proved, and what isn't
+## What's proved, and what's only tested
 
 The proofs are about what the service works out and saves, and they trust sign-in and the store.
 They don't say that a request is accepted, that what's saved is what was sent, or that a reply shows
 what's saved. Nor do they rule out a panic, which fails the request and saves nothing.
+`stet prove --list-claims` lists every claim.
 
-**Proved of counting the points,** for any jobs, crews and ballots (src/counting.stet and
-ballot.stet):
-- Every ballot adds up to 1,000. So do every crew's counted points, if some job could be done.
-- A job that no crew could do counts 0. One that only other crews could do counts its plain points,
-  whatever the leader gave it, and so does every job of a crew that didn't vote.
-- Plain points are in proportion to person-minutes, to within a point.
-- The jobs that a crew alone could do count, together, at most twice their plain points.
+**Points.** It's proved that every ballot adds up to 1,000, and so do a crew's counted points if
+some job could be done. Rules 1 and 2 of the counting are proved, and so are the limit in rule 4 and
+that a crew which doesn't vote gets plain points. That the rest follows the ballot, and how it's
+rounded, are only tested.
 
-That the counted points follow the leader's ballot, as steps 3 and 4 say, is only tested.
+**Lists.** It's proved that each job is on exactly one qualified crew's list or is reported as
+uncovered, and that each list is in order of urgency and fits its crew's hours. No crew could fit an
+uncovered job in its spare time, by giving up less urgent jobs or by a hand-over, and a covered job
+is only left out for a more urgent one. Closing saves those lists, worked out from the crews, their
+credits and their present leaders' ballots. That urgent jobs do as well as they could is only
+tested, in rounds of up to 8 jobs and 4 crews, and of up to 40 crews that each have time for one
+job. In other rounds, the search for room may be cut short.
 
-**Proved of dividing a round,** for any jobs, crews, counted points and credits (src/division.stet,
-cover.stet, urgency.stet, hand_over.stet, balance.stet and trade.stet):
-- Each job is on exactly one list or is reported as uncovered, and each list is in order of urgency.
-- A crew has the people and the training for every job on its list, and the list fits its hours.
-- No uncovered job could be added to any qualified crew's list in the time that it has left.
-- Nor could a qualified crew fit an uncovered job by giving up only less urgent ones. So the most
-  urgent job that anyone could do is always covered.
-- Nor could it by a hand-over of one job, two jobs or its whole list. A hand-over uncovers nothing.
-- The first assignment takes the jobs in order, and covers each one if moving one other job would
-  make room for it just then.
-- After that, a covered job is only left out to make room for a more urgent one.
-- Each trade leaves both crews lighter than the heavier of them was, and uncovers nothing.
-- Unless the steps ran out, no two crews could lighten the heavier of their final loads by a move, a
-  swap, two jobs for one or their whole lists. That needn't be the fairest division possible.
-- At most 60 million possible trades are weighed, and the whole division ends.
+**Trades.** It's proved that each trade leaves both crews lighter than the heavier of them was, and
+that no trade is left unless the steps ran out. That needn't be the fairest division possible. At
+most 60 million possible trades are weighed, and the division is proved to end, but there's no
+useful limit on how often room is made. So it's only tested that a closing takes under 1 s, with the
+largest round and one that was built to be hard. It's also only tested that ordinary rounds don't
+run out of steps, and which trade, hand-over or crew is chosen where several would do.
 
-That ordinary rounds don't run out of steps is only tested, and so is how long a closing takes. The
-proof puts no useful limit on how often room is made.
+**Credits.** It's proved that a festival's credits start at zero and always sum to zero. They only
+move as a closing or a sign-off shows, or back again when a sign-off is taken back. Taking one back
+relies on a check, on every call, that its saved corrections sum to zero. The forfeits and
+corrections are proved to follow from the reports. A sign-off takes nothing from a crew that did its
+whole list, and no more than its dread from any other. Who gets a closing's odd points is only
+tested.
 
-**Proved of closing** (src/closing.stet): the saved lists are the division of that round's jobs
-among the crews as they are then, each with its own credit and the counted points of its present
-leader's ballot.
+**Leftovers.** It's proved that a round's leftovers go to at most one uncanceled round, and only
+while it's signed off. That round inherits exactly the person-minutes that it doesn't drop. When it
+opens, a job that absorbs a leftover needs at least its people and its training, and isn't too long
+for every crew only because of what it absorbed, though an older version may have saved such jobs.
+These proofs start from the leftovers that were found, and looking those up is only tested. So are
+that an absorbing job needs no more than the two did, the order of its training, and that `too_long`
+comes last, names the first such job and refuses no other round.
 
-**Proved of signing off** (src/sign_off.stet):
-- Each forfeit, share and correction is as "A second day" says, down to who gets the odd points.
-- The corrections sum to zero. A crew that did its whole list loses no credit, and no crew loses
-  more than its dread.
-- The leftovers are, in order, the whole of each job that's on no list, and what was reported as
-  left of the others.
+**Who may change what.** It's proved of every route and background job that only the organizer sets
+up a festival, though a leader may leave, and only the organizer runs its rounds and their
+sign-offs. A round that reaches its deadline is closed in the organizer's name. Only a crew's leader
+votes for it, and only while the round is open and before its deadline. Only the organizer, or a
+leader who hasn't been overruled, reports for a crew, and only on a closed round that isn't signed
+off. A festival has at most one open round, and the jobs and lists of a round that's over never
+change until its festival is deleted. The quotas, that names differ and that nobody leads two crews
+are only checked as the server runs. That strangers can't see a festival is only tested.
 
-**Proved of carrying** (src/carry.stet):
-- The new round's person-minutes are those of its new jobs, plus those of the leftovers that weren't
-  dropped.
-- The leftovers that aren't dropped or absorbed come first, unchanged. The new jobs follow, and one
-  that absorbs nothing is unchanged.
-- A job that absorbs a leftover gains its person-minutes, and needs at least the people and the
-  training of both. That it needs no more, and the order of its training, are only tested.
+**Secrecy.** It's proved that a stored ballot is only read for the member who cast it, or by the one
+function that divides a round at closing. That function can't save, log or refuse, and returns just
+the lists, their totals and the uncovered jobs. This says nothing of a ballot on its way to being
+stored, of timing, of a panic's message, or of code that compares a sealed ballot with a guess. That
+no reply tells more than the lists and totals is only tested. The totals do tell something, and in a
+round of two jobs they can tell everything. The data folder isn't encrypted.
 
-Looking up the earlier round's leftovers, from its saved lists and reports, is only tested. These
-proofs, and those about leftovers below, start from the ones that were found.
+**Deleting an account.** It's proved that the cleanup doesn't call itself done while that member
+still has a festival, a crew or a ballot. That it gets there is only tested.
 
-**Proved of the stored data,** for every route and background job (src/state.stet and credits.stet):
-- Only its organizer sets up a festival or runs its rounds, though a leader may leave. A round that
-  reaches its deadline is closed in the organizer's name.
-- Only a crew's leader casts its ballot, and only while the round is open and before its deadline.
-- A round's jobs are fixed, and a round that's over never changes, until its festival is deleted.
-  Its reports and its sign-off are saved beside it.
-- Only the organizer, or a crew's present leader who hasn't been overruled, reports for that crew.
-  A report comes while the round is closed and not signed off, and leaves at most the whole of each
-  job.
-- Only the organizer signs off a round, and its forfeits and corrections follow from its reports. A
-  sign-off never changes, and has to be taken back before there's another.
-- Only the organizer takes back a sign-off, and not while an uncanceled round holds its leftovers.
-  The round's reports stay.
-- A festival has at most one open round.
-- A festival's credits sum to zero. They start at zero, and only move when one of its rounds closes
-  or is signed off, or a sign-off is taken back. Taking one back relies on a check, on every call,
-  that its saved corrections sum to zero.
-- Closing moves the credits just as the round's outcome shows. A working crew gains its dread less
-  the working crews' average, rounded up or down. A crew with the day off keeps what it had.
-- A sign-off moves each credit by just that crew's correction, and taking it back moves each by just
-  the opposite, once. A crew that joined later keeps its own.
-- A round's leftovers go to at most one uncanceled round, and only after its sign-off. What that
-  round's jobs inherit adds up to exactly those leftovers, less the ones that it drops by name.
-- When a round opens, each leftover that it doesn't drop has a job of that name, which needs at least
-  its people and its training. Rounds that an older version saved may ask for less.
-- No round opens with a job that's too long for every crew only because of the person-minutes that
-  it absorbed. Rounds that an older version saved may have one.
-- In a closed round, each job is on one qualified crew's list or is uncovered. The lists fit their
-  crews' hours, and no uncovered job fits a qualified crew's spare time.
-- No change touches more than one festival.
-
-**Proved of deleting an account** (src/state.stet): the cleanup doesn't call itself done while that
-member still has a festival, a crew or a ballot. That it gets there is only tested.
-
-**Proved of secrecy** (src/main.stet): a stored ballot is only read for the member who cast it, or
-by the one function that divides a round. Only closing calls that function. It can't save, log or
-refuse, and returns just the lists, their totals and the uncovered jobs. This says nothing of a
-ballot on its way to being stored, of timing, of a panic's message, or of code that compares a sealed
-ballot with a guess. The data folder isn't encrypted. The totals do tell something of the ballots,
-and in a round of two jobs they can tell everything (NOTES.md).
-
-**Only checked as the server runs:** the quotas, that names differ, and that nobody leads two crews
-at a festival.
-
-**Only tested:**
-- That valid requests are accepted and saved as they were sent, and that replies show the saved
-  lists and credits, with the right reason for an uncovered job. Drawn festivals of up to 4 crews
-  and 7 jobs are run through the server for five days, and compared with a plain model. Others run
-  for six, with reports, late sign-offs, taking those back, carrying and canceling.
-- That `too_long` refuses no other round, comes last, and names the first such job.
-- That a round reads as it did before, once its sign-off is taken back.
-- That the jobs that a crew could do share their points as steps 3 and 4 say, and how each spread is
-  rounded. Drawn ballots are compared with the model.
-- That no reply gives a vote away while its round is open, or tells more afterwards than the lists
-  and each crew's total.
-- That only its organizer and its leaders can see a festival, and that festivals are kept apart.
-- That urgent jobs do as well as they could. Up to 8 jobs and 4 crews, coverage matches a search of
-  every assignment. Up to 40 crews that each have time for one job, urgent jobs that are known to
-  fit are all covered. In other rounds, the search for room may be cut short.
-- That the crew that makes room for a job is the one that gives up the least urgent work, and that
-  nothing is given up while a qualified crew has room. That a hand-over is for the most urgent job
-  that it can be, and is of one job or two where that's enough.
-- That the heaviest crew trades first, and that a closing's odd points go on the heaviest crews'
-  shares.
-- That the largest round closes within the server's limit of 1 s, and so does one that was built to
-  need thousands of trades, which gets the same lists at its deadline. A round that went over that
-  second would get 422, and stay open.
-- That drawn rounds of 200 jobs finish their trading within the steps, with 2 to 40 crews, even when
-  credits are far apart, or many jobs have to make room for urgent ones.
-- That a round closes itself at its deadline, and what happens in races, crashes and full disks.
+**The rest is only tested.** Random festivals of up to 4 crews and 7 new jobs a day are run through
+the server for five or six days, and its replies are compared with a plain model. Other tests cover
+deadlines, races, crashes and full disks.
