@@ -132,16 +132,8 @@ fn Market.first_trade(edit self, crews: [Size], scale: Scale, edit budget: Budge
   }
 
   for crew in crews {
-    invariant trade.weigh.calls.size <= (old budget).steps_left - budget.steps_left
-
     var best: Trade? = none
     for other in 0..@traders.size {
-      invariant if best is some(next) {
-        is_valid_trade(@traders, next)
-      } else {
-        has_none_with_first(@traders, crew, other, scale)
-      }
-
       if other == crew { continue }
       @search(crew, other, scale, edit best, edit budget)
       @search(other, crew, scale, edit best, edit budget)

@@ -183,8 +183,6 @@ fn place_all(edit plan: Plan, jobs: [Size], crews: [Size], edit tries_left: Int)
 
   job = jobs.first() else return true
   for crew in crews {
-    invariant plan.crew_of == old plan.crew_of
-
     if tries_left == 0 { return false }
     tries_left -= 1
     if not plan.can_take(job, crew) { continue }

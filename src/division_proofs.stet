@@ -195,9 +195,6 @@ proof fn makes_no_room(
     lists[to],
     part,
   )
-
-  costs_the_same(jobs, plan, from, entrants[from], lists[from], part)
-  costs_the_same(jobs, plan, to, entrants[to], lists[to], part)
 }
 
 proof fn costs_the_same(

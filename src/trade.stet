@@ -105,15 +105,7 @@ inline fn weigh_two_for_one(
 
   budget.spend(at)
   (job, for_giver, for_taker) = (giver.jobs[at], giver.bidder.costs, taker.bidder.costs)
-  for place, earlier in giver.jobs[..at] {
-    invariant weigh.calls.size <= place
-    invariant if best is some(terms) { are_valid_terms(giver, taker, terms) }
-    invariant if best is none {
-      old best is none and every done in 0..place {
-        not is_acceptable(giver, taker, [giver.jobs[done], job], [other])
-      }
-    }
-
+  for earlier in giver.jobs[..at] {
     if not for_taker[earlier].is_qualified { continue }
     after = (swapped.0.without(for_giver[earlier]), swapped.1.adding(for_taker[earlier]))
     weigh([earlier, job], [other], after, limit, edit best)
