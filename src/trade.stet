@@ -30,7 +30,7 @@ pub fn best_terms(giver: Trader, taker: Trader, scale: Scale, edit budget: Budge
   budget.spend(steps_per_pair + (giver.jobs.size + 1) * (taker.jobs.size + 1))
   spec paid = budget.steps_left
 
-  (for_giver, for_taker) = (giver.bidder.costs, taker.bidder.costs)
+  (for_giver, for_taker) = costs_of(giver, taker)
   now = (giver.standing_with(giver.jobs), taker.standing_with(taker.jobs))
   limit = max(now.0.load, now.1.load)
   var best: Terms? = none
@@ -104,7 +104,7 @@ inline fn weigh_two_for_one(
   if not swapped.1.is_under(limit) { return }
 
   budget.spend(at)
-  (job, for_giver, for_taker) = (giver.jobs[at], giver.bidder.costs, taker.bidder.costs)
+  (job, (for_giver, for_taker)) = (giver.jobs[at], costs_of(giver, taker))
   for earlier in giver.jobs[..at] {
     if not for_taker[earlier].is_qualified { continue }
     after = (swapped.0.without(for_giver[earlier]), swapped.1.adding(for_taker[earlier]))
@@ -126,6 +126,12 @@ inline fn weigh(
   loads = (max(giver.load, taker.load), min(giver.load, taker.load))
   if best is some(terms) and terms.loads <= loads { return }
   best = Terms { gives: copy gives, takes: copy takes, loads }
+}
+
+// What each job would be for the two crews. The lists are already the same size, but cutting them
+// to it lets the search check a job's position once for both, which is measurably faster.
+inline fn costs_of(giver: Trader, taker: Trader) -> ([Cost], [Cost]) {
+  (giver.bidder.costs[..], taker.bidder.costs[..giver.bidder.costs.size])
 }
 
 fn Trader.standing_with(self, jobs: [Size]) -> Standing {
